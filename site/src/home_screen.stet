@@ -1,0 +1,41 @@
+// The first screen.
+import icons { Icon }
+import widgets/dialog
+import ../../src/account
+import ../../src/classes
+import ./layout { Field, Shell }
+
+view HomeScreen() at "/" in Shell {
+  live is_teacher = await Server.account.is_staff()
+  live taught = await Server.classes.taught()
+  var is_starting = false
+
+  <main class="flow">
+    <header>
+      <h1>"Your classes"</h1>
+      if @is_teacher {
+        <button on.click={@is_starting = true}><Icon name={icons.plus}/>"New class"</button>
+      }
+    </header>
+    for class in @taught { <section><h2>{class.name}</h2></section> }
+    if @is_starting { <NewClassDialog on.close={@is_starting = false}/> }
+  </main>
+}
+
+view NewClassDialog(on.close) {
+  <dialog.Dialog aria-label="Start a class" on.close={on.close()}>
+    <form
+      on.submit={
+        _ = await Server.classes.start(form)
+        on.close()
+      }
+    >
+      <h2>"Start a class"</h2>
+      <Field label="Class name" name="name" placeholder="Science 7B" required autofocus/>
+      <footer>
+        <button type="button" on.click={on.close()}>"Cancel"</button>
+        <button class="primary">"Start the class"</button>
+      </footer>
+    </form>
+  </dialog.Dialog>
+}
