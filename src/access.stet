@@ -5,7 +5,7 @@ import server/backend { User }
 import ./roles { Role }
 import ./state { Class, State }
 
-pub fn may_teach(user: User) -> Bool { user.role >= Role.staff.rank() }
+pub fn may_teach(user: User) -> Bool { user.role >= Role.teacher.rank() }
 
 pub fn check_may_teach(user: User) {
   if not may_teach(user) { fail calls.forbidden("Only a teacher can do that.") }

@@ -8,12 +8,12 @@ with scenarios
 
 test "a teacher starts a class, which no other teacher sees" with test_tabs {
   play(() => {
-    tab = invited("rivera", :staff).0.open_tab("/")
+    tab = invited("rivera", :teacher).0.open_tab("/")
     tab.click("New class")
     tab.type("Class name", "Science 7B")
     tab.click("Start the class")
     expect tab.texts(css("h2")) == ["Science 7B"]
-    expect invited("okafor", :staff).0.send(Server.classes.taught()).is_empty()
+    expect invited("okafor", :teacher).0.send(Server.classes.taught()).is_empty()
   })
 }
 

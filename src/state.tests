@@ -12,14 +12,14 @@ fn is_allowed(user_id: Str, role: Int = 0, make_edit: fn(edit State)) -> Bool {
   tx.broken_rule is none  // It's an Error, whose text() is the rule's message, or else its name.
 }
 
-test "only staff can set someone else's name" {
+test "only a teacher can set someone else's name" {
   expect is_allowed("ann", current => current.names.put("ann", "Ann"))
   expect not is_allowed("bo", current => current.names.put("ann", "Ann"))
-  expect is_allowed("bo", Role.staff.rank(), current => current.names.put("ann", "Ann"))
+  expect is_allowed("bo", Role.teacher.rank(), current => current.names.put("ann", "Ann"))
 }
 
 test "only a teacher has a class, and only they change it" {
-  (art, teacher) = (Class { name: "Art", teacher_id: "bo", code: "B" }, Role.staff.rank())
+  (art, teacher) = (Class { name: "Art", teacher_id: "bo", code: "B" }, Role.teacher.rank())
   expect is_allowed("bo", teacher, current => current.classes.put("2", art))
   expect not is_allowed("bo", current => current.classes.put("2", art))
   expect not is_allowed("ann", teacher, current => current.classes.put("2", art))

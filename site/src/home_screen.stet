@@ -6,7 +6,7 @@ import ../../src/classes
 import ./layout { Field, Shell }
 
 view HomeScreen() at "/" in Shell {
-  live is_teacher = await Server.account.is_staff()
+  live is_teacher = await Server.account.is_teacher()
   live taught = await Server.classes.taught()
   var is_starting = false
 

@@ -30,7 +30,7 @@ pub view Doorstep(children: view()) in Layout { <main class="flow narrow">childr
 // Goes around the screens that need one.
 pub view Shell(children: view()) in Layout {
   live name = await Server.account.my_name()
-  live is_teacher = await Server.account.is_staff()
+  live is_teacher = await Server.account.is_teacher()
   live section = router.segments().first() else ""
 
   // Places go as classmates claim them, so every screen follows other people's changes.
