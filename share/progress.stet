@@ -1,0 +1,97 @@
+// How far one student has got on one board. The places that they hold aren't saved anywhere else,
+// but follow from this, so nobody can be left with part of a line.
+import ./grid { Line, Square, square_count }
+
+// A square is `waiting` from when it's handed in until the teacher has decided.
+pub type Mark = to_do | waiting | sent_back | approved
+
+pub data Progress { line: Line? = none, marks: [Mark; square_count] = [Mark.to_do; square_count] }
+  where waits_only_on_line(line, marks)
+
+// Work only waits where its student holds a place, so an approval never needs a new one.
+fn waits_only_on_line(line: Line?, marks: [Mark; square_count]) -> Bool {
+  grid.squares.all(square => marks[square] != :waiting or line?.has(square) == true)
+}
+
+pub fn Progress.is_on_line(self, square: Square) -> Bool {
+  @line is some(line) and line.has(square)
+}
+
+pub fn Progress.is_approved(self, square: Square) -> Bool { @marks[square] == :approved }
+
+pub fn Progress.holds(self, square: Square) -> Bool { @is_on_line(square) or @is_approved(square) }
+
+pub fn Progress.finished_line(self) -> Line? {
+  claim if result is some(line) {
+    @has_finished(line)
+  } else {
+    every line: Line { not @has_finished(line) }
+  }
+
+  Line.all.first_where(line => @has_finished(line))
+}
+
+fn Progress.has_finished(self, line: Line) -> Bool {
+  @is_approved(line.first) and @is_approved(line.middle) and @is_approved(line.last)
+}
+
+pub fn Progress.is_complete(self) -> Bool {
+  claim result == (any line: Line {
+    every square: Square {
+      if line.has(square) { @marks[square] == :approved }
+    }
+  })
+
+  @finished_line() is not none
+}
+
+// Moves to another line, or to none. Work that's waiting on a square which is left behind is no
+// longer handed in, since approving it would take a place that the student has given up.
+pub fn Progress.switched_to(self, line: Line?) -> Progress {
+  claim result.line == line
+  claim every square: Square {
+    result.marks[square]
+      == if @marks[square] == :waiting and not result.is_on_line(square) {
+        Mark.to_do
+      } else {
+        @marks[square]
+      }
+  }
+
+  var marks = @marks
+  for square in 0..square_count {
+    if @marks[square] == :waiting and line?.has(square) != true { marks[square] = :to_do }
+  }
+
+  Progress { line, marks }
+}
+
+pub fn Progress.marked(self, square: Square, mark: Mark) -> Progress {
+  require @is_on_line(square)
+
+  var marks = @marks
+  marks[square] = mark
+  Progress { line: @line, marks }
+}
+
+// Squares from earlier lines may finish a line other than the claimed one. The student then moves
+// to it, so that they don't sit on places which they no longer need.
+pub fn Progress.approving(self, square: Square) -> Progress {
+  claim every other: Square {
+    result.is_approved(other) == (other == square or @is_approved(other))
+  }
+
+  claim every other: Square {
+    if result.holds(other) { other == square or @holds(other) }
+  }
+
+  approved = @marked(square, :approved)
+  if approved.finished_line() is some(line) { approved.switched_to(line) } else { approved }
+}
+
+// Switching never costs a student a finished square or its place, and never earns them one.
+pub proof fn a_switch_frees_only_unfinished_squares(before: Progress, line: Line, square: Square) {
+  spec after = before.switched_to(line)
+  claim (after.marks[square] == :approved) == (before.marks[square] == :approved)
+  claim after.holds(square) == (line.has(square) or before.marks[square] == :approved)
+}
