@@ -1,0 +1,30 @@
+import ./progress { with_approved }
+import ./task { Task }
+
+// Each square takes twice as long as the one before, so a total shows which were counted. The
+// center has two places.
+fn board(in_center: Int, student: Progress) -> Outlook {
+  tasks =
+    List.filled_by(9, id => Task { id, minutes: 1 << id, places: if id == 4 { 2 } else { none } })
+  Outlook { tasks, taken: [30, 0, 0, 0, in_center, 0, 0, 0, 0], progress: student }
+}
+
+test "a full center blocks the four lines through it, but not before it's full" {
+  expect board(1, Progress {}).blocked_lines().is_empty()
+  full = board(2, Progress {})
+  expect full.blocked_lines() == [:middle_row, :middle_column, :falling_diagonal, :rising_diagonal]
+  expect full.blockers(:middle_row) == [4]
+  expect full.places_left(4) == 0 and full.places_left(0) is none
+}
+
+test "a full square doesn't block someone who holds it" {
+  student = each(with_approved(:middle_row, []), with_approved(:top_row, [4]))
+  expect board(2, student).blocked_lines().is_empty()
+}
+
+test "the work left counts squares that were sent back, but not approved or waiting ones" {
+  seen = board(2, with_approved(:top_row, [0, 8]).marked(1, :waiting).marked(2, :sent_back))
+  expect seen.squares_left(:top_row) == [2]
+  expect seen.open_lines() == [:top_row, :right_column, :left_column, :bottom_row]
+  expect seen.open_lines().map(line => seen.minutes_left(line)) == [4, 36, 72, 192]
+}
