@@ -3,7 +3,9 @@
 import server/members
 import server/saved_state
 import server/store
+import ../share/task { Plan }
 import ./roles { Role }
+import ./rules
 
 // A form shows the message that follows each `where`.
 pub type UserName = Text
@@ -22,13 +24,43 @@ pub ClassIndexes is store.Indexes<Text, Class> {
   }
 }
 
+pub data Enrollment { joined: Moment }
+pub data RosterIndexes { student: store.Index<Text> }
+
+pub RosterIndexes is store.Indexes<(Text, Text), Enrollment> {
+  fn add_keys(edit self, key: (Text, Text), _enrollment: Enrollment) { @student.add(key.1) }
+}
+
+// Students can't see a draft, and can only read a board that's closed.
+pub type Stage = draft | open | closed
+
+pub data Board { class_id: Text, plan: Plan, stage: Stage = :draft }
+  where stage == :draft or plan.is_filled()
+
+pub data BoardIndexes { class: store.Index<Text> }
+
+pub BoardIndexes is store.Indexes<Text, Board> {
+  fn add_keys(edit self, _id: Text, board: Board) { @class.add(board.class_id) }
+}
+
 pub type State {
   // By user id. Show these to others, and not email addresses.
   pub names: store.Table<Text, UserName> = store.Table(),
   pub classes: store.Table<Text, Class, store.InMemory, ClassIndexes> = store.Table(),
+  pub boards: store.Table<Text, Board, store.InMemory, BoardIndexes> = store.Table(),
+
+  // By class and student.
+  pub roster: store.Table<(Text, Text), Enrollment, store.InMemory, RosterIndexes> = store.Table(),
 }
 
 pub State is store.Tables
+
+pub fn State.teaches(self, user_id: Str, class_id: Str) -> Bool {
+  // The rules and access.stet both call this, so only this claim would notice a mistake in it.
+  claim result == (@classes.row(class_id) is some(class) and class.teacher_id == user_id)
+
+  @classes.get(class_id)?.teacher_id == user_id
+}
 
 pub const database = saved_state.Database<State>.new()
 
@@ -51,23 +83,35 @@ pub State is saved_state.Stored {
   // This runs after every change, whichever mutation, job or sign-up made it. If a rule is broken,
   // nothing is saved. To add a rule, copy one of these, and test it in state.tests.
   fn rules(before: State, after: State, edit tx: saved_state.Tx) {
-    // A new table won't compile until it's listed here. Give it a rule, or write `name: _`.
-    State { names, classes } = after
+    // A new table won't compile until it's listed here. Give it a rule too.
+    State { names, classes: _, boards: _, roster: _ } = after
+    is_teacher = tx.role >= Role.teacher.rank()
 
     only_own_name = names.all_changes(before.names, (member_id, _, _) => member_id == tx.user_id)
-    tx.guard_rule(
-      "only a teacher can set someone else's name",
-      only_own_name or tx.role >= Role.teacher.rank(),
-    )
+    tx.guard_rule("only a teacher can set someone else's name", only_own_name or is_teacher)
 
-    only_own_classes = classes.all_old_rows(before.classes, class => class.teacher_id == tx.user_id)
-      and classes.all_new_values(
-        before.classes,
-        class => class.teacher_id,
-        id => id == tx.user_id and tx.role >= Role.teacher.rank(),
-      )
-    kept_classes =
-      tx.keeps_rule("only a teacher has a class, and only they change it", only_own_classes)
+    kept_classes = tx.keeps_rule(
+      "only a teacher has a class, and only they change it",
+      rules.classes_are_their_teachers(before, after, tx.user_id, is_teacher),
+    )
     proved require kept_classes
+
+    kept_roster = tx.keeps_rule(
+      "a student joins a class by themselves, and only its teacher removes them",
+      rules.students_join_by_themselves(before, after, tx.user_id),
+    )
+    proved require kept_roster
+
+    kept_boards = tx.keeps_rule(
+      "only a class's teacher changes its boards",
+      rules.boards_are_their_teachers(before, after, tx.user_id),
+    )
+    proved require kept_boards
+
+    kept_tasks = tx.keeps_rule(
+      "a published board keeps its tasks in their squares, until it's closed and deleted",
+      rules.published_tasks_stay_put(before, after),
+    )
+    proved require kept_tasks
   }
 }

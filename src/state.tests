@@ -1,27 +1,73 @@
-// These tests break each rule in `State.rules` on purpose. The mutations never do, so nothing else
-// would notice if a rule were weakened or removed. The same works for a rule that you add.
+// These tests break each rule on purpose. The mutations never do, so nothing else would notice if a
+// rule were weakened or removed.
+import ../share/task { Task }
 
-// Returns whether the rules let `user_id` make this edit, starting from a State in which Ann has
-// one class.
-fn is_allowed(user_id: Str, role: Int = 0, make_edit: fn(edit State)) -> Bool {
-  var before = State {}
-  before.classes.insert("1", Class { name: "Science", teacher_id: "ann", code: "A" })
-  var after = copy before, tx = saved_state.fake_tx(user_id, Moment.epoch(), role)
+// Rivera teaches science to Ann and Bo, and has one open board. Okafor is another teacher.
+fn school() -> State {
+  var saved = State {}
+  saved.classes.insert("science", Class { name: "Science", teacher_id: "rivera", code: "A" })
+  for student in ["ann", "bo"] { enroll(edit saved, student) }
+  saved.boards.insert("pond", pond())
+  saved
+}
+
+// Its center has one place.
+fn pond() -> Board {
+  tasks =
+    List.filled_by(9, id => Task { id, title: "Task {id}", places: if id == 4 { 1 } else { none } })
+  Board { class_id: "science", plan: Plan { title: "Pond", tasks }, stage: :open }
+}
+
+fn enroll(edit saved: State, student: Str) {
+  saved.roster.put(("science", student), Enrollment { joined: Moment.epoch() })
+}
+
+fn set_stage(edit saved: State, stage: Stage) {
+  saved.boards.put("pond", Board { ..pond(), stage })
+}
+
+fn State.allows(self, user_id: Str, make_edit: fn(edit State)) -> Bool {
+  role = if user_id == "rivera" or user_id == "okafor" { Role.teacher } else { Role.student }
+  var after = copy self, tx = saved_state.fake_tx(user_id, Moment.epoch(), role.rank())
   make_edit(edit after)
-  saved_state.run_rules(before, after, edit tx)
-  tx.broken_rule is none  // It's an Error, whose text() is the rule's message, or else its name.
+  saved_state.run_rules(self, after, edit tx)
+  tx.broken_rule is none
+}
+
+// Returns those of the two teachers, two students and a stranger who may make this edit.
+fn State.who_may(self, make_edit: fn(edit State)) -> Text {
+  ["rivera", "okafor", "ann", "bo", "mal"].filter(id => @allows(id, make_edit)).join(" ")
 }
 
 test "only a teacher can set someone else's name" {
-  expect is_allowed("ann", current => current.names.put("ann", "Ann"))
-  expect not is_allowed("bo", current => current.names.put("ann", "Ann"))
-  expect is_allowed("bo", Role.teacher.rank(), current => current.names.put("ann", "Ann"))
+  expect school().who_may(db => db.names.put("ann", "Ann")) == "rivera okafor ann"
 }
 
 test "only a teacher has a class, and only they change it" {
-  (art, teacher) = (Class { name: "Art", teacher_id: "bo", code: "B" }, Role.teacher.rank())
-  expect is_allowed("bo", teacher, current => current.classes.put("2", art))
-  expect not is_allowed("bo", current => current.classes.put("2", art))
-  expect not is_allowed("ann", teacher, current => current.classes.put("2", art))
-  expect not is_allowed("bo", teacher, current => current.classes.put("1", art))
+  art = Class { name: "Art", teacher_id: "okafor", code: "B" }
+  expect school().who_may(db => db.classes.put("art", art)) == "okafor"
+  expect school().who_may(db => db.classes.put("art", Class { ..art, teacher_id: "ann" })) == ""
+  expect school().who_may(db => db.classes.put("science", art)) == ""
+  expect school().who_may(db => db.classes.remove("science")) == "rivera"
+}
+
+test "a student joins a class by themselves, and only its teacher removes them" {
+  expect school().who_may(db => enroll(edit db, "mal")) == "mal"
+  expect school().who_may(db => enroll(edit db, "rivera")) == ""
+  expect school().who_may(db => db.roster.remove(("science", "ann"))) == "rivera"
+}
+
+test "only a class's teacher changes its boards" {
+  expect school().who_may(db => db.boards.put("another", pond())) == "rivera"
+  expect school().who_may(db => set_stage(edit db, :closed)) == "rivera"
+}
+
+test "a published board keeps its tasks in their squares, until it's closed and deleted" {
+  var saved = school(), shuffled = pond()
+  shuffled.plan.tasks.swap(0, 8)
+  expect saved.who_may(db => db.boards.put("pond", shuffled)) == ""
+  expect saved.who_may(db => set_stage(edit db, :draft)) == ""
+  expect saved.who_may(db => db.boards.remove("pond")) == ""
+  set_stage(edit saved, :closed)
+  expect saved.who_may(db => db.boards.remove("pond")) == "rivera"
 }
