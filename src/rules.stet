@@ -1,6 +1,10 @@
 // The tests behind `State.rules`. Each is given the data as it was before a change and as it is
 // after, and is true if the change is allowed.
+import server/private_rows { Private }
+import ../share/grid { squares }
+import ../share/progress { Progress }
 import ./state { State }
+import ./work { Work }
 
 pub fn classes_are_their_teachers(
   before: State,
@@ -41,4 +45,89 @@ pub fn published_tasks_stay_put(before: State, after: State) -> Bool {
         and now.class_id == was.class_id
         and now.plan.has_same_order(was.plan))
   })
+}
+
+// A teacher may free a student's places, but can't take one or hand work in for them.
+pub fn students_act_for_themselves(before: State, after: State, user_id: Str) -> Bool {
+  after.progress.all_changes(before.progress, ((board_id, student_id), old_row, new_row) => {
+    board = before.boards.get(board_id) else return false
+    if student_id == user_id
+        and board.stage == :open
+        and before.roster.has((board.class_id, user_id)) {
+      return true
+    }
+
+    (was, now) = (old_row else Progress {}, new_row else Progress {})
+    before.teaches(user_id, board.class_id) and squares.all(square => {
+      (was.holds(square) or not now.holds(square))
+        and (was.marks[square].is_handed_in() or not now.marks[square].is_handed_in())
+    })
+  })
+}
+
+// This is also what keeps approved squares, and so their places, through a switch.
+pub fn approvals_are_the_teachers(before: State, after: State, user_id: Str) -> Bool {
+  after.progress.all_changes(before.progress, ((board_id, _), old_row, new_row) => {
+    was = old_row else Progress {}
+    now = new_row else return not after.boards.has(board_id)
+    changed = squares.first_where(square => was.is_approved(square) != now.is_approved(square))
+      else return true
+    before.teaches_board(user_id, board_id)
+      and was.marks[changed].is_handed_in()
+      and squares.all(
+        square => square == changed or was.is_approved(square) == now.is_approved(square)
+      )
+  })
+}
+
+// Only `State.rules` may look inside everyone's work, so it passes `text_of`.
+pub fn responses_are_the_students(
+  before: State,
+  after: State,
+  user_id: Str,
+  text_of: fn(Private<Work>) -> Text,
+) -> Bool {
+  has_responses = after.progress.all_changes(
+    before.progress,
+    ((board_id, student_id), _, new_row) => {
+      now = new_row else return true
+      squares.all(square => {
+        not now.marks[square].is_handed_in()
+          or (after.work.get((board_id, student_id, square)) is some(stored)
+            and not text_of(stored).is_blank())
+      })
+    },
+  )
+
+  has_responses
+    and after.work.all_changes(before.work, ((board_id, student_id, square), old_row, new_row) => {
+      now = new_row else return not after.boards.has(board_id)
+      is_unchanged = old_row is some(was) and text_of(was) == text_of(now)
+      is_locked = before.progress_of(board_id, student_id).marks[square].is_handed_in()
+      now.owner == student_id and (is_unchanged or (student_id == user_id and not is_locked))
+    })
+}
+
+// Either a claim or a lower limit could overfill a task, so this looks at both tables.
+pub fn places_suffice(before: State, after: State) -> Bool {
+  claims_fit = after.progress.all_changes(before.progress, ((board_id, _), old_row, new_row) => {
+    (was, now) = (old_row else Progress {}, new_row else Progress {})
+    squares.all(
+      square => was.holds(square) or not now.holds(square) or fits(after, board_id, square)
+    )
+  })
+
+  claims_fit and after.boards.all_changes(before.boards, (board_id, old_board, new_board) => {
+    now = new_board else return true
+    squares.all(square => {
+      (old_board is some(was) and was.plan.tasks[square].places == now.plan.tasks[square].places)
+        or fits(after, board_id, square)
+    })
+  })
+}
+
+fn fits(saved: State, board_id: Str, square: grid.Square) -> Bool {
+  board = saved.boards.get(board_id) else return false
+  places = board.plan.tasks[square].places else return true
+  saved.places_taken(board_id, square) <= places
 }

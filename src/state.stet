@@ -1,11 +1,15 @@
 // What the server saves, and the rules that it follows. Rows are held in memory, and each change is
 // synced to a log on disk before the reply is sent.
 import server/members
+import server/private_rows { Private }
 import server/saved_state
 import server/store
+import ../share/grid { Square, square_count }
+import ../share/progress { Progress }
 import ../share/task { Plan }
 import ./roles { Role }
 import ./rules
+import ./work { Work }
 
 // A form shows the message that follows each `where`.
 pub type UserName = Text
@@ -43,6 +47,24 @@ pub BoardIndexes is store.Indexes<Text, Board> {
   fn add_keys(edit self, _id: Text, board: Board) { @class.add(board.class_id) }
 }
 
+// `place` has a key for each board and square where the student holds a place. Counting those keys
+// is the only record of how many places are taken.
+pub data ProgressIndexes { place: store.Index<(Text, Int)> }
+
+pub ProgressIndexes is store.Indexes<(Text, Text), Progress> {
+  fn add_keys(edit self, key: (Text, Text), progress: Progress) {
+    claim every place: (Text, Int) {
+      @place.has(place)
+        == ((old @place).has(place)
+          or (place.0 == key.0 and 0 <= place.1 < square_count and progress.holds(place.1)))
+    }
+
+    for square in 0..square_count {
+      if progress.holds(square) { @place.add((key.0, square)) }
+    }
+  }
+}
+
 pub type State {
   // By user id. Show these to others, and not email addresses.
   pub names: store.Table<Text, UserName> = store.Table(),
@@ -51,6 +73,13 @@ pub type State {
 
   // By class and student.
   pub roster: store.Table<(Text, Text), Enrollment, store.InMemory, RosterIndexes> = store.Table(),
+
+  // By board and student.
+  pub progress: store.Table<(Text, Text), Progress, store.InMemory, ProgressIndexes> =
+    store.Table(),
+
+  // By board, student and square. Each row's owner is its student.
+  pub work: store.Table<(Text, Text, Int), Private<Work>> = store.Table(),
 }
 
 pub State is store.Tables
@@ -60,6 +89,18 @@ pub fn State.teaches(self, user_id: Str, class_id: Str) -> Bool {
   claim result == (@classes.row(class_id) is some(class) and class.teacher_id == user_id)
 
   @classes.get(class_id)?.teacher_id == user_id
+}
+
+pub fn State.teaches_board(self, user_id: Str, board_id: Str) -> Bool {
+  @boards.get(board_id) is some(board) and @teaches(user_id, board.class_id)
+}
+
+pub fn State.progress_of(self, board_id: Str, student_id: Str) -> Progress {
+  @progress.get((board_id, student_id)) else Progress {}
+}
+
+pub fn State.places_taken(self, board_id: Str, square: Square) -> Int {
+  @progress.count_by(it => it.place, (board_id, square))
 }
 
 pub const database = saved_state.Database<State>.new()
@@ -84,7 +125,7 @@ pub State is saved_state.Stored {
   // nothing is saved. To add a rule, copy one of these, and test it in state.tests.
   fn rules(before: State, after: State, edit tx: saved_state.Tx) {
     // A new table won't compile until it's listed here. Give it a rule too.
-    State { names, classes: _, boards: _, roster: _ } = after
+    State { names, classes: _, boards: _, roster: _, progress: _, work: _ } = after
     is_teacher = tx.role >= Role.teacher.rank()
 
     only_own_name = names.all_changes(before.names, (member_id, _, _) => member_id == tx.user_id)
@@ -113,5 +154,34 @@ pub State is saved_state.Stored {
       rules.published_tasks_stay_put(before, after),
     )
     proved require kept_tasks
+
+    kept_claims = tx.keeps_rule(
+      "only a student of the class takes places and hands in, for themselves, on an open board",
+      rules.students_act_for_themselves(before, after, tx.user_id),
+    )
+    proved require kept_claims
+
+    kept_approvals = tx.keeps_rule(
+      "only the teacher gives or takes back an approval, one handed-in square at a time",
+      rules.approvals_are_the_teachers(before, after, tx.user_id),
+    )
+    proved require kept_approvals
+
+    // A proof can't see inside a private row, so this one is only checked as each change is saved.
+    tx.guard_rule(
+      "a handed-in square has its student's response, which stays as it was handed in",
+      rules.responses_are_the_students(before, after, tx.user_id, stored => {
+        stored.read(private_rows.read_as(stored.owner))?.text else ""
+      }),
+    )
+  }
+
+  // This is true of all the rows, and a new release tests it on the rows that it starts with.
+  fn invariants(before: State, after: State, edit checks: saved_state.Checks) {
+    kept_places = checks.keeps_rule(
+      "no task has more students than places",
+      rules.places_suffice(before, after),
+    )
+    proved require kept_places
   }
 }

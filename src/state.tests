@@ -1,5 +1,7 @@
 // These tests break each rule on purpose. The mutations never do, so nothing else would notice if a
 // rule were weakened or removed.
+import ../share/grid { Line }
+import ../share/progress { Mark, with_approved }
 import ../share/task { Task }
 
 // Rivera teaches science to Ann and Bo, and has one open board. Okafor is another teacher.
@@ -70,4 +72,75 @@ test "a published board keeps its tasks in their squares, until it's closed and 
   expect saved.who_may(db => db.boards.remove("pond")) == ""
   set_stage(edit saved, :closed)
   expect saved.who_may(db => db.boards.remove("pond")) == "rivera"
+}
+
+// ## Places and work
+
+fn put_on(edit saved: State, student: Str, line: Line?) {
+  saved.progress.put(("pond", student), saved.progress_of("pond", student).switched_to(line))
+}
+
+fn mark_anns(edit saved: State, square: Square, mark: Mark) {
+  saved.progress.put(("pond", "ann"), saved.progress_of("pond", "ann").marked(square, mark))
+}
+
+fn write_anns(edit saved: State, square: Square, text: work.Response, owner: Str = "ann") {
+  saved.work.put(("pond", "ann", square), Private(owner, Work { text }))
+}
+
+// Ann has the middle row and has written all of it, but has only handed in squares 3 and 4.
+fn under_way() -> State {
+  var saved = school()
+  put_on(edit saved, "ann", :middle_row)
+  for square in 3..=5 { write_anns(edit saved, square, "Frogs") }
+  for square in 3..=4 { mark_anns(edit saved, square, :waiting) }
+  saved
+}
+
+test "only a student of the class takes places and hands in, for themselves, on an open board" {
+  var saved = under_way()
+  expect saved.who_may(db => put_on(edit db, "bo", :top_row)) == "bo"
+  expect saved.who_may(db => put_on(edit db, "mal", :top_row)) == ""
+  expect saved.who_may(db => mark_anns(edit db, 5, :waiting)) == "ann"
+  expect saved.who_may(db => put_on(edit db, "ann", none)) == "rivera ann"
+  set_stage(edit saved, each(:draft, :closed))
+  expect saved.who_may(db => put_on(edit db, "bo", :top_row)) == ""
+}
+
+test "only the teacher gives or takes back an approval, one handed-in square at a time" {
+  var saved = under_way()
+  expect saved.who_may(db => mark_anns(edit db, 3, :approved)) == "rivera"
+  expect saved.who_may(db => mark_anns(edit db, 5, :approved)) == ""
+  expect saved.who_may(db => db.progress.put(("pond", "ann"), with_approved(:middle_row, [3, 4])))
+    == ""
+
+  mark_anns(edit saved, 3, :approved)
+  expect saved.who_may(db => mark_anns(edit db, 3, :waiting)) == "rivera"
+  expect saved.who_may(db => db.progress.put(("pond", "ann"), Progress { line: :top_row })) == ""
+  expect saved.who_may(db => db.progress.remove(("pond", "ann"))) == ""
+}
+
+test "a handed-in square has its student's response, which stays as it was handed in" {
+  var saved = under_way()
+  expect saved.who_may(db => write_anns(edit db, 5, "Newts")) == "ann"
+  expect saved.who_may(db => write_anns(edit db, 5, "Newts", owner: "bo")) == ""
+  expect saved.who_may(db => write_anns(edit db, 4, "Newts")) == ""
+  expect saved.who_may(db => db.work.remove(("pond", "ann", 4))) == ""
+  write_anns(edit saved, 5, " ")
+  expect saved.who_may(db => mark_anns(edit db, 5, :waiting)) == ""
+}
+
+test "no task has more students than places" {
+  var saved = under_way(), limited = pond()
+  expect saved.who_may(db => put_on(edit db, "bo", :middle_column)) == ""
+
+  // Ann's approved square keeps its place after she has moved on.
+  mark_anns(edit saved, 4, :approved)
+  put_on(edit saved, "ann", :top_row)
+  expect saved.who_may(db => put_on(edit db, "bo", :middle_column)) == ""
+
+  limited.plan.tasks[0].places = 1
+  expect saved.who_may(db => db.boards.put("pond", limited)) == "rivera"
+  put_on(edit saved, "bo", :left_column)
+  expect saved.who_may(db => db.boards.put("pond", limited)) == ""
 }

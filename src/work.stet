@@ -1,0 +1,16 @@
+// What a student has written for one square, and what their teacher has said about it.
+
+pub type Response = Text where it.char_count() <= 10_000, "Keep your response to 10,000 characters."
+pub type Comment = Text where it.char_count() <= 1_000, "Keep your comment to 1,000 characters."
+
+// A square is `reopened` when the teacher takes their approval back.
+pub type Verdict = approved | sent_back | reopened
+
+// A review keeps the response that it was about, since the student may rewrite that.
+pub data Review { verdict: Verdict, comment: Comment, response: Response, at: Moment }
+
+pub data Work {
+  text: Response = "",        // The teacher only sees this while the square is waiting or approved.
+  handed_in: Moment? = none,  // the latest time
+  reviews: List<Review> = [],
+}
