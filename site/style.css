@@ -10,3 +10,7 @@
 .sign-in-again > .row { order: -1 }
 .sign-in-again::backdrop { background: var(--background) }
 fieldset[name=code] { display: contents }
+
+.back { display: inline-flex; align-items: center; gap: .35rem; width: fit-content; color: var(--muted-foreground); text-decoration: none }
+.back:hover { color: var(--foreground) }
+.class-code { font: 700 2.2rem/1.2 ui-monospace, monospace; letter-spacing: .06em; color: var(--primary-text) }

@@ -2,6 +2,7 @@
 // test the user themselves.
 import calls
 import server/backend { User }
+import ./join_code
 import ./roles { Role }
 import ./state { Class, State }
 
@@ -15,4 +16,21 @@ pub fn check_may_teach(user: User) {
 pub fn taught_classes(db: State, user: User) -> List<(Text, Class)> {
   if not may_teach(user) { return [] }
   db.classes.all_with_key(it => it.teacher, user.id).to_list()
+}
+
+pub fn taught_class(db: State, user: User, id: Str) -> Class {
+  if may_teach(user) and db.classes.get(id) is some(class) and class.teacher_id == user.id {
+    return class
+  }
+
+  fail calls.not_found("That isn't one of your classes.")
+}
+
+// Whoever has a class's code may join it. This returns its id.
+pub fn class_to_join(db: State, user: User, typed_code: Str) -> Text {
+  (id, _) = db.classes.find(it => it.code, join_code.tidy(typed_code))
+    else fail calls.invalid("No class has that code. Check it with your teacher.", field: "code")
+
+  if db.teaches(user.id, id) { fail calls.invalid("That's your own class.", field: "code") }
+  id
 }

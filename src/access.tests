@@ -4,6 +4,7 @@ import server/two_worlds
 import ./account { joined, signed_in }
 import ./main { play }
 import ./people { invited }
+import ./classes
 
 // This fails if a user can see or change what's another's, or use what's only for staff. It finds
 // each export by itself, so keep it when you replace the example. If the app is meant to share
@@ -13,6 +14,19 @@ test "each route keeps users apart" with scenarios {
   access_test.run(play, set_up_users, [
     :shared("/_calls/account/join"),
     :shared("/_calls/reset/*"),
+    :untested("/_calls/classes/*"),  // The next test has these.
+  ])
+}
+
+// Teachers are staff to the test above, which lets them see anything. Here each customer is a
+// classroom, so teachers are kept apart too.
+test "each route keeps classrooms apart" with scenarios {
+  set_time_limit(5m)
+  access_test.run(play, set_up_classroom, [
+    :shared("/_calls/account/join"),
+    :shared("/_calls/reset/*"),
+    :shared_input("POST /_calls/classes/join", "code"),  // A class's code works for whoever has it.
+    :untested("/_calls/people/*"),                       // The test above has these.
   ])
 }
 
@@ -51,5 +65,20 @@ fn set_up_users(name: Str) -> Customer {
     staff_only: ["/_calls/people/*", "/_calls/classes/start"],
     refused: [(signed_out, "/_calls/account/my_name"), (clerk, only_for_admins)],
     leavers: [(leaver, admin.new_call(Server.people.set_disabled(leaver_id, true)))],
+  }
+}
+
+fn set_up_classroom(name: Str) -> Customer {
+  ((teacher, _), (leaver, leaver_id)) =
+    (invited("teacher-{name}", :teacher), invited("left-{name}"))
+  student = joined(name)
+  teacher.send(Server.classes.delete(teacher.send(Server.classes.start("Old class of {name}"))))
+  class_id = teacher.send(Server.classes.start("Class of {name}"))
+  code = teacher.send(Server.classes.details(class_id)).code
+  for person in [copy student, copy leaver] { person.send(Server.classes.join(code)) }
+
+  Customer {
+    leavers: [(leaver, teacher.new_call(Server.classes.remove_student(class_id, leaver_id)))],
+    people: [teacher, student],
   }
 }

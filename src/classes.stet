@@ -1,12 +1,29 @@
-// A teacher's classes.
+// Classes, and who is in them.
+import calls { Edit }
 import server/backend { After, Tx, User }
 import ./access
+import ./account
 import ./join_code
-import ./state { Class, State }
+import ./state { Class, Enrollment, State }
 
 pub type ClassName = state.ClassName
+pub type TypedCode = Text where it.size <= 40, "That's too long to be a class code."
 
 pub data ClassSummary { key id: Text, name: ClassName, code: Text }
+pub data Student { key id: Text, name: Text }
+pub data ClassDetails { name: ClassName, code: Text, students: List<Student> }
+
+export query details(user: User, db: State, id: Text) -> ClassDetails {
+  class = access.taught_class(db, user, id)
+  ClassDetails { name: class.name, code: class.code, students: students_in(db, id) }
+}
+
+pub fn students_in(db: State, class_id: Str) -> List<Student> {
+  db.roster.all()
+    .under(class_id)
+    .keys()
+    .map(((_, id)) => Student { id, name: account.name_of(db, id) })
+}
 
 export query taught(user: User, db: State) -> List<ClassSummary> {
   access.taught_classes(db, user)
@@ -26,5 +43,50 @@ NewClass is backend.Change {
     id = tx.new_id()
     db.classes.insert(id, Class { name: @name, teacher_id: user.id, code: @code })
     id
+  }
+}
+
+export mutation change_code(_user: User, id: Text) -> After<NewCode, ()> {
+  After(NewCode { class_id: id, code: join_code.random() })
+}
+
+data NewCode { class_id: Text, code: Text }
+
+NewCode is backend.Change {
+  fn save(self, user: User, edit db: State, edit _tx: Tx) {
+    class = access.taught_class(db, user, @class_id)
+    db.classes.put(@class_id, Class { ..class, code: @code })
+  }
+}
+
+export mutation rename(user: User, edit db: State, id: Text, change: Edit<ClassName>) -> ClassName {
+  class = access.taught_class(db, user, id)
+  name = change.over(class.name)
+  db.classes.put(id, Class { ..class, name })
+  name
+}
+
+export mutation delete(user: User, edit db: State, id: Text) {
+  _ = access.taught_class(db, user, id)
+  if db.boards.count_by(it => it.class, id) > 0 {
+    fail calls.invalid("This class still has boards. Delete those first.")
+  }
+
+  _ = db.roster.remove_range(:under(id))
+  db.classes.remove(id)
+}
+
+export mutation join(user: User, edit db: State, edit tx: Tx, code: TypedCode) {
+  key = (access.class_to_join(db, user, code), user.id)
+  if not db.roster.has(key) { db.roster.insert(key, Enrollment { joined: tx.now }) }
+}
+
+// This frees the student's unfinished squares. Their work stays, in case they join again.
+export mutation remove_student(user: User, edit db: State, id: Text, student_id: Text) {
+  _ = access.taught_class(db, user, id)
+  db.roster.remove((id, student_id))
+  for board_id in db.boards.all_with_key(it => it.class, id).keys() {
+    progress = db.progress.get((board_id, student_id)) else continue
+    db.progress.put((board_id, student_id), progress.switched_to(progress.finished_line()))
   }
 }

@@ -1,6 +1,8 @@
 // The first screen.
 import icons { Icon }
+import router
 import widgets/dialog
+import widgets/toasts
 import ../../src/account
 import ../../src/classes
 import ./layout { Field, Shell }
@@ -17,7 +19,10 @@ view HomeScreen() at "/" in Shell {
         <button on.click={@is_starting = true}><Icon name={icons.plus}/>"New class"</button>
       }
     </header>
-    for class in @taught { <section><h2>{class.name}</h2></section> }
+    for class in @taught {
+      <section><h2><a href="/classes/{class.id}">{class.name}</a></h2></section>
+    }
+    <JoinForm/>
     if @is_starting { <NewClassDialog on.close={@is_starting = false}/> }
   </main>
 }
@@ -26,8 +31,8 @@ view NewClassDialog(on.close) {
   <dialog.Dialog aria-label="Start a class" on.close={on.close()}>
     <form
       on.submit={
-        _ = await Server.classes.start(form)
-        on.close()
+        id = await Server.classes.start(form)
+        router.push("/classes/{id}")
       }
     >
       <h2>"Start a class"</h2>
@@ -38,4 +43,26 @@ view NewClassDialog(on.close) {
       </footer>
     </form>
   </dialog.Dialog>
+}
+
+view JoinForm() {
+  <form
+    class="join"
+    key={1}
+    on.submit={
+      await Server.classes.join(form)
+      form.reset()
+      toasts.show("You're in the class.", kind: :success)
+    }
+  >
+    <Field
+      label="Class code"
+      name="code"
+      placeholder="ABCD-2345"
+      required
+      autocomplete="off"
+      autocapitalize="characters"
+    />
+    <button>"Join the class"</button>
+  </form>
 }
