@@ -4,7 +4,7 @@ import calls
 import server/backend { User }
 import ./join_code
 import ./roles { Role }
-import ./state { Class, State }
+import ./state { Board, Class, State }
 
 pub fn may_teach(user: User) -> Bool { user.role >= Role.teacher.rank() }
 
@@ -33,4 +33,12 @@ pub fn class_to_join(db: State, user: User, typed_code: Str) -> Text {
 
   if db.teaches(user.id, id) { fail calls.invalid("That's your own class.", field: "code") }
   id
+}
+
+pub fn taught_board(db: State, user: User, id: Str) -> Board {
+  if may_teach(user) and db.boards.get(id) is some(board) and db.teaches(user.id, board.class_id) {
+    return board
+  }
+
+  fail calls.not_found("That isn't one of your boards.")
 }

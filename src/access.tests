@@ -5,6 +5,7 @@ import ./account { joined, signed_in }
 import ./main { play }
 import ./people { invited }
 import ./classes
+import ./boards
 
 // This fails if a user can see or change what's another's, or use what's only for staff. It finds
 // each export by itself, so keep it when you replace the example. If the app is meant to share
@@ -14,7 +15,9 @@ test "each route keeps users apart" with scenarios {
   access_test.run(play, set_up_users, [
     :shared("/_calls/account/join"),
     :shared("/_calls/reset/*"),
-    :untested("/_calls/classes/*"),  // The next test has these.
+    // The next test has these.
+    :untested("/_calls/boards/*"),
+    :untested("/_calls/classes/*"),
   ])
 }
 
@@ -77,6 +80,9 @@ fn set_up_classroom(name: Str) -> Customer {
   code = teacher.send(Server.classes.details(class_id)).code
   for person in [copy student, copy leaver] { person.send(Server.classes.join(code)) }
 
+  board_id = teacher.send(Server.boards.create(class_id, "Board of {name}", :example))
+  teacher.send(Server.boards.open(board_id))
+  _ = teacher.send(Server.boards.copy_to(board_id, class_id))
   Customer {
     leavers: [(leaver, teacher.new_call(Server.classes.remove_student(class_id, leaver_id)))],
     people: [teacher, student],

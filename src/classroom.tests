@@ -1,7 +1,9 @@
 // What the scenes share.
-import calls { ExportCall }
+import calls { Edit, ExportCall }
 import server/scenarios { TestClient }
+import ../share/task { Plan }
 import ./account { joined }
+import ./boards
 import ./classes
 import ./people { invited }
 
@@ -23,6 +25,32 @@ pub fn Classroom.student(self, name: Str) -> TestClient {
 pub fn Classroom.id_of(self, name: Str) -> Text {
   students = @teacher.send(Server.classes.details(@id)).students
   students.first_where(student => student.name == name)?.id else panic("they aren't in the class")
+}
+
+// Publishes the example board, and returns its id. These are its minutes, and any limits:
+//
+//     30 Food web poster         45 Bottle terrarium (3)   20 Diary of a worm
+//     25 Wolves of Yellowstone   40 Pond water lab (2)     35 Two-minute talk (4)
+//     30 Backyard census         15 Energy pyramid         25 Letter to the mayor
+pub fn Classroom.board(self) -> Text {
+  board_id = @draft()
+  @teacher.send(Server.boards.open(board_id))
+  board_id
+}
+
+pub fn Classroom.draft(self) -> Text {
+  @teacher.send(Server.boards.create(@id, "Ecosystems", :example))
+}
+
+pub fn Classroom.overview(self, board_id: Str) -> boards.Overview {
+  @teacher.send(Server.boards.overview(board_id))
+}
+
+pub fn Classroom.change(self, board_id: Str, make_edit: fn(edit Plan)) {
+  saved = @overview(board_id).plan
+  var edited = copy saved
+  make_edit(edit edited)
+  _ = @teacher.send(Server.boards.update(board_id, Edit.of(saved, edited)))
 }
 
 // Returns what the person is told when this call is refused, or "accepted".

@@ -5,6 +5,7 @@ import server/private_rows { Private }
 import server/saved_state
 import server/store
 import ../share/grid { Square, square_count }
+import ../share/outlook { Taken }
 import ../share/progress { Progress }
 import ../share/task { Plan }
 import ./roles { Role }
@@ -101,6 +102,16 @@ pub fn State.progress_of(self, board_id: Str, student_id: Str) -> Progress {
 
 pub fn State.places_taken(self, board_id: Str, square: Square) -> Int {
   @progress.count_by(it => it.place, (board_id, square))
+}
+
+pub fn State.taken(self, board_id: Str) -> Taken {
+  var taken = [0; square_count]
+  for square in 0..square_count { taken[square] = @places_taken(board_id, square) }
+  taken
+}
+
+pub fn State.class_name(self, class_id: Str) -> Text {
+  @classes.get(class_id)?.name else panic("a class isn't deleted while it has boards")
 }
 
 pub const database = saved_state.Database<State>.new()

@@ -1,0 +1,131 @@
+// Making boards, publishing them and closing them.
+import calls { Edit, Seen }
+import server/backend { Tx, User }
+import ../share/grid { square_count }
+import ../share/outlook { Taken }
+import ../share/task { BoardTitle, Plan }
+import ./access
+import ./example_board
+import ./state { Board, State }
+
+pub type Stage = state.Stage
+
+// A board as its teacher sees it.
+pub data Overview {
+  id: Text,
+  class_name: Text,
+  class_size: Int,
+  plan: Plan,
+  stage: Stage,
+  taken: Taken,
+}
+
+export query overview(user: User, db: State, id: Text) -> Overview {
+  board = access.taught_board(db, user, id)
+  Overview {
+    id,
+    class_name: db.class_name(board.class_id),
+    class_size: db.roster.count_under(board.class_id),
+    plan: board.plan,
+    stage: board.stage,
+    taken: db.taken(id),
+  }
+}
+
+pub type Template = blank | example
+
+export mutation create(
+  user: User,
+  edit db: State,
+  edit tx: Tx,
+  class_id: Text,
+  title: BoardTitle,
+  template: Template,
+) -> Text {
+  _ = access.taught_class(db, user, class_id)
+  plan = match template {
+    :blank => Plan.blank(title)
+    :example => example_board.plan(title)
+  }
+
+  id = tx.new_id()
+  db.boards.insert(id, Board { class_id, plan })
+  id
+}
+
+// The copy is a draft, with places of its own and no due date.
+export mutation copy_to(user: User, edit db: State, edit tx: Tx, id: Text, class_id: Text) -> Text {
+  original = access.taught_board(db, user, id)
+  _ = access.taught_class(db, user, class_id)
+  copy_id = tx.new_id()
+  db.boards.insert(copy_id, Board { class_id, plan: Plan { ..original.plan, due: none } })
+  copy_id
+}
+
+export mutation update(user: User, edit db: State, id: Text, change: Edit<Plan>) -> Plan {
+  board = access.taught_board(db, user, id)
+  plan = change.over(board.plan)
+  if not plan.has_same_order(board.plan) {
+    fail calls.invalid("Tasks can't change squares in an edit.")
+  }
+
+  if board.stage != :draft and not plan.is_filled() {
+    fail calls.invalid("Every task on a published board needs a name.")
+  }
+
+  check_limits(db, id, plan)
+  db.boards.put(id, Board { ..board, plan })
+  plan
+}
+
+// A new limit mustn't take a place from a student who has one.
+fn check_limits(db: State, board_id: Str, plan: Plan) {
+  for square in 0..square_count {
+    (limited, taken) = (plan.tasks[square], db.places_taken(board_id, square))
+    if not limited.has_room_for(taken) {
+      fail calls.invalid(
+        "{taken} students already have a place on “{limited.title}”, so it needs at least {taken}."
+      )
+    }
+  }
+}
+
+// Puts a task just before another, or last.
+export mutation move_task(user: User, edit db: State, id: Text, task_id: Int, before: Int?) {
+  board = access.taught_board(db, user, id)
+  if board.stage != :draft {
+    fail calls.invalid("Tasks can't move once a board is published.")
+  }
+
+  var tasks: List<task.Task> = board.plan.tasks
+  from = tasks.find_where(it => it.id == task_id) else fail calls.not_found("There's no such task.")
+  moved = tasks.remove(from)
+  tasks.insert(tasks.find_where(it => it.id == before) else tasks.size, moved)
+  db.boards.put(id, Board { ..board, plan: Plan { ..board.plan, tasks } })
+}
+
+// Publishes a draft, or reopens a board that was closed.
+export mutation open(user: User, edit db: State, id: Text) {
+  board = access.taught_board(db, user, id)
+  if not board.plan.is_filled() {
+    fail calls.invalid("Name all nine tasks before you publish the board.")
+  }
+
+  db.boards.put(id, Board { ..board, stage: :open })
+}
+
+export mutation close(user: User, edit db: State, id: Text) {
+  board = access.taught_board(db, user, id)
+  if board.stage == :draft { fail calls.invalid("This board hasn't been published yet.") }
+  db.boards.put(id, Board { ..board, stage: :closed })
+}
+
+// A teacher who thinks that they're deleting a draft mustn't delete their students' work.
+export mutation delete(user: User, edit db: State, id: Text, seen: Seen<Stage>) {
+  board = access.taught_board(db, user, id)
+  if board.stage == :open { fail calls.invalid("Close this board before you delete it.") }
+  seen.check_unchanged(board.stage)
+  _ = db.work.remove_range(:under(id))
+  _ = db.progress.remove_range(:under(id))
+  db.boards.remove(id)
+}
