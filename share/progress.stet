@@ -1,5 +1,6 @@
 // How far one student has got on one board. The places that they hold aren't saved anywhere else,
 // but follow from this, so nobody can be left with part of a line.
+import json { Json }
 import ./grid { Line, Square, square_count }
 
 // A square is `waiting` from when it's handed in until the teacher has decided.
@@ -9,6 +10,9 @@ pub fn Mark.is_handed_in(self) -> Bool { self is :waiting | :approved }
 
 pub data Progress { line: Line? = none, marks: [Mark; square_count] = [Mark.to_do; square_count] }
   where waits_only_on_line(line, marks)
+
+// A student and their teacher are sent the whole row.
+pub Progress is Json
 
 // Work only waits where its student holds a place, so an approval never needs a new one.
 fn waits_only_on_line(line: Line?, marks: [Mark; square_count]) -> Bool {
@@ -66,6 +70,13 @@ pub fn Progress.switched_to(self, line: Line?) -> Progress {
   }
 
   Progress { line, marks }
+}
+
+// Frees every unfinished square, for a student who leaves the class.
+pub fn Progress.leaving(self) -> Progress {
+  claim every square: Square { result.holds(square) == @is_approved(square) }
+
+  @switched_to(@finished_line())
 }
 
 pub fn Progress.marked(self, square: Square, mark: Mark) -> Progress {

@@ -42,3 +42,20 @@ pub fn taught_board(db: State, user: User, id: Str) -> Board {
 
   fail calls.not_found("That isn't one of your boards.")
 }
+
+// A student gets the same answer for a draft as for a board that doesn't exist.
+pub fn assigned_board(db: State, user: User, id: Str) -> Board {
+  if db.boards.get(id) is some(board)
+      and board.stage != :draft
+      and db.roster.has((board.class_id, user.id)) {
+    return board
+  }
+
+  fail calls.not_found("That board isn't in any of your classes.")
+}
+
+pub fn board_to_work_on(db: State, user: User, id: Str) -> Board {
+  board = assigned_board(db, user, id)
+  if board.stage == :closed { fail calls.forbidden("Your teacher has closed this board.") }
+  board
+}

@@ -2,6 +2,7 @@ import server/access_test { Customer }
 import server/scenarios { anonymous }
 import server/two_worlds
 import ./account { joined, signed_in }
+import ./classroom { choose }
 import ./main { play }
 import ./people { invited }
 import ./classes
@@ -18,6 +19,7 @@ test "each route keeps users apart" with scenarios {
     // The next test has these.
     :untested("/_calls/boards/*"),
     :untested("/_calls/classes/*"),
+    :untested("/_calls/homework/*"),
   ])
 }
 
@@ -83,6 +85,7 @@ fn set_up_classroom(name: Str) -> Customer {
   board_id = teacher.send(Server.boards.create(class_id, "Board of {name}", :example))
   teacher.send(Server.boards.open(board_id))
   _ = teacher.send(Server.boards.copy_to(board_id, class_id))
+  choose(student, board_id, :top_row)
   Customer {
     leavers: [(leaver, teacher.new_call(Server.classes.remove_student(class_id, leaver_id)))],
     people: [teacher, student],

@@ -48,18 +48,21 @@ export mutation create(
     :example => example_board.plan(title)
   }
 
-  id = tx.new_id()
-  db.boards.insert(id, Board { class_id, plan })
-  id
+  add_draft(edit db, edit tx, class_id, plan)
 }
 
 // The copy is a draft, with places of its own and no due date.
 export mutation copy_to(user: User, edit db: State, edit tx: Tx, id: Text, class_id: Text) -> Text {
   original = access.taught_board(db, user, id)
   _ = access.taught_class(db, user, class_id)
-  copy_id = tx.new_id()
-  db.boards.insert(copy_id, Board { class_id, plan: Plan { ..original.plan, due: none } })
-  copy_id
+  add_draft(edit db, edit tx, class_id, Plan { ..original.plan, due: none })
+}
+
+fn add_draft(edit db: State, edit tx: Tx, class_id: Str, plan: Plan) -> Text {
+  id = tx.new_id()
+  if db.boards.has(id) { panic("a new id isn't in use") }
+  save(edit db, id, Board { class_id, plan })
+  id
 }
 
 export mutation update(user: User, edit db: State, id: Text, change: Edit<Plan>) -> Plan {
@@ -73,21 +76,22 @@ export mutation update(user: User, edit db: State, id: Text, change: Edit<Plan>)
     fail calls.invalid("Every task on a published board needs a name.")
   }
 
-  check_limits(db, id, plan)
-  db.boards.put(id, Board { ..board, plan })
+  save(edit db, id, Board { ..board, plan })
   plan
 }
 
-// A new limit mustn't take a place from a student who has one.
-fn check_limits(db: State, board_id: Str, plan: Plan) {
+// Saves a board's tasks, unless a limit would take a place from a student who has one.
+fn save(edit db: State, id: Str, board: Board) {
   for square in 0..square_count {
-    (limited, taken) = (plan.tasks[square], db.places_taken(board_id, square))
+    (limited, taken) = (board.plan.tasks[square], db.places_taken(id, square))
     if not limited.has_room_for(taken) {
       fail calls.invalid(
         "{taken} students already have a place on “{limited.title}”, so it needs at least {taken}."
       )
     }
   }
+
+  db.boards.put(id, board)
 }
 
 // Puts a task just before another, or last.
@@ -101,7 +105,7 @@ export mutation move_task(user: User, edit db: State, id: Text, task_id: Int, be
   from = tasks.find_where(it => it.id == task_id) else fail calls.not_found("There's no such task.")
   moved = tasks.remove(from)
   tasks.insert(tasks.find_where(it => it.id == before) else tasks.size, moved)
-  db.boards.put(id, Board { ..board, plan: Plan { ..board.plan, tasks } })
+  save(edit db, id, Board { ..board, plan: Plan { ..board.plan, tasks } })
 }
 
 // Publishes a draft, or reopens a board that was closed.

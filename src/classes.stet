@@ -87,6 +87,6 @@ export mutation remove_student(user: User, edit db: State, id: Text, student_id:
   db.roster.remove((id, student_id))
   for board_id in db.boards.all_with_key(it => it.class, id).keys() {
     progress = db.progress.get((board_id, student_id)) else continue
-    db.progress.put((board_id, student_id), progress.switched_to(progress.finished_line()))
+    db.progress.put((board_id, student_id), progress.leaving())
   }
 }

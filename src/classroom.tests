@@ -1,10 +1,13 @@
 // What the scenes share.
-import calls { Edit, ExportCall }
+import calls { Edit, ExportCall, Seen }
 import server/scenarios { TestClient }
+import ../share/grid { Line }
+import ../share/progress { Progress }
 import ../share/task { Plan }
 import ./account { joined }
 import ./boards
 import ./classes
+import ./homework
 import ./people { invited }
 
 pub data Classroom { teacher: TestClient, id: Text, code: Text }
@@ -51,6 +54,19 @@ pub fn Classroom.change(self, board_id: Str, make_edit: fn(edit Plan)) {
   var edited = copy saved
   make_edit(edit edited)
   _ = @teacher.send(Server.boards.update(board_id, Edit.of(saved, edited)))
+}
+
+pub fn progress_of(student: TestClient, board_id: Str) -> Progress {
+  student.send(Server.homework.get(board_id)).progress
+}
+
+// The call that an up-to-date screen would make.
+pub fn claiming(student: TestClient, board_id: Str, line: Line) -> ExportCall<()> {
+  Server.homework.claim_line(board_id, line, Seen.of(progress_of(student, board_id)))
+}
+
+pub fn choose(student: TestClient, board_id: Str, line: Line) {
+  student.send(claiming(student, board_id, line))
 }
 
 // Returns what the person is told when this call is refused, or "accepted".
