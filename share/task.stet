@@ -51,8 +51,6 @@ pub fn Plan.has_same_order(self, other: Plan) -> Bool {
   grid.squares.all(square => @tasks[square].id == other.tasks[square].id)
 }
 
-pub fn Plan.is_late(self, at: Moment) -> Bool { @due is some(due) and at > due }
-
 pub fn Task.has_room_for(self, students: Int) -> Bool {
   claim result == (@places is none or (@places is some(limit) and students <= limit))
 

@@ -2,9 +2,12 @@
 // test the user themselves.
 import calls
 import server/backend { User }
+import server/private_rows
+import ../share/grid { Square }
 import ./join_code
 import ./roles { Role }
 import ./state { Board, Class, State }
+import ./work { Work }
 
 pub fn may_teach(user: User) -> Bool { user.role >= Role.teacher.rank() }
 
@@ -58,4 +61,14 @@ pub fn board_to_work_on(db: State, user: User, id: Str) -> Board {
   board = assigned_board(db, user, id)
   if board.stage == :closed { fail calls.forbidden("Your teacher has closed this board.") }
   board
+}
+
+// ## Written work
+// These are the only ways for a query or a mutation to look inside it, as main.stet claims.
+
+pub fn own_work(db: State, user: User, board_id: Str, square: Square) -> Work {
+  claim before private_rows.read_as(owner) { owner == user.id }
+
+  stored = db.work.get((board_id, user.id, square)) else return Work {}
+  stored.read(private_rows.read_as(user.id)) else panic("work is saved under its owner")
 }

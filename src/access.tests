@@ -2,7 +2,7 @@ import server/access_test { Customer }
 import server/scenarios { anonymous }
 import server/two_worlds
 import ./account { joined, signed_in }
-import ./classroom { choose }
+import ./classroom { choose, submit }
 import ./main { play }
 import ./people { invited }
 import ./classes
@@ -20,6 +20,7 @@ test "each route keeps users apart" with scenarios {
     :untested("/_calls/boards/*"),
     :untested("/_calls/classes/*"),
     :untested("/_calls/homework/*"),
+    :untested("/_calls/responses/*"),
   ])
 }
 
@@ -86,6 +87,7 @@ fn set_up_classroom(name: Str) -> Customer {
   teacher.send(Server.boards.open(board_id))
   _ = teacher.send(Server.boards.copy_to(board_id, class_id))
   choose(student, board_id, :top_row)
+  submit(student, board_id, 1, "Essay by {name}")
   Customer {
     leavers: [(leaver, teacher.new_call(Server.classes.remove_student(class_id, leaver_id)))],
     people: [teacher, student],

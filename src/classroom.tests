@@ -1,7 +1,7 @@
 // What the scenes share.
 import calls { Edit, ExportCall, Seen }
 import server/scenarios { TestClient }
-import ../share/grid { Line }
+import ../share/grid { Line, Square }
 import ../share/progress { Progress }
 import ../share/task { Plan }
 import ./account { joined }
@@ -9,6 +9,8 @@ import ./boards
 import ./classes
 import ./homework
 import ./people { invited }
+import ./responses
+import ./work
 
 pub data Classroom { teacher: TestClient, id: Text, code: Text }
 
@@ -67,6 +69,20 @@ pub fn claiming(student: TestClient, board_id: Str, line: Line) -> ExportCall<()
 
 pub fn choose(student: TestClient, board_id: Str, line: Line) {
   student.send(claiming(student, board_id, line))
+}
+
+pub fn handing_in(
+  student: TestClient,
+  board_id: Str,
+  square: Square,
+  text: Str = "Frogs eat flies.",
+) -> ExportCall<work.Response> {
+  saved = student.send(Server.responses.get(board_id, square)).text
+  Server.responses.hand_in(board_id, square, Edit.of(saved, text))
+}
+
+pub fn submit(student: TestClient, board_id: Str, square: Square, text: Str = "Frogs eat flies.") {
+  _ = student.send(handing_in(student, board_id, square, text))
 }
 
 // Returns what the person is told when this call is refused, or "accepted".

@@ -12,5 +12,20 @@ pub data Review { verdict: Verdict, comment: Comment, response: Response, at: Mo
 pub data Work {
   text: Response = "",        // The teacher only sees this while the square is waiting or approved.
   handed_in: Moment? = none,  // the latest time
+  first_try: Moment? = none,  // when the first response that the teacher got to was handed in
   reviews: List<Review> = [],
+}
+
+pub fn Work.handing_in(self, text: Response, now: Moment) -> Work {
+  Work {
+    ..self,
+    text,
+    handed_in: now,
+    first_try: if @reviews.is_empty() { now } else { @first_try },
+  }
+}
+
+// A rewrite that the teacher asked for doesn't make a square late.
+pub fn Work.is_late(self, due: Moment?) -> Bool {
+  due is some(deadline) and @first_try is some(at) and at > deadline
 }
