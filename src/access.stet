@@ -4,6 +4,7 @@ import calls
 import server/backend { User }
 import server/private_rows
 import ../share/grid { Square }
+import ../share/progress { Progress }
 import ./join_code
 import ./roles { Role }
 import ./state { Board, Class, State }
@@ -46,6 +47,15 @@ pub fn taught_board(db: State, user: User, id: Str) -> Board {
   fail calls.not_found("That isn't one of your boards.")
 }
 
+pub fn taught_progress(db: State, user: User, board_id: Str, student_id: Str) -> Progress {
+  board = taught_board(db, user, board_id)
+  if not db.roster.has((board.class_id, student_id)) {
+    fail calls.not_found("That student isn't in this class.")
+  }
+
+  db.progress_of(board_id, student_id)
+}
+
 // A student gets the same answer for a draft as for a board that doesn't exist.
 pub fn assigned_board(db: State, user: User, id: Str) -> Board {
   if db.boards.get(id) is some(board)
@@ -71,4 +81,13 @@ pub fn own_work(db: State, user: User, board_id: Str, square: Square) -> Work {
 
   stored = db.work.get((board_id, user.id, square)) else return Work {}
   stored.read(private_rows.read_as(user.id)) else panic("work is saved under its owner")
+}
+
+// This includes writing that isn't handed in, which reviews.stet leaves out of what it shows.
+pub fn taught_work(db: State, user: User, board_id: Str, student_id: Str, square: Square) -> Work {
+  claim if succeeds { db.teaches_board(user.id, board_id) }
+
+  _ = taught_board(db, user, board_id)
+  stored = db.work.get((board_id, student_id, square)) else return Work {}
+  stored.read(private_rows.read_as(student_id)) else panic("work is saved under its owner")
 }

@@ -1,12 +1,15 @@
+import calls { Edit, Seen }
 import server/access_test { Customer }
 import server/scenarios { anonymous }
 import server/two_worlds
 import ./account { joined, signed_in }
-import ./classroom { choose, submit }
+import ./classroom { Classroom, choose, handing_in, submit }
 import ./main { play }
 import ./people { invited }
 import ./classes
 import ./boards
+import ./responses
+import ./reviews
 
 // This fails if a user can see or change what's another's, or use what's only for staff. It finds
 // each export by itself, so keep it when you replace the example. If the app is meant to share
@@ -21,6 +24,7 @@ test "each route keeps users apart" with scenarios {
     :untested("/_calls/classes/*"),
     :untested("/_calls/homework/*"),
     :untested("/_calls/responses/*"),
+    :untested("/_calls/reviews/*"),
   ])
 }
 
@@ -49,6 +53,36 @@ test "only teachers can tell what someone's email address is" with scenarios {
       () => admin.post_call(Server.people.invite("Ann", "ann@example.com", :student)),
       () => admin.post_call(Server.people.invite("Ann", "amy@example.com", :student)),
     )
+  })
+}
+
+test "nobody else can tell what a student has written but not handed in" with scenarios {
+  set_time_limit(5m)
+  two_worlds.run(play, worlds => {
+    room = Classroom()
+    (id, ann) = (room.board(), room.student("Ann"))
+    choose(ann, id, :top_row)
+    submit(ann, id, 0, "Frogs")
+    room.review(id, "Ann", 0, :sent_back, "Say more.")
+    _ = worlds.secretly_either(
+      owner: ann,
+      outsiders: [copy room.teacher, room.student("Bo")],
+      () => ann.post_call(Server.responses.save(id, 0, Edit.of("Frogs", "Newts"))),
+      () => ann.post_call(Server.responses.save(id, 0, Edit.of("Frogs", "Toads"))),
+    )
+
+    _ = room.submission(id, "Ann", 0)
+  })
+}
+
+test "only their own teacher can tell that a student has handed something in" with scenarios {
+  set_time_limit(5m)
+  two_worlds.run(play, worlds => {
+    room = Classroom()
+    (id, ann, bo) = (room.board(), room.student("Ann"), room.student("Bo"))
+    for student in [copy ann, copy bo] { choose(student, id, :top_row) }
+    call = handing_in(ann, id, 0)
+    _ = worlds.secretly(owner: ann, outsiders: [bo, signed_in("admin")], () => ann.post_call(call))
   })
 }
 
@@ -87,7 +121,11 @@ fn set_up_classroom(name: Str) -> Customer {
   teacher.send(Server.boards.open(board_id))
   _ = teacher.send(Server.boards.copy_to(board_id, class_id))
   choose(student, board_id, :top_row)
-  submit(student, board_id, 1, "Essay by {name}")
+  _ = student.send(Server.responses.save(board_id, 0, Edit.of("", "Notes by {name}")))
+  for square in 0..3 { submit(student, board_id, square, "Essay by {name}") }
+  student.send(Server.responses.take_back(board_id, 0))
+  seen = Seen.of(teacher.send(Server.reviews.waiting(board_id))[0].submission)
+  teacher.send(Server.reviews.decide(board_id, seen, :approved, "Good, {name}"))
   Customer {
     leavers: [(leaver, teacher.new_call(Server.classes.remove_student(class_id, leaver_id)))],
     people: [teacher, student],

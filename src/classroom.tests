@@ -10,6 +10,7 @@ import ./classes
 import ./homework
 import ./people { invited }
 import ./responses
+import ./reviews { Submission }
 import ./work
 
 pub data Classroom { teacher: TestClient, id: Text, code: Text }
@@ -56,6 +57,32 @@ pub fn Classroom.change(self, board_id: Str, make_edit: fn(edit Plan)) {
   var edited = copy saved
   make_edit(edit edited)
   _ = @teacher.send(Server.boards.update(board_id, Edit.of(saved, edited)))
+}
+
+pub fn Classroom.submission(self, board_id: Str, name: Str, square: Square) -> Submission {
+  papers = @teacher.send(Server.reviews.portfolio(board_id, @id_of(name))).papers
+  papers.first_where(paper => paper.submission.square == square)?.submission
+    else panic("it isn't handed in")
+}
+
+pub fn Classroom.review(
+  self,
+  board_id: Str,
+  name: Str,
+  square: Square,
+  verdict: work.Verdict,
+  comment: Str = "",
+) {
+  seen = Seen.of(@submission(board_id, name, square))
+  @teacher.send(Server.reviews.decide(board_id, seen, verdict, comment))
+}
+
+// Has the student hand these squares in, and the teacher approve them.
+pub fn Classroom.finish(self, board_id: Str, student: TestClient, squares: [Square]) {
+  for square in squares {
+    submit(student, board_id, square)
+    @review(board_id, student.send(Server.account.my_name()), square, :approved)
+  }
 }
 
 pub fn progress_of(student: TestClient, board_id: Str) -> Progress {

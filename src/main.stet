@@ -18,7 +18,11 @@ import ./routes
 import ./state { database }
 
 // Nothing else can look inside a student's written work. This doesn't cover a copy of its text.
-claim never uses private_rows.read_as except [access.own_work, state.State.rules]
+claim never uses private_rows.read_as except [
+  access.own_work,
+  access.taught_work,
+  state.State.rules,
+]
 
 fn main() {
   system.private_file_modes()  // so that this machine's other users can't read what it saves
