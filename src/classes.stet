@@ -1,6 +1,7 @@
 // Classes, and who is in them.
 import calls { Edit }
 import server/backend { After, Tx, User }
+import ../share/grid { Square }
 import ./access
 import ./account
 import ./join_code
@@ -86,6 +87,15 @@ export mutation remove_student(user: User, edit db: State, id: Text, student_id:
   _ = access.taught_class(db, user, id)
   db.roster.remove((id, student_id))
   for board_id in db.boards.all_with_key(it => it.class, id).keys() {
+    // Nobody gains a place here, which is why no task can overfill.
+    invariant every key: (Text, Text) {
+      every square: Square {
+        if db.progress.row(key)?.holds(square) == true {
+          (old db).progress.row(key)?.holds(square) == true
+        }
+      }
+    }
+
     progress = db.progress.get((board_id, student_id)) else continue
     db.progress.put((board_id, student_id), progress.leaving())
   }
