@@ -39,6 +39,10 @@ pub fn Outlook.open_lines(self) -> List<Line> {
   Line.all.filter(line => @is_open(line)).sorted_by(line => @minutes_left(line))
 }
 
+pub fn Outlook.full_squares(self) -> List<Square> {
+  grid.squares.filter(square => @is_out_of_reach(square))
+}
+
 pub fn Outlook.blockers(self, line: Line) -> List<Square> {
   line.squares().filter(square => @is_out_of_reach(square))
 }

@@ -51,6 +51,14 @@ pub fn Plan.has_same_order(self, other: Plan) -> Bool {
   grid.squares.all(square => @tasks[square].id == other.tasks[square].id)
 }
 
+// Puts a task just before another, or last.
+pub fn Plan.move_task(edit self, id: Int, before: Int?) {
+  var tasks: List<Task> = @tasks
+  moved = tasks.remove(tasks.find_where(task => task.id == id) else return)
+  tasks.insert(tasks.find_where(task => task.id == before) else tasks.size, moved)
+  @tasks = tasks
+}
+
 pub fn Task.has_room_for(self, students: Int) -> Bool {
   claim result == (@places is none or (@places is some(limit) and students <= limit))
 

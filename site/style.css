@@ -1,4 +1,5 @@
 @import "stet/look";
+@import "./board.css";
 
 /* The build works out the page's colors from this one. `stet doc PAGE-PARTS.look` has the other settings, and the classes. */
 @palette { color: #4f46c8 }
@@ -14,3 +15,4 @@ fieldset[name=code] { display: contents }
 .back { display: inline-flex; align-items: center; gap: .35rem; width: fit-content; color: var(--muted-foreground); text-decoration: none }
 .back:hover { color: var(--foreground) }
 .class-code { font: 700 2.2rem/1.2 ui-monospace, monospace; letter-spacing: .06em; color: var(--primary-text) }
+.facts { display: flex; flex-wrap: wrap; align-items: center; gap: .25rem .9rem }

@@ -94,18 +94,14 @@ fn save(edit db: State, id: Str, board: Board) {
   db.boards.put(id, board)
 }
 
-// Puts a task just before another, or last.
 export mutation move_task(user: User, edit db: State, id: Text, task_id: Int, before: Int?) {
-  board = access.taught_board(db, user, id)
+  var board = access.taught_board(db, user, id)
   if board.stage != :draft {
     fail calls.invalid("Tasks can't move once a board is published.")
   }
 
-  var tasks: List<task.Task> = board.plan.tasks
-  from = tasks.find_where(it => it.id == task_id) else fail calls.not_found("There's no such task.")
-  moved = tasks.remove(from)
-  tasks.insert(tasks.find_where(it => it.id == before) else tasks.size, moved)
-  save(edit db, id, Board { ..board, plan: Plan { ..board.plan, tasks } })
+  board.plan.move_task(task_id, before)
+  save(edit db, id, board)
 }
 
 // Publishes a draft, or reopens a board that was closed.

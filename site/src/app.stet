@@ -4,11 +4,12 @@ import calls { CallError }
 import site
 import ./layout { Layout }
 import ./account_screen
-import ./class_screen
 import ./home_screen
 import ./people_screen
 import ./reset_screens
 import ./sign_in { SignInForm }
+import ./teacher/board_screen
+import ./teacher/class_screen
 
 // The page's settings, which an ordinary app leaves as they are.
 const config = site.Config {}

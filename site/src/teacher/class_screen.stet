@@ -5,8 +5,8 @@ import locale
 import router
 import widgets/dialog
 import widgets/toasts
-import ../../src/classes { ClassName, Student }
-import ./layout { BackLink, Field, Shell }
+import ../../../src/classes { ClassName, Student }
+import ../layout { BackLink, Field, Shell }
 
 view ClassScreen(id: Text) at "/classes/{id}" in Shell {
   live details = await Server.classes.details(id)

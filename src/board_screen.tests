@@ -1,0 +1,64 @@
+// The teacher's screen for one board.
+import test_tabs { css }
+import server/scenarios { wait }
+import ./classroom { Classroom, choose }
+import ./main { play }
+
+with scenarios, test_tabs
+
+test "a teacher sees who holds each limited place, and is warned as lines become blocked" {
+  play(() => {
+    room = Classroom()
+    id = room.board()
+    choose(room.student("Ann"), id, :middle_row)
+    tab = room.teacher.open_tab("/boards/{id}")
+    expect tab.texts(css(".places")) == ["3 of 3 left", "Last place", "3 of 4 left"]
+    expect tab.count(css(".alert")) == 0
+
+    choose(room.student("Bo"), id, :middle_column)
+    wait(2s)
+    expect tab.texts(css(".places")) == ["2 of 3 left", "Full", "3 of 4 left"]
+    expect tab.texts(css(".holders")) == ["Bo", "Ann, Bo", "Ann"]
+    expect tab.texts(css(".tile .count")).map(text => text[..1]).join("") == "010121010"
+    expect tab.texts(css(".alert")) == [
+      "“Pond water lab” is full, which blocks 4 of the 8 lines for anyone without a place there.",
+    ]
+  })
+}
+
+test "a teacher is told by name about a student for whom no line is left" {
+  play(() => {
+    room = Classroom()
+    (id, ann, _) = (room.board(), room.student("Ann"), room.student("Bo"))
+    room.change(id, plan => {
+      for square in [0, 4, 8] { plan.tasks[square].places = 1 }
+    })
+
+    choose(ann, id, :falling_diagonal)
+    expect room.teacher.open_tab("/boards/{id}")
+      .has_text(css(".alert.danger"), "No line is left for Bo.")
+  })
+}
+
+test "a teacher arranges a draft, publishes it, closes it, copies it and deletes it" {
+  play(() => {
+    room = Classroom()
+    (id, ann) = (room.draft(), room.student("Ann"))
+    tab = room.teacher.open_tab("/boards/{id}")
+    tab.press_in(css(".board li:first-child button"), "enter")
+    for key in ["arrowright", "enter"] { tab.press(key) }
+    expect tab.texts(css(".task-title"))[..2] == ["Bottle terrarium", "Food web poster"]
+    tab.click("Publish")
+    expect room.overview(id).plan.tasks[0].title == "Bottle terrarium"
+
+    choose(ann, id, :top_row)
+    room.finish(id, ann, [0])
+    for button in ["Close board", "Close it", "More", "Copy to Science 7B"] { tab.click(button) }
+    expect tab.address() != "/boards/{id}" and tab.is_visible("Draft")
+
+    tab.visit("/boards/{id}")
+    for button in ["More", "Delete board", "Delete it"] { tab.click(button) }
+    expect tab.address() == "/"
+    expect room.overview(id) fails e and e.kind is :not_found
+  })
+}
