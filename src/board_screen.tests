@@ -62,3 +62,33 @@ test "a teacher arranges a draft, publishes it, closes it, copies it and deletes
     expect room.overview(id) fails e and e.kind is :not_found
   })
 }
+
+test "a teacher edits a board, and is warned as they type limits that leave a student out" {
+  play(() => {
+    room = Classroom()
+    for name in ["Ann", "Bo"] { _ = room.student(name) }
+    id = room.draft()
+    tab = room.teacher.open_tab("/boards/{id}")
+    tab.click("Edit")
+    tab.type("Name of task 1", "Owl pellets")
+    tab.type("Due (optional)", "2027-03-05T15:30")
+    tab.type("Places on task 1", "1")
+    expect tab.count(css(".alert")) == 0
+    tab.type("Places on task 9", "4")
+    expect tab.has_text(
+      css(".alert"),
+      "at most 7 students can get one, and perhaps fewer. This class has 2.",
+    )
+
+    tab.type("Minutes for task 1", "0")
+    tab.click("Save")
+    expect tab.is_visible("Enter from 1 to 600 minutes.")
+    tab.type("Minutes for task 1", "90")
+    tab.click("Save")
+    expect tab.texts(css(".task-title"))[0] == "Owl pellets"
+      and tab.texts(css(".minutes"))[0] == "1 h 30 min"
+    expect tab.texts(css(".tile .badge"))
+      == ["1 place", "3 places", "2 places", "4 places", "4 places"]
+    expect tab.has_text(css(".due"), "Due Fri, Mar 5, 3:30")
+  })
+}

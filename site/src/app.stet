@@ -10,6 +10,7 @@ import ./reset_screens
 import ./sign_in { SignInForm }
 import ./teacher/board_screen
 import ./teacher/class_screen
+import ./teacher/editor_screen
 
 // The page's settings, which an ordinary app leaves as they are.
 const config = site.Config {}

@@ -79,6 +79,7 @@ view Actions(board: Overview) {
     router.push("/boards/{id}")
   }
 
+  <a class="button" href="/boards/{board.id}/edit"><Icon name={icons.pencil}/>"Edit"</a>
   match board.stage {
     :draft => <button class="primary" on.click={await Server.boards.open(board.id)}>
       "Publish"

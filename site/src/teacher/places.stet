@@ -2,9 +2,10 @@
 import icons { Icon }
 import locale
 import extra/sortable { Sortable }
+import ../../../share/capacity
 import ../../../share/grid { squares }
 import ../../../share/outlook { Outlook }
-import ../../../share/task { Plan }
+import ../../../share/task { Places, Plan }
 import ../../../src/boards { Overview }
 import ../../../src/reviews { Standing }
 import ../tiles { PlacesLeft, TaskFace, are_full }
@@ -19,6 +20,7 @@ pub view DraftGrid(board: Overview) {
   <p class="muted">
     "Students can't see this yet. Drag the tasks to arrange them: the center is on four lines, a corner on three and an edge on two, so a scarce task blocks least on an edge."
   </p>
+  <CapacityWarning limits={@plan.tasks.map(it => it.places)} class_size={board.class_size}/>
   <Sortable
     class="board"
     items={@plan.tasks}
@@ -97,4 +99,20 @@ view Blockages(newcomer: Outlook, standings: [Standing]) {
       </span>
     </p>
   }
+}
+
+pub view CapacityWarning(limits: [Places?], class_size: Int) {
+  most = capacity.most_students(limits) else return
+
+  <p
+    class="alert"
+    class.warning={most >= class_size}
+    class.danger={most < class_size}
+    role="status"
+  >
+    <Icon name={icons.triangle_alert}/>
+    <span>
+      "Every line has a limited task, so at most {most.with_noun("student", "students")} can get one, and perhaps fewer. This class has {class_size}."
+    </span>
+  </p>
 }
