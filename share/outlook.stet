@@ -10,10 +10,6 @@ pub type Taken = [Int; square_count]
 // A board from where one student stands. The default progress is a newcomer's.
 pub data Outlook { tasks: Tasks, taken: Taken, progress: Progress = Progress {} }
 
-pub fn Outlook.places_left(self, square: Square) -> Int? {
-  (try @tasks[square].places) - @taken[square]
-}
-
 // A full square is no obstacle to someone who holds one of its places.
 pub fn Outlook.is_out_of_reach(self, square: Square) -> Bool {
   @tasks[square].places is some(places) and @taken[square] >= places and not @progress.holds(square)
@@ -34,10 +30,7 @@ pub fn Outlook.is_open(self, line: Line) -> Bool {
 
 pub fn Outlook.blocked_lines(self) -> List<Line> { Line.all.filter(line => not @is_open(line)) }
 
-// The least work comes first.
-pub fn Outlook.open_lines(self) -> List<Line> {
-  Line.all.filter(line => @is_open(line)).sorted_by(line => @minutes_left(line))
-}
+pub fn Outlook.open_lines(self) -> List<Line> { Line.all.filter(line => @is_open(line)) }
 
 pub fn Outlook.full_squares(self) -> List<Square> {
   grid.squares.filter(square => @is_out_of_reach(square))

@@ -14,7 +14,6 @@ test "a full center blocks the four lines through it, but not before it's full" 
   full = board(2, Progress {})
   expect full.blocked_lines() == [:middle_row, :middle_column, :falling_diagonal, :rising_diagonal]
   expect full.blockers(:middle_row) == [4]
-  expect full.places_left(4) == 0 and full.places_left(0) is none
 }
 
 test "a full square doesn't block someone who holds it" {
@@ -25,6 +24,6 @@ test "a full square doesn't block someone who holds it" {
 test "the work left counts squares that were sent back, but not approved or waiting ones" {
   seen = board(2, with_approved(:top_row, [0, 8]).marked(1, :waiting).marked(2, :sent_back))
   expect seen.squares_left(:top_row) == [2]
-  expect seen.open_lines() == [:top_row, :right_column, :left_column, :bottom_row]
-  expect seen.open_lines().map(line => seen.minutes_left(line)) == [4, 36, 72, 192]
+  expect seen.open_lines() == [:top_row, :bottom_row, :left_column, :right_column]
+  expect seen.open_lines().map(line => seen.minutes_left(line)) == [4, 192, 72, 36]
 }

@@ -1,8 +1,8 @@
 /* Boards, at full size and as thumbnails. A square's class sets --ink, which colors both. */
 .is-mine { --ink: var(--primary) }
-.is-waiting { --ink: light-dark(#d18a00, #e9b13c) }
-.is-sent-back { --ink: light-dark(#d6453d, #f0766e) }
-.is-approved { --ink: light-dark(#1c9a57, #45c583) }
+.is-waiting { --ink: var(--warning-mark) }
+.is-sent-back { --ink: var(--destructive) }
+.is-approved { --ink: var(--success-mark) }
 
 .board { position: relative; display: grid; grid-template-columns: repeat(3, minmax(0, 1fr)); grid-auto-rows: 1fr; gap: 1rem }
 .stroke { position: absolute; inset: 0; width: 100%; height: 100% }
@@ -22,16 +22,16 @@
 .tile-foot { display: flex; flex-wrap: wrap; align-items: center; justify-content: space-between; gap: .3rem; margin-top: auto; font-size: .85rem }
 .holders { font-size: .85rem; font-weight: 500; overflow-wrap: anywhere }
 
-.kind { display: flex; align-items: center; gap: .4rem; font-size: .8rem; color: light-dark(oklch(48% .14 var(--hue)), oklch(80% .11 var(--hue))) }
-.kind svg { box-sizing: content-box; flex: none; width: 1rem; height: 1rem; padding: .3rem; border-radius: .5rem; background: oklch(70% .14 var(--hue) / .2) }
+.kind { display: flex; align-items: center; gap: .4rem; font-size: .8rem }
+.kind svg { box-sizing: content-box; flex: none; width: 1rem; height: 1rem; padding: .3rem; border-radius: .5rem; background: var(--tint) }
 .kind .minutes { color: var(--muted-foreground); white-space: nowrap }
 .tile .minutes { margin-inline-start: auto }
-.kind-writing { --hue: 260 }
-.kind-reading { --hue: 60 }
-.kind-solving { --hue: 305 }
-.kind-making { --hue: 0 }
-.kind-investigating { --hue: 185 }
-.kind-presenting { --hue: 135 }
+.kind-writing { color: var(--ink-1); --tint: var(--tint-1) }
+.kind-reading { color: var(--ink-2); --tint: var(--tint-2) }
+.kind-solving { color: var(--ink-3); --tint: var(--tint-3) }
+.kind-making { color: var(--ink-4); --tint: var(--tint-4) }
+.kind-investigating { color: var(--ink-5); --tint: var(--tint-5) }
+.kind-presenting { color: var(--ink-6); --tint: var(--tint-6) }
 
 .mini { display: inline-grid; flex: none; grid-template-columns: repeat(3, var(--cell, .7rem)); gap: 2px; vertical-align: middle }
 .mini i { aspect-ratio: 1; border-radius: 22%; background: var(--ink) }

@@ -1,5 +1,6 @@
 // What the scenes share.
 import calls { Edit, ExportCall, Seen }
+import test_tabs { BrowserTab, css }
 import server/scenarios { TestClient }
 import ../share/grid { Line, Square }
 import ../share/progress { Progress }
@@ -116,4 +117,23 @@ pub fn submit(student: TestClient, board_id: Str, square: Square, text: Str = "F
 pub fn refusal<T: Owned>(person: TestClient, call: ExportCall<T>) -> Text {
   _ = person.send(call) catch error { return error.message }
   "accepted"
+}
+
+// Reads back how nine squares are colored, a row at a time, as in "Aw! ... .x.". An `o` is a square
+// that's still to do.
+pub fn drawing(tab: BrowserTab, selector: Str) -> Text {
+  shades = [
+    ("full", "x"), ("approved", "A"), ("waiting", "w"), ("sent-back", "!"), ("mine", "o"),
+    ("free", "."),
+  ]
+  var drawn = ""
+  for number in 1..=9 {
+    shade = shades.first_where(
+      ((name, _)) => tab.count(css("{selector}:nth-of-type({number}).is-{name}")) == 1
+    )
+    drawn.add(shade?.1 else "?")
+    if number is 3 | 6 { drawn.add(" ") }
+  }
+
+  drawn
 }

@@ -1,0 +1,153 @@
+// The eight lines: which are open, how much work each would take, and claiming one.
+import calls
+import icons { Icon }
+import locale
+import widgets/dialog
+import widgets/toasts
+import ../../../share/grid { Line, squares }
+import ../../../share/outlook { Outlook }
+import ../../../src/homework
+import ../tiles { MiniBoard, are_full, quoted, time_text }
+
+// The rows keep their order, so that a classmate's claim never moves a button under the pointer.
+pub view LineList(board_id: Text, mine: Outlook, edit previewed: Line?) {
+  <aside class="lines" aria-label="Lines">
+    <hgroup>
+      <h2>
+        if mine.progress.line is none { "Pick your line" } else { "Lines" }
+      </h2>
+      <p>"{mine.open_lines().size} of 8 open"</p>
+    </hgroup>
+    <ul on.pointerleave={@previewed = none} on.focusout={@previewed = none}>
+      for line in Line.all {
+        <LineRow
+          board_id={board_id}
+          mine={mine}
+          line={line}
+          on.pointerenter={@previewed = line}
+          on.focusin={@previewed = line}
+        />
+      }
+    </ul>
+  </aside>
+}
+
+pub view LineRow(board_id: Text, mine: Outlook, line: Line, ...li) {
+  live is_mine = mine.progress.line == line
+  live is_first = mine.progress.line is none
+
+  fn choose() {
+    // allow(unchecked-edit): The question that follows is worded from this same progress.
+    seen = calls.Seen.of(mine.progress)
+    if @is_first
+        or await dialog.confirm(
+          "Switch to {named(line)}?",
+          cost_of_switch(mine, line),
+          accept: "Switch",
+        ) {
+      await Server.homework.claim_line(board_id, line, seen)
+    }
+  }
+
+  <li
+    class="line"
+    class.is-blocked={not mine.is_open(line)}
+    aria-current={if @is_mine { "true" }}
+    tabindex="-1"
+    ...
+  >
+    <MiniBoard progress={mine.progress.switched_to(line)} full={mine.blockers(line)}/>
+    <div>
+      <strong>{line.title}</strong>
+      if is_quickest(mine, line) { <span class="quickest">"Least work"</span> }
+      <small>{prospect(mine, line)}</small>
+    </div>
+    if @is_mine {
+      <span class="badge primary">"Yours"</span>
+    } else if not mine.is_open(line) {
+      <span class="badge danger">"Blocked"</span>
+    } else {
+      <button
+        class="small"
+        aria-label="{if @is_first { "Claim" } else { "Switch to" }} {named(line)}"
+        on.click={await choose()}
+      >
+        if @is_first { "Claim" } else { "Switch" }
+      </button>
+    }
+  </li>
+}
+
+fn named(line: Line) -> Text { "the {line.title.lower_ascii()}" }
+
+fn is_quickest(mine: Outlook, line: Line) -> Bool {
+  mine.is_open(line)
+    and mine.open_lines().all(other => mine.minutes_left(line) <= mine.minutes_left(other))
+    and mine.open_lines().any(other => mine.minutes_left(line) < mine.minutes_left(other))
+}
+
+pub fn prospect(mine: Outlook, line: Line) -> Text {
+  if not mine.is_open(line) { return are_full(mine.titles(mine.blockers(line))) }
+  left = mine.squares_left(line).size
+  if left == 0 { return "All handed in" }
+  "{left.with_noun("task", "tasks")} to do · {time_text(mine.minutes_left(line))}"
+}
+
+fn cost_of_switch(mine: Outlook, line: Line) -> Text {
+  (before, after) = (mine.progress, mine.progress.switched_to(line))
+  kept = squares.filter(square => before.is_approved(square))
+  freed = squares.filter(square => before.holds(square) and not after.holds(square))
+  scarce = freed.filter(square => mine.tasks[square].places is not none)
+  withdrawn = freed.filter(square => before.marks[square] == :waiting)
+
+  var text = ""
+  if not kept.is_empty() {
+    text.add("You keep your approval for {quoted(mine.titles(kept))}. ")
+  }
+
+  if not scarce.is_empty() {
+    text.add(
+      "You give up your place on {quoted(mine.titles(scarce))}, and someone else may take it. "
+    )
+  }
+
+  if not withdrawn.is_empty() {
+    text.add("{quoted(mine.titles(withdrawn))} will no longer be handed in. ")
+  }
+
+  text + "Anything that you've saved or handed in will be there if you switch back."
+}
+
+pub view BlockedWarning(mine: Outlook) {
+  live blocked = mine.blocked_lines()
+  var known = mine.blocked_lines()
+
+  // The notice below may be scrolled out of sight, so a line that goes while they watch gets a
+  // toast.
+  task announce {
+    restart on @blocked
+
+    lost = @blocked.filter(line => not @known.has(line))
+    @known = @blocked
+    if not lost.is_empty() {
+      toasts.show("Just blocked: {locale.list(lost.map(named))}.", kind: :warning, duration: 10s)
+    }
+  }
+
+  if @blocked.is_empty() { return }
+
+  is_stranded = mine.open_lines().is_empty()
+
+  <p class="alert" class.warning={not is_stranded} class.danger={is_stranded}>
+    <Icon name={icons.triangle_alert}/>
+    <span>
+      {are_full(mine.titles(mine.full_squares()))}
+      if is_stranded {
+        ", so every line is blocked. Ask your teacher for another place."
+      } else {
+        ", so {@blocked.size.with_noun("line is", "lines are")} blocked."
+        if mine.progress.line is not none { " Your own line is safe." }
+      }
+    </span>
+  </p>
+}

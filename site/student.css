@@ -1,0 +1,25 @@
+/* A student's screens. */
+.homework { display: flex; flex-wrap: wrap; align-items: start; gap: 1.5rem }
+.homework > .board { flex: 999 1 34rem }
+a.tile:hover { box-shadow: 0 4px 14px rgb(0 0 0 / .12) }
+.tile.is-previewed { outline: 3px dashed var(--ring); outline-offset: 2px }
+
+.lines { flex: 1 1 21rem }
+.lines hgroup { display: flex; align-items: baseline; justify-content: space-between; margin-bottom: .5rem }
+.lines ul { margin: 0; padding: 0; list-style: none }
+.line { display: flex; align-items: center; gap: .75rem; padding: .55rem .6rem; border-radius: .75rem }
+.line:hover { background: var(--muted) }
+.line[aria-current] { background: var(--selected) }
+.line > div { flex: 1; min-width: 0 }
+.line small { display: block; color: var(--muted-foreground); overflow-wrap: anywhere }
+.line.is-blocked strong { color: var(--muted-foreground) }
+.line.is-blocked .is-mine { --ink: var(--input) }
+.quickest { margin-inline-start: .5rem; font-size: .75rem; font-weight: 600; color: var(--success) }
+
+.celebration { display: flex; align-items: center; gap: 1rem; padding: 1.1rem 1.4rem; border-radius: 1rem; background: var(--success-soft) }
+.celebration svg { flex: none; width: 2.75rem; height: 2.75rem; color: var(--success) }
+.celebration strong { display: block; font-size: 1.5rem; color: var(--success) }
+@media (prefers-reduced-motion: no-preference) {
+  .celebration svg { animation: pop .7s cubic-bezier(.3, 1.8, .5, 1) }
+}
+@keyframes pop { from { transform: scale(.2) rotate(-40deg) } }

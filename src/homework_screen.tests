@@ -1,0 +1,109 @@
+// A student's screen for one board. classroom.tests has the minutes and limits that these use.
+import test_tabs { css }
+import server/scenarios { wait }
+import ./classroom { Classroom, choose, drawing, submit }
+import ./main { play }
+
+with scenarios, test_tabs
+
+test "a student sees what each line would take, and claims one, whatever the network does" {
+  play(() => {
+    room = Classroom()
+    id = room.board()
+    tab = room.student("Ann").open_tab("/homework/{id}")
+    times = ["35", "40", "10", "25", "40", "20", "35", "30"]
+    expect tab.texts(css(".line small"))
+      == times.map(minutes => "3 tasks to do · 1 h {minutes} min")
+    expect tab.texts(css(".line:has(.quickest) strong")) == ["Bottom row"]
+
+    tab.hover("Claim the rising diagonal")
+    expect tab.texts(css(".is-previewed .task-title"))
+      == ["Diary of a worm", "Pond water lab", "Backyard census"]
+    tab.set_network(each(:ok, :lost_request(1), :lost_reply(1)))
+    tab.click("Claim the rising diagonal")
+    wait(20s)
+    expect drawing(tab, ".tile") == "..o .o. o.." and not tab.has_text(css("body"), "changed since")
+    expect ["x1", "y1", "x2", "y2"].map(name => tab.attribute(css(".stroke line"), name) else "")
+      == ["0", "2", "2", "0"]
+    expect room.overview(id).taken[4] == 1
+  })
+}
+
+test "a student is warned as a classmate blocks lines, and sees them open again" {
+  play(() => {
+    room = Classroom()
+    (id, bo) = (room.board(), room.student("Bo"))
+    tab = room.student("Ann").open_tab("/homework/{id}")
+    for student in [copy bo, room.student("Cy")] { choose(student, id, :middle_row) }
+    wait(1s)
+    expect tab.is_visible(
+      "Just blocked: the middle row, the middle column, the falling diagonal, and the rising diagonal."
+    )
+    expect tab.texts(css(".alert")) == ["“Pond water lab” is full, so 4 lines are blocked."]
+    expect tab.texts(css(".places")) == ["3 of 3 left", "Full", "2 of 4 left"]
+    expect drawing(tab, ".tile") == "... .x. ..."
+      and drawing(tab, ".line:nth-child(2) i") == "... oxo ..."
+    expect tab.is_visible("4 of 8 open") and not tab.is_visible("Claim the middle row")
+
+    choose(bo, id, :bottom_row)
+    wait(1s)
+    expect tab.is_visible("8 of 8 open") and tab.count(css(".alert")) == 0
+  })
+}
+
+test "of two students who both see the last place, the second is told that it has gone" {
+  play(() => {
+    room = Classroom()
+    id = room.board()
+    room.change(id, plan => {
+      for square in [0, 4, 8] { plan.tasks[square].places = 1 }
+    })
+
+    (ann, bo) = (
+      room.student("Ann").open_tab("/homework/{id}"),
+      room.student("Bo").open_tab("/homework/{id}"),
+    )
+    bo.set_network(:late_request(2s))
+    bo.click("Claim the middle row")
+    ann.click("Claim the falling diagonal")
+    wait(5s)
+    expect bo.has_text(css("body"), "there's no place left on “Pond water lab”")
+    expect bo.has_text(css(".alert"), "are full, so every line is blocked.")
+    expect drawing(bo, ".tile") == "x.. .x. ..x" and drawing(ann, ".tile") == "o.. .o. ..o"
+    expect ann.is_visible("8 of 8 open") and bo.is_visible("0 of 8 open")
+  })
+}
+
+test "a student is told what a switch keeps and gives up, and goes on to complete the board" {
+  play(() => {
+    room = Classroom()
+    (id, ann) = (room.board(), room.student("Ann"))
+    choose(ann, id, :middle_row)
+    room.finish(id, ann, [4])
+    submit(ann, id, 3)
+    tab = ann.open_tab("/homework/{id}")
+    expect drawing(tab, ".tile") == "... wAo ..."
+    expect tab.texts(css(".line small"))[1..5] == [
+      "1 task to do · 35 min",
+      "3 tasks to do · 1 h 10 min",
+      "2 tasks to do · 1 h",
+      "2 tasks to do · 1 h",
+    ]
+
+    tab.click("Switch to the middle column")
+    expect tab.has_text(
+      css("dialog"),
+      "You keep your approval for “Pond water lab”. You give up your place on “Two-minute talk”, and someone else may take it. “Wolves of Yellowstone” will no longer be handed in.",
+    )
+    tab.click(css("dialog button", text: "Switch"))
+    expect drawing(tab, ".tile") == ".o. .A. .o."
+
+    room.finish(id, ann, [1])
+    submit(ann, id, 7)
+    wait(1s)
+    expect tab.is_visible("All handed in") and not tab.is_visible("Three in a row!")
+    room.review(id, "Ann", 7, :approved)
+    wait(1s)
+    expect tab.is_visible("Three in a row!") and tab.count(css(".line")) == 0
+  })
+}
