@@ -23,3 +23,6 @@ a.tile:hover { box-shadow: 0 4px 14px rgb(0 0 0 / .12) }
   .celebration svg { animation: pop .7s cubic-bezier(.3, 1.8, .5, 1) }
 }
 @keyframes pop { from { transform: scale(.2) rotate(-40deg) } }
+
+.brief { font-size: 1.1rem }
+.writing-area { min-height: 13rem; font-size: 1rem; line-height: 1.6 }

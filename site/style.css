@@ -20,3 +20,9 @@ fieldset[name=code] { display: contents }
 
 /* What people type keeps its line breaks. */
 .written { white-space: pre-wrap; overflow-wrap: anywhere }
+.response { font-size: 1rem; line-height: 1.6 }
+
+.feedback { display: grid; gap: .35rem; padding: .75rem 1rem; border-radius: .75rem; background: var(--muted) }
+.feedback summary { font-size: .85rem; color: var(--muted-foreground) }
+.verdict-approved { background: var(--success-soft) }
+.verdict-sent_back { background: var(--destructive-soft) }

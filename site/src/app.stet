@@ -9,6 +9,7 @@ import ./people_screen
 import ./reset_screens
 import ./sign_in { SignInForm }
 import ./student/homework_screen
+import ./student/square_screen
 import ./teacher/board_screen
 import ./teacher/class_screen
 import ./teacher/editor_screen
