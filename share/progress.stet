@@ -51,6 +51,11 @@ pub fn Progress.is_complete(self) -> Bool {
   @finished_line() is not none
 }
 
+// Approved squares that were left behind don't bring the claimed line any closer.
+pub fn Progress.approved_on_line(self) -> Int {
+  grid.squares.count(square => @is_on_line(square) and @is_approved(square))
+}
+
 // Moves to another line, or to none. Work that's waiting on a square which is left behind is no
 // longer handed in, since approving it would take a place that the student has given up.
 pub fn Progress.switched_to(self, line: Line?) -> Progress {

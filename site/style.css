@@ -1,6 +1,7 @@
 @import "stet/look";
 @import "./board.css";
 @import "./student.css";
+@import "./teacher.css";
 
 /* The build works out the page's colors from this one. `stet doc PAGE-PARTS.look` has the other settings, and the classes. */
 @palette { color: #4f46c8 }
@@ -15,7 +16,6 @@ fieldset[name=code] { display: contents }
 
 .back { display: inline-flex; align-items: center; gap: .35rem; width: fit-content; color: var(--muted-foreground); text-decoration: none }
 .back:hover { color: var(--foreground) }
-.class-code { font: 700 2.2rem/1.2 ui-monospace, monospace; letter-spacing: .06em; color: var(--primary-text) }
 .facts { display: flex; flex-wrap: wrap; align-items: center; gap: .25rem .9rem }
 
 /* What people type keeps its line breaks. */

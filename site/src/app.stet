@@ -13,6 +13,7 @@ import ./student/square_screen
 import ./teacher/board_screen
 import ./teacher/class_screen
 import ./teacher/editor_screen
+import ./teacher/portfolio_screen
 
 // The page's settings, which an ordinary app leaves as they are.
 const config = site.Config {}

@@ -117,3 +117,9 @@ pub fn quoted(titles: [Text]) -> Text { locale.list(titles.map(title => "“{tit
 pub fn are_full(titles: [Text]) -> Text {
   "{quoted(titles)} {if titles.size == 1 { "is" } else { "are" }} full"
 }
+
+pub fn summary(progress: Progress) -> Text {
+  if progress.finished_line() is some(finished) { return "{finished.title} · complete" }
+  line = progress.line else return "No line yet"
+  "{line.title} · {progress.approved_on_line()} of 3 approved"
+}

@@ -4,16 +4,21 @@ import icons { Icon }
 import router
 import widgets/dialog
 import widgets/menus
+import widgets/tabs
 import ../../../src/boards { Overview, Stage }
 import ../../../src/classes
 import ../../../src/reviews
 import ../layout { BackLink, Shell }
 import ../tiles { DueDate }
+import ./papers { ReviewPile }
 import ./places { DraftGrid, PlacesGrid }
 
-view BoardScreen(id: Text) at "/boards/{id}" in Shell {
+type Section = places | review
+
+view BoardScreen(id: Text, edit show: Section = :places) at "/boards/{id}" in Shell {
   live board = await Server.boards.overview(id)
   live standings = await Server.reviews.standings(id)
+  live pile = await Server.reviews.waiting(id)
 
   <title>{@board.plan.title}</title>
   <main class="flow">
@@ -32,7 +37,26 @@ view BoardScreen(id: Text) at "/boards/{id}" in Shell {
     if @board.stage == :draft {
       <DraftGrid board={@board}/>
     } else {
-      <PlacesGrid board={@board} standings={@standings}/>
+      <tabs.Tabs
+        id="sections"
+        aria-label="Sections"
+        items={Section.all}
+        selected={@show}
+        on.select={@show = value}
+      >
+        view label(section) {
+          match section {
+            :places => "Board"
+            :review => "To review ({@pile.size})"
+          }
+        }
+      </tabs.Tabs>
+      <tabs.Panel id="sections" class="stack">
+        match @show {
+          :places => <PlacesGrid board={@board} standings={@standings}/>
+          :review => <ReviewPile board={@board} papers={@pile}/>
+        }
+      </tabs.Panel>
     }
   </main>
 }

@@ -1,0 +1,18 @@
+/* A teacher's screens. */
+.class-code { font: 700 2.2rem/1.2 ui-monospace, monospace; letter-spacing: .06em; color: var(--primary-text) }
+
+.task-forms { display: grid; grid-template-columns: repeat(3, minmax(0, 1fr)); gap: 1rem }
+.task-forms .card { --gap: .6rem; padding: 1rem }
+.task-numbers { display: grid; grid-template-columns: minmax(0, 1.6fr) minmax(0, .9fr) minmax(0, 1.1fr); align-items: start; gap: .5rem }
+.editor > footer { position: sticky; bottom: 0; padding-block: .75rem; border-top: 1px solid var(--border); background: var(--background) }
+.editor > footer .alert { flex: 1 1 20rem }
+@media (max-width: 900px) {
+  .task-forms { grid-template-columns: minmax(0, 1fr) }
+  .editor > footer { position: static }
+}
+
+.papers { display: grid; grid-template-columns: minmax(0, 1fr); gap: 1rem; max-width: 50rem; outline: 0 }
+.decision { display: flex; flex-flow: row wrap; align-items: start; justify-content: end; gap: .5rem }
+.decision > div { flex: 1 1 18rem }
+.decision textarea { min-height: 0 }
+.portrait { --cell: 1.2rem; gap: 1rem }

@@ -1,0 +1,74 @@
+// The teacher's pile of work to review, and their view of each student.
+import test_tabs { css }
+import server/scenarios { wait }
+import ./classroom { Classroom, choose, drawing, progress_of, submit }
+import ./main { play }
+import ./responses
+
+with scenarios, test_tabs
+
+test "a teacher works through the pile, oldest first, a square at a time" {
+  play(() => {
+    room = Classroom()
+    (id, ann, bo, due) = (room.board(), room.student("Ann"), room.student("Bo"), Clock.now() + 1m)
+    room.change(id, plan => plan.due = due)
+    for student in [copy ann, copy bo] { choose(student, id, :top_row) }
+    submit(bo, id, 2, "Dear diary")
+    wait(2m)
+    submit(ann, id, 0, "Frogs")
+
+    tab = room.teacher.open_tab("/boards/{id}")
+    tab.click("To review (2)")
+    expect tab.texts(css(".response")) == ["Dear diary", "Frogs"]
+    expect tab.texts(css(".paper:has(.badge.danger) a")) == ["Ann"]
+    tab.click("Send back Food web poster by Ann")
+    expect tab.is_visible("Write a comment, so that they know what to change.")
+    tab.type("Comment on Food web poster by Ann", "Add six more.")
+    tab.click("Send back Food web poster by Ann")
+    wait(1s)
+    tab.set_network(:lost_reply(1))
+    tab.click("Approve Diary of a worm by Bo")
+    wait(20s)
+    expect tab.is_visible("Nothing is waiting for you.")
+    expect ann.send(Server.responses.get(id, 0)).reviews.map(it => it.comment) == ["Add six more."]
+    expect bo.send(Server.responses.get(id, 2)).reviews.map(it => it.verdict) == [:approved]
+  })
+}
+
+test "Approve is stopped once if the response has changed under the teacher's eyes" {
+  play(() => {
+    room = Classroom()
+    (id, ann) = (room.board(), room.student("Ann"))
+    choose(ann, id, :top_row)
+    submit(ann, id, 0, "A careful answer")
+    tab = room.teacher.open_tab("/boards/{id}?show=review")
+    tab.hide()
+    ann.send(Server.responses.take_back(id, 0))
+    submit(ann, id, 0, "Rubbish")
+    tab.show()
+    tab.click("Approve Food web poster by Ann")
+    expect tab.has_text(css("body"), "has changed since")
+      and not progress_of(ann, id).is_approved(0)
+    tab.click("Approve Food web poster by Ann")
+    expect progress_of(ann, id).is_approved(0)
+  })
+}
+
+test "a teacher looks over one student's work, and takes back an approval on their line" {
+  play(() => {
+    room = Classroom()
+    (id, ann) = (room.board(), room.student("Ann"))
+    tab = room.teacher.open_tab("/boards/{id}/students/{room.id_of("Ann")}")
+    expect tab.is_visible("No line yet") and tab.is_visible("Nothing has been handed in yet.")
+    choose(ann, id, :top_row)
+    room.finish(id, ann, [0])
+    choose(ann, id, :bottom_row)
+    room.finish(id, ann, [7])
+    wait(2s)
+    expect tab.texts(css("h3")) == ["Food web poster", "Energy pyramid"]
+    expect tab.is_visible("Bottom row · 1 of 3 approved")
+    expect not tab.is_visible("Take back approval of Food web poster by Ann")
+    tab.click("Take back approval of Energy pyramid by Ann")
+    expect drawing(tab, ".mini i") == "A.. ... owo"
+  })
+}
