@@ -51,9 +51,9 @@ pub fn Progress.is_complete(self) -> Bool {
   @finished_line() is not none
 }
 
-// Approved squares that were left behind don't bring the claimed line any closer.
-pub fn Progress.approved_on_line(self) -> Int {
-  grid.squares.count(square => @is_on_line(square) and @is_approved(square))
+// Squares that were left behind have no bearing on what the student does next.
+pub fn Progress.count_on_line(self, mark: Mark) -> Int {
+  grid.squares.count(square => @is_on_line(square) and @marks[square] == mark)
 }
 
 // Moves to another line, or to none. Work that's waiting on a square which is left behind is no

@@ -72,3 +72,32 @@ test "a teacher looks over one student's work, and takes back an approval on the
     expect drawing(tab, ".mini i") == "A.. ... owo"
   })
 }
+
+test "the table counts a student as complete only when their three approvals are in a line" {
+  play(() => {
+    room = Classroom()
+    id = room.board()
+    tab = room.teacher.open_tab("/boards/{id}?show=students")
+    expect tab.is_visible("Nobody has joined this class yet.")
+    (_, _, bo, ann) =
+      (room.student("Di"), room.student("Cy"), room.student("Bo"), room.student("Ann"))
+    for student in [copy ann, copy bo] { choose(student, id, :top_row) }
+    room.finish(id, ann, [0, 1, 2])
+    room.finish(id, bo, [0, 1])
+    choose(bo, id, :bottom_row)
+    room.finish(id, bo, [8])
+    for square in [6, 7] { submit(bo, id, square) }
+    wait(2s)
+
+    expect tab.texts(css(".stats dd")) == ["2", "1", "1"]
+    expect tab.texts(css("tbody td")).chunks(5).map(row => row.join("|")) == [
+      "Ann|Complete|Top row|3 of 3|0",
+      "Bo|Working|Bottom row|1 of 3|2",
+      "Cy|No line yet||0 of 3|0",
+      "Di|No line yet||0 of 3|0",
+    ]
+    expect drawing(tab, "tr:has(.status.primary) .mini i") == "AA. ... wwA"
+    tab.click("Ann")
+    expect tab.is_visible("Top row · complete")
+  })
+}

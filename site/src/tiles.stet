@@ -121,5 +121,5 @@ pub fn are_full(titles: [Text]) -> Text {
 pub fn summary(progress: Progress) -> Text {
   if progress.finished_line() is some(finished) { return "{finished.title} · complete" }
   line = progress.line else return "No line yet"
-  "{line.title} · {progress.approved_on_line()} of 3 approved"
+  "{line.title} · {progress.count_on_line(:approved)} of 3 approved"
 }

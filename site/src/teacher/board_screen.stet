@@ -12,8 +12,9 @@ import ../layout { BackLink, Shell }
 import ../tiles { DueDate }
 import ./papers { ReviewPile }
 import ./places { DraftGrid, PlacesGrid }
+import ./standings { Standings }
 
-type Section = places | review
+type Section = places | review | students
 
 view BoardScreen(id: Text, edit show: Section = :places) at "/boards/{id}" in Shell {
   live board = await Server.boards.overview(id)
@@ -48,6 +49,7 @@ view BoardScreen(id: Text, edit show: Section = :places) at "/boards/{id}" in Sh
           match section {
             :places => "Board"
             :review => "To review ({@pile.size})"
+            :students => "Students"
           }
         }
       </tabs.Tabs>
@@ -55,6 +57,7 @@ view BoardScreen(id: Text, edit show: Section = :places) at "/boards/{id}" in Sh
         match @show {
           :places => <PlacesGrid board={@board} standings={@standings}/>
           :review => <ReviewPile board={@board} papers={@pile}/>
+          :students => <Standings board_id={id} students={@standings}/>
         }
       </tabs.Panel>
     }

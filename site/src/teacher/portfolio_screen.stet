@@ -11,7 +11,7 @@ view PortfolioScreen(id: Text, student_id: Text) at "/boards/{id}/students/{stud
 
   <title>{@student.name}</title>
   <main class="flow">
-    <BackLink href="/boards/{id}" label={@board.plan.title}/>
+    <BackLink href="/boards/{id}?show=students" label={@board.plan.title}/>
     <div class="row portrait">
       <MiniBoard progress={@student.progress}/>
       <hgroup><h1>{@student.name}</h1><p>{summary(@student.progress)}</p></hgroup>

@@ -1,0 +1,76 @@
+// How far each student in the class has got.
+import fields
+import extra/data_table
+import ../../../share/progress { Progress }
+import ../../../src/reviews { Standing }
+import ../tiles { MiniBoard }
+
+data StudentRow { id: Text, name: Text, status: Text, line: Text, approved: Int, waiting: Int }
+
+StudentRow is fields.Fields
+
+fn StudentRow.new(student: Standing) -> StudentRow {
+  StudentRow {
+    id: student.id,
+    name: student.name,
+    status: status_of(student.progress).label,
+    line: student.progress.line?.title else "",
+    approved: student.progress.count_on_line(:approved),
+    waiting: student.progress.count_on_line(:waiting),
+  }
+}
+
+table Status | label: Str    | tone: Literal {
+  choosing   | "No line yet" | "warning"
+  working    | "Working"     | "primary"
+  complete   | "Complete"    | "success"
+}
+
+fn status_of(progress: Progress) -> Status {
+  if progress.is_complete() {
+    :complete
+  } else if progress.line is none {
+    :choosing
+  } else {
+    :working
+  }
+}
+
+pub view Standings(board_id: Text, students: [Standing]) {
+  live columns = [
+    data_table.column("name", "Student"),
+    data_table.column("status", "Status", filter: true),
+    data_table.column("line", "Line"),
+    data_table.column("approved", "Approved on it", numeric: true),
+    data_table.column("waiting", "To review", numeric: true),
+  ]
+  live table = data_table.table(
+    students.map(student => StudentRow(student)),
+    row => row.id,
+    @columns,
+    default_sort: "name",
+    is_paged: false,
+  )
+
+  <dl class="stats">
+    for status in Status.all {
+      <div>
+        <dt>{status.label}</dt>
+        <dd>"{students.count(student => status_of(student.progress) == status)}"</dd>
+      </div>
+    }
+  </dl>
+  <data_table.Toolbar table={@table}/>
+  <data_table.Table table={@table} label="Students" empty="Nobody has joined this class yet.">
+    view cell(row, field) {
+      progress = students.first_where(student => student.id == row.id)?.progress else return
+      match field {
+        "name" => <a class="row-link" href="/boards/{board_id}/students/{row.id}">{row.name}</a>
+        "status" => <span class="status {status_of(progress).tone}">{row.status}</span>
+        "line" => <span class="row"><MiniBoard progress={progress}/>{row.line}</span>
+        "approved" => "{row.approved} of 3"
+        else => "{row.waiting}"
+      }
+    }
+  </data_table.Table>
+}
