@@ -26,3 +26,11 @@ fieldset[name=code] { display: contents }
 .feedback summary { font-size: .85rem; color: var(--muted-foreground) }
 .verdict-approved { background: var(--success-soft) }
 .verdict-sent_back { background: var(--destructive-soft) }
+
+.board-cards { display: grid; grid-template-columns: repeat(auto-fill, minmax(min(100%, 22rem), 1fr)); gap: 1rem }
+.board-cards:empty { display: none }
+.board-card { --cell: 1.35rem; display: flex; align-items: start; gap: 1.1rem; color: inherit; text-decoration: none }
+.board-card:hover { border-color: var(--primary) }
+.board-card > div { display: grid; flex: 1; gap: .35rem; min-width: 0; overflow-wrap: anywhere }
+.board-card h3 { font-size: 1.1rem }
+.badges { display: flex; flex-wrap: wrap; gap: .35rem }

@@ -22,6 +22,7 @@ test "each route keeps users apart" with scenarios {
     // The next test has these.
     :untested("/_calls/boards/*"),
     :untested("/_calls/classes/*"),
+    :untested("/_calls/home/*"),
     :untested("/_calls/homework/*"),
     :untested("/_calls/responses/*"),
     :untested("/_calls/reviews/*"),

@@ -10,7 +10,7 @@ import ./state { Class, Enrollment, State }
 pub type ClassName = state.ClassName
 pub type TypedCode = Text where it.size <= 40, "That's too long to be a class code."
 
-pub data ClassSummary { key id: Text, name: ClassName, code: Text }
+pub data ClassSummary { key id: Text, name: ClassName }
 pub data Student { key id: Text, name: Text }
 pub data ClassDetails { name: ClassName, code: Text, students: List<Student> }
 
@@ -27,8 +27,7 @@ pub fn students_in(db: State, class_id: Str) -> List<Student> {
 }
 
 export query taught(user: User, db: State) -> List<ClassSummary> {
-  access.taught_classes(db, user)
-    .map(((id, class)) => ClassSummary { id, name: class.name, code: class.code })
+  access.taught_classes(db, user).map(((id, class)) => ClassSummary { id, name: class.name })
 }
 
 // A transaction can't draw a random code, so that's done before it.

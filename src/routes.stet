@@ -5,6 +5,7 @@ import ./account
 import ./account_mail
 import ./boards
 import ./classes
+import ./home
 import ./homework
 import ./people
 import ./reset
@@ -24,6 +25,7 @@ pub fn add(edit router: backend.Router) {
   account.add_routes(edit router)
   boards.add_routes(edit router)
   classes.add_routes(edit router)
+  home.add_routes(edit router)
   homework.add_routes(edit router)
   people.add_routes(edit router)
   reset.add_routes(edit router)

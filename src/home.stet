@@ -1,0 +1,52 @@
+// What each person's first screen lists.
+import server/backend { User }
+import ../share/outlook { Outlook }
+import ../share/grid { Square }
+import ./access
+import ./boards { Stage }
+import ./state { Board, State }
+
+pub data TaughtClass { key id: Text, name: Text, code: Text, size: Int, boards: List<TaughtBoard> }
+
+pub data TaughtBoard {
+  key id: Text,
+  title: Text,
+  stage: Stage,
+  due: Moment?,
+  complete: Int,  // students
+  waiting: Int,   // squares
+  full: List<Square>,
+  blocked_lines: Int,
+}
+
+// Each class's newest board comes first.
+export query teaching(user: User, db: State) -> List<TaughtClass> {
+  access.taught_classes(db, user).map(((id, class)) => TaughtClass {
+    id,
+    name: class.name,
+    code: class.code,
+    size: db.roster.count_under(id),
+    boards: db.boards
+      .all_with_key(it => it.class, id)
+      .reversed()
+      .map(row => summarize(db, row.key(), row.value())),
+  })
+}
+
+fn summarize(db: State, id: Text, board: Board) -> TaughtBoard {
+  students = db.roster.all()
+    .under(board.class_id)
+    .keys()
+    .map(((_, student_id)) => db.progress_of(id, student_id))
+  newcomer = Outlook { tasks: board.plan.tasks, taken: db.taken(id) }
+  TaughtBoard {
+    id,
+    title: board.plan.title,
+    stage: board.stage,
+    due: board.plan.due,
+    complete: students.count(progress => progress.is_complete()),
+    waiting: students.sum(progress => progress.count_on_line(:waiting)),
+    full: newcomer.full_squares(),
+    blocked_lines: newcomer.blocked_lines().size,
+  }
+}

@@ -1,0 +1,45 @@
+import test_tabs { css }
+import server/scenarios
+import ./classroom { Classroom, choose, drawing, submit }
+import ./main { play }
+
+with scenarios, test_tabs
+
+test "a teacher's first screen has each board's figures, and folds away those that are over" {
+  play(() => {
+    room = Classroom()
+    room.teacher.send(Server.boards.close(room.board()))
+    (id, ann, bo, _) = (room.board(), room.student("Ann"), room.student("Bo"), room.student("Cy"))
+    _ = room.draft()
+    for student in [copy ann, copy bo] { choose(student, id, :middle_row) }
+    room.finish(id, ann, [3, 4, 5])
+    for square in [3, 4] { submit(bo, id, square) }
+
+    tab = room.teacher.open_tab("/")
+    expect tab.is_visible("3 students · Code {room.code}") and tab.is_visible("1 closed board")
+    expect tab.texts(css("section > .board-cards .badge"))
+      == ["Draft", "Open", "2 to review", "4 lines blocked"]
+    expect tab.texts(css("section > .board-cards .next-step")) == ["1 of 3 complete"]
+    expect drawing(tab, ".board-card:nth-child(2) i") == "... .x. ..."
+  })
+}
+
+test "a teacher fills a blank board, which can't be published until it's full" {
+  play(() => {
+    tab = Classroom().teacher.open_tab("/")
+    expect tab.is_visible("This class has no boards yet.")
+    tab.click("New board for Science 7B")
+    tab.type("Title", "Fractions")
+    tab.click("Make the board")
+    for number in 1..=8 { tab.type("Name of task {number}", "Problem {number}") }
+    tab.click("Save")
+    tab.click("Publish")
+    expect tab.has_text(css("body"), "Name all nine tasks before you publish the board.")
+
+    tab.click("Edit")
+    tab.type("Name of task 9", "Problem 9")
+    tab.click("Save")
+    tab.click("Publish")
+    expect tab.is_visible("Open") and tab.texts(css(".task-title"))[8] == "Problem 9"
+  })
+}
