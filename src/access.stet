@@ -56,14 +56,21 @@ pub fn taught_progress(db: State, user: User, board_id: Str, student_id: Str) ->
   db.progress_of(board_id, student_id)
 }
 
+// The classes that the user is a student in, with their ids.
+pub fn joined_classes(db: State, user: User) -> List<(Text, Class)> {
+  db.roster
+    .all_with_key(it => it.student, user.id)
+    .keys()
+    .filter_map(((id, _)) => some((id, try db.classes.get(id))))
+}
+
+pub fn is_assigned(db: State, user: User, board: Board) -> Bool {
+  board.stage != :draft and db.roster.has((board.class_id, user.id))
+}
+
 // A student gets the same answer for a draft as for a board that doesn't exist.
 pub fn assigned_board(db: State, user: User, id: Str) -> Board {
-  if db.boards.get(id) is some(board)
-      and board.stage != :draft
-      and db.roster.has((board.class_id, user.id)) {
-    return board
-  }
-
+  if db.boards.get(id) is some(board) and is_assigned(db, user, board) { return board }
   fail calls.not_found("That board isn't in any of your classes.")
 }
 

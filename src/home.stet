@@ -1,9 +1,11 @@
 // What each person's first screen lists.
 import server/backend { User }
-import ../share/outlook { Outlook }
 import ../share/grid { Square }
+import ../share/outlook { Outlook }
 import ./access
+import ./account
 import ./boards { Stage }
+import ./homework { Homework }
 import ./state { Board, State }
 
 pub data TaughtClass { key id: Text, name: Text, code: Text, size: Int, boards: List<TaughtBoard> }
@@ -49,4 +51,28 @@ fn summarize(db: State, id: Text, board: Board) -> TaughtBoard {
     full: newcomer.full_squares(),
     blocked_lines: newcomer.blocked_lines().size,
   }
+}
+
+pub data JoinedClass { key id: Text, name: Text, teacher: Text }
+pub data Learning { classes: List<JoinedClass> = [], boards: List<Homework> = [] }
+
+// The board that's due soonest comes first, and those with no due date come last.
+export query learning(user: User, db: State) -> Learning {
+  var mine = Learning {}
+  for (id, class) in access.joined_classes(db, user) {
+    mine.classes.push(JoinedClass {
+      id,
+      name: class.name,
+      teacher: account.name_of(db, class.teacher_id),
+    })
+
+    for (board_id, board) in db.boards.all_with_key(it => it.class, id).to_list() {
+      if access.is_assigned(db, user, board) {
+        mine.boards.push(Homework(db, user, board_id, board))
+      }
+    }
+  }
+
+  mine.boards.sort_by(it => (it.plan.due is none, it.plan.due else Moment.epoch()))
+  mine
 }

@@ -1,5 +1,6 @@
 import test_tabs { css }
 import server/scenarios
+import ./account { joined }
 import ./classroom { Classroom, choose, drawing, submit }
 import ./main { play }
 
@@ -41,5 +42,32 @@ test "a teacher fills a blank board, which can't be published until it's full" {
     tab.click("Save")
     tab.click("Publish")
     expect tab.is_visible("Open") and tab.texts(css(".task-title"))[8] == "Problem 9"
+  })
+}
+
+test "a student's first screen has their published boards, with what's due soonest first" {
+  play(() => {
+    (room, ann) = (Classroom(), joined("Ann"))
+    _ = (room.draft(), Classroom("Okafor").board())
+    tab = ann.open_tab("/")
+    expect tab.is_visible("Ask your teacher for your class code, and type it below.")
+    tab.type("Class code", room.code)
+    tab.click("Join the class")
+    expect tab.is_visible("You have nothing to do right now.")
+      and tab.texts(css(".my-classes small")) == ["Rivera"]
+
+    (undated, urgent, finished, due) = (room.board(), room.board(), room.board(), Clock.now() - 1h)
+    room.change(urgent, plan => plan.due = due)
+    for id in [copy urgent, copy finished] { choose(ann, id, :top_row) }
+    room.finish(finished, ann, [0, 1, 2])
+    for square in [0, 1] { submit(ann, urgent, square) }
+    room.review(urgent, "Ann", 0, :sent_back, "Say more.")
+    for name in ["Bo", "Cy"] { choose(room.student(name), undated, :middle_row) }
+
+    tab.reload()
+    expect tab.texts(css(".next-step")) == ["2 tasks to do · 50 min", "Pick your line"]
+    expect tab.texts(css(".badges")) == ["1 sent back", "4 lines blocked", "Complete"]
+    expect tab.texts(css(".due"))[0].starts_with("Was due Mon, Mar 1")
+    expect drawing(tab, ".board-card:has(.danger) i") == "!wo ... ..."
   })
 }

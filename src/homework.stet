@@ -6,7 +6,7 @@ import ../share/outlook { Outlook, Taken }
 import ../share/progress { Progress }
 import ../share/task { Plan }
 import ./access
-import ./state { State }
+import ./state { Board, State }
 
 // This says how many places are taken, and never by whom.
 pub data Homework {
@@ -19,7 +19,10 @@ pub data Homework {
 }
 
 export query get(user: User, db: State, id: Text) -> Homework {
-  board = access.assigned_board(db, user, id)
+  Homework(db, user, id, access.assigned_board(db, user, id))
+}
+
+pub fn Homework.new(db: State, user: User, id: Str, board: Board) -> Homework {
   Homework {
     id,
     class_name: db.class_name(board.class_id),
