@@ -37,7 +37,10 @@ test "each route keeps classrooms apart" with scenarios {
     :shared("/_calls/account/join"),
     :shared("/_calls/reset/*"),
     :shared_input("POST /_calls/classes/join", "code"),  // A class's code works for whoever has it.
-    :untested("/_calls/people/*"),                       // The test above has these.
+    // This test puts the leaver in a second class too, which they rightly keep. home.tests checks
+    // that the class which they left goes.
+    :outlives_removal("/_calls/home/learning"),
+    :untested("/_calls/people/*"),  // The test above has these.
   ])
 }
 
@@ -127,6 +130,8 @@ fn set_up_classroom(name: Str) -> Customer {
   student.send(Server.responses.take_back(board_id, 0))
   seen = Seen.of(teacher.send(Server.reviews.waiting(board_id))[0].submission)
   teacher.send(Server.reviews.decide(board_id, seen, :approved, "Good, {name}"))
+  approved = Seen.of(reviews.Submission { ..seen.value, mark: :approved, review_count: 1 })
+  teacher.send(Server.reviews.decide(board_id, approved, :reopened, ""))
   Customer {
     leavers: [(leaver, teacher.new_call(Server.classes.remove_student(class_id, leaver_id)))],
     people: [teacher, student],

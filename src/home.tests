@@ -3,6 +3,7 @@ import server/scenarios
 import ./account { joined }
 import ./classroom { Classroom, choose, drawing, submit }
 import ./main { play }
+import ./classes
 
 with scenarios, test_tabs
 
@@ -69,5 +70,17 @@ test "a student's first screen has their published boards, with what's due soone
     expect tab.texts(css(".badges")) == ["1 sent back", "4 lines blocked", "Complete"]
     expect tab.texts(css(".due"))[0].starts_with("Was due Mon, Mar 1")
     expect drawing(tab, ".board-card:has(.danger) i") == "!wo ... ..."
+  })
+}
+
+test "a student who is removed from one class loses it and its boards, and keeps their others" {
+  play(() => {
+    (left, kept) = (Classroom(), Classroom("Okafor"))
+    (ann, _, kept_board) = (left.student("Ann"), left.board(), kept.board())
+    ann.send(Server.classes.join(kept.code))
+    left.teacher.send(Server.classes.remove_student(left.id, left.id_of("Ann")))
+    mine = ann.send(Server.home.learning())
+    expect mine.classes.map(it => it.id) == [kept.id]
+      and mine.boards.map(it => it.id) == [kept_board]
   })
 }
