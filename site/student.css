@@ -1,11 +1,12 @@
 /* A student's screens. */
 .homework { display: flex; flex-wrap: wrap; align-items: start; gap: 1.5rem }
-.homework > .board { flex: 999 1 34rem }
+.homework > .stack { flex: 999 1 34rem; min-width: 0 }
 a.tile:hover { box-shadow: 0 4px 14px rgb(0 0 0 / .12) }
 .tile.is-previewed { outline: 3px dashed var(--ring); outline-offset: 2px }
 
-.lines { flex: 1 1 21rem }
-.lines hgroup { display: flex; align-items: baseline; justify-content: space-between; margin-bottom: .5rem }
+.lines { flex: 1 1 22.5rem; padding: .6rem; border: 1px solid var(--border); border-radius: 1rem; background: var(--card) }
+.lines > :is(h2, p) { margin: .4rem .6rem .6rem }
+.lines hgroup { display: flex; align-items: baseline; justify-content: space-between; margin: .4rem .6rem .6rem }
 .lines ul { margin: 0; padding: 0; list-style: none }
 .line { display: flex; align-items: center; gap: .75rem; padding: .55rem .6rem; border-radius: .75rem }
 .line:hover { background: var(--muted) }
@@ -26,3 +27,6 @@ a.tile:hover { box-shadow: 0 4px 14px rgb(0 0 0 / .12) }
 
 .brief { font-size: 1.1rem }
 .writing-area { min-height: 13rem; font-size: 1rem; line-height: 1.6 }
+
+.join { display: flex; flex-flow: row wrap; align-items: end; gap: .5rem }
+.join > div { flex: 0 1 12rem }

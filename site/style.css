@@ -6,6 +6,18 @@
 /* The build works out the page's colors from this one. `stet doc PAGE-PARTS.look` has the other settings, and the classes. */
 @palette { color: #4f46c8 }
 
+:root { --radius: .6rem; --font-size: 15px }
+
+/* The page is faint squared paper. */
+body {
+  --rule: color-mix(in oklab, var(--primary) 5%, transparent);
+  background-image: linear-gradient(var(--rule) 1px, transparent 1px), linear-gradient(90deg, var(--rule) 1px, transparent 1px);
+  background-size: 1.5rem 1.5rem;
+}
+.shell { background: none }
+main section { border-top: 1px solid var(--border) }
+main .alert, .editor, .decision, .writing { max-width: none }
+
 .sign-in { width: 100%; max-width: 24rem; margin-inline: auto }
 .signed-out { visibility: hidden }
 .sign-in-again { width: 26rem; border: 0; background: none; box-shadow: none }
@@ -15,6 +27,7 @@
 fieldset[name=code] { display: contents }
 
 .back { display: inline-flex; align-items: center; gap: .35rem; width: fit-content; color: var(--muted-foreground); text-decoration: none }
+.back + h1 { margin-top: .75rem }
 .back:hover { color: var(--foreground) }
 .facts { display: flex; flex-wrap: wrap; align-items: center; gap: .25rem .9rem }
 
@@ -34,3 +47,4 @@ fieldset[name=code] { display: contents }
 .board-card > div { display: grid; flex: 1; gap: .35rem; min-width: 0; overflow-wrap: anywhere }
 .board-card h3 { font-size: 1.1rem }
 .badges { display: flex; flex-wrap: wrap; gap: .35rem }
+:is(.board-card, .feedback, .paper, .lines hgroup) :is(h2, h3, p, form) { margin: 0 }

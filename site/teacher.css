@@ -1,4 +1,5 @@
 /* A teacher's screens. */
+.class-columns { --column-width: 19rem }
 .class-code { font: 700 2.2rem/1.2 ui-monospace, monospace; letter-spacing: .06em; color: var(--primary-text) }
 
 .task-forms { display: grid; grid-template-columns: repeat(3, minmax(0, 1fr)); gap: 1rem }
@@ -16,3 +17,12 @@
 .decision > div { flex: 1 1 18rem }
 .decision textarea { min-height: 0 }
 .portrait { --cell: 1.2rem; gap: 1rem }
+.paper .response { padding-inline-start: 1rem; border-inline-start: 3px solid var(--border) }
+.legend { font-size: .85rem; color: var(--muted-foreground) }
+.legend .mini { grid-template-columns: .7rem; margin-inline-end: .35rem }
+td .mini { margin-block: .3rem }
+
+/* In a draft, each of extra/sortable's rows is just its tile, with the handle in a corner. */
+.board > li { position: relative; align-items: stretch; padding: 0; border: 0; border-radius: 1rem }
+.board > li .tile { height: 100% }
+.board > li button { position: absolute; z-index: 1; inset: auto .4rem .4rem auto }

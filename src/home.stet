@@ -2,6 +2,7 @@
 import server/backend { User }
 import ../share/grid { Square }
 import ../share/outlook { Outlook }
+import ../share/task { Kind }
 import ./access
 import ./account
 import ./boards { Stage }
@@ -17,6 +18,7 @@ pub data TaughtBoard {
   due: Moment?,
   complete: Int,  // students
   waiting: Int,   // squares
+  kinds: List<Kind>,
   full: List<Square>,
   blocked_lines: Int,
 }
@@ -48,6 +50,7 @@ fn summarize(db: State, id: Text, board: Board) -> TaughtBoard {
     due: board.plan.due,
     complete: students.count(progress => progress.is_complete()),
     waiting: students.sum(progress => progress.count_on_line(:waiting)),
+    kinds: board.plan.tasks.map(it => it.kind),
     full: newcomer.full_squares(),
     blocked_lines: newcomer.blocked_lines().size,
   }

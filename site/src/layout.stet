@@ -40,19 +40,17 @@ pub view Shell(children: view()) in Layout {
   <div class="shell">
     <header>
       <a class="brand" href="/"><Icon name={icons.grid_3x3}/>"Three in a Row"</a>
-      <nav>
-        <a href="/" aria-current={if @section != "people" and @section != "account" { "page" }}>
-          <Icon name={icons.backpack}/>
-          if @is_teacher { "Classes" } else { "Homework" }
-        </a>
-        if @is_teacher {
-          <a href="/people" aria-current={if @section == "people" { "page" }}>
-            <Icon name={icons.users}/>
-            "People"
+      if @is_teacher {
+        <nav>
+          <a href="/" aria-current={if @section != "people" and @section != "account" { "page" }}>
+            <Icon name={icons.school}/>"Classes"
           </a>
-        }
-      </nav>
-      <div class="row">
+          <a href="/people" aria-current={if @section == "people" { "page" }}>
+            <Icon name={icons.users}/>"People"
+          </a>
+        </nav>
+      }
+      <div class="row end">
         <menus.Menu class="ghost" aria-label="Account menu">
           view label() {
             <Avatar name={@name}/>

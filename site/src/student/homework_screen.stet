@@ -29,36 +29,42 @@ view HomeworkScreen(id: Text) at "/homework/{id}" in Shell {
       </hgroup>
     </header>
     if not @board.plan.introduction.is_blank() { <p class="written">{@board.plan.introduction}</p> }
-    if @board.progress.finished_line() is some(line) {
-      <div class="celebration" role="status">
-        <Icon name={icons.party_popper}/>
-        <p>
-          <strong>"Three in a row!"</strong>
-          "Your {line.title.lower_ascii()} is approved, so this board is complete."
-        </p>
-      </div>
-    } else if @board.is_closed {
-      <p class="alert"><Icon name={icons.lock}/>"Your teacher has closed this board."</p>
-    } else {
-      <BlockedWarning mine={@mine}/>
-    }
     <div class="homework">
-      <div class="board" class.is-approved={@board.progress.is_complete()}>
-        if @board.progress.line is some(line) { <Stroke line={line}/> }
-        for square in squares {
-          <Tile
-            board_id={id}
-            mine={@mine}
-            square={square}
-            is_previewed={@may_choose and @previewed?.has(square) == true}
-          />
-        }
+      <div class="stack">
+        <Notice board={@board}/>
+        <div class="board" class.is-approved={@board.progress.is_complete()}>
+          if @board.progress.line is some(line) { <Stroke line={line}/> }
+          for square in squares {
+            <Tile
+              board_id={id}
+              mine={@mine}
+              square={square}
+              is_previewed={@may_choose and @previewed?.has(square) == true}
+            />
+          }
+        </div>
       </div>
       if @may_choose {
         <LineList board_id={id} mine={@mine} previewed={edit @previewed}/>
       }
     </div>
   </main>
+}
+
+view Notice(board: Homework) {
+  if board.progress.finished_line() is some(line) {
+    <div class="celebration" role="status">
+      <Icon name={icons.party_popper}/>
+      <p>
+        <strong>"Three in a row!"</strong>
+        "Your {line.title.lower_ascii()} is approved, so this board is complete."
+      </p>
+    </div>
+  } else if board.is_closed {
+    <p class="alert"><Icon name={icons.lock}/>"Your teacher has closed this board."</p>
+  } else {
+    <BlockedWarning mine={outlook_on(board)}/>
+  }
 }
 
 view Tile(board_id: Text, mine: Outlook, square: Square, is_previewed: Bool) {

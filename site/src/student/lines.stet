@@ -18,6 +18,11 @@ pub view LineList(board_id: Text, mine: Outlook, edit previewed: Line?) {
       </h2>
       <p>"{mine.open_lines().size} of 8 open"</p>
     </hgroup>
+    if mine.progress.line is none {
+      <p class="muted">
+        "Claiming a line saves your place on its three tasks. You can switch later."
+      </p>
+    }
     <ul on.pointerleave={@previewed = none} on.focusout={@previewed = none}>
       for line in Line.all {
         <LineRow

@@ -71,6 +71,7 @@ view ResponseForm(board_id: Text, square: Square, saved: Response) {
   var draft = Draft.of(saved)
 
   <form
+    class="writing"
     edits={edit @draft}
     key={square}
     on.submit={

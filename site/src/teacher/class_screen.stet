@@ -15,7 +15,7 @@ view ClassScreen(id: Text) at "/classes/{id}" in Shell {
   <main class="flow">
     <BackLink href="/" label="Classes and boards"/>
     <h1>{@details.name}</h1>
-    <div class="columns">
+    <div class="columns class-columns">
       <section class="wide">
         <h2>{@details.students.size.with_noun("student", "students")}</h2>
         if @details.students.is_empty() {

@@ -2,12 +2,12 @@
 import icons { Icon }
 import router
 import widgets/dialog
-import ../../../share/progress { Progress }
+import ../../../share/grid { squares }
 import ../../../src/boards
 import ../../../src/classes
 import ../../../src/home { TaughtBoard, TaughtClass }
 import ../layout { Field }
-import ../tiles { DueDate, MiniBoard }
+import ../tiles { DueDate }
 import ./board_screen { StageBadge }
 
 pub view ClassesList(taught: [TaughtClass]) {
@@ -71,7 +71,15 @@ fn is_past(board: TaughtBoard) -> Bool { board.stage == :closed and board.waitin
 
 view BoardCard(board: TaughtBoard, class_size: Int) {
   <a class="card board-card" href="/boards/{board.id}">
-    <MiniBoard progress={Progress {}} full={board.full}/>
+    <span class="mini" aria-hidden="true">
+      for square in squares {
+        <i
+          class="kind-{board.kinds[square].name}"
+          class.is-full={board.full.has(square)}
+          class.is-free={not board.full.has(square)}
+        ></i>
+      }
+    </span>
     <div>
       <h3>{board.title}</h3>
       <small class="muted"><DueDate due={board.due}/></small>

@@ -60,17 +60,25 @@ pub view Standings(board_id: Text, students: [Standing]) {
       </div>
     }
   </dl>
-  <data_table.Toolbar table={@table}/>
-  <data_table.Table table={@table} label="Students" empty="Nobody has joined this class yet.">
-    view cell(row, field) {
-      progress = students.first_where(student => student.id == row.id)?.progress else return
-      match field {
-        "name" => <a class="row-link" href="/boards/{board_id}/students/{row.id}">{row.name}</a>
-        "status" => <span class="status {status_of(progress).tone}">{row.status}</span>
-        "line" => <span class="row"><MiniBoard progress={progress}/>{row.line}</span>
-        "approved" => "{row.approved} of 3"
-        else => "{row.waiting}"
+  <div class="card stack">
+    <data_table.Toolbar table={@table}/>
+    <data_table.Table table={@table} label="Students" empty="Nobody has joined this class yet.">
+      view cell(row, field) {
+        progress = students.first_where(student => student.id == row.id)?.progress else return
+        match field {
+          "name" => <a class="row-link" href="/boards/{board_id}/students/{row.id}">{row.name}</a>
+          "status" => <span class="status {status_of(progress).tone}">{row.status}</span>
+          "line" => <span class="row"><MiniBoard progress={progress}/>{row.line}</span>
+          "approved" => "{row.approved} of 3"
+          else => "{row.waiting}"
+        }
       }
-    }
-  </data_table.Table>
+    </data_table.Table>
+    <p class="facts legend" aria-hidden="true">
+      <span><span class="mini"><i class="is-mine"></i></span>"To do"</span>
+      <span><span class="mini"><i class="is-waiting"></i></span>"Handed in"</span>
+      <span><span class="mini"><i class="is-sent-back"></i></span>"Sent back"</span>
+      <span><span class="mini"><i class="is-approved"></i></span>"Approved"</span>
+    </p>
+  </div>
 }
