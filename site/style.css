@@ -48,3 +48,11 @@ fieldset[name=code] { display: contents }
 .board-card h3 { font-size: 1.1rem }
 .badges { display: flex; flex-wrap: wrap; gap: .35rem }
 :is(.board-card, .feedback, .paper, .lines hgroup) :is(h2, h3, p, form) { margin: 0 }
+
+.welcome { display: flex; flex-wrap: wrap; place-content: center; align-items: center; gap: 2rem 5rem; min-height: 100dvh; padding: 1.5rem }
+.welcome > .stack { flex: 0 1 24rem; margin: 0 }
+.welcome h1 { margin: .5rem 0 0; font-size: 2.5rem }
+.welcome .board { --gutter: .6rem; width: min(17rem, 42vw) }
+.welcome .tile { aspect-ratio: 1; align-items: center; justify-content: center; min-height: 0; padding: 0 }
+.welcome .tile svg { width: 45%; height: 45% }
+.welcome .tile.is-approved { color: var(--success) }

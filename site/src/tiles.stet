@@ -22,7 +22,7 @@ pub view TaskKind(shown: Task) {
   </span>
 }
 
-table icon_for(kind: Kind) -> icons.Drawing {
+pub table icon_for(kind: Kind) -> icons.Drawing {
   :writing       => icons.pen_line
   :reading       => icons.book_open
   :solving       => icons.puzzle
