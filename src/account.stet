@@ -1,7 +1,8 @@
 // Joining, signing in, and a user's own account.
-import calls
+import calls { Edit }
 import server/backend { Password, Session, User }
 import ../share/joining { anyone_may_join }
+import ./access
 import ./account_mail
 import ./roles { Role }
 import ./state { database, State }
@@ -12,7 +13,7 @@ pub fn name_of(db: State, user_id: Str) -> Text { db.names.get(user_id) else "" 
 
 export query my_name(user: User, db: State) -> Text { name_of(db, user.id) }
 
-export query is_teacher(user: User) -> Bool { user.role >= Role.teacher.rank() }
+export query is_teacher(user: User) -> Bool { access.may_teach(user) }
 export query is_admin(user: User) -> Bool { user.role >= Role.admin.rank() }
 
 // The page calls this twice: the first call mails a code, and the second brings it. Without that, a
@@ -39,6 +40,14 @@ export mutation sign_in(edit session: Session, email: Text, password: Password) 
   safe to repeat
 
   backend.sign_in(edit session, email, password, database)
+}
+
+// Students can't do this, since their teacher knows their work by their name.
+export mutation rename(user: User, edit db: State, change: Edit<UserName>) -> UserName {
+  access.check_may_teach(user)
+  name = change.over(db.names.get(user.id) else panic("every account has a name"))
+  db.names.put(user.id, name)
+  name
 }
 
 export mutation change_password(

@@ -1,13 +1,18 @@
 // A user's own account.
-import ../../src/account
+import editing { Draft }
+import widgets/toasts
+import ../../src/account { UserName }
 import ./layout { Field, Shell }
 
 view AccountScreen() at "/account" in Shell {
+  live name = await Server.account.my_name()
+  live is_teacher = await Server.account.is_teacher()
   var is_changed = false
 
   <title>"Your account"</title>
   <main class="flow narrow">
     <h1>"Your account"</h1>
+    if @is_teacher and UserName.of(@name) is some(saved) { <NameForm saved={saved}/> }
     <form
       class="card"
       on.submit={
@@ -37,4 +42,21 @@ view AccountScreen() at "/account" in Shell {
       </p>
     </form>
   </main>
+}
+
+view NameForm(saved: UserName) {
+  var draft = Draft.of(saved)
+
+  <form
+    class="card"
+    edits={edit @draft}
+    key={1}
+    on.submit={
+      await Server.account.rename(form)
+      toasts.show("Your name has been changed.", kind: :success)
+    }
+  >
+    <Field label="The name that students see" value={edit @draft} required/>
+    <button>"Change name"</button>
+  </form>
 }
