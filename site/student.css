@@ -28,5 +28,6 @@ a.tile:hover { box-shadow: 0 4px 14px rgb(0 0 0 / .12) }
 .brief { font-size: 1.1rem }
 .writing-area { min-height: 13rem; font-size: 1rem; line-height: 1.6 }
 
-.join { display: flex; flex-flow: row wrap; align-items: end; gap: .5rem }
-.join > div { flex: 0 1 12rem }
+.first-class { max-width: 28rem; margin: 8vh auto 0 }
+.first-class > svg { width: 3rem; height: 3rem; color: var(--primary-text) }
+.first-class > * { margin: 0 }

@@ -29,6 +29,12 @@ fieldset[name=code] { display: contents }
 .back { display: inline-flex; align-items: center; gap: .35rem; width: fit-content; color: var(--muted-foreground); text-decoration: none }
 .back + h1 { margin-top: .75rem }
 .back:hover { color: var(--foreground) }
+p.empty { max-width: none; padding: 2rem; border: 2px dashed var(--border); border-radius: 1rem; background: var(--card) }
+p.empty svg { display: block; margin: 0 auto .5rem }
+
+/* This holds typing whose form has gone, as when a board is closed. */
+.rescued:has(button) { width: min(51rem, 100% - 2rem); margin: 1rem auto 0; padding: 1rem; border-radius: .75rem; background: var(--warning-soft) }
+
 .facts { display: flex; flex-wrap: wrap; align-items: center; gap: .25rem .9rem }
 
 /* What people type keeps its line breaks. */
@@ -36,6 +42,7 @@ fieldset[name=code] { display: contents }
 .response { font-size: 1rem; line-height: 1.6 }
 
 .feedback { display: grid; gap: .35rem; padding: .75rem 1rem; border-radius: .75rem; background: var(--muted) }
+.feedback details { border: 0 }
 .feedback summary { font-size: .85rem; color: var(--muted-foreground) }
 .verdict-approved { background: var(--success-soft) }
 .verdict-sent_back { background: var(--destructive-soft) }

@@ -1,9 +1,11 @@
 /* A teacher's screens. */
+.class-heading hgroup { flex: 1 1 20rem }
 .class-columns { --column-width: 19rem }
 .class-code { font: 700 2.2rem/1.2 ui-monospace, monospace; letter-spacing: .06em; color: var(--primary-text) }
 
 .task-forms { display: grid; grid-template-columns: repeat(3, minmax(0, 1fr)); gap: 1rem }
 .task-forms .card { --gap: .6rem; padding: 1rem }
+.task-forms input { width: 100% }
 .task-numbers { display: grid; grid-template-columns: minmax(0, 1.6fr) minmax(0, .9fr) minmax(0, 1.1fr); align-items: start; gap: .5rem }
 .editor > footer { position: sticky; bottom: 0; padding-block: .75rem; border-top: 1px solid var(--border); background: var(--background) }
 .editor > footer .alert { flex: 1 1 20rem }
@@ -18,6 +20,7 @@
 .decision textarea { min-height: 0 }
 .portrait { --cell: 1.2rem; gap: 1rem }
 .paper .response { padding-inline-start: 1rem; border-inline-start: 3px solid var(--border) }
+.stats { grid-template-columns: repeat(3, minmax(0, 1fr)) }
 .legend { font-size: .85rem; color: var(--muted-foreground) }
 .legend .mini { grid-template-columns: .7rem; margin-inline-end: .35rem }
 td .mini { margin-block: .3rem }

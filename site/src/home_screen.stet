@@ -2,7 +2,7 @@
 import ../../src/account
 import ../../src/home
 import ./layout { Shell }
-import ./student/homework_list { HomeworkList }
+import ./student/homework_list { FirstClass, HomeworkList }
 import ./teacher/classes_list { ClassesList }
 
 view HomeScreen() at "/" in Shell {
@@ -14,6 +14,10 @@ view HomeScreen() at "/" in Shell {
     if @is_teacher { <ClassesList taught={@taught}/> }
 
     // A student who is made a teacher keeps the classes that they were in.
-    if not @is_teacher or not @learning.classes.is_empty() { <HomeworkList learning={@learning}/> }
+    if not @learning.classes.is_empty() {
+      <HomeworkList learning={@learning}/>
+    } else if not @is_teacher {
+      <FirstClass/>
+    }
   </main>
 }

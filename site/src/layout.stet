@@ -61,7 +61,7 @@ pub view Shell(children: view()) in Layout {
         </menus.Menu>
       </div>
     </header>
-    <drafts.UnsavedDrafts/>
+    <div class="rescued"><drafts.UnsavedDrafts/></div>
     children()
   </div>
 }

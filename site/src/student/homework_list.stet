@@ -4,7 +4,6 @@ import widgets/toasts
 import ../../../src/classes
 import ../../../src/home { Learning }
 import ../../../src/homework { Homework }
-import ../layout { Field }
 import ../tiles { DueDate, MiniBoard }
 import ./homework_screen { outlook_on }
 import ./lines { prospect }
@@ -14,11 +13,7 @@ pub view HomeworkList(learning: Learning) {
   live past = learning.boards.filter(board => not is_current(board)).reversed()
 
   <h1>"Your homework"</h1>
-  if learning.classes.is_empty() {
-    <p class="empty">
-      <Icon name={icons.backpack}/>"Ask your teacher for your class code, and type it below."
-    </p>
-  } else if @current.is_empty() {
+  if @current.is_empty() {
     <p class="empty"><Icon name={icons.sun}/>"You have nothing to do right now."</p>
   }
   <div class="board-cards">
@@ -41,6 +36,17 @@ pub view HomeworkList(learning: Learning) {
     </ul>
     <JoinForm/>
   </section>
+}
+
+// What a student sees until they're in a class.
+pub view FirstClass() {
+  <div class="card stack first-class">
+    <Icon name={icons.backpack}/>
+    <h1>"Join your class"</h1>
+    <p>"Ask your teacher for your class code, and type it below."</p>
+    <JoinForm/>
+    <small class="muted">"If you're a teacher, ask this site's admin to give you that role."</small>
+  </div>
 }
 
 fn is_current(board: Homework) -> Bool { not board.is_closed and not board.progress.is_complete() }
@@ -81,7 +87,7 @@ view HomeworkCard(board: Homework) {
 
 view JoinForm() {
   <form
-    class="join"
+    class="row"
     key={1}
     on.submit={
       await Server.classes.join(form)
@@ -89,14 +95,16 @@ view JoinForm() {
       toasts.show("You're in the class.", kind: :success)
     }
   >
-    <Field
-      label="Class code"
-      name="code"
-      placeholder="ABCD-2345"
-      required
-      autocomplete="off"
-      autocapitalize="characters"
-    />
+    <div>
+      <input
+        name="code"
+        aria-label="Class code"
+        placeholder="Class code"
+        required
+        autocomplete="off"
+        autocapitalize="characters"
+      />
+    </div>
     <button>"Join the class"</button>
   </form>
 }

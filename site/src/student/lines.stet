@@ -120,7 +120,7 @@ fn cost_of_switch(mine: Outlook, line: Line) -> Text {
     text.add("{quoted(mine.titles(withdrawn))} will no longer be handed in. ")
   }
 
-  text + "Anything that you've saved or handed in will be there if you switch back."
+  text + "Any writing that you've saved is kept, in case you switch back."
 }
 
 pub view BlockedWarning(mine: Outlook) {

@@ -34,12 +34,12 @@ view ClassSection(shown: TaughtClass) {
   var is_adding = false
 
   <section class="stack">
-    <div class="row">
+    <div class="row class-heading">
       <hgroup>
         <h2>{shown.name}</h2>
         <p>"{shown.size.with_noun("student", "students")} · Code {shown.code}"</p>
       </hgroup>
-      <a class="button ghost end" href="/classes/{shown.id}" aria-label="Manage {shown.name}">
+      <a class="button" href="/classes/{shown.id}" aria-label="Manage {shown.name}">
         <Icon name={icons.users}/>"Manage"
       </a>
       <button aria-label="New board for {shown.name}" on.click={@is_adding = true}>
