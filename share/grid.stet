@@ -9,6 +9,8 @@ pub type Square = Int where 0 <= it < square_count
 
 pub const squares: [Square; square_count] = [0, 1, 2, 3, 4, 5, 6, 7, 8]
 
+claim every square: Square { squares[square] == square }
+
 pub table Line     | title: Str         | first: Square | middle: Square | last: Square {
   top_row          | "Top row"          | 0             | 1              | 2
   middle_row       | "Middle row"       | 3             | 4              | 5

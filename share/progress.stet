@@ -6,7 +6,11 @@ import ./grid { Line, Square, square_count }
 // A square is `waiting` from when it's handed in until the teacher has decided.
 pub type Mark = to_do | waiting | sent_back | approved
 
-pub fn Mark.is_handed_in(self) -> Bool { self is :waiting | :approved }
+pub fn Mark.is_handed_in(self) -> Bool {
+  claim result == (self != :to_do and self != :sent_back)
+
+  self is :waiting | :approved
+}
 
 pub data Progress { line: Line? = none, marks: [Mark; square_count] = [Mark.to_do; square_count] }
   where waits_only_on_line(line, marks)

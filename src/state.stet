@@ -85,22 +85,36 @@ pub type State {
 
 pub State is store.Tables
 
+// ## Questions about the rows
+// The rules and the mutations share these, so only their own claims would notice a mistake in one.
+
 pub fn State.teaches(self, user_id: Str, class_id: Str) -> Bool {
-  // The rules and access.stet both call this, so only this claim would notice a mistake in it.
   claim result == (@classes.row(class_id) is some(class) and class.teacher_id == user_id)
 
   @classes.get(class_id)?.teacher_id == user_id
 }
 
 pub fn State.teaches_board(self, user_id: Str, board_id: Str) -> Bool {
+  claim result
+    == (@boards.row(board_id) is some(saved)
+      and @classes.row(saved.class_id)?.teacher_id == user_id)
+
   @boards.get(board_id) is some(board) and @teaches(user_id, board.class_id)
 }
 
 pub fn State.progress_of(self, board_id: Str, student_id: Str) -> Progress {
+  claim if @progress.row((board_id, student_id)) is some(saved) {
+    result == saved
+  } else {
+    every square: Square { not result.holds(square) }
+  }
+
   @progress.get((board_id, student_id)) else Progress {}
 }
 
 pub fn State.places_taken(self, board_id: Str, square: Square) -> Int {
+  claim result == min(@progress.rows_with(it => it.place, (board_id, square)).size(), 1 << 50)
+
   @progress.count_by(it => it.place, (board_id, square))
 }
 
@@ -113,6 +127,8 @@ pub fn State.taken(self, board_id: Str) -> Taken {
 pub fn State.class_name(self, class_id: Str) -> Text {
   @classes.get(class_id)?.name else panic("a class isn't deleted while it has boards")
 }
+
+// ## The store and its rules
 
 pub const database = saved_state.Database<State>.new()
 
