@@ -1,5 +1,6 @@
 import calls { Edit, Seen }
 import server/access_test { Customer }
+import server/request_search
 import server/scenarios { anonymous }
 import server/two_worlds
 import ./account { joined, signed_in }
@@ -136,4 +137,10 @@ fn set_up_classroom(name: Str) -> Customer {
     leavers: [(leaver, teacher.new_call(Server.classes.remove_student(class_id, leaver_id)))],
     people: [teacher, student],
   }
+}
+
+// A search takes over ten seconds, so this names its seeds.
+test "no request breaks a rule" with scenarios {
+  set_time_limit(10m)
+  request_search.run(play, request_search.Seed(each(1, 2, 3, 4)), set_up_classroom)
 }

@@ -88,3 +88,16 @@ test "nobody but its teacher can look at a class or change it" {
     }
   })
 }
+
+test "a teacher who loses that role loses their classes, until they have it again" {
+  play(() => {
+    (room, admin) = (Classroom(), signed_in("admin"))
+    (id, teacher_id) = (room.board(), copy admin.send(Server.people.list())[1].id)
+    admin.send(Server.people.set_role(teacher_id, :student))
+    expect room.teacher.send(Server.classes.taught()).is_empty()
+    expect room.teacher.send(Server.classes.details(room.id)) fails e and e.kind is :not_found
+    expect room.overview(id) fails e and e.kind is :not_found
+    admin.send(Server.people.set_role(teacher_id, :teacher))
+    expect room.overview(id).class_name == "Science 7B"
+  })
+}
