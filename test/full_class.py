@@ -1,0 +1,95 @@
+#!/usr/bin/env python3
+"""Runs the built server with a class of thirty, who all claim at once, and with the longest texts."""
+import json, os, re, subprocess, tempfile, time, urllib.error, urllib.request, uuid
+from concurrent.futures import ThreadPoolExecutor
+from pathlib import Path
+
+PASSWORD = "a-password"
+THROUGH_CENTER = ["middle_row", "middle_column", "falling_diagonal", "rising_diagonal"]
+
+
+class Person:
+    def __init__(self):
+        self.browser = urllib.request.build_opener(
+            urllib.request.ProxyHandler({}), urllib.request.HTTPCookieProcessor())
+
+    def call(self, export, **arguments):
+        request = urllib.request.Request(
+            f"http://127.0.0.1:{os.environ['PORT']}/_calls/{export}",
+            json.dumps(arguments).encode(),
+            {"content-type": "application/json", "idempotency-key": str(uuid.uuid4())})
+        return json.load(self.browser.open(request, timeout=60))
+
+
+def wait_for(log, pattern):
+    for _ in range(600):
+        if found := re.search(pattern, log.read_text()):
+            return found
+        time.sleep(0.1)
+    raise TimeoutError(f"The server never logged {pattern}")
+
+
+def new_student(log, number, class_code):
+    student = Person()
+    account = {"name": f"Student {number}", "email": f"s{number}@example.com", "password": PASSWORD}
+    student.call("account/join", **account, code=None)
+    mailed = wait_for(log, rf'to "s{number}@example.com"(?s:.*?)mail: +([a-z0-9-]{{14}})\n')
+    student.call("account/join", **account, code=mailed[1])
+    student.call("classes/join", code=class_code)
+    return student
+
+
+def gets_line(student, board, line):
+    seen = student.call("homework/get", id=board)["progress"]
+    try:
+        student.call("homework/claim_line", id=board, line=line, seen=seen)
+        return True
+    except urllib.error.HTTPError as refusal:
+        assert json.load(refusal)["message"].startswith("That line is blocked")
+        return False
+
+
+def check_longest_texts(teacher, student, board):
+    saved = teacher.call("boards/overview", id=board)["plan"]
+    tasks = [{**task, "instructions": "🐸" * 1_000} for task in saved["tasks"]]
+    teacher.call("boards/update", id=board, change={"was": saved, "now": {**saved, "tasks": tasks}})
+
+    first, second = "🐸" * 10_000, "🐛" * 10_000
+    student.call("responses/save", id=board, square=4, change={"was": "", "now": first})
+    student.call("responses/hand_in", id=board, square=4, change={"was": first, "now": second})
+    [paper] = teacher.call("reviews/waiting", id=board)
+    assert paper["submission"]["text"] == second
+    teacher.call(
+        "reviews/decide", id=board, seen=paper["submission"], verdict="approved", comment="👍" * 1_000)
+
+
+def run_class(log):
+    wait_for(log, "listening on")
+    teacher = Person()
+    teacher.call("account/sign_in", email="admin@example.com", password=PASSWORD)
+    class_id = teacher.call("classes/start", name="Science")
+    code = teacher.call("classes/details", id=class_id)["code"]
+    board = teacher.call("boards/create", class_id=class_id, title="Ecosystems", template="example")
+    teacher.call("boards/open", id=board)
+
+    students = [new_student(log, number, code) for number in range(30)]
+    with ThreadPoolExecutor(30) as pool:
+        won = list(pool.map(lambda i: gets_line(students[i], board, THROUGH_CENTER[i % 4]), range(30)))
+
+    # The example's center has two places.
+    taken = teacher.call("boards/overview", id=board)["taken"]
+    assert (sum(won), taken[4], sum(taken)) == (2, 2, 6), (won, taken)
+    check_longest_texts(teacher, students[won.index(True)], board)
+
+
+with tempfile.TemporaryDirectory() as folder:
+    log = Path(folder, "log")
+    settings = {"SMTP": "log", "ADMIN_EMAIL": "admin@example.com", "ADMIN_PASSWORD": PASSWORD}
+    server = subprocess.Popen(
+        [os.environ["PROGRAM"]], cwd=folder, env=os.environ | settings,
+        stdout=log.open("w"), stderr=subprocess.STDOUT)
+    try:
+        run_class(log)
+    finally:
+        server.terminate()
+        server.wait()
