@@ -3,6 +3,7 @@ import test_tabs { css }
 import server/scenarios { wait }
 import ./classroom { Classroom, choose }
 import ./main { play }
+import ./classes
 
 with scenarios, test_tabs
 
@@ -90,5 +91,41 @@ test "a teacher edits a board, and is warned as they type limits that leave a st
     expect tab.texts(css(".tile .badge"))
       == ["1 place", "3 places", "2 places", "4 places", "4 places"]
     expect tab.has_text(css(".due"), "Due Fri, Mar 5, 3:30")
+  })
+}
+
+test "a place that was used by a student who has left is still accounted for" {
+  play(() => {
+    room = Classroom()
+    (id, ann) = (room.board(), room.student("Ann"))
+    for student in [copy ann, room.student("Bo")] { choose(student, id, :middle_row) }
+    room.finish(id, ann, [4])
+    room.teacher.send(Server.classes.remove_student(room.id, room.id_of("Ann")))
+    tab = room.teacher.open_tab("/boards/{id}")
+    expect tab.texts(css(".is-full .holders")) == ["Bo, 1 who left"]
+
+    tab.click("Edit")
+    expect tab.texts(css(".task-forms small"))
+      == ["1 student has a place.", "2 students have a place.", "1 student has a place."]
+    tab.type("Places on task 5", "1")
+    tab.click("Save")
+    expect tab.has_text(css("form"), "2 students already have a place on “Pond water lab”")
+  })
+}
+
+test "the warning about limits turns red once the class has outgrown them" {
+  play(() => {
+    room = Classroom()
+    id = room.draft()
+    room.change(id, plan => {
+      for square in [0, 4, 8] { plan.tasks[square].places = 1 }
+    })
+
+    for name in ["Ann", "Bo", "Cy"] { _ = room.student(name) }
+    tab = room.teacher.open_tab("/boards/{id}/edit")
+    expect tab.has_text(css(".alert.warning"), "at most 3 students")
+    _ = room.student("Di")
+    wait(1s)
+    expect tab.has_text(css(".alert.danger"), "This class has 4.")
   })
 }

@@ -83,6 +83,7 @@ test "a student is told what a switch keeps and gives up, and goes on to complet
     submit(ann, id, 3)
     tab = ann.open_tab("/homework/{id}")
     expect drawing(tab, ".tile") == "... wAo ..."
+    expect tab.texts(css(".tile .badge")) == ["3 of 3 left", "Handed in", "Approved", "To do"]
     expect tab.texts(css(".line small"))[1..5] == [
       "1 task to do · 35 min",
       "3 tasks to do · 1 h 10 min",
@@ -105,5 +106,27 @@ test "a student is told what a switch keeps and gives up, and goes on to complet
     room.review(id, "Ann", 7, :approved)
     wait(1s)
     expect tab.is_visible("Three in a row!") and tab.count(css(".line")) == 0
+  })
+}
+
+test "only a newly blocked line is announced, and the least work is on one that's open" {
+  play(() => {
+    room = Classroom()
+    (id, ann) = (room.board(), room.student("Ann"))
+    room.change(id, plan => {
+      for square in [4, 7] { plan.tasks[square].places = 1 }
+    })
+
+    choose(ann, id, :top_row)
+    choose(room.student("Bo"), id, :middle_row)
+    tab = ann.open_tab("/homework/{id}")
+    expect tab.count(css(".toast")) == 0
+    choose(room.student("Cy"), id, :bottom_row)
+    wait(1s)
+    expect tab.is_visible("Just blocked: the bottom row.")
+    expect tab.texts(css(".alert")) == [
+      "“Pond water lab” and “Energy pyramid” are full, so 5 lines are blocked. Your own line is safe.",
+    ]
+    expect tab.texts(css(".line:has(.quickest) strong")) == ["Right column"]
   })
 }

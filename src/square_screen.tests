@@ -4,6 +4,7 @@ import server/scenarios { wait }
 import ./boards
 import ./classroom { Classroom, choose, drawing, submit }
 import ./main { play }
+import ./responses
 
 with scenarios, test_tabs
 
@@ -66,5 +67,24 @@ test "a student who is typing when the board closes is told, and can still read 
     wait(5s)
     expect tab.is_visible("Your teacher has closed this board.") and not tab.is_visible("Hand in")
     expect tab.screen().contains("Half an answer")
+  })
+}
+
+test "a student sees that a square was late, and its newest feedback first" {
+  play(() => {
+    room = Classroom()
+    (id, ann, due) = (room.board(), room.student("Ann"), Clock.now() - 24h)
+    room.change(id, plan => plan.due = due)
+    choose(ann, id, :top_row)
+    submit(ann, id, 0, "Frogs")
+    room.review(id, "Ann", 0, :sent_back, "Say more.")
+    submit(ann, id, 0, "Frogs and newts")
+    room.review(id, "Ann", 0, :approved, "Much better.")
+    tab = ann.open_tab("/homework/{id}/0")
+    expect tab.texts(css(".badge")) == ["Approved", "Late"]
+    expect tab.texts(css(".comment")) == ["Much better.", "Say more."]
+    tab.click("The response at that time")
+    expect tab.texts(css("details p")) == ["Frogs"] and not tab.is_visible("Take it back to edit")
+    expect ann.send(Server.responses.take_back(id, 0)) fails e and e.kind is :invalid
   })
 }
