@@ -31,3 +31,4 @@ a.tile:hover { box-shadow: 0 4px 14px rgb(0 0 0 / .12) }
 .first-class { max-width: 28rem; margin: 8vh auto 0 }
 .first-class > svg { width: 3rem; height: 3rem; color: var(--primary-text) }
 .first-class > * { margin: 0 }
+.join { max-width: 26rem }

@@ -10,6 +10,8 @@ import ./roles { Role }
 import ./state { Board, Class, State }
 import ./work { Work }
 
+// ## Teachers
+
 pub fn may_teach(user: User) -> Bool { user.role >= Role.teacher.rank() }
 
 pub fn check_may_teach(user: User) {
@@ -30,15 +32,6 @@ pub fn taught_class(db: State, user: User, id: Str) -> Class {
   fail calls.not_found("That isn't one of your classes.")
 }
 
-// Whoever has a class's code may join it. This returns its id.
-pub fn class_to_join(db: State, user: User, typed_code: Str) -> Text {
-  (id, _) = db.classes.find(it => it.code, join_code.tidy(typed_code))
-    else fail calls.invalid("No class has that code. Check it with your teacher.", field: "code")
-
-  if db.teaches(user.id, id) { fail calls.invalid("That's your own class.", field: "code") }
-  id
-}
-
 pub fn taught_board(db: State, user: User, id: Str) -> Board {
   if may_teach(user) and db.boards.get(id) is some(board) and db.teaches(user.id, board.class_id) {
     return board
@@ -54,6 +47,17 @@ pub fn taught_progress(db: State, user: User, board_id: Str, student_id: Str) ->
   }
 
   db.progress_of(board_id, student_id)
+}
+
+// ## Students
+
+// Whoever has a class's code may join it. This returns its id.
+pub fn class_to_join(db: State, user: User, typed_code: Str) -> Text {
+  (id, _) = db.classes.find(it => it.code, join_code.tidy(typed_code))
+    else fail calls.invalid("No class has that code. Check it with your teacher.", field: "code")
+
+  if db.teaches(user.id, id) { fail calls.invalid("That's your own class.", field: "code") }
+  id
 }
 
 // The classes that the user is a student in, with their ids.

@@ -87,7 +87,7 @@ view HomeworkCard(board: Homework) {
 
 view JoinForm() {
   <form
-    class="row"
+    class="row join"
     key={1}
     on.submit={
       await Server.classes.join(form)
