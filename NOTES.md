@@ -13,7 +13,7 @@ The brief leaves these open. Each says what the app does for now.
 
 ### Who may see and do what
 - A **visitor** can only create an account, sign in or reset a password. A new account is a student's.
-- A **student** joins a class with its code. They see its published boards, how many places are left, and their own work. They never see a classmate's name, line, writing or feedback.
+- A **student** joins a class with its code. They see its published boards, how many places are taken, and their own work. They're never told who has a place, and never see a classmate's writing or feedback.
 - A **teacher** starts classes. Only a class's own teacher sees its code, its students and what they've handed in, or changes its boards. Teachers also see the list of accounts, and can invite or disable students.
 - An **admin** is a teacher who also gives out roles. That doesn't open anyone else's class to them.
 - Nobody but the student sees writing that they haven't handed in.
@@ -35,3 +35,17 @@ The brief leaves these open. Each says what the app does for now.
 - A published board has nine named tasks, which stay in their squares.
 
 ## Other rules that a user would notice
+- The work that a line would take is the teacher's minutes for its squares that aren't handed in or approved.
+- A student can take a response back to edit it until the teacher has decided. The square keeps its place.
+- Sending a square back takes a comment. It keeps its place, and each review keeps the response that it was about.
+- A teacher can take an approval back only while that square is on the student's line. It then waits for review again.
+- A square is late if the first response that the teacher gets to review was handed in after the due date. A rewrite doesn't make it late.
+- A student who has completed a board can't claim another line on it.
+- A teacher can reword a published board and change its limits, but can't make it a draft again.
+- A closed board can still be read and reviewed, and can be reopened.
+- Only a draft or a closed board can be deleted, and its work goes with it. Only a class with no boards can be deleted.
+- A copy of a board is a draft, with no due date and places of its own.
+- Removing a student from a class frees their unfinished places. Their work is there if they join again, which they can until the code is changed. Disabling their account frees nothing.
+- A teacher can change their own name, and a student can't.
+- Typing that isn't saved is usually kept on that device for that account, even after a sign-out.
+- A response has up to 10,000 characters, and a comment or a task's instructions up to 1,000.
