@@ -22,10 +22,10 @@ NOTES.md has the rules, and the questions that the brief left open.
 - Only a class's teacher changes it or its boards, or removes a student. Nobody can put someone else in a class.
 
 **Proved of the function that decides.** That it's given the right board and student is only tested.
-- A claim works exactly when the student hasn't completed the board and every place that they lack is free. They then hold their line and their approved squares, and nothing else. A claim that's refused changes nothing.
+- Once it has passed the checks for a closed board and a stale screen, a claim works exactly when the student hasn't completed the board and every place that they lack is free. They then hold their line and their approved squares, and nothing else. A claim that's refused changes nothing.
 - A board is complete exactly when three approved squares are in a straight line.
 - A student's own line is never blocked.
-- Written work is only opened for its student or their teacher, and for the next rule.
+- Written work is only opened for its student or their teacher, or by the check below.
 
 **Checked on every save, and not proved:** a handed-in square has a response, which only its student writes, and which doesn't change while it's handed in.
 
