@@ -27,3 +27,11 @@ test "the work left counts squares that were sent back, but not approved or wait
   expect seen.open_lines() == [:top_row, :bottom_row, :left_column, :right_column]
   expect seen.open_lines().map(line => seen.minutes_left(line)) == [4, 192, 72, 36]
 }
+
+test "lines can tie for the least work, but none has it if they all take the same" {
+  var even = board(0, Progress {})
+  for square in grid.squares { even.tasks[square].minutes = 20 }
+  expect not Line.all.any(line => even.is_quickest(line))
+  even.tasks[1].minutes = 19
+  expect Line.all.filter(line => even.is_quickest(line)) == [:top_row, :middle_column]
+}

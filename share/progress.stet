@@ -57,6 +57,9 @@ pub fn Progress.is_complete(self) -> Bool {
 
 // Squares that were left behind have no bearing on what the student does next.
 pub fn Progress.count_on_line(self, mark: Mark) -> Int {
+  claim result
+    == if @line is some(line) { line.squares().count(square => @marks[square] == mark) } else { 0 }
+
   grid.squares.count(square => @is_on_line(square) and @marks[square] == mark)
 }
 

@@ -64,7 +64,7 @@ pub view LineRow(board_id: Text, mine: Outlook, line: Line, ...li) {
     <MiniBoard progress={mine.progress.switched_to(line)} full={mine.blockers(line)}/>
     <div>
       <strong>{line.title}</strong>
-      if is_quickest(mine, line) { <span class="quickest">"Least work"</span> }
+      if mine.is_quickest(line) { <span class="quickest">"Least work"</span> }
       <small>{prospect(mine, line)}</small>
     </div>
     if @is_mine {
@@ -84,12 +84,6 @@ pub view LineRow(board_id: Text, mine: Outlook, line: Line, ...li) {
 }
 
 fn named(line: Line) -> Text { "the {line.title.lower_ascii()}" }
-
-fn is_quickest(mine: Outlook, line: Line) -> Bool {
-  mine.is_open(line)
-    and mine.open_lines().all(other => mine.minutes_left(line) <= mine.minutes_left(other))
-    and mine.open_lines().any(other => mine.minutes_left(line) < mine.minutes_left(other))
-}
 
 pub fn prospect(mine: Outlook, line: Line) -> Text {
   if not mine.is_open(line) { return are_full(mine.titles(mine.blockers(line))) }
@@ -141,7 +135,7 @@ pub view BlockedWarning(mine: Outlook) {
 
   if @blocked.is_empty() { return }
 
-  is_stranded = mine.open_lines().is_empty()
+  is_stranded = mine.is_stranded()
 
   <p class="alert" class.warning={not is_stranded} class.danger={is_stranded}>
     <Icon name={icons.triangle_alert}/>

@@ -79,7 +79,7 @@ fn holders(standings: [Standing], square: grid.Square, taken: Int) -> List<Text>
 view Blockages(newcomer: Outlook, standings: [Standing]) {
   live blocked = newcomer.blocked_lines().size
   live stranded =
-    standings.filter(it => Outlook { ..newcomer, progress: it.progress }.open_lines().is_empty())
+    standings.filter(it => Outlook { ..newcomer, progress: it.progress }.is_stranded())
 
   if @blocked > 0 {
     <p
