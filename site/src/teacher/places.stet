@@ -5,7 +5,7 @@ import extra/sortable { Sortable }
 import ../../../share/capacity
 import ../../../share/grid { squares }
 import ../../../share/outlook { Outlook }
-import ../../../share/task { Places, Plan }
+import ../../../share/task { Plan }
 import ../../../src/boards { Overview }
 import ../../../src/reviews { Standing }
 import ../tiles { PlacesLeft, TaskFace, are_full }
@@ -101,7 +101,7 @@ view Blockages(newcomer: Outlook, standings: [Standing]) {
   }
 }
 
-pub view CapacityWarning(limits: [Places?], class_size: Int) {
+pub view CapacityWarning(limits: capacity.Limits, class_size: Int) {
   most = capacity.most_students(limits) else return
 
   <p
