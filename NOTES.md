@@ -6,6 +6,7 @@ The brief leaves these open. Each says what the app does for now.
 - **Is a square that's handed in, but not yet approved, "unfinished"?** Yes. Switching away from it frees its place and takes it off the teacher's pile. The student is told first, and keeps what they wrote.
 - **Does an approved square go on using its place?** Yes, even after a switch, since the materials or the class time have been spent.
 - **What if three approved squares line up, but not on the line that the student has claimed?** That completes the board too. The finished line becomes theirs, as if they had switched to it.
+- **What if one approval finishes both the claimed line and another?** They stay on the claimed one. If the teacher then takes back an approval that the other line doesn't need, that square waits for review again, and the board is still complete.
 - **What happens at the due date?** Work is still accepted, and is marked late. Only closing the board stops it.
 - **Who takes over when a teacher leaves?** Nobody. A class has one teacher, and it waits until they have that role again.
 

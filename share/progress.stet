@@ -29,8 +29,14 @@ pub fn Progress.is_on_line(self, square: Square) -> Bool {
 
 pub fn Progress.is_approved(self, square: Square) -> Bool { @marks[square] == :approved }
 
-pub fn Progress.holds(self, square: Square) -> Bool { @is_on_line(square) or @is_approved(square) }
+pub fn Progress.holds(self, square: Square) -> Bool {
+  claim result
+    == (@marks[square] == :approved or (@line is some(line) and line.squares().has(square)))
 
+  @is_on_line(square) or @is_approved(square)
+}
+
+// One approval can finish two lines, and then it's their own that counts.
 pub fn Progress.finished_line(self) -> Line? {
   claim if result is some(line) {
     @has_finished(line)
@@ -38,12 +44,17 @@ pub fn Progress.finished_line(self) -> Line? {
     every line: Line { not @has_finished(line) }
   }
 
+  claim if @is_on_finished_line() { result == @line }
+
+  if @is_on_finished_line() { return @line }
   Line.all.first_where(line => @has_finished(line))
 }
 
 fn Progress.has_finished(self, line: Line) -> Bool {
   @is_approved(line.first) and @is_approved(line.middle) and @is_approved(line.last)
 }
+
+pub fn Progress.is_on_finished_line(self) -> Bool { @line is some(line) and @has_finished(line) }
 
 pub fn Progress.is_complete(self) -> Bool {
   claim result == (any line: Line {
@@ -93,6 +104,10 @@ pub fn Progress.leaving(self) -> Progress {
 
 pub fn Progress.marked(self, square: Square, mark: Mark) -> Progress {
   require @is_on_line(square)
+  claim result.line == @line
+  claim every other: Square {
+    result.marks[other] == if other == square { mark } else { @marks[other] }
+  }
 
   var marks = @marks
   marks[square] = mark
@@ -108,6 +123,27 @@ pub fn Progress.approving(self, square: Square) -> Progress {
 
   claim every other: Square {
     if result.holds(other) { other == square or @holds(other) }
+  }
+
+  claim if result.is_complete() { result.is_on_finished_line() } else { result.line == @line }
+
+  // Nobody is moved off a line that they have just finished.
+  claim if @line is some(own) and result.has_finished(own) { result.line == own }
+
+  // Other work stays as it was, unless it was waiting on a line that they no longer need.
+  claim every other: Square {
+    if other != square and result.marks[other] != @marks[other] {
+      result.is_complete()
+        and not result.is_on_line(other)
+        and @marks[other] == :waiting
+        and result.marks[other] == :to_do
+    }
+  }
+
+  // Nobody loses a place while they still have work to do, or sits on one once they're done.
+  claim every other: Square {
+    result.holds(other)
+      == if result.is_complete() { result.is_approved(other) } else { @holds(other) }
   }
 
   approved = @marked(square, :approved)

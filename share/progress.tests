@@ -25,3 +25,8 @@ test "an approval that finishes an earlier line frees the rest of the claimed on
   expect finished.line == :top_row and finished.is_complete()
   expect held(finished) == [0, 1, 2] and finished.marks[5] == :to_do
 }
+
+test "an approval that finishes two lines at once leaves the student on their own" {
+  own = each(Line.top_row, :right_column)
+  expect with_approved(own, [0, 1, 5, 8]).approving(2).line == own
+}

@@ -98,6 +98,20 @@ test "an approval can be taken back until the student has moved on" {
   })
 }
 
+test "if an approval finishes two lines, the teacher can still take one back on the claimed line" {
+  play(() => {
+    room = Classroom()
+    (id, ann) = (room.board(), room.student("Ann"))
+    choose(ann, id, :top_row)
+    room.finish(id, ann, [0, 1])
+    choose(ann, id, :right_column)
+    room.finish(id, ann, [5, 8, 2])
+    expect progress_of(ann, id).line == :right_column
+    room.review(id, "Ann", 8, :reopened)
+    expect progress_of(ann, id).marks[8] == :waiting and progress_of(ann, id).is_complete()
+  })
+}
+
 test "a student who is removed loses the board, and has their approved squares if they return" {
   play(() => {
     room = Classroom()
