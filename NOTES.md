@@ -25,6 +25,7 @@ The brief leaves these open. Each says what the app does for now.
 - No task ever has more students than places. So two students can't both get the last one, and a limit can't be lowered below the places that are taken.
 - A student holds a place on the squares of their line and on their approved squares, and nowhere else.
 - A student's own line never becomes blocked.
+- A student keeps their line and what they've handed in until they switch, complete the board or are removed, or the board is deleted.
 
 ### Work
 - A switch keeps every approved square, and frees only unfinished ones.

@@ -54,7 +54,11 @@ fn Progress.has_finished(self, line: Line) -> Bool {
   @is_approved(line.first) and @is_approved(line.middle) and @is_approved(line.last)
 }
 
-pub fn Progress.is_on_finished_line(self) -> Bool { @line is some(line) and @has_finished(line) }
+pub fn Progress.is_on_finished_line(self) -> Bool {
+  claim result == (@count_on_line(:approved) == 3)
+
+  @line is some(line) and @has_finished(line)
+}
 
 pub fn Progress.is_complete(self) -> Bool {
   claim result == (any line: Line {

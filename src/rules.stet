@@ -47,7 +47,8 @@ pub fn published_tasks_stay_put(before: State, after: State) -> Bool {
   })
 }
 
-// A teacher may free a student's places, but can't take one or hand work in for them.
+// A teacher can't take a place or hand work in for a student. The next rule says when they may free
+// one.
 pub fn students_act_for_themselves(before: State, after: State, user_id: Str) -> Bool {
   after.progress.all_changes(before.progress, ((board_id, student_id), old_row, new_row) => {
     board = before.boards.get(board_id) else return false
@@ -62,6 +63,21 @@ pub fn students_act_for_themselves(before: State, after: State, user_id: Str) ->
       (was.holds(square) or not now.holds(square))
         and (was.marks[square].is_handed_in() or not now.marks[square].is_handed_in())
     })
+  })
+}
+
+// Sending a square back leaves its place with the student, and so does taking an approval back.
+pub fn students_keep_their_places(before: State, after: State, user_id: Str) -> Bool {
+  after.progress.all_changes(before.progress, ((board_id, student_id), old_row, new_row) => {
+    board = after.boards.get(board_id) else return true
+    if student_id == user_id or not after.roster.has((board.class_id, student_id)) { return true }
+
+    (was, now) = (old_row else Progress {}, new_row else Progress {})
+    now.is_on_finished_line()
+      or (now.line == was.line
+        and squares.all(
+          square => not was.marks[square].is_handed_in() or now.marks[square] != :to_do
+        ))
   })
 }
 

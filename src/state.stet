@@ -187,6 +187,12 @@ pub State is saved_state.Stored {
     )
     proved require kept_claims
 
+    kept_lines = tx.keeps_rule(
+      "a student keeps their line and what they've handed in, until they switch, finish or leave",
+      rules.students_keep_their_places(before, after, tx.user_id),
+    )
+    proved require kept_lines
+
     kept_approvals = tx.keeps_rule(
       "only the teacher gives or takes back an approval, one handed-in square at a time",
       rules.approvals_are_the_teachers(before, after, tx.user_id),

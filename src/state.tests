@@ -102,9 +102,30 @@ test "only a student of the class takes places and hands in, for themselves, on 
   expect saved.who_may(db => put_on(edit db, "bo", :top_row)) == "bo"
   expect saved.who_may(db => put_on(edit db, "mal", :top_row)) == ""
   expect saved.who_may(db => mark_anns(edit db, 5, :waiting)) == "ann"
-  expect saved.who_may(db => put_on(edit db, "ann", none)) == "rivera ann"
   set_stage(edit saved, each(:draft, :closed))
   expect saved.who_may(db => put_on(edit db, "bo", :top_row)) == ""
+}
+
+test "a student keeps their line and what they've handed in, until they switch, finish or leave" {
+  var saved = under_way()
+  expect saved.who_may(db => put_on(edit db, "ann", none)) == "ann"
+  expect saved.who_may(db => mark_anns(edit db, 3, :to_do)) == "ann"
+  expect saved.allows("rivera", db => mark_anns(edit db, 3, :sent_back))
+  for leaver in ["ann", "bo"] {
+    may_free_anns = saved.allows("rivera", db => {
+      db.roster.remove(("science", leaver))
+      put_on(edit db, "ann", none)
+    })
+
+    expect may_free_anns == (leaver == "ann")
+  }
+
+  // With the top corners approved, and the bottom right, only the center finishes a line.
+  for square in [0, 2, 8] { write_anns(edit saved, square, "Frogs") }
+  nearly = with_approved(:middle_row, [0, 2, 8]).marked(3, :waiting).marked(4, :waiting)
+  saved.progress.put(("pond", "ann"), nearly)
+  expect saved.who_may(db => db.progress.put(("pond", "ann"), nearly.approving(4))) == "rivera"
+  expect saved.who_may(db => db.progress.put(("pond", "ann"), nearly.approving(3).leaving())) == ""
 }
 
 test "only the teacher gives or takes back an approval, one handed-in square at a time" {
