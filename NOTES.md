@@ -32,6 +32,7 @@ The brief leaves these open. Each says what the app does for now.
 - Only a student of the class claims a line or hands in work, only for themselves, and only while the board is open.
 - A square is handed in only with a written response, and only while it's on the student's line.
 - Only the class's teacher approves a square or takes an approval back, one square at a time. Only a square that's handed in can be approved.
+- Only the class's teacher adds a review, and nobody changes or removes one, short of deleting its board.
 - The teacher never approves a response other than the one that they were shown.
 - A board is complete when three approved squares are in a row, a column or a diagonal, and only then.
 - A published board has nine named tasks, which stay in their squares.

@@ -47,6 +47,17 @@ pub fn published_tasks_stay_put(before: State, after: State) -> Bool {
   })
 }
 
+// No screen would show what was left behind, so nothing else would notice it.
+pub fn deleting_leaves_nothing(before: State, after: State) -> Bool {
+  after.boards.all_changes(before.boards, (id, _, board) => {
+    board is not none or (after.progress.count_under(id) == 0 and after.work.count_under(id) == 0)
+  })
+    and after.classes.all_changes(before.classes, (id, _, class) => {
+      class is not none
+        or (after.roster.count_under(id) == 0 and after.boards.count_by(it => it.class, id) == 0)
+    })
+}
+
 // A teacher can't take a place or hand work in for a student. The next rule says when they may free
 // one.
 pub fn students_act_for_themselves(before: State, after: State, user_id: Str) -> Bool {
@@ -96,12 +107,12 @@ pub fn approvals_are_the_teachers(before: State, after: State, user_id: Str) -> 
   })
 }
 
-// Only `State.rules` may look inside everyone's work, so it passes `text_of`.
+// Only `State.rules` may look inside everyone's work, so it passes `work_in`.
 pub fn responses_are_the_students(
   before: State,
   after: State,
   user_id: Str,
-  text_of: fn(Private<Work>) -> Text,
+  work_in: fn(Private<Work>) -> Work,
 ) -> Bool {
   has_responses = after.progress.all_changes(
     before.progress,
@@ -110,7 +121,7 @@ pub fn responses_are_the_students(
       squares.all(square => {
         not now.marks[square].is_handed_in()
           or (after.work.get((board_id, student_id, square)) is some(stored)
-            and not text_of(stored).is_blank())
+            and not work_in(stored).text.is_blank())
       })
     },
   )
@@ -118,10 +129,31 @@ pub fn responses_are_the_students(
   has_responses
     and after.work.all_changes(before.work, ((board_id, student_id, square), old_row, new_row) => {
       now = new_row else return not after.boards.has(board_id)
-      is_unchanged = old_row is some(was) and text_of(was) == text_of(now)
+      is_unchanged = old_row is some(was) and work_in(was).text == work_in(now).text
       is_locked = before.progress_of(board_id, student_id).marks[square].is_handed_in()
       now.owner == student_id and (is_unchanged or (student_id == user_id and not is_locked))
     })
+}
+
+// Lateness depends on whether a square has been reviewed, so this protects that too.
+pub fn reviews_are_the_teachers(
+  before: State,
+  after: State,
+  user_id: Str,
+  work_in: fn(Private<Work>) -> Work,
+) -> Bool {
+  after.work.all_changes(before.work, ((board_id, student_id, square), old_row, new_row) => {
+    now = work_in(new_row else return true)
+    was = if old_row is some(stored) { work_in(stored) } else { Work {} }
+    if now.reviews == was.reviews { return true }
+
+    // The teacher is shown a review's copy of the response, so it mustn't be of unfinished writing.
+    added = now.reviews.last() else return false
+    now.reviews[..now.reviews.size - 1] == was.reviews
+      and before.teaches_board(user_id, board_id)
+      and before.progress_of(board_id, student_id).marks[square].is_handed_in()
+      and added.response == was.text
+  })
 }
 
 // Either a claim or a lower limit could overfill a task, so this looks at both tables.

@@ -181,6 +181,12 @@ pub State is saved_state.Stored {
     )
     proved require kept_tasks
 
+    kept_tidy = tx.keeps_rule(
+      "a deleted board leaves no work behind, and a deleted class no boards or students",
+      rules.deleting_leaves_nothing(before, after),
+    )
+    proved require kept_tidy
+
     kept_claims = tx.keeps_rule(
       "only a student of the class takes places and hands in, for themselves, on an open board",
       rules.students_act_for_themselves(before, after, tx.user_id),
@@ -199,11 +205,18 @@ pub State is saved_state.Stored {
     )
     proved require kept_approvals
 
-    // A proof can't see inside a private row, so this one is only checked as each change is saved.
+    // A proof can't see inside a private row, so these are only checked as each change is saved.
     tx.guard_rule(
       "a handed-in square has its student's response, which stays as it was handed in",
       rules.responses_are_the_students(before, after, tx.user_id, stored => {
-        stored.read(private_rows.read_as(stored.owner))?.text else ""
+        stored.read(private_rows.read_as(stored.owner)) else Work {}
+      }),
+    )
+
+    tx.guard_rule(
+      "only the teacher adds a review, of a response that's handed in, and none is ever changed",
+      rules.reviews_are_the_teachers(before, after, tx.user_id, stored => {
+        stored.read(private_rows.read_as(stored.owner)) else Work {}
       }),
     )
   }

@@ -3,6 +3,7 @@
 import ../share/grid { Line }
 import ../share/progress { Mark, with_approved }
 import ../share/task { Task }
+import ./work { Review }
 
 // Rivera teaches science to Ann and Bo, and has one open board. Okafor is another teacher.
 fn school() -> State {
@@ -22,6 +23,11 @@ fn pond() -> Board {
 
 fn enroll(edit saved: State, student: Str) {
   saved.roster.put(("science", student), Enrollment { joined: Moment.epoch() })
+}
+
+fn delete_class(edit saved: State) {
+  _ = saved.roster.remove_range(:under("science"))
+  saved.classes.remove("science")
 }
 
 fn set_stage(edit saved: State, stage: Stage) {
@@ -50,7 +56,9 @@ test "only a teacher has a class, and only they change it" {
   expect school().who_may(db => db.classes.put("art", art)) == "okafor"
   expect school().who_may(db => db.classes.put("art", Class { ..art, teacher_id: "ann" })) == ""
   expect school().who_may(db => db.classes.put("science", art)) == ""
-  expect school().who_may(db => db.classes.remove("science")) == "rivera"
+  var emptied = school()
+  emptied.boards.remove("pond")
+  expect emptied.who_may(db => delete_class(edit db)) == "rivera"
 }
 
 test "a student joins a class by themselves, and only its teacher removes them" {
@@ -149,6 +157,47 @@ test "a handed-in square has its student's response, which stays as it was hande
   expect saved.who_may(db => db.work.remove(("pond", "ann", 4))) == ""
   write_anns(edit saved, 5, " ")
   expect saved.who_may(db => mark_anns(edit db, 5, :waiting)) == ""
+}
+
+fn review_anns(edit saved: State, square: Square, reviews: [Review]) {
+  saved.work.put(("pond", "ann", square), Private("ann", Work { text: "Frogs", reviews }))
+}
+
+test "only the teacher adds a review, of a response that's handed in, and none is ever changed" {
+  var saved = under_way()
+  first = Review {
+    verdict: :sent_back,
+    comment: "Say more.",
+    response: "Frogs",
+    at: Moment.epoch(),
+  }
+
+  second = Review { ..first, verdict: :approved }
+  expect saved.who_may(db => review_anns(edit db, 4, [first])) == "rivera"
+  expect saved.who_may(db => review_anns(edit db, 5, [first])) == ""
+  expect saved.who_may(db => review_anns(edit db, 4, [Review { ..first, response: "Newts" }])) == ""
+
+  review_anns(edit saved, 4, [first])
+  expect saved.who_may(db => review_anns(edit db, 4, [first, second])) == "rivera"
+  expect saved.who_may(db => review_anns(edit db, 4, [second, second])) == ""
+  expect saved.who_may(db => review_anns(edit db, 4, [second])) == ""
+  expect saved.who_may(db => review_anns(edit db, 4, [])) == ""
+}
+
+test "a deleted board leaves no work behind, and a deleted class no boards or students" {
+  var saved = under_way()
+  set_stage(edit saved, :closed)
+  forgotten = each("nothing", "work", "progress", "board", "roster")
+  if forgotten == "board" { saved.boards.put("another", pond()) }
+  is_allowed = saved.allows("rivera", db => {
+    if forgotten != "work" { _ = db.work.remove_range(:under("pond")) }
+    if forgotten != "progress" { _ = db.progress.remove_range(:under("pond")) }
+    if forgotten != "roster" { _ = db.roster.remove_range(:under("science")) }
+    db.boards.remove("pond")
+    db.classes.remove("science")
+  })
+
+  expect is_allowed == (forgotten == "nothing")
 }
 
 test "no task has more students than places" {
