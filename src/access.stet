@@ -10,6 +10,27 @@ import ./roles { Role }
 import ./state { Board, Class, State }
 import ./work { Work }
 
+// ## What the claims mean by each kind of person
+// These read the rows for themselves, so a claim that uses one would notice a mistake below.
+
+pub spec fn is_teacher_of(db: State, user: User, board_id: Str) -> Bool {
+  user.role > Role.student.rank()
+    and db.boards.row(board_id) is some(board)
+    and db.classes.row(board.class_id)?.teacher_id == user.id
+}
+
+pub spec fn is_student_of(db: State, student_id: Str, board_id: Str) -> Bool {
+  db.boards.row(board_id) is some(board) and db.roster.row((board.class_id, student_id)) is not none
+}
+
+pub spec fn may_read(db: State, user: User, board_id: Str) -> Bool {
+  is_student_of(db, user.id, board_id) and db.boards.row(board_id)?.stage != :draft
+}
+
+pub spec fn may_work(db: State, user: User, board_id: Str) -> Bool {
+  is_student_of(db, user.id, board_id) and db.boards.row(board_id)?.stage == :open
+}
+
 // ## Teachers
 
 pub fn may_teach(user: User) -> Bool { user.role >= Role.teacher.rank() }

@@ -19,6 +19,17 @@ pub data Homework {
 }
 
 export query get(user: User, db: State, id: Text) -> Homework {
+  claim succeeds == access.may_read(db, user, id)
+
+  // The page works out its lines from these, and `claim_line` goes by the same rows.
+  claim if succeeds {
+    db.boards.row(id) is some(board)
+      and result.plan == board.plan
+      and result.is_closed != access.may_work(db, user, id)
+      and result.progress == db.progress_of(id, user.id)
+      and every square: Square { result.taken[square] == db.places_taken(id, square) }
+  }
+
   Homework(db, user, id, access.assigned_board(db, user, id))
 }
 
@@ -37,39 +48,47 @@ pub fn Homework.new(db: State, user: User, id: Str, board: Board) -> Homework {
 // progress, so it's refused if that isn't what they saw.
 // allow(mass-assignment): `seen` is only compared, and never saved.
 export mutation claim_line(user: User, edit db: State, id: Text, line: Line, seen: Seen<Progress>) {
-  board = access.board_to_work_on(db, user, id)
-  seen.check_unchanged(
-    db.progress_of(id, user.id),
-    message: "Your board has changed since you saw it. Look again before you choose.",
-  )
-  take_line(edit db, id, board.plan, user.id, line)
-}
-
-fn take_line(edit db: State, board_id: Str, plan: Plan, student_id: Str, line: Line) {
   // The rules would all hold if every claim were refused, so this says exactly when one works.
-  spec had = (old db).progress_of(board_id, student_id)
+  spec had = (old db).progress_of(id, user.id)
+  spec has_room = (old db).boards.row(id) is some(saved) and every square: Square {
+    if line.has(square)
+        and not had.holds(square)
+        and saved.plan.tasks[square].places is some(places) {
+      (old db).places_taken(id, square) < places
+    }
+  }
+
   claim succeeds
-    == (not had.is_complete() and every square: Square {
-      if line.has(square) and not had.holds(square) and plan.tasks[square].places is some(places) {
-        (old db).places_taken(board_id, square) < places
-      }
-    })
+    == (access.may_work(old db, user, id)
+      and seen.value == had
+      and not had.is_complete()
+      and has_room)
 
   // It takes all three places, or changes nothing.
   claim if fails {
     identical(db, old db)
   } else {
     every square: Square {
-      db.progress_of(board_id, student_id).holds(square)
-        == (line.has(square) or had.is_approved(square))
+      db.progress_of(id, user.id).holds(square) == (line.has(square) or had.is_approved(square))
     }
   }
 
+  claim if succeeds { db.progress_of(id, user.id) == had.switched_to(line) }
+
+  // A switch costs nobody their writing, and touches no classmate.
+  claim identical(db.work, (old db).work) and db.differs_only_for(old db, id, user.id)
+
+  board = access.board_to_work_on(db, user, id)
   now = Outlook {
-    tasks: plan.tasks,
-    taken: db.taken(board_id),
-    progress: db.progress_of(board_id, student_id),
+    tasks: board.plan.tasks,
+    taken: db.taken(id),
+    progress: db.progress_of(id, user.id),
   }
+
+  seen.check_unchanged(
+    now.progress,
+    message: "Your board has changed since you saw it. Look again before you choose.",
+  )
 
   if now.progress.is_complete() { fail calls.invalid("You've already completed this board.") }
   if not now.is_open(line) {
@@ -79,5 +98,5 @@ fn take_line(edit db: State, board_id: Str, plan: Plan, student_id: Str, line: L
     )
   }
 
-  db.progress.put((board_id, student_id), now.progress.switched_to(line))
+  db.progress.put((id, user.id), now.progress.switched_to(line))
 }

@@ -106,7 +106,7 @@ pub fn State.progress_of(self, board_id: Str, student_id: Str) -> Progress {
   claim if @progress.row((board_id, student_id)) is some(saved) {
     result == saved
   } else {
-    every square: Square { not result.holds(square) }
+    result.line is none and every square: Square { result.marks[square] == :to_do }
   }
 
   @progress.get((board_id, student_id)) else Progress {}
@@ -119,9 +119,17 @@ pub fn State.places_taken(self, board_id: Str, square: Square) -> Int {
 }
 
 pub fn State.taken(self, board_id: Str) -> Taken {
+  claim every square: Square { result[square] == @places_taken(board_id, square) }
+
   var taken = [0; square_count]
   for square in 0..square_count { taken[square] = @places_taken(board_id, square) }
   taken
+}
+
+// Nothing differs from `was`, apart from this student's progress on this board, and written work.
+pub spec fn State.differs_only_for(self, was: State, board_id: Str, student_id: Str) -> Bool {
+  identical(self, State { ..was, progress: @progress, work: @work })
+    and @progress.differs_only_at(was.progress, (board_id, student_id))
 }
 
 pub fn State.class_name(self, class_id: Str) -> Text {
