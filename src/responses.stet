@@ -1,6 +1,5 @@
 // Writing a response for a square, and handing it in.
 import calls { Edit }
-import unicode
 import server/backend { Tx, User }
 import server/private_rows { Private }
 import ../share/grid { Square }
@@ -11,6 +10,8 @@ import ./work { Response, Review, Work }
 pub data OwnWork { text: Response, handed_in: Moment?, is_late: Bool, reviews: List<Review> }
 
 export query get(user: User, db: State, id: Text, square: Square) -> OwnWork {
+  claim succeeds == access.may_read(db, user, id)
+
   board = access.assigned_board(db, user, id)
   saved = access.own_work(db, user, id, square)
   OwnWork {
@@ -21,6 +22,13 @@ export query get(user: User, db: State, id: Text, square: Square) -> OwnWork {
   }
 }
 
+spec fn may_write(db: State, user: User, board_id: Str, square: Square) -> Bool {
+  had = db.progress_of(board_id, user.id)
+  access.may_work(db, user, board_id)
+    and had.line?.has(square) == true
+    and had.marks[square] is :to_do | :sent_back
+}
+
 // Keeps unfinished writing, which the teacher doesn't see.
 export mutation save(
   user: User,
@@ -29,6 +37,19 @@ export mutation save(
   square: Square,
   change: Edit<Response>,
 ) -> Response {
+  claim succeeds
+    == (may_write(old db, user, id, square)
+      and change.over(access.own_work(old db, user, id, square).text) returns _)
+  claim if succeeds {
+    had = access.own_work(old db, user, id, square)
+    result == change.over(had.text)
+      and access.own_work(db, user, id, square) == Work { ..had, text: result }
+  }
+
+  claim if fails { identical(db, old db) }
+  claim identical(db, State { ..old db, work: db.work })
+  claim db.work.differs_only_at((old db).work, (id, user.id, square))
+
   saved = work_to_edit(db, user, id, square)
   text = change.over(saved.text)
   db.work.put((id, user.id, square), Private(user.id, Work { ..saved, text }))
@@ -43,9 +64,29 @@ export mutation hand_in(
   square: Square,
   change: Edit<Response>,
 ) -> Response {
+  // `over` only returns if they began from the writing that's saved.
+  claim succeeds
+    == (may_write(old db, user, id, square)
+      and change.over(access.own_work(old db, user, id, square).text) returns typed
+      and not typed.is_blank())
+  claim if fails {
+    identical(db, old db)
+  } else {
+    db.progress_of(id, user.id) == (old db).progress_of(id, user.id).marked(square, :waiting)
+  }
+
+  claim if succeeds {
+    had = access.own_work(old db, user, id, square)
+    result == change.over(had.text)
+      and access.own_work(db, user, id, square) == had.handing_in(result, tx.now)
+  }
+
+  claim db.differs_only_for(old db, id, user.id)
+  claim db.work.differs_only_at((old db).work, (id, user.id, square))
+
   saved = work_to_edit(db, user, id, square)
   text = change.over(saved.text)
-  if unicode.trim(text).is_empty() {
+  if text.is_blank() {
     fail calls.invalid("Write your response before you hand it in.")
   }
 
@@ -70,6 +111,16 @@ fn work_to_edit(db: State, user: User, board_id: Str, square: Square) -> Work {
 
 // Takes a response off the teacher's pile, so that it can be edited. The square keeps its place.
 export mutation take_back(user: User, edit db: State, id: Text, square: Square) {
+  spec had = (old db).progress_of(id, user.id)
+  claim succeeds == (access.may_work(old db, user, id) and had.marks[square] == :waiting)
+  claim if fails {
+    identical(db, old db)
+  } else {
+    db.progress_of(id, user.id) == had.marked(square, :to_do)
+  }
+
+  claim identical(db.work, (old db).work) and db.differs_only_for(old db, id, user.id)
+
   _ = access.board_to_work_on(db, user, id)
   progress = db.progress_of(id, user.id)
   if progress.marks[square] != :waiting {

@@ -13,7 +13,7 @@ test "a square is handed in once, with a written response, and only on the stude
     expect refusal(ann, handing_in(ann, id, 0)).starts_with("This square isn't on your line.")
     choose(ann, id, :top_row)
     expect refusal(ann, handing_in(ann, id, 4)).starts_with("This square isn't on your line.")
-    for blank in ["", " \n", "\u{a0}"] {
+    for blank in ["", " \n", "\u{a0}", "\u{85}\u{2028}\u{3000}\u{feff}", "\u{200b}", " \u{2060} "] {
       expect refusal(ann, handing_in(ann, id, 0, blank))
         == "Write your response before you hand it in."
     }

@@ -17,6 +17,8 @@ pub data Work {
 }
 
 pub fn Work.handing_in(self, text: Response, now: Moment) -> Work {
+  claim result.text == text and result.handed_in == now and result.reviews == @reviews
+
   Work {
     ..self,
     text,
@@ -28,4 +30,13 @@ pub fn Work.handing_in(self, text: Response, now: Moment) -> Work {
 // A rewrite that the teacher asked for doesn't make a square late.
 pub fn Work.is_late(self, due: Moment?) -> Bool {
   due is some(deadline) and @first_try is some(at) and at > deadline
+}
+
+pub proof fn only_a_first_try_is_late(earlier: Work, text: Response, now: Moment, due: Moment?) {
+  claim earlier.handing_in(text, now).is_late(due)
+    == if earlier.reviews.is_empty() {
+      due is some(deadline) and deadline < now
+    } else {
+      earlier.is_late(due)
+    }
 }
