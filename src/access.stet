@@ -108,6 +108,12 @@ pub fn board_to_work_on(db: State, user: User, id: Str) -> Board {
 // ## Written work
 // These are the only ways for a query or a mutation to look inside it, as main.stet claims.
 
+// Only a claim can call this.
+pub spec fn saved_work(db: State, board_id: Str, student_id: Str, square: Square) -> Work {
+  stored = db.work.row((board_id, student_id, square)) else return Work {}
+  stored.read(private_rows.read_as(stored.owner)) else Work {}
+}
+
 pub fn own_work(db: State, user: User, board_id: Str, square: Square) -> Work {
   claim before private_rows.read_as(owner) { owner == user.id }
 

@@ -11,6 +11,10 @@ pub data OwnWork { text: Response, handed_in: Moment?, is_late: Bool, reviews: L
 
 export query get(user: User, db: State, id: Text, square: Square) -> OwnWork {
   claim succeeds == access.may_read(db, user, id)
+  claim if succeeds {
+    own = access.saved_work(db, id, user.id, square)
+    result.text == own.text and result.reviews == own.reviews
+  }
 
   board = access.assigned_board(db, user, id)
   saved = access.own_work(db, user, id, square)
@@ -39,11 +43,11 @@ export mutation save(
 ) -> Response {
   claim succeeds
     == (may_write(old db, user, id, square)
-      and change.over(access.own_work(old db, user, id, square).text) returns _)
+      and change.over(access.saved_work(old db, id, user.id, square).text) returns _)
   claim if succeeds {
-    had = access.own_work(old db, user, id, square)
+    had = access.saved_work(old db, id, user.id, square)
     result == change.over(had.text)
-      and access.own_work(db, user, id, square) == Work { ..had, text: result }
+      and access.saved_work(db, id, user.id, square) == Work { ..had, text: result }
   }
 
   claim if fails { identical(db, old db) }
@@ -67,7 +71,7 @@ export mutation hand_in(
   // `over` only returns if they began from the writing that's saved.
   claim succeeds
     == (may_write(old db, user, id, square)
-      and change.over(access.own_work(old db, user, id, square).text) returns typed
+      and change.over(access.saved_work(old db, id, user.id, square).text) returns typed
       and not typed.is_blank())
   claim if fails {
     identical(db, old db)
@@ -76,9 +80,9 @@ export mutation hand_in(
   }
 
   claim if succeeds {
-    had = access.own_work(old db, user, id, square)
+    had = access.saved_work(old db, id, user.id, square)
     result == change.over(had.text)
-      and access.own_work(db, user, id, square) == had.handing_in(result, tx.now)
+      and access.saved_work(db, id, user.id, square) == had.handing_in(result, tx.now)
   }
 
   claim db.differs_only_for(old db, id, user.id)

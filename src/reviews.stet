@@ -8,7 +8,7 @@ import ./access
 import ./account
 import ./classes
 import ./state { State }
-import ./work { Comment, Response, Review, Verdict }
+import ./work { Comment, Response, Review, Verdict, Work }
 
 // All that a decision depends on. `text` is empty unless the square is handed in.
 pub data Submission {
@@ -87,6 +87,14 @@ table mark_after(mark: Mark, verdict: Verdict) -> Mark? {
   _         | _          => none
 }
 
+// Whether the teacher's screen shows the square as it is now.
+spec fn is_up_to_date(db: State, board_id: Str, shown: Submission) -> Bool {
+  saved = access.saved_work(db, board_id, shown.student_id, shown.square)
+  shown.mark == db.progress_of(board_id, shown.student_id).marks[shown.square]
+    and shown.text == saved.text
+    and shown.review_count == saved.reviews.size
+}
+
 // This works on a closed board too, so that a teacher can close it first and then finish reviewing.
 export mutation decide(
   user: User,
@@ -97,6 +105,41 @@ export mutation decide(
   verdict: Verdict,
   comment: Comment,
 ) {
+  spec shown = seen.value
+  spec had = (old db).progress_of(id, shown.student_id)
+  spec applies = match verdict {
+    :approved => shown.mark == :waiting
+    :sent_back => shown.mark == :waiting and not comment.is_blank()
+    :reopened => shown.mark == :approved and had.line?.has(shown.square) == true
+  }
+
+  // So a teacher never approves a response other than the one that they were shown.
+  claim succeeds
+    == (access.is_teacher_of(old db, user, id)
+      and access.is_student_of(old db, shown.student_id, id)
+      and is_up_to_date(old db, id, shown)
+      and applies)
+  claim if fails {
+    identical(db, old db)
+  } else {
+    db.progress_of(id, shown.student_id) == match verdict {
+      :approved => had.approving(shown.square)
+      :sent_back => had.marked(shown.square, :sent_back)
+      :reopened => had.marked(shown.square, :waiting)
+    }
+  }
+
+  claim if succeeds {
+    was = access.saved_work(old db, id, shown.student_id, shown.square)
+    now = access.saved_work(db, id, shown.student_id, shown.square)
+    now == Work { ..was, reviews: now.reviews }
+      and now.reviews
+        == was.reviews + [Review { verdict, comment, response: shown.text, at: tx.now }]
+  }
+
+  claim db.differs_only_for(old db, id, shown.student_id)
+  claim db.work.differs_only_at((old db).work, (id, shown.student_id, shown.square))
+
   Submission { student_id, square, .. } = seen.value
   progress = access.taught_progress(db, user, id, student_id)
   seen.check_unchanged(
