@@ -95,6 +95,15 @@ export mutation remove_student(user: User, edit db: State, id: Text, student_id:
       }
     }
 
+    // Nor is anything handed in.
+    invariant every key: (Text, Text) {
+      every square: Square {
+        if db.progress.row(key) is some(now) and now.marks[square].is_handed_in() {
+          (old db).progress.row(key) is some(was) and was.marks[square].is_handed_in()
+        }
+      }
+    }
+
     progress = db.progress.get((board_id, student_id)) else continue
     db.progress.put((board_id, student_id), progress.leaving())
   }

@@ -75,6 +75,14 @@ export mutation claim_line(user: User, edit db: State, id: Text, line: Line, see
 
   claim if succeeds { db.progress_of(id, user.id) == had.switched_to(line) }
 
+  // Nobody gets a place that isn't there.
+  claim every square: Square {
+    if succeeds and line.has(square) and not had.holds(square) {
+      db.boards.row(id) is some(saved)
+        and saved.plan.tasks[square].has_room_for(db.places_taken(id, square))
+    }
+  }
+
   // A switch costs nobody their writing, and touches no classmate.
   claim identical(db.work, (old db).work) and db.differs_only_for(old db, id, user.id)
 

@@ -8,6 +8,7 @@ import ../share/grid { Square, square_count }
 import ../share/outlook { Taken }
 import ../share/progress { Progress }
 import ../share/task { Plan }
+import ./access
 import ./roles { Role }
 import ./rules
 import ./work { Work }
@@ -138,6 +139,18 @@ pub fn State.class_name(self, class_id: Str) -> Text {
 
 // ## The store and its rules
 
+spec fn State.has_every_response(self) -> Bool {
+  every key: (Text, Text) {
+    every square: Square {
+      if @progress.row(key) is some(saved) and saved.marks[square].is_handed_in() {
+        not access.saved_work(self, key.0, key.1, square).text.is_blank()
+      }
+    }
+  }
+}
+
+pub proof fn a_new_store_has_every_response() { claim State {}.has_every_response() }
+
 pub const database = saved_state.Database<State>.new()
 
 // Users sign in with an email address that they've shown is theirs. Their session is in a cookie.
@@ -213,20 +226,26 @@ pub State is saved_state.Stored {
     )
     proved require kept_approvals
 
-    // A proof can't see inside a private row, so these are only checked as each change is saved.
-    tx.guard_rule(
-      "a handed-in square has its student's response, which stays as it was handed in",
-      rules.responses_are_the_students(before, after, tx.user_id, stored => {
-        stored.read(private_rows.read_as(stored.owner)) else Work {}
-      }),
-    )
-
-    tx.guard_rule(
+    kept_reviews = tx.keeps_rule(
       "only the teacher adds a review, of a response that's handed in, and none is ever changed",
       rules.reviews_are_the_teachers(before, after, tx.user_id, stored => {
         stored.read(private_rows.read_as(stored.owner)) else Work {}
       }),
     )
+    proved require kept_reviews
+
+    // This one's proof rests on what earlier changes have saved, so it has a line of its own.
+    has_responses = rules.responses_are_the_students(before, after, tx.user_id, stored => {
+      stored.read(private_rows.read_as(stored.owner)) else Work {}
+    })
+
+    tx.guard_rule(
+      "a handed-in square has its student's response, which stays as it was handed in",
+      has_responses,
+    )
+    if not tx.skips_proof {
+      proved require if before.has_every_response() { has_responses and after.has_every_response() }
+    }
   }
 
   // This is true of all the rows, and a new release tests it on the rows that it starts with.
