@@ -1,7 +1,7 @@
 // Making boards, publishing them and closing them.
 import calls { Edit, Seen }
 import server/backend { Tx, User }
-import ../share/grid { square_count }
+import ../share/grid { Square, square_count }
 import ../share/outlook { Taken }
 import ../share/task { BoardTitle, Plan }
 import ./access
@@ -21,6 +21,16 @@ pub data Overview {
 }
 
 export query overview(user: User, db: State, id: Text) -> Overview {
+  claim succeeds == access.is_teacher_of(db, user, id)
+
+  // The page works out the teacher's warnings from these.
+  claim if succeeds {
+    db.boards.row(id) is some(saved)
+      and result.plan == saved.plan
+      and result.class_size == db.roster.count_under(saved.class_id)
+      and every square: Square { result.taken[square] == db.places_taken(id, square) }
+  }
+
   board = access.taught_board(db, user, id)
   Overview {
     id,

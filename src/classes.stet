@@ -81,11 +81,27 @@ export mutation join(user: User, edit db: State, edit tx: Tx, code: TypedCode) {
   if not db.roster.has(key) { db.roster.insert(key, Enrollment { joined: tx.now }) }
 }
 
+spec fn holds_only_approved(db: State, board_id: Str, student_id: Str) -> Bool {
+  left = db.progress.row((board_id, student_id)) else return true
+  every square: Square { left.holds(square) == left.is_approved(square) }
+}
+
 // This frees the student's unfinished squares. Their work stays, in case they join again.
 export mutation remove_student(user: User, edit db: State, id: Text, student_id: Text) {
+  claim succeeds == (access.may_teach(user) and (old db).teaches(user.id, id))
+  claim every board_id: Text {
+    if succeeds and db.boards.row(board_id)?.class_id == id {
+      not access.is_student_of(db, student_id, board_id)
+        and holds_only_approved(db, board_id, student_id)
+    }
+  }
+
   _ = access.taught_class(db, user, id)
   db.roster.remove((id, student_id))
-  for board_id in db.boards.all_with_key(it => it.class, id).keys() {
+  board_ids = db.boards.all_with_key(it => it.class, id).keys()
+  for done, board_id in board_ids {
+    invariant every i in 0..done { holds_only_approved(db, board_ids[i], student_id) }
+
     // Nobody gains a place here, which is why no task can overfill.
     invariant every key: (Text, Text) {
       every square: Square {
