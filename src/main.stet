@@ -14,6 +14,8 @@ import server/private_rows
 import server/saved_state
 import ./access
 import ./people
+import ./privacy
+import ./reviews
 import ./routes
 import ./state { database }
 
@@ -23,6 +25,9 @@ claim never uses private_rows.read_as except [
   access.taught_work,
   state.State.rules,
 ]
+
+// Only these read it for a teacher, so a new query can't show them unfinished writing by mistake.
+claim never uses access.taught_work except [reviews.paper, reviews.decide]
 
 fn main() {
   system.private_file_modes()  // so that this machine's other users can't read what it saves

@@ -43,27 +43,63 @@ export query standings(user: User, db: State, id: Text) -> List<Standing> {
 // The one that has waited longest comes first.
 export query waiting(user: User, db: State, id: Text) -> List<Paper> {
   _ = access.taught_board(db, user, id)
-  var pile = List<Paper>()
-  for ((_, student_id), progress) in db.progress.all().under(id).to_list() {
+  papers(db, user, id, waiting_squares(db.progress.all().under(id).to_list()))
+    .sorted_by(it => it.handed_in else Moment.epoch())
+}
+
+fn waiting_squares(rows: [((Text, Text), Progress)]) -> List<(Text, Square)> {
+  var found = List<(Text, Square)>()
+  for ((_, student_id), progress) in rows {
     for square in squares {
-      if progress.marks[square] == :waiting { pile.push(paper(db, user, id, student_id, square)) }
+      if progress.marks[square] == :waiting { found.push((student_id, square)) }
     }
   }
 
-  pile.sorted_by(it => it.handed_in else Moment.epoch())
+  found
 }
 
 export query portfolio(user: User, db: State, id: Text, student_id: Text) -> Portfolio {
   progress = access.taught_progress(db, user, id, student_id)
-  papers = squares.map(square => paper(db, user, id, student_id, square))
+  all_nine = papers(db, user, id, squares.map(square => (student_id, square)))
   Portfolio {
     name: account.name_of(db, student_id),
     progress,
-    papers: papers.filter(it => it.submission.mark.is_handed_in() or not it.reviews.is_empty()),
+    papers: all_nine.filter(it => it.submission.mark.is_handed_in() or not it.reviews.is_empty()),
   }
 }
 
-fn paper(db: State, user: User, board_id: Str, student_id: Str, square: Square) -> Paper {
+// What a teacher should be shown of one square.
+pub spec fn shown_paper(db: State, board_id: Str, student_id: Str, square: Square) -> Paper {
+  saved = access.saved_work(db, board_id, student_id, square)
+  mark = db.progress_of(board_id, student_id).marks[square]
+  text: Response = if mark is :to_do | :sent_back { "" } else { saved.text }
+  Paper {
+    submission: Submission { student_id, square, mark, text, review_count: saved.reviews.size },
+    student_name: db.names.row(student_id) else "",
+    handed_in: saved.handed_in,
+    is_late: db.boards.row(board_id) is some(board) and saved.is_late(board.plan.due),
+    reviews: saved.reviews,
+  }
+}
+
+pub spec fn shown_papers(db: State, board_id: Str, keys: [(Text, Square)]) -> [Paper] {
+  keys.map(key => shown_paper(db, board_id, key.0, key.1))
+}
+
+fn papers(db: State, user: User, board_id: Str, keys: [(Text, Square)]) -> List<Paper> {
+  proved require access.is_teacher_of(db, user, board_id)
+  claim succeeds
+  claim if succeeds { identical(result, shown_papers(db, board_id, keys)) }
+
+  keys.map(((student_id, square)) => paper(db, user, board_id, student_id, square))
+}
+
+pub fn paper(db: State, user: User, board_id: Str, student_id: Str, square: Square) -> Paper {
+  claim succeeds == access.is_teacher_of(db, user, board_id)
+  claim if succeeds {
+    identical(result, shown_paper(db, board_id, student_id, square))
+  }
+
   due = access.taught_board(db, user, board_id).plan.due
   saved = access.taught_work(db, user, board_id, student_id, square)
   mark = db.progress_of(board_id, student_id).marks[square]
