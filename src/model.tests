@@ -1,10 +1,20 @@
 // Compares the server with a plain model of the brief, over long runs of random steps. The model
 // keeps its own list of who has each place, which the server doesn't.
+import calls { Edit, Seen }
 import random
-import server/scenarios
-import ../share/grid { Line }
-import ./classroom { Classroom, claiming, handing_in, progress_of, refusal }
+import server/scenarios { TestClient }
+import ../share/grid { Line, Square }
+import ../share/outlook { Outlook }
+import ../share/progress { Mark, Progress }
+import ../share/task { Places }
+import ./boards
+import ./classes
+import ./classroom { Classroom, refusal }
+import ./homework
 import ./main { play }
+import ./responses
+import ./reviews { Submission }
+import ./work { Verdict }
 
 // These are in the order of `Line.all`.
 const lines = [
@@ -18,79 +28,244 @@ const lines = [
   [2, 4, 6],
 ]
 
-const limits = [2, 3, 99, 99, 2, 1, 99, 99, 2]
+const minutes = [30, 45, 20, 25, 40, 35, 30, 15, 25]
+const names = ["Ann", "Bo", "Cy", "Di"]
 
-// Each set holds pairs of a student and a square.
-type Model {
-  places: Set<(Int, Int)> = Set(),
-  waiting: Set<(Int, Int)> = Set(),
-  approved: Set<(Int, Int)> = Set(),
+// A step's weight is how often it's drawn.
+table Kind  | weight: Int {
+  choose    | 9
+  write     | 4
+  hand_in   | 30
+  take_back | 10
+  approve   | 35
+  send_back | 10
+  unapprove | 5
+  set_limit | 5
+  close     | 2
+  reopen    | 12
+  remove    | 1
+  join      | 6
 }
 
-fn Model.taken(self, square: Int) -> Int { [0, 1, 2, 3].count(who => @places.has((who, square))) }
+data Step { kind: Kind, who: Int, square: Square, line: Int, limit: Places?, text: Text }
 
-fn Model.is_complete(self, who: Int) -> Bool {
-  lines.any(line => line.all(square => @approved.has((who, square))))
+// ## The model
+
+type Pupil {
+  is_enrolled: Bool = true,
+  line: Int? = none,
+  places: Set<Int> = Set(),
+  marks: [Mark; 9] = [Mark.to_do; 9],
+  texts: List<Text> = List.filled(9, ""),
+  review_counts: [Int; 9] = [0; 9],
 }
 
-fn Model.keep_only(edit self, who: Int, wanted: [Int]) {
+fn Pupil.has_finished(self, line: Int) -> Bool { lines[line].all(it => @marks[it] == :approved) }
+
+fn Pupil.finished_line(self) -> Int? {
+  if @line is some(own) and @has_finished(own) { return own }
+  [0, 1, 2, 3, 4, 5, 6, 7].first_where(line => @has_finished(line))
+}
+
+fn Pupil.move_to(edit self, line: Int?) {
+  @line = line
   for square in 0..9 {
-    if wanted.has(square) or @approved.has((who, square)) { continue }
-    @places.swap_remove((who, square))
-    @waiting.swap_remove((who, square))
+    if line is some(wanted) and lines[wanted].has(square) {
+      @places.add(square)
+    } else if @marks[square] != :approved {
+      @places.swap_remove(square)
+      if @marks[square] == :waiting { @marks[square] = :to_do }
+    }
   }
 }
 
-fn Model.choose(edit self, who: Int, line: [Int]) -> Bool {
-  has_room = line.all(square => @places.has((who, square)) or @taken(square) < limits[square])
-  if @is_complete(who) or not has_room { return false }
-  @keep_only(who, line)
-  for square in line { @places.add((who, square)) }
-  true
+type Model {
+  pupils: List<Pupil> = List.filled(4, Pupil {}),
+  limits: List<Places?> = [2, 3, none, none, 2, 1, 99, none, 2],
+  is_open: Bool = true,
 }
 
-fn Model.hand_in(edit self, who: Int, square: Int) -> Bool {
-  pair = (who, square)
-  if not @places.has(pair) or @waiting.has(pair) or @approved.has(pair) { return false }
-  @waiting.add(pair)
-  true
+fn Model.taken(self, square: Int) -> Int { @pupils.count(pupil => pupil.places.has(square)) }
+
+fn Model.has_room(self, who: Int, line: [Int]) -> Bool {
+  line.all(square => @pupils[who].places.has(square) or @taken(square) < (@limits[square] else 99))
 }
 
-fn Model.approve(edit self, who: Int, square: Int) {
-  @waiting.swap_remove((who, square))
-  @approved.add((who, square))
-  if @is_complete(who) { @keep_only(who, []) }
+fn Model.accepts(self, step: Step) -> Bool {
+  pupil = @pupils[step.who]
+  (mark, may_work) = (pupil.marks[step.square], pupil.is_enrolled and @is_open)
+  match step.kind {
+    :choose => may_work and pupil.finished_line() is none and @has_room(step.who, lines[step.line])
+    :write | :hand_in => may_work and pupil.places.has(step.square) and mark is :to_do | :sent_back
+    :take_back => may_work and mark == :waiting
+    :approve | :send_back => mark == :waiting
+    :unapprove => pupil.is_enrolled
+      and mark == :approved
+      and pupil.line is some(own)
+      and lines[own].has(step.square)
+    :set_limit => @taken(step.square) <= (step.limit else 99)
+    :close | :reopen | :remove | :join => true
+  }
+}
+
+fn Model.apply(edit self, step: Step) {
+  edit pupil = @pupils[step.who]
+  if step.kind is :write | :hand_in { pupil.texts[step.square] = step.text }
+  if step.kind is :approve | :send_back | :unapprove { pupil.review_counts[step.square] += 1 }
+  match step.kind {
+    :choose => pupil.move_to(step.line)
+    :write => {}
+    :hand_in | :unapprove => pupil.marks[step.square] = :waiting
+    :take_back => pupil.marks[step.square] = :to_do
+    :send_back => pupil.marks[step.square] = :sent_back
+    :approve => {
+      pupil.marks[step.square] = :approved
+      if pupil.finished_line() is some(line) { pupil.move_to(line) }
+    }
+    :set_limit => @limits[step.square] = step.limit
+    :close | :reopen => @is_open = step.kind == :reopen
+    :remove => {
+      pupil.is_enrolled = false
+      pupil.move_to(pupil.finished_line())
+    }
+    :join => pupil.is_enrolled = true
+  }
+}
+
+// Most steps are about a square that they'd work on, or hardly anyone would complete the board.
+fn Model.draw_step(self, edit dice: random.Rng) -> Step {
+  step = random_step(edit dice)
+  workable = grid.squares.filter(square => @accepts(Step { ..step, square }))
+  if workable.is_empty() or dice.below(3) == 0 { return step }
+  Step { ..step, square: workable[dice.below(workable.size)] }
+}
+
+fn random_step(edit dice: random.Rng) -> Step {
+  bag = Kind.all.flat_map(kind => List.filled(kind.weight, kind))
+  Step {
+    kind: bag[dice.below(bag.size)],
+    who: dice.below(names.size),
+    square: dice.below(9),
+    line: dice.below(8),
+    limit: Places.of(dice.below(4)),
+    text: "Answer {dice.below(1_000)}",
+  }
+}
+
+// ## The server
+
+data School { room: Classroom, board_id: Text, students: List<TestClient>, ids: List<Text> }
+
+fn School.submission(self, model: Model, who: Int, square: Square) -> Submission {
+  pupil = model.pupils[who]
+  mark = pupil.marks[square]
+  text: Text = if mark is :waiting | :approved { pupil.texts[square] } else { "" }
+  Submission {
+    student_id: @ids[who],
+    square,
+    mark,
+    text,
+    review_count: pupil.review_counts[square],
+  }
+}
+
+fn Pupil.progress(self) -> Progress {
+  Progress { line: @line.map(line => Line.all[line]), marks: @marks }
+}
+
+// Each call says that its sender saw what the model has, so it's refused if the server differs.
+fn School.send(self, model: Model, step: Step) -> Text {
+  (id, teacher, student) = (@board_id, @room.teacher, @students[step.who])
+  pupil = model.pupils[step.who]
+  match step.kind {
+    :choose => refusal(
+      student,
+      Server.homework.claim_line(id, Line.all[step.line], Seen.of(pupil.progress())),
+    )
+    :write => refusal(
+      student,
+      Server.responses.save(id, step.square, Edit.of(pupil.texts[step.square], step.text)),
+    )
+    :hand_in => refusal(
+      student,
+      Server.responses.hand_in(id, step.square, Edit.of(pupil.texts[step.square], step.text)),
+    )
+    :take_back => refusal(student, Server.responses.take_back(id, step.square))
+    :approve => @decide(model, step, :approved)
+    :send_back => @decide(model, step, :sent_back)
+    :unapprove => @decide(model, step, :reopened)
+    :set_limit => {
+      @room.change(id, plan => plan.tasks[step.square].places = step.limit) catch e {
+        return e.message
+      }
+
+      "accepted"
+    }
+    :close => refusal(teacher, Server.boards.close(id))
+    :reopen => refusal(teacher, Server.boards.open(id))
+    :remove => refusal(teacher, Server.classes.remove_student(@room.id, @ids[step.who]))
+    :join => refusal(student, Server.classes.join(@room.code))
+  }
+}
+
+fn School.decide(self, model: Model, step: Step, verdict: Verdict) -> Text {
+  seen = Seen.of(@submission(model, step.who, step.square))
+  refusal(@room.teacher, Server.reviews.decide(@board_id, seen, verdict, "I've read it."))
+}
+
+fn School.compare(self, model: Model, who: Int) {
+  (id, teacher, pupil) = (@board_id, @room.teacher, model.pupils[who])
+  expect @room.overview(id).taken == grid.squares.map(it => model.taken(it))
+
+  pile = teacher.send(Server.reviews.waiting(id)).map(it => it.submission)
+  expect pile.size == model.pupils.sum(it => it.marks.count(mark => mark == :waiting))
+  for square in grid.squares {
+    expect pile.has(@submission(model, who, square)) == (pupil.marks[square] == :waiting)
+  }
+
+  if not pupil.is_enrolled {
+    expect @students[who].send(Server.homework.get(id)) fails e and e.kind is :not_found
+    return
+  }
+
+  board = @students[who].send(Server.homework.get(id))
+  expect board.progress == pupil.progress() and board.is_closed != model.is_open
+  expect board.progress.is_complete() == (pupil.finished_line() is not none)
+  shown = Outlook { tasks: board.plan.tasks, taken: board.taken, progress: board.progress }
+  for i, line in Line.all {
+    to_do = lines[i].filter(square => pupil.marks[square] is :to_do | :sent_back)
+    expect shown.is_open(line) == model.has_room(who, lines[i])
+    expect shown.minutes_left(line) == to_do.sum(square => minutes[square])
+  }
 }
 
 test "the server agrees with a plain model" with scenarios {
   set_time_limit(5m)
   seed = each(0..8)
   play(() => {
-    (room, names) = (Classroom(), ["Ann", "Bo", "Cy", "Di"])
-    (id, students) = (room.board(), names.map(name => room.student(name)))
-    room.change(id, plan => {
-      for square in 0..9 { plan.tasks[square].places = limits[square] }
+    room = Classroom()
+    (board_id, students) = (room.board(), names.map(name => room.student(name)))
+    school = School { board_id, students, ids: names.map(name => room.id_of(name)), room }
+    var model = Model {}, dice = random.new(seed), accepted = Set<Kind>(), has_winner = false
+    room.change(board_id, plan => {
+      for square in 0..9 { plan.tasks[square].places = model.limits[square] }
     })
 
-    var model = Model {}, dice = random.new(seed)
-    for _ in 0..500 {
-      (who, square, line) = (dice.below(4), dice.below(9), dice.below(8))
-      student = students[who]
-      if dice.below(6) == 0 {
-        is_accepted = refusal(student, claiming(student, id, Line.all[line])) == "accepted"
-        expect is_accepted == model.choose(who, lines[line])
-      } else if model.waiting.has((who, square)) {
-        room.review(id, names[who], square, :approved)
-        model.approve(who, square)
-      } else {
-        is_accepted = refusal(student, handing_in(student, id, square)) == "accepted"
-        expect is_accepted == model.hand_in(who, square)
+    for _ in 0..600 {
+      step = model.draw_step(edit dice)
+      answer = school.send(model, step)
+
+      // A saved rule would refuse most bad steps too, but its mutation should get there first.
+      expect (answer == "accepted") == model.accepts(step) and answer != "Something went wrong."
+      if model.accepts(step) {
+        model.apply(step)
+        accepted.add(step.kind)
       }
 
-      expect room.overview(id).taken == grid.squares.map(it => model.taken(it))
-      expect progress_of(student, id).is_complete() == model.is_complete(who)
+      school.compare(model, step.who)
+      if model.pupils[step.who].finished_line() is not none { has_winner = true }
     }
 
-    expect [0, 1, 2, 3].any(who => model.is_complete(who))
+    expect has_winner and accepted.size == Kind.all.size
   })
 }
