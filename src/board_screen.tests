@@ -129,3 +129,49 @@ test "the warning about limits turns red once the class has outgrown them" {
     expect tab.has_text(css(".alert.danger"), "This class has 4.")
   })
 }
+
+test "a draft's own screen warns that its limits are too low for the class" {
+  play(() => {
+    room = Classroom()
+    id = room.draft()
+    room.change(id, plan => {
+      for square in [0, 4, 8] { plan.tasks[square].places = 1 }
+    })
+
+    for name in ["Ann", "Bo", "Cy", "Di"] { _ = room.student(name) }
+    expect room.teacher.open_tab("/boards/{id}").texts(css(".alert.danger")) == [
+      "Every line has a limited task, so at most 3 students can get one, and perhaps fewer. This class has 4.",
+    ]
+  })
+}
+
+test "a student who has moved on is still named on the place that their approval keeps" {
+  play(() => {
+    room = Classroom()
+    (id, ann) = (room.board(), room.student("Ann"))
+    choose(ann, id, :middle_row)
+    room.finish(id, ann, [4])
+    choose(ann, id, :bottom_row)
+    expect room.teacher.open_tab("/boards/{id}").texts(css(".tile:nth-child(5) .holders"))
+      == ["Ann"]
+  })
+}
+
+test "a teacher who backs out of an edit, a closing or a deletion changes nothing, and can reopen" {
+  play(() => {
+    room = Classroom()
+    id = room.board()
+    for name in ["Ann", "Bo"] { choose(room.student(name), id, :middle_row) }
+    (before, tab) = (room.overview(id), room.teacher.open_tab("/boards/{id}/edit"))
+    tab.type("Places on task 5", "9")
+    for button in ["Cancel", "Close board", "Cancel"] { tab.click(button) }
+    expect room.overview(id) == before
+
+    for button in ["Close board", "Close it"] { tab.click(button) }
+    expect tab.count(css(".alert")) == 0
+    for button in ["More", "Delete board"] { tab.click(button) }
+    expect tab.has_text(css("dialog"), "All of your students' work on it is deleted too")
+    for button in ["Cancel", "Reopen"] { tab.click(button) }
+    expect room.overview(id) == before and tab.count(css(".alert")) == 1
+  })
+}

@@ -3,6 +3,7 @@ import server/scenarios
 import ./account { joined }
 import ./classroom { Classroom, choose, drawing, submit }
 import ./main { play }
+import ./boards
 import ./classes
 
 with scenarios, test_tabs
@@ -82,5 +83,42 @@ test "a student who is removed from one class loses it and its boards, and keeps
     mine = ann.send(Server.home.learning())
     expect mine.classes.map(it => it.id) == [kept.id]
       and mine.boards.map(it => it.id) == [kept_board]
+  })
+}
+
+test "a closed board stays in its teacher's view until it's reviewed, with no warning of blocks" {
+  play(() => {
+    room = Classroom()
+    (id, ann) = (room.board(), room.student("Ann"))
+    for student in [copy ann, room.student("Bo")] { choose(student, id, :middle_row) }
+    submit(ann, id, 4)
+    room.teacher.send(Server.boards.close(id))
+    tab = room.teacher.open_tab("/")
+    expect tab.texts(css("section > .board-cards .badge")) == ["Closed", "1 to review"]
+    expect ["value", "max"].map(name => tab.attribute(css("progress"), name) else "") == ["0", "2"]
+    room.review(id, "Ann", 4, :approved)
+    tab.reload()
+    expect tab.is_visible("1 closed board")
+  })
+}
+
+test "a student's closed boards move down, with the last one due first" {
+  play(() => {
+    room = Classroom()
+    (early, late, ann, now) = (room.board(), room.board(), room.student("Ann"), Clock.now())
+    room.change(early, plan => plan.due = now)
+    room.change(late, plan => {
+      plan.title = "Fractions"
+      plan.due = now + 24h
+    })
+
+    for name in ["Bo", "Cy"] { choose(room.student(name), early, :middle_row) }
+    tab = ann.open_tab("/")
+    expect drawing(tab, ".board-card:first-child i") == "... .x. ..."
+    for id in [early, late] { room.teacher.send(Server.boards.close(id)) }
+    tab.reload()
+    expect tab.is_visible("You have nothing to do right now.") and tab.count(css(".is-full")) == 0
+    expect tab.texts(css("section h3")) == ["Fractions", "Ecosystems"]
+    expect tab.texts(css(".badges")) == ["Closed", "Closed"]
   })
 }

@@ -1,6 +1,7 @@
 // A student's screen for one board. classroom.tests has the minutes and limits that these use.
 import test_tabs { css }
 import server/scenarios { wait }
+import ./boards
 import ./classroom { Classroom, choose, drawing, submit }
 import ./main { play }
 
@@ -128,5 +129,67 @@ test "only a newly blocked line is announced, and the least work is on one that'
       "“Pond water lab” and “Energy pyramid” are full, so 5 lines are blocked. Your own line is safe.",
     ]
     expect tab.texts(css(".line:has(.quickest) strong")) == ["Right column"]
+  })
+}
+
+test "each blocked line names its own full tasks, and the student's line is marked as theirs" {
+  play(() => {
+    room = Classroom()
+    (id, ann) = (room.board(), room.student("Ann"))
+    room.change(id, plan => {
+      for square in [0, 4, 7, 8] { plan.tasks[square].places = 1 }
+    })
+
+    choose(ann, id, :top_row)
+    choose(room.student("Bo"), id, :middle_column)
+    tab = ann.open_tab("/homework/{id}")
+    expect tab.texts(css(".line[aria-current] strong")) == ["Top row"]
+    expect tab.texts(css(".line .badge"))
+      == ["Yours", "Blocked", "Blocked", "Blocked", "Blocked", "Blocked"]
+    expect tab.texts(css(".is-blocked small"))[..3] == [
+      "“Pond water lab” is full",
+      "“Energy pyramid” is full",
+      "“Pond water lab” and “Energy pyramid” are full",
+    ]
+
+    choose(room.student("Cy"), id, :right_column)
+    stranded = room.student("Di").open_tab("/homework/{id}")
+    expect tab.is_visible(css(".alert.warning")) and stranded.is_visible(css(".alert.danger"))
+  })
+}
+
+test "a switch only warns of what's left behind, and nothing changes unless the student agrees" {
+  play(() => {
+    room = Classroom()
+    (id, ann) = (room.board(), room.student("Ann"))
+    choose(ann, id, :middle_row)
+    for square in [3, 4] { submit(ann, id, square) }
+    room.review(id, "Ann", 3, :sent_back, "Say more.")
+    tab = ann.open_tab("/homework/{id}")
+    tab.click("Switch to the middle column")
+    expect tab.texts(css("dialog p")) == [
+      "You give up your place on “Two-minute talk”, and someone else may take it. Any writing that you've saved is kept, in case you switch back.",
+    ]
+    tab.click("Cancel")
+    expect drawing(tab, ".tile") == "... !wo ..."
+
+    tab.click("Switch to the middle column")
+    tab.click(css("dialog button", text: "Switch"))
+    expect drawing(tab, ".tile") == ".o. .w. .o."
+  })
+}
+
+test "a closed board shows a student their work, but offers no lines or changes" {
+  play(() => {
+    room = Classroom()
+    (id, ann) = (room.board(), room.student("Ann"))
+    choose(ann, id, :top_row)
+    submit(ann, id, 0, "Frogs")
+    room.teacher.send(Server.boards.close(id))
+    tab = ann.open_tab("/homework/{id}")
+    expect tab.texts(css(".alert")) == ["Your teacher has closed this board."]
+    expect drawing(tab, ".tile") == "woo ... ..." and tab.count(css(".line")) == 0
+    tab.visit("/homework/{id}/0")
+    expect tab.texts(css(".response")) == ["Frogs"] and not tab.is_visible("Take it back to edit")
   })
 }

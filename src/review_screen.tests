@@ -1,9 +1,11 @@
 // The teacher's pile of work to review, and their view of each student.
+import calls { Edit }
 import test_tabs { css }
 import server/scenarios { wait }
 import ./classroom { Classroom, choose, drawing, progress_of, submit }
 import ./main { play }
 import ./responses
+import ./work { Verdict }
 
 with scenarios, test_tabs
 
@@ -99,5 +101,23 @@ test "the table counts a student as complete only when their three approvals are
     expect drawing(tab, "tr:has(.status.primary) .mini i") == "AA. ... wwA"
     tab.click("Ann")
     expect tab.is_visible("Top row · complete")
+  })
+}
+
+test "a student's page has each verdict on a square, but not the rewrite that they're working on" {
+  play(() => {
+    room = Classroom()
+    (id, ann) = (room.board(), room.student("Ann"))
+    choose(ann, id, :top_row)
+    submit(ann, id, 0, "Frogs")
+    for verdict in [Verdict.approved, :reopened, :sent_back] {
+      room.review(id, "Ann", 0, verdict, "Hmm.")
+    }
+
+    _ = ann.send(Server.responses.save(id, 0, Edit.of("Frogs", "Newts")))
+    tab = room.teacher.open_tab("/boards/{id}/students/{room.id_of("Ann")}")
+    expect tab.texts(css(".feedback strong"))
+      == ["Sent back for another try", "Approval taken back", "Approved"]
+    expect tab.texts(css(".paper .badge")) == ["Sent back"] and not tab.screen().contains("Newts")
   })
 }

@@ -88,3 +88,20 @@ test "a student sees that a square was late, and its newest feedback first" {
     expect ann.send(Server.responses.take_back(id, 0)) fails e and e.kind is :invalid
   })
 }
+
+test "a square that was left behind isn't shown as handed in, and has no lines once they're done" {
+  play(() => {
+    room = Classroom()
+    (id, ann) = (room.board(), room.student("Ann"))
+    choose(ann, id, :middle_row)
+    submit(ann, id, 4, "Algae")
+    choose(ann, id, :top_row)
+    tab = ann.open_tab("/homework/{id}/4")
+    expect tab.has_text(css("main"), "You'll need: A microscope at lunchtime")
+    expect tab.texts(css(".response")) == ["Algae"] and not tab.has_text(css("main"), "Handed in")
+    expect tab.count(css(".line")) == 4
+    room.finish(id, ann, [0, 1, 2])
+    wait(2s)
+    expect tab.count(css(".line")) == 0
+  })
+}
