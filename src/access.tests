@@ -1,16 +1,17 @@
 import calls { Edit, Seen }
 import server/access_test { Customer }
 import server/request_search
-import server/scenarios { anonymous }
+import server/scenarios { TestClient, anonymous }
 import server/two_worlds
 import ./account { joined, signed_in }
-import ./classroom { Classroom, choose, handing_in, submit }
+import ./classroom { Classroom, choose, claiming, handing_in, refusal, submit }
 import ./main { play }
-import ./people { invited }
+import ./people { id_of, invited }
 import ./classes
 import ./boards
 import ./responses
 import ./reviews
+import ./home
 
 // This fails if a user can see or change what's another's, or use what's only for staff. It finds
 // each export by itself, so only what's meant to be shared is listed.
@@ -44,12 +45,17 @@ test "each route keeps classrooms apart" with scenarios {
   ])
 }
 
-// Each of the next three plays a scene twice, changing only a secret, and fails if any route then
+// Each of the next four plays a scene twice, changing only a secret, and fails if any route then
 // sends an outsider something different.
 test "only teachers can tell what someone's email address is" with scenarios {
   set_time_limit(5m)
   two_worlds.run(play, worlds => {
     (admin, (bo, _)) = (signed_in("admin"), invited("bo"))
+    class_id = admin.send(Server.classes.start("Art"))
+    bo.send(Server.classes.join(admin.send(Server.classes.details(class_id)).code))
+    id = small_board(admin, class_id)
+    choose(bo, id, :top_row)
+    work_on_top_row(bo, id)
     _ = worlds.secretly_either(
       owner: admin,
       outsiders: [bo, anonymous()],
@@ -63,7 +69,7 @@ test "nobody else can tell what a student has written but not handed in" with sc
   set_time_limit(5m)
   two_worlds.run(play, worlds => {
     room = Classroom()
-    (id, ann) = (room.board(), room.student("Ann"))
+    (id, ann) = (small_board(room.teacher, room.id), room.student("Ann"))
     choose(ann, id, :top_row)
     submit(ann, id, 0, "Frogs")
     room.review(id, "Ann", 0, :sent_back, "Say more.")
@@ -82,11 +88,64 @@ test "only their own teacher can tell that a student has handed something in" wi
   set_time_limit(5m)
   two_worlds.run(play, worlds => {
     room = Classroom()
-    (id, ann, bo) = (room.board(), room.student("Ann"), room.student("Bo"))
+    (id, ann, bo) = (small_board(room.teacher, room.id), room.student("Ann"), room.student("Bo"))
     for student in [copy ann, copy bo] { choose(student, id, :top_row) }
     call = handing_in(ann, id, 0)
-    _ = worlds.secretly(owner: ann, outsiders: [bo, signed_in("admin")], () => ann.post_call(call))
+    admin = signed_in("admin")
+    _ = worlds.secretly(owner: ann, outsiders: [copy bo, copy admin], () => ann.post_call(call))
+
+    work_on_top_row(bo, id)
+    _ = small_board(admin, admin.send(Server.classes.start("Art")))
   })
+}
+
+test "a student can't tell which classmate has a place" with scenarios {
+  set_time_limit(5m)
+  two_worlds.run(play, worlds => {
+    room = Classroom()
+    (id, ann, bo, cy) = (
+      small_board(room.teacher, room.id),
+      room.student("Ann"),
+      room.student("Bo"),
+      room.student("Cy"),
+    )
+    call = claiming(ann, id, :middle_row)
+    _ = worlds.secretly_either(
+      owner: room.teacher,
+      outsiders: [copy cy],
+      () => ann.post_call(call),
+      () => bo.post_call(call),
+    )
+
+    choose(room.student("Di"), id, :middle_row)
+    expect refusal(cy, call).contains("blocked")
+    choose(cy, id, :top_row)
+    work_on_top_row(cy, id)
+  })
+}
+
+// An Edit has to begin from what's saved, so two_worlds can't make up the calls in these two.
+fn work_on_top_row(student: TestClient, board_id: Str) {
+  for square in [0, 1] { submit(student, board_id, square, "Worms") }
+  student.send(Server.responses.take_back(board_id, 0))
+  _ = student.send(Server.responses.save(board_id, 2, Edit.of("", "Worms")))
+}
+
+// Varying each text of the example board would send more than a test may.
+fn small_board(teacher: TestClient, class_id: Str) -> Text {
+  _ = teacher.send(
+    Server.account.rename(Edit.of(teacher.send(Server.account.my_name()), "Dr. Lee"))
+  )
+  class_name = teacher.send(Server.classes.details(class_id)).name
+  _ = teacher.send(Server.classes.rename(class_id, Edit.of(class_name, "Biology")))
+  board_id = teacher.send(Server.boards.create(class_id, "Color", :blank))
+  plan = teacher.send(Server.boards.overview(board_id)).plan
+  var filled = copy plan
+  for square in 0..9 { filled.tasks[square].title = "Paint" }
+  filled.tasks[4].places = 2
+  _ = teacher.send(Server.boards.update(board_id, Edit.of(plan, filled)))
+  teacher.send(Server.boards.open(board_id))
+  board_id
 }
 
 // List what a lower role may use after `except`, so that a route that's added later is refused too.
@@ -116,13 +175,30 @@ fn set_up_classroom(name: Str) -> Customer {
     (invited("teacher-{name}", :teacher), invited("left-{name}"))
   student = joined(name)
   teacher.send(Server.classes.delete(teacher.send(Server.classes.start("Old class of {name}"))))
-  class_id = teacher.send(Server.classes.start("Class of {name}"))
+  _ = teacher.send(Server.account.rename(Edit.of("teacher-{name}", "Teacher of {name}")))
+  _ = teacher.send(Server.account.rename(Edit.of("Teacher of {name}", "teacher-{name}")))
+  class_id = teacher.send(Server.classes.start("New class of {name}"))
+  _ = teacher.send(
+    Server.classes.rename(class_id, Edit.of("New class of {name}", "Class of {name}"))
+  )
+  teacher.send(Server.classes.change_code(class_id))
   code = teacher.send(Server.classes.details(class_id)).code
   for person in [copy student, copy leaver] { person.send(Server.classes.join(code)) }
 
+  unwanted = teacher.send(Server.boards.create(class_id, "Old board of {name}", :blank))
+  teacher.send(Server.boards.delete(unwanted, Seen.of(boards.Stage.draft)))
   board_id = teacher.send(Server.boards.create(class_id, "Board of {name}", :example))
+  plan = teacher.send(Server.boards.overview(board_id)).plan
+  var scarce = copy plan
+  scarce.tasks[1].places = 1
+  scarce.due = Moment.epoch()
+  _ = teacher.send(Server.boards.update(board_id, Edit.of(plan, scarce)))
   teacher.send(Server.boards.open(board_id))
-  _ = teacher.send(Server.boards.copy_to(board_id, class_id))
+  teacher.send(Server.boards.close(board_id))
+  teacher.send(Server.boards.open(board_id))
+  teacher.send(
+    Server.boards.move_task(teacher.send(Server.boards.copy_to(board_id, class_id)), 0, 2)
+  )
   choose(student, board_id, :top_row)
   _ = student.send(Server.responses.save(board_id, 0, Edit.of("", "Notes by {name}")))
   for square in 0..3 { submit(student, board_id, square, "Essay by {name}") }
@@ -131,6 +207,7 @@ fn set_up_classroom(name: Str) -> Customer {
   teacher.send(Server.reviews.decide(board_id, seen, :approved, "Good, {name}"))
   approved = Seen.of(reviews.Submission { ..seen.value, mark: :approved, review_count: 1 })
   teacher.send(Server.reviews.decide(board_id, approved, :reopened, ""))
+  _ = student.send(Server.home.learning())
   Customer {
     leavers: [(leaver, teacher.new_call(Server.classes.remove_student(class_id, leaver_id)))],
     people: [teacher, student],
@@ -140,5 +217,44 @@ fn set_up_classroom(name: Str) -> Customer {
 // A search takes over ten seconds, so this names its seeds.
 test "no request breaks a rule" with scenarios {
   set_time_limit(10m)
-  request_search.run(play, request_search.Seed(each(1, 2, 3, 4)), set_up_classroom)
+  request_search.run(
+    play,
+    request_search.Seed(each(1, 2, 3, 4)),
+    set_up_classroom,
+    except: account_writes,
+  )
+}
+
+// Nobody in a classroom can make these work, so the next test has them.
+const account_writes: [Str] = [
+  "POST /_calls/people/set_disabled",
+  "POST /_calls/people/set_role",
+  "POST /_calls/people/withdraw",
+]
+
+test "no request breaks a rule while an admin changes people's accounts" with scenarios {
+  set_time_limit(10m)
+  request_search.run(play, request_search.Seed(each(5, 6)), set_up_school)
+}
+
+fn set_up_school(name: Str) -> Customer {
+  var school = set_up_classroom(name)
+  (admin, (helper, helper_id)) = (signed_in("admin"), invited("helper-{name}"))
+  class_id = admin.send(Server.classes.start("Club of {name}"))
+  joining = Server.classes.join(admin.send(Server.classes.details(class_id)).code)
+  helper.send(joining)
+  admin.send(Server.classes.remove_student(class_id, helper_id))
+  helper.send(joining)
+  admin.send(Server.people.set_role(helper_id, :teacher))
+  for is_disabled in [true, false] {
+    admin.send(Server.people.set_disabled(helper_id, is_disabled))
+  }
+
+  for guest in ["gone", "due"] {
+    admin.send(Server.people.invite("{guest}-{name}", "{guest}-{name}@example.com", :student))
+  }
+
+  admin.send(Server.people.withdraw(id_of(admin, "gone-{name}")))
+  school.people.insert(0, admin)
+  school
 }

@@ -1,4 +1,4 @@
-import test_tabs { open_tab }
+import test_tabs { css, open_tab }
 import server/scenarios { TestClient, anonymous, checkpoint }
 import ./account { mailed_code, signed_in }
 import ./main { play }
@@ -14,7 +14,7 @@ pub fn invited(name: Str, role: Role = :student) -> (TestClient, Text) {
   (signed_in(name), id_of(admin, name))
 }
 
-fn id_of(staff: TestClient, name: Str) -> Text {
+pub fn id_of(staff: TestClient, name: Str) -> Text {
   everyone = staff.send(Server.people.list())
   copy (everyone.first_where(it => it.email.equals_no_case_ascii("{name}@example.com"))
     else panic("not listed")).id
@@ -59,5 +59,24 @@ test "an admin can disable another, even the first, but not themselves" with sce
     ann.send(Server.people.set_disabled(id_of(ann, "admin"), true))
     expect first.send(Server.people.list()) fails e and e.kind is :signed_out
     expect ann.send(Server.people.set_disabled(ann_id, true)) fails e and e.kind is :forbidden
+  })
+}
+
+test "a withdrawn invitation's link stops working, and a disabled student can be let back in"
+    with scenarios, test_tabs {
+  play(() => {
+    ((teacher, _), _) = (invited("ann", :teacher), invited("bo"))
+    (tab, since) = (teacher.open_tab("/people"), checkpoint())
+    expect tab.texts(css("select[name=role] option")) == ["student"]
+    teacher.send(Server.people.invite("cy", "cy@example.com", :student))
+    code = mailed_code("cy", since)
+    tab.reload()
+    for button in ["Change cy@example.com", "Withdraw the invitation"] { tab.click(button) }
+    expect anonymous().send(Server.reset.set_password(code, "a-password")) fails _
+
+    for button in ["Change bo@example.com", "Disable"] { tab.click(button) }
+    expect tab.is_visible("Disabled")
+    for button in ["Change bo@example.com", "Enable"] { tab.click(button) }
+    expect teacher.send(Server.people.list()).map(it => it.is_disabled) == [false, false, false]
   })
 }
