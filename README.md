@@ -15,25 +15,47 @@ This needs Node 22.15 or later. `stet prove` and `stet test --scripts` run the c
 ## What's proved, and what's only tested
 NOTES.md has the rules, and the questions that the brief left open.
 
-**Proved of every change that the server can save**
+**Proved of every change that the server can save** (src/rules.stet), and checked again at each save
 - No task gets more students than places, whether by a claim or by a lower limit.
 - Only a student of the class takes a place or hands a square in, for themselves, on an open board.
-- Only the class's teacher gives an approval or takes one back, for one of a student's handed-in squares at a time. So a switch never loses one. Deleting a board deletes its approvals too.
+- Nobody else moves a student off their line or puts a handed-in square back to "to do", unless that leaves them on a finished line, they're out of the class, or the board is deleted.
+- Only the class's teacher gives an approval or takes one back, for one of a student's handed-in squares at a time. So a switch never loses one.
+- Only the teacher adds a review, of a response that's handed in, and no review is ever changed.
+- A handed-in square has a response, which only its student writes, and which doesn't change while it's handed in. This proof starts from a store where every such square has one, as a new store does.
 - Only a class's teacher changes it or its boards, or removes a student. Nobody can put someone else in a class.
+- A deleted board leaves no work or approvals behind, and a deleted class no boards or students.
 
-**Proved of the function that decides.** That it's given the right board and student is only tested.
-- Once it has passed the checks for a closed board and a stale screen, a claim works exactly when the student hasn't completed the board and every place that they lack is free. They then hold their line and their approved squares, and nothing else. A claim that's refused changes nothing.
+**Proved of the calls that the page makes**
+- Exactly when each of these works: claiming a line, saving a response, handing it in, taking it back, and a teacher's decision. That covers who is asking, a closed board and a stale screen. Each saves just what was asked for, touches no other student, and changes nothing if it's refused.
+- After a claim, a student holds their line and their approved squares, and nothing else.
+- A decision only works on the response that the teacher's screen says it showed.
+- Removing a student leaves them with only their approved squares, on each of the class's boards.
+- The query for one board answers just its teacher, or on the students' side just the class, once it's published. It sends the saved tasks and the true number of places taken.
+- The three queries that read written work give none of it away to anyone but its student and their teacher, or to the teacher before it's handed in, even by a refusal (src/privacy.stet). That leaves out timing, and what a mutation's refusal shows. A review does keep a copy of the response that it was about.
+
+**Proved of the board's logic** (share/). That the page passes it the right values, and words its answers rightly, is only tested.
+- A line is open exactly when every place that the student lacks on it is free, which is the test that a claim has to pass. Their own line is never blocked, and a blocked line has a full task to name.
+- The work that a line would take is the minutes of its squares that aren't handed in or approved, and is the same after switching to it. "Least work" marks just the open lines with the fewest minutes, unless they all tie.
 - A board is complete exactly when three approved squares are in a straight line.
-- A student's own line is never blocked.
-- Written work is only opened for its student or their teacher, or by the check below.
+- An approval leaves the student's line, places and other squares alone, unless the board is then complete. In that case they're on a finished line, their own if it's one, and hold only approved squares.
+- The teacher's warning about limits has a number exactly when every line has a limited task. No more students than that can get a line, and it's no higher than the places on any set of squares that every line crosses. Fewer may fit, depending on who claims what.
 
-**Checked on every save, and not proved:** a handed-in square has a response, which only its student writes, and which doesn't change while it's handed in.
+**Only tested**
+- All that the screens show, including the question before a switch and the toast for a blocked line.
+- The lists on the first screen, the table of students, and which squares are in the teacher's pile, in what order.
+- That nothing else leaks, such as who has a place or someone's email address.
+- That the other calls accept a valid request, such as editing, copying or closing a board.
+- That a published task's wording stays with its square. Only its id is proved to.
+- Lateness as people see it, accounts, lost replies and restarts.
+- Races, in about ten simulated orders each, and with 30 students against the built server.
 
-**Only tested:** all that the screens show, including the work left and the warnings; what each query reveals, including that a teacher can't see writing before it's handed in; that a teacher approves the response that they read; that published tasks stay in their squares; lateness; accounts; and races, lost replies and restarts. The proofs take Stet's store on trust.
+src/model.tests compares the server with a plain model over thousands of random steps by a teacher and four students. In src/access.tests, the search for a request that breaks a rule can't set a password, which needs a mailed link, and the access test has no record to try a disabled account on. Scenes cover both.
+
+The proofs take Stet's store and its sign-in on trust, and say nothing of a call that panics.
 
 ## Finding your way
 - share/ has the board's logic, which the server and the page both use. Start with progress.stet.
-- src/ is the server. state.stet and rules.stet have the data and its rules, and access.stet says who may see what. The tests of the screens are here too, since they run against the real server.
+- src/ is the server. state.stet and rules.stet have the data and its rules, access.stet says who may see what, and privacy.stet proves that for written work. The tests of the screens are here too, since they run against the real server.
 - site/src/ is the page, with a folder for students and one for teachers.
 
 The page uses Stet's look, data_table, sortable, dialog, toasts, tabs, menus, relative_time, drafts, avatar and icons. It leaves out tooltips, so that the reason for a block can be read on a phone, and `typing.saver`, which rests on the module `offline`. The board is a CSS grid and not a data table, since its rows aren't records.
