@@ -22,7 +22,7 @@ NOTES.md has the rules, and the questions that the brief left open.
 - Only the class's teacher gives an approval or takes one back, for one of a student's handed-in squares at a time. So a switch never loses one.
 - Only the teacher adds a review, of a response that's handed in, and no review is ever changed.
 - A handed-in square has a response, which only its student writes, and which doesn't change while it's handed in. This proof starts from a store where every such square has one, as a new store does.
-- Only a class's teacher changes it or its boards, or removes a student. Nobody can put someone else in a class.
+- Only a class's teacher changes it or its boards, or removes a student. Nobody can put someone else in a class, or join their own.
 - A deleted board leaves no work or approvals behind, and a deleted class no boards or students.
 
 **Proved of the calls that the page makes**
