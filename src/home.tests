@@ -44,6 +44,8 @@ test "a teacher fills a blank board, which can't be published until it's full" {
     tab.click("Save")
     tab.click("Publish")
     expect tab.is_visible("Open") and tab.texts(css(".task-title"))[8] == "Problem 9"
+    tab.visit("/")
+    expect tab.texts(css(".board-card .badge")) == ["Open"]
   })
 }
 

@@ -12,6 +12,8 @@ test "a student sees what each line would take, and claims one, whatever the net
     room = Classroom()
     id = room.board()
     tab = room.student("Ann").open_tab("/homework/{id}")
+    expect tab.texts(css(".lines h2")) == ["Pick your line"]
+    expect tab.has_text(css("main"), "Show what you've learned about how living things depend")
     times = ["35", "40", "10", "25", "40", "20", "35", "30"]
     expect tab.texts(css(".line small"))
       == times.map(minutes => "3 tasks to do · 1 h {minutes} min")
@@ -42,6 +44,7 @@ test "a student is warned as a classmate blocks lines, and sees them open again"
     )
     expect tab.texts(css(".alert")) == ["“Pond water lab” is full, so 4 lines are blocked."]
     expect tab.texts(css(".places")) == ["3 of 3 left", "Full", "2 of 4 left"]
+    expect tab.texts(css(".places.danger")) == ["Full"]
     expect drawing(tab, ".tile") == "... .x. ..."
       and drawing(tab, ".line:nth-child(2) i") == "... oxo ..."
     expect tab.is_visible("4 of 8 open") and not tab.is_visible("Claim the middle row")
