@@ -112,6 +112,24 @@ test "if an approval finishes two lines, the teacher can still take one back on 
   })
 }
 
+test "a square that loses its approval on a board that stays complete frees its place" {
+  play(() => {
+    room = Classroom()
+    (id, ann, bo) = (room.board(), room.student("Ann"), room.student("Bo"))
+    room.change(id, plan => plan.tasks[5].places = 1)
+    choose(ann, id, :top_row)
+    room.finish(id, ann, [0, 1])
+    choose(ann, id, :right_column)
+    room.finish(id, ann, [5, 8, 2])
+    room.review(id, "Ann", 5, :reopened)
+    expect refusal(bo, claiming(bo, id, :middle_row)) == "accepted"
+
+    // The top row is now what completes her board, so that's where approvals can be taken back.
+    room.review(id, "Ann", 0, :reopened)
+    expect not progress_of(ann, id).is_complete()
+  })
+}
+
 test "a student who is removed loses the board, and has their approved squares if they return" {
   play(() => {
     room = Classroom()
