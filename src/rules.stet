@@ -92,6 +92,16 @@ pub fn students_keep_their_places(before: State, after: State, user_id: Str) -> 
   })
 }
 
+// They can't switch any more, so a place on an unfinished square would be lost to the class. An
+// earlier release may have saved such a row, which can still be worked on.
+pub fn finishers_hold_nothing_unfinished(before: State, after: State) -> Bool {
+  after.progress.all_changes(before.progress, (_, old_row, new_row) => {
+    is_stuck(old_row else Progress {}) or not is_stuck(new_row else Progress {})
+  })
+}
+
+fn is_stuck(student: Progress) -> Bool { student.is_complete() and not student.is_on_finished_line() }
+
 // This is also what keeps approved squares, and so their places, through a switch.
 pub fn approvals_are_the_teachers(before: State, after: State, user_id: Str) -> Bool {
   after.progress.all_changes(before.progress, ((board_id, _), old_row, new_row) => {

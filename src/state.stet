@@ -220,6 +220,12 @@ pub State is saved_state.Stored {
     )
     proved require kept_lines
 
+    kept_finishers = tx.keeps_rule(
+      "a student whose board is complete is on a finished line, and holds no unfinished square",
+      rules.finishers_hold_nothing_unfinished(before, after),
+    )
+    proved require kept_finishers
+
     kept_approvals = tx.keeps_rule(
       "only the teacher gives or takes back an approval, one handed-in square at a time",
       rules.approvals_are_the_teachers(before, after, tx.user_id),

@@ -136,6 +136,21 @@ test "a student keeps their line and what they've handed in, until they switch, 
   expect saved.who_may(db => db.progress.put(("pond", "ann"), nearly.approving(3).leaving())) == ""
 }
 
+test "a student whose board is complete is on a finished line, and holds no unfinished square" {
+  var saved = school()
+  for square in [0, 1, 2, 5, 8] { write_anns(edit saved, square, "Frogs") }
+  saved.progress.put(("pond", "ann"), with_approved(:right_column, [0, 1]).marked(2, :waiting))
+  expect saved.who_may(db => mark_anns(edit db, 2, :approved)) == ""
+
+  saved.progress.put(("pond", "ann"), with_approved(:right_column, [0, 1, 2, 5, 8]))
+  expect saved.who_may(db => mark_anns(edit db, 5, :waiting)) == ""
+  expect saved.who_may(db => mark_anns(edit db, 2, :waiting)) == "rivera"
+
+  // A row that was saved before this rule isn't frozen by it.
+  mark_anns(edit saved, 5, :sent_back)
+  expect saved.who_may(db => mark_anns(edit db, 5, :waiting)) == "ann"
+}
+
 test "only the teacher gives or takes back an approval, one handed-in square at a time" {
   var saved = under_way()
   expect saved.who_may(db => mark_anns(edit db, 3, :approved)) == "rivera"
