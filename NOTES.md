@@ -6,7 +6,7 @@ The brief leaves these open. Each says what the app does for now.
 - **Is a square that's handed in, but not yet approved, "unfinished"?** Yes. Switching away from it frees its place and takes it off the teacher's pile. The student is told first, and keeps what they wrote.
 - **Does an approved square go on using its place?** Yes, even after a switch, since the materials or the class time have been spent.
 - **What if three approved squares line up, but not on the line that the student has claimed?** That completes the board too. The finished line becomes theirs, as if they had switched to it.
-- **What if one approval finishes both the claimed line and another?** They stay on the claimed one. If the teacher then takes back an approval that the other line doesn't need, that square waits for review again, and the board is still complete.
+- **What if one approval finishes both the claimed line and another?** They stay on the claimed one. If the teacher then takes back an approval that the other line doesn't need, the board is still complete, so they move to that line. The square's place is freed, and it isn't reviewed again.
 - **What happens at the due date?** Work is still accepted, and is marked late. Only closing the board stops it.
 - **Who takes over when a teacher leaves?** Nobody. A class has one teacher, and it waits until they have that role again.
 
@@ -24,6 +24,7 @@ The brief leaves these open. Each says what the app does for now.
 - Claiming a line takes every place that it needs, or none of them.
 - No task ever has more students than places. So two students can't both get the last one, and a limit can't be lowered below the places that are taken.
 - A student holds a place on the squares of their line and on their approved squares, and nowhere else.
+- A student whose board is complete is on a finished line, and holds no unfinished square.
 - A student's own line never becomes blocked.
 - A student keeps their line and what they've handed in until they switch, complete the board or are removed, or the board is deleted.
 
@@ -42,7 +43,7 @@ The brief leaves these open. Each says what the app does for now.
 - A response that's only spaces, even zero-width ones, can't be handed in.
 - A student can take a response back to edit it until the teacher has decided. The square keeps its place.
 - Sending a square back takes a comment. It keeps its place, and each review keeps the response that it was about.
-- A teacher can take an approval back only while that square is on the student's line. It then waits for review again.
+- A teacher can take an approval back only while that square is on the student's line. It then waits for review again, unless the board is still complete.
 - A square is late if the first response that the teacher gets to review was handed in after the due date. A rewrite doesn't make it late.
 - A student who has completed a board can't claim another line on it.
 - A teacher can reword a published board and change its limits, but can't make it a draft again.

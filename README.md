@@ -19,6 +19,7 @@ NOTES.md has the rules, and the questions that the brief left open.
 - No task gets more students than places, whether by a claim or by a lower limit.
 - Only a student of the class takes a place or hands a square in, for themselves, on an open board.
 - Nobody else moves a student off their line or puts a handed-in square back to "to do", unless that leaves them on a finished line, they're out of the class, or the board is deleted.
+- No change leaves a student with a complete board and a place on an unfinished square, unless an earlier release had left them so.
 - Only the class's teacher gives an approval or takes one back, for one of a student's handed-in squares at a time. So a switch never loses one.
 - Only the teacher adds a review, of a response that's handed in, and no review is ever changed.
 - A handed-in square has a response, which only its student writes, and which doesn't change while it's handed in. This proof starts from a store where every such square has one, as a new store does.
@@ -37,7 +38,7 @@ NOTES.md has the rules, and the questions that the brief left open.
 - A line is open exactly when every place that the student lacks on it is free, which is the test that a claim has to pass. Their own line is never blocked, and a blocked line has a full task to name.
 - The work that a line would take is the minutes of its squares that aren't handed in or approved, and is the same after switching to it. "Least work" marks just the open lines with the fewest minutes, unless they all tie.
 - A board is complete exactly when three approved squares are in a straight line.
-- An approval leaves the student's line, places and other squares alone, unless the board is then complete. In that case they're on a finished line, their own if it's one, and hold only approved squares.
+- A teacher's decision leaves the student's line, places and other squares alone, unless the board is then complete. In that case they're on a finished line, their own if it's one, and hold only approved squares.
 - The teacher's warning about limits has a number exactly when every line has a limited task. No more students than that can get a line, and it's no higher than the places on any set of squares that every line crosses. Fewer may fit, depending on who claims what.
 
 **Only tested**

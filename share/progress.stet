@@ -118,11 +118,13 @@ pub fn Progress.marked(self, square: Square, mark: Mark) -> Progress {
   Progress { line: @line, marks }
 }
 
-// Squares from earlier lines may finish a line other than the claimed one. The student then moves
-// to it, so that they don't sit on places which they no longer need.
-pub fn Progress.approving(self, square: Square) -> Progress {
+// Gives a square the teacher's mark. Squares from earlier lines may then leave the board complete
+// by a line other than the claimed one, whether an approval was given or taken back. The student
+// moves to it, so that they don't sit on places which they no longer need.
+pub fn Progress.decided(self, square: Square, mark: Mark) -> Progress {
   claim every other: Square {
-    result.is_approved(other) == (other == square or @is_approved(other))
+    result.is_approved(other)
+      == if other == square { mark == :approved } else { @is_approved(other) }
   }
 
   claim every other: Square {
@@ -134,12 +136,13 @@ pub fn Progress.approving(self, square: Square) -> Progress {
   // Nobody is moved off a line that they have just finished.
   claim if @line is some(own) and result.has_finished(own) { result.line == own }
 
-  // Other work stays as it was, unless it was waiting on a line that they no longer need.
+  // Only this square's mark changes, unless work would wait on a line that they no longer need.
   claim every other: Square {
-    if other != square and result.marks[other] != @marks[other] {
+    given = if other == square { mark } else { @marks[other] }
+    if result.marks[other] != given {
       result.is_complete()
         and not result.is_on_line(other)
-        and @marks[other] == :waiting
+        and given == :waiting
         and result.marks[other] == :to_do
     }
   }
@@ -150,8 +153,8 @@ pub fn Progress.approving(self, square: Square) -> Progress {
       == if result.is_complete() { result.is_approved(other) } else { @holds(other) }
   }
 
-  approved = @marked(square, :approved)
-  if approved.finished_line() is some(line) { approved.switched_to(line) } else { approved }
+  marked = @marked(square, mark)
+  if marked.finished_line() is some(line) { marked.switched_to(line) } else { marked }
 }
 
 // Switching never costs a student a finished square or its place, and never earns them one.

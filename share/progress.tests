@@ -21,12 +21,12 @@ test "six approved squares don't complete a board if no three are in a line" {
 }
 
 test "an approval that finishes an earlier line frees the rest of the claimed one" {
-  finished = with_approved(:right_column, [0, 1]).marked(5, :waiting).approving(2)
+  finished = with_approved(:right_column, [0, 1]).marked(5, :waiting).decided(2, :approved)
   expect finished.line == :top_row and finished.is_complete()
   expect held(finished) == [0, 1, 2] and finished.marks[5] == :to_do
 }
 
 test "an approval that finishes two lines at once leaves the student on their own" {
   own = each(Line.top_row, :right_column)
-  expect with_approved(own, [0, 1, 5, 8]).approving(2).line == own
+  expect with_approved(own, [0, 1, 5, 8]).decided(2, :approved).line == own
 }

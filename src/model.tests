@@ -118,10 +118,7 @@ fn Model.apply(edit self, step: Step) {
     :hand_in | :unapprove => pupil.marks[step.square] = :waiting
     :take_back => pupil.marks[step.square] = :to_do
     :send_back => pupil.marks[step.square] = :sent_back
-    :approve => {
-      pupil.marks[step.square] = :approved
-      if pupil.finished_line() is some(line) { pupil.move_to(line) }
-    }
+    :approve => pupil.marks[step.square] = :approved
     :set_limit => @limits[step.square] = step.limit
     :close | :reopen => @is_open = step.kind == :reopen
     :remove => {
@@ -130,6 +127,8 @@ fn Model.apply(edit self, step: Step) {
     }
     :join => pupil.is_enrolled = true
   }
+
+  if pupil.finished_line() is some(line) { pupil.move_to(line) }
 }
 
 // Most steps are about a square that they'd work on, or hardly anyone would complete the board.

@@ -159,9 +159,9 @@ export mutation decide(
     identical(db, old db)
   } else {
     db.progress_of(id, shown.student_id) == match verdict {
-      :approved => had.approving(shown.square)
-      :sent_back => had.marked(shown.square, :sent_back)
-      :reopened => had.marked(shown.square, :waiting)
+      :approved => had.decided(shown.square, :approved)
+      :sent_back => had.decided(shown.square, :sent_back)
+      :reopened => had.decided(shown.square, :waiting)
     }
   }
 
@@ -196,8 +196,5 @@ export mutation decide(
   var reviewed = access.taught_work(db, user, id, student_id, square)
   reviewed.reviews.push(Review { verdict, comment, response: reviewed.text, at: tx.now })
   db.work.put((id, student_id, square), Private(student_id, reviewed))
-  db.progress.put(
-    (id, student_id),
-    if mark == :approved { progress.approving(square) } else { progress.marked(square, mark) },
-  )
+  db.progress.put((id, student_id), progress.decided(square, mark))
 }

@@ -108,7 +108,7 @@ test "if an approval finishes two lines, the teacher can still take one back on 
     room.finish(id, ann, [5, 8, 2])
     expect progress_of(ann, id).line == :right_column
     room.review(id, "Ann", 8, :reopened)
-    expect progress_of(ann, id).marks[8] == :waiting and progress_of(ann, id).is_complete()
+    expect progress_of(ann, id).marks[8] == :to_do and progress_of(ann, id).is_complete()
   })
 }
 

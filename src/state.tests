@@ -132,8 +132,11 @@ test "a student keeps their line and what they've handed in, until they switch, 
   for square in [0, 2, 8] { write_anns(edit saved, square, "Frogs") }
   nearly = with_approved(:middle_row, [0, 2, 8]).marked(3, :waiting).marked(4, :waiting)
   saved.progress.put(("pond", "ann"), nearly)
-  expect saved.who_may(db => db.progress.put(("pond", "ann"), nearly.approving(4))) == "rivera"
-  expect saved.who_may(db => db.progress.put(("pond", "ann"), nearly.approving(3).leaving())) == ""
+  expect saved.who_may(db => db.progress.put(("pond", "ann"), nearly.decided(4, :approved)))
+    == "rivera"
+  expect saved.who_may(
+    db => db.progress.put(("pond", "ann"), nearly.decided(3, :approved).leaving())
+  ) == ""
 }
 
 test "a student whose board is complete is on a finished line, and holds no unfinished square" {
