@@ -56,6 +56,22 @@ test "Approve is stopped once if the response has changed under the teacher's ey
   })
 }
 
+test "Approve is stopped once if a response left the pile and came back rewritten" {
+  play(() => {
+    room = Classroom()
+    (id, ann) = (room.board(), room.student("Ann"))
+    choose(ann, id, :top_row)
+    submit(ann, id, 0, "A careful answer")
+    tab = room.teacher.open_tab("/boards/{id}?show=review")
+    ann.send(Server.responses.take_back(id, 0))
+    wait(2s)
+    submit(ann, id, 0, "Rubbish")
+    wait(2s)
+    tab.click("Approve Food web poster by Ann")
+    expect not progress_of(ann, id).is_approved(0)
+  })
+}
+
 test "a teacher looks over one student's work, and takes back an approval on their line" {
   play(() => {
     room = Classroom()
