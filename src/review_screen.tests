@@ -1,7 +1,7 @@
 // The teacher's pile of work to review, and their view of each student.
 import calls { Edit }
-import test_tabs { css }
-import server/scenarios { wait }
+import test_tabs { BrowserTab, css }
+import server/scenarios { TestClient, wait }
 import ./classroom { Classroom, choose, drawing, progress_of, submit }
 import ./main { play }
 import ./responses
@@ -56,20 +56,62 @@ test "Approve is stopped once if the response has changed under the teacher's ey
   })
 }
 
-test "Approve is stopped once if a response left the pile and came back rewritten" {
+test "Approve is stopped once if a response left the screen and came back rewritten" {
+  set_time_limit(2m)
+  (is_in_pile, was_sent_back, switches) = (each(true, false), each(false, true), each(false, true))
   play(() => {
     room = Classroom()
     (id, ann) = (room.board(), room.student("Ann"))
     choose(ann, id, :top_row)
+    tab = open_anns_papers(room, id, is_in_pile)
+    if was_sent_back { have_sent_back(tab, ann, id) }
     submit(ann, id, 0, "A careful answer")
-    tab = room.teacher.open_tab("/boards/{id}?show=review")
-    ann.send(Server.responses.take_back(id, 0))
     wait(2s)
+    if switches {
+      choose(ann, id, :bottom_row)
+    } else {
+      ann.send(Server.responses.take_back(id, 0))
+    }
+
+    wait(2s)
+    choose(ann, id, :top_row)
     submit(ann, id, 0, "Rubbish")
     wait(2s)
     tab.click("Approve Food web poster by Ann")
     expect not progress_of(ann, id).is_approved(0)
+      and tab.has_text(css("body"), "has changed since")
+    tab.click("Approve Food web poster by Ann")
+    expect progress_of(ann, id).is_approved(0)
   })
+}
+
+// On a student's own page a card stays after it's sent back, so there the rewrite is a change to
+// it.
+test "Approve isn't stopped for a first response, or in the pile for a rewrite that was asked for" {
+  (is_in_pile, was_sent_back) = each((true, false), (false, false), (true, true))
+  play(() => {
+    room = Classroom()
+    (id, ann) = (room.board(), room.student("Ann"))
+    choose(ann, id, :top_row)
+    tab = open_anns_papers(room, id, is_in_pile)
+    if was_sent_back { have_sent_back(tab, ann, id) }
+    submit(ann, id, 0, "A careful answer")
+    wait(2s)
+    tab.click("Approve Food web poster by Ann")
+    expect progress_of(ann, id).is_approved(0)
+  })
+}
+
+fn open_anns_papers(room: Classroom, board_id: Str, is_in_pile: Bool) -> BrowserTab {
+  screen: Text = if is_in_pile { "?show=review" } else { "/students/{room.id_of("Ann")}" }
+  room.teacher.open_tab("/boards/{board_id}{screen}")
+}
+
+fn have_sent_back(tab: BrowserTab, ann: TestClient, board_id: Str) {
+  submit(ann, board_id, 0, "Frogs")
+  wait(2s)
+  tab.type("Comment on Food web poster by Ann", "Say more.")
+  tab.click("Send back Food web poster by Ann")
 }
 
 test "a teacher looks over one student's work, and takes back an approval on their line" {
