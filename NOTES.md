@@ -42,6 +42,7 @@ The brief leaves these open. Each says what the app does for now.
 - The work that a line would take is the teacher's minutes for its squares that aren't handed in or approved.
 - A response that's only spaces, even zero-width ones, can't be handed in.
 - A student can take a response back to edit it until the teacher has decided. The square keeps its place.
+- If a response is rewritten while it's on the teacher's screen, their next decision on it is stopped once.
 - Sending a square back takes a comment. It keeps its place, and each review keeps the response that it was about.
 - A teacher can take an approval back only while that square is on the student's line. It then waits for review again, unless the board is still complete.
 - A square is late if the first response that the teacher gets to review was handed in after the due date. A rewrite doesn't make it late.

@@ -102,6 +102,31 @@ test "Approve isn't stopped for a first response, or in the pile for a rewrite t
   })
 }
 
+test "a teacher can still read their comment on a response that's taken back under them" {
+  has_decided = each(false, true)
+  play(() => {
+    room = Classroom()
+    (id, ann) = (room.board(), room.student("Ann"))
+    choose(ann, id, :top_row)
+    tab = room.teacher.open_tab("/boards/{id}?show=review")
+    have_sent_back(tab, ann, id)
+    expect not tab.screen().contains("Say more.")
+    submit(ann, id, 0)
+    wait(2s)
+    expect tab.value("Comment on Food web poster by Ann") == ""
+    tab.type("Comment on Food web poster by Ann", "Much better.")
+    if has_decided {
+      tab.set_network(:late_request(2s))
+      tab.click("Approve Food web poster by Ann")
+    }
+
+    ann.send(Server.responses.take_back(id, 0))
+    wait(5s)
+    expect tab.count(css(".paper")) == 0 and tab.screen().contains("Much better.")
+    expect tab.screen().contains("so nothing was decided") == has_decided
+  })
+}
+
 fn open_anns_papers(room: Classroom, board_id: Str, is_in_pile: Bool) -> BrowserTab {
   screen: Text = if is_in_pile { "?show=review" } else { "/students/{room.id_of("Ann")}" }
   room.teacher.open_tab("/boards/{board_id}{screen}")

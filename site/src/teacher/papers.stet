@@ -2,6 +2,7 @@
 import avatar { Avatar }
 import calls
 import icons { Icon }
+import ../../../share/grid { Line, Square }
 import ../../../share/task { Task }
 import ../../../src/boards { Overview }
 import ../../../src/reviews { Paper }
@@ -14,24 +15,50 @@ pub view ReviewPile(board: Overview, papers: [Paper]) {
     if papers.is_empty() {
       <p class="empty"><Icon name={icons.coffee}/>"Nothing is waiting for you."</p>
     }
-    for paper in papers key (paper.submission.student_id, paper.submission.square) {
-      <PaperCard
-        board_id={board.id}
-        shown={board.plan.tasks[paper.submission.square]}
-        paper={paper}
-      />
-    }
+    <PaperCards board={board} papers={papers}/>
   </div>
 }
 
-pub view PaperCard(board_id: Text, shown: Task, paper: Paper, may_reopen: Bool = false) {
+// An approval can be taken back if it's on `line`.
+pub view PaperCards(board: Overview, papers: [Paper], line: Line? = none) {
+  live current = Map.of(papers, paper => (key_of(paper), paper))
+
+  // A card stays, unseen, while its student has the response back. A new one couldn't tell that the
+  // teacher had read something else.
+  var undecided = Map<(Text, Square), Paper>()
+  live withdrawn = @undecided.values().filter(paper => not @current.has(key_of(paper)))
+
+  task remember {
+    restart on @current
+
+    for key, paper in @current { @undecided[key] = paper }
+  }
+
+  for paper in @current.values() + @withdrawn key key_of(paper) {
+    <PaperCard
+      board_id={board.id}
+      shown={board.plan.tasks[paper.submission.square]}
+      paper={paper}
+      is_withdrawn={not @current.has(key_of(paper))}
+      may_reopen={line?.has(paper.submission.square) == true}
+      on.decided={_ = @undecided.swap_remove(key_of(paper))}
+    />
+  }
+}
+
+fn key_of(paper: Paper) -> (Text, Square) { (paper.submission.student_id, paper.submission.square) }
+
+view PaperCard(board_id: Text, shown: Task, paper: Paper, is_withdrawn: Bool, may_reopen: Bool, on.decided) {
   live submission = paper.submission
   live decision = calls.deciding_on(@submission)
   live about = "{shown.title} by {paper.student_name}"
 
   fn decide(verdict: Verdict, comment: Comment) {
     await Server.reviews.decide(board_id, @decision.seen, verdict, comment)
+    await on.decided()
   }
+
+  if is_withdrawn { return }
 
   <article class="card stack paper" aria-label={@about}>
     <div class="row">

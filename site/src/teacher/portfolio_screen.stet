@@ -3,7 +3,7 @@ import ../../../src/boards
 import ../../../src/reviews
 import ../layout { BackLink, Shell }
 import ../tiles { MiniBoard, summary }
-import ./papers { PaperCard }
+import ./papers { PaperCards }
 
 view PortfolioScreen(id: Text, student_id: Text) at "/boards/{id}/students/{student_id}" in Shell {
   live board = await Server.boards.overview(id)
@@ -18,15 +18,7 @@ view PortfolioScreen(id: Text, student_id: Text) at "/boards/{id}/students/{stud
     </div>
     <div class="papers">
       if @student.papers.is_empty() { <p class="empty">"Nothing has been handed in yet."</p> }
-      for paper in @student.papers key paper.submission.square {
-        square = paper.submission.square
-        <PaperCard
-          board_id={id}
-          shown={@board.plan.tasks[square]}
-          paper={paper}
-          may_reopen={@student.progress.is_on_line(square)}
-        />
-      }
+      <PaperCards board={@board} papers={@student.papers} line={@student.progress.line}/>
     </div>
   </main>
 }
