@@ -204,3 +204,16 @@ test "a student's page has each verdict on a square, but not the rewrite that th
     expect tab.texts(css(".paper .badge")) == ["Sent back"] and not tab.screen().contains("Newts")
   })
 }
+
+test "a student's page doesn't say that a rewrite is handed in once it's been taken back" {
+  play(() => {
+    room = Classroom()
+    (id, ann) = (room.board(), room.student("Ann"))
+    choose(ann, id, :top_row)
+    submit(ann, id, 0, "Frogs")
+    room.review(id, "Ann", 0, :sent_back, "Say more.")
+    submit(ann, id, 0, "Frogs and newts")
+    ann.send(Server.responses.take_back(id, 0))
+    expect not open_anns_papers(room, id, false).has_text(css(".paper"), "Handed in")
+  })
+}
