@@ -205,15 +205,35 @@ test "a student's page has each verdict on a square, but not the rewrite that th
   })
 }
 
-test "a student's page doesn't say that a rewrite is handed in once it's been taken back" {
+test "a student's page says where a square stands, at each step that it can take" {
   play(() => {
     room = Classroom()
     (id, ann) = (room.board(), room.student("Ann"))
     choose(ann, id, :top_row)
-    submit(ann, id, 0, "Frogs")
-    room.review(id, "Ann", 0, :sent_back, "Say more.")
-    submit(ann, id, 0, "Frogs and newts")
+    tab = open_anns_papers(room, id, false)
+    submit(ann, id, 0)
+    expect standing(tab) == ["Handed in"]
     ann.send(Server.responses.take_back(id, 0))
-    expect not open_anns_papers(room, id, false).has_text(css(".paper"), "Handed in")
+    expect standing(tab).is_empty()
+    submit(ann, id, 0)
+    room.review(id, "Ann", 0, :sent_back, "Say more.")
+    expect standing(tab) == ["Handed in", "Sent back"]
+    submit(ann, id, 0)
+    expect standing(tab) == ["Handed in"]
+    ann.send(Server.responses.take_back(id, 0))
+    expect standing(tab) == ["No longer handed in"]
+    room.finish(id, ann, [0])
+    expect standing(tab) == ["Handed in", "Approved"]
+    room.review(id, "Ann", 0, :reopened)
+    expect standing(tab) == ["Handed in"]
+    choose(ann, id, :bottom_row)
+    expect standing(tab) == ["No longer handed in"]
   })
+}
+
+// What the top of a card says once it has caught up, without the time.
+fn standing(tab: BrowserTab) -> List<Text> {
+  wait(2s)
+  tab.texts(css(".paper > .row small, .paper > .row .end"))
+    .map(text => if text.starts_with("Handed in") { Text("Handed in") } else { text })
 }
