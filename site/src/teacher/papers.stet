@@ -67,7 +67,11 @@ view PaperCard(board_id: Text, shown: Task, paper: Paper, is_withdrawn: Bool, ma
         <h3>{shown.title}</h3>
         <p class="facts">
           <a href="/boards/{board_id}/students/{@submission.student_id}">{paper.student_name}</a>
-          <HandedIn at={paper.handed_in} is_late={paper.is_late}/>
+          if @submission.mark == :to_do {
+            <small class="muted">"No longer handed in"</small>
+          } else {
+            <HandedIn at={paper.handed_in} is_late={paper.is_late}/>
+          }
         </p>
       </div>
       if @submission.mark is :approved | :sent_back {
