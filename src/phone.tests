@@ -1,16 +1,67 @@
-// How the screens fit on a phone. These run in Chromium, since they need a layout.
+// How the screens fit on a phone. This runs in Chromium, since it needs a layout.
+import calls { Edit }
 import test_tabs { css }
-import server/scenarios
-import ./classroom { Classroom }
+import server/scenarios { TestClient }
+import ../share/task { Task }
+import ./account
+import ./classes
+import ./classroom { Classroom, choose, submit }
 import ./main { play }
+import ./boards
 
-test "a long task name doesn't run off a phone's screen" with scenarios, test_tabs {
+test "every screen fits a phone, even if each text is one long word" with scenarios, test_tabs {
+  set_time_limit(3m)
   play(() => {
-    room = Classroom()
-    id = room.board()
-    room.change(id, plan => plan.tasks[0].title = "Photosynthesis/Respiration/Decomposition")
-    tab = room.student("Ann").open_tab("/homework/{id}/0")
-    tab.resize(390, 800)
-    expect not tab.overflows_horizontally(css("html"))
+    (room, word) = (Classroom(), "w".repeat(60))
+    (id, student, _) = (room.board(), room.student(word), room.student("m".repeat(60)))
+    _ = room.teacher.send(Server.account.rename(Edit.of("Rivera", word)))
+    _ = room.teacher.send(Server.classes.rename(room.id, Edit.of("Science 7B", word)))
+    room.change(id, plan => {
+      plan.title = word
+      plan.introduction = word
+      for square in 0..9 {
+        plan.tasks[square] = Task {
+          id: square,
+          title: word,
+          instructions: word,
+          needs: word,
+          places: 1,
+        }
+      }
+    })
+
+    draft = room.teacher.send(Server.boards.copy_to(id, room.id))
+    choose(student, id, :falling_diagonal)
+    for square in [0, 4] { submit(student, id, square, word) }
+    room.review(id, word, 0, :sent_back, word)
+
+    expect too_wide(student, [
+      "/",
+      "/account",
+      "/homework/{id}",
+      "/homework/{id}/0",
+      "/homework/{id}/1",
+      "/homework/{id}/4",
+    ]) == []
+    expect too_wide(room.teacher, [
+      "/",
+      "/people",
+      "/classes/{room.id}",
+      "/boards/{draft}",
+      "/boards/{id}",
+      "/boards/{id}/edit",
+      "/boards/{id}?show=review",
+      "/boards/{id}?show=students",
+      "/boards/{id}/students/{room.id_of(word)}",
+    ]) == []
+  })
+}
+
+fn too_wide(person: TestClient, addresses: [Text]) -> List<Text> {
+  tab = person.open_tab("/")
+  tab.resize(390, 800)
+  addresses.filter(address => {
+    tab.visit(address)
+    tab.overflows_horizontally(css("html"))
   })
 }
