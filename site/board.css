@@ -18,10 +18,10 @@
 .tile.is-full { background: repeating-linear-gradient(-45deg, var(--card) 0 8px, var(--muted) 8px 16px) }
 .tile.is-empty { border-style: dashed; color: var(--muted-foreground) }
 .tile.is-empty .kind { display: none }
-.task-title { font-size: 1.1rem; line-height: 1.25; overflow-wrap: anywhere }
+.task-title { font-size: 1.1rem; line-height: 1.25 }
 .tile .instructions { display: -webkit-box; -webkit-box-orient: vertical; -webkit-line-clamp: 3; overflow: hidden; font-size: .85rem; color: var(--muted-foreground) }
 .tile-foot { display: flex; flex-wrap: wrap; align-items: center; justify-content: space-between; gap: .3rem; margin-top: auto; font-size: .85rem }
-.holders { font-size: .85rem; font-weight: 500; overflow-wrap: anywhere }
+.holders { font-size: .85rem; font-weight: 500 }
 
 .kind { display: flex; align-items: center; gap: .4rem; font-size: .8rem }
 .kind svg { box-sizing: content-box; flex: none; width: 1rem; height: 1rem; padding: .3rem; border-radius: .5rem; background: var(--tint) }

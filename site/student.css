@@ -12,7 +12,7 @@ a.tile:hover { box-shadow: 0 4px 14px rgb(0 0 0 / .12) }
 .line:hover { background: var(--muted) }
 .line[aria-current] { background: var(--selected) }
 .line > div { flex: 1; min-width: 0 }
-.line small { display: block; color: var(--muted-foreground); overflow-wrap: anywhere }
+.line small { display: block; color: var(--muted-foreground) }
 .line.is-blocked strong { color: var(--muted-foreground) }
 .line.is-blocked .is-mine { --ink: var(--input) }
 .quickest { margin-inline-start: .5rem; font-size: .75rem; font-weight: 600; color: var(--success) }

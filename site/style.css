@@ -37,8 +37,12 @@ p.empty svg { display: block; margin: 0 auto .5rem }
 
 .facts { display: flex; flex-wrap: wrap; align-items: center; gap: .25rem .9rem }
 
+/* A long word breaks if it won't fit, except in a table, which scrolls. */
+main { overflow-wrap: anywhere }
+table { overflow-wrap: normal }
+
 /* What people type keeps its line breaks. */
-.written { white-space: pre-wrap; overflow-wrap: anywhere }
+.written { white-space: pre-wrap }
 .response { font-size: 1rem; line-height: 1.6 }
 
 .feedback { display: grid; gap: .35rem; padding: .75rem 1rem; border-radius: .75rem; background: var(--muted) }
@@ -51,7 +55,7 @@ p.empty svg { display: block; margin: 0 auto .5rem }
 .board-cards:empty { display: none }
 .board-card { --cell: 1.35rem; display: flex; align-items: start; gap: 1.1rem; color: inherit; text-decoration: none }
 .board-card:hover { border-color: var(--primary) }
-.board-card > div { display: grid; flex: 1; gap: .35rem; min-width: 0; overflow-wrap: anywhere }
+.board-card > div { display: grid; flex: 1; gap: .35rem; min-width: 0 }
 .board-card h3 { font-size: 1.1rem }
 .badges { display: flex; flex-wrap: wrap; gap: .35rem }
 :is(.board-card, .feedback, .paper, .lines hgroup) :is(h2, h3, p, form) { margin: 0 }
