@@ -100,7 +100,9 @@ pub fn finishers_hold_nothing_unfinished(before: State, after: State) -> Bool {
   })
 }
 
-fn is_stuck(student: Progress) -> Bool { student.is_complete() and not student.is_on_finished_line() }
+fn is_stuck(student: Progress) -> Bool {
+  student.is_complete() and not student.is_on_finished_line()
+}
 
 // This is also what keeps approved squares, and so their places, through a switch.
 pub fn approvals_are_the_teachers(before: State, after: State, user_id: Str) -> Bool {
@@ -145,7 +147,7 @@ pub fn responses_are_the_students(
     })
 }
 
-// Lateness depends on whether a square has been reviewed, so this protects that too.
+// This doesn't cover when a square was handed in, which only the mutations' own claims do.
 pub fn reviews_are_the_teachers(
   before: State,
   after: State,

@@ -48,7 +48,14 @@ pub view PaperCards(board: Overview, papers: [Paper], line: Line? = none) {
 
 fn key_of(paper: Paper) -> (Text, Square) { (paper.submission.student_id, paper.submission.square) }
 
-view PaperCard(board_id: Text, shown: Task, paper: Paper, is_withdrawn: Bool, may_reopen: Bool, on.decided) {
+view PaperCard(
+  board_id: Text,
+  shown: Task,
+  paper: Paper,
+  is_withdrawn: Bool,
+  may_reopen: Bool,
+  on.decided,
+) {
   live submission = paper.submission
   live decision = calls.deciding_on(@submission)
   live about = "{shown.title} by {paper.student_name}"
