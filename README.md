@@ -30,7 +30,8 @@ NOTES.md has the rules, and the questions that the brief left open.
 - Exactly when each of these works: claiming a line, saving a response, handing it in, taking it back, and a teacher's decision. That covers who is asking, a closed board and a stale screen. Each saves just what was asked for, touches no other student, and changes nothing if it's refused.
 - After a claim, a student holds their line and their approved squares, and nothing else.
 - A decision only works on the response that the teacher's screen says it showed.
-- Removing a student leaves them with only their approved squares, on each of the class's boards.
+- Removing a student leaves them with only their approved squares, on each of the class's boards, and removes nobody else.
+- An edit that's accepted saves the tasks and limits that were typed. Deleting a board deletes no other.
 - The query for one board answers just its teacher, or on the students' side just the class, once it's published. It sends the saved tasks and the true number of places taken.
 - The three queries that read written work give none of it away to anyone but its student and their teacher, or to the teacher before it's handed in, even by a refusal (src/privacy.stet). That leaves out timing, and what a mutation's refusal shows. A review does keep a copy of the response that it was about.
 

@@ -76,6 +76,15 @@ fn add_draft(edit db: State, edit tx: Tx, class_id: Str, plan: Plan) -> Text {
 }
 
 export mutation update(user: User, edit db: State, id: Text, change: Edit<Plan>) -> Plan {
+  // The rule about places goes by the saved limits, so it wouldn't notice if one were dropped here.
+  claim if succeeds {
+    (old db).boards.row(id) is some(was)
+      and result == change.over(was.plan)
+      and db.boards.row(id) is some(now)
+      and now.plan == result
+      and now.stage == was.stage
+  }
+
   board = access.taught_board(db, user, id)
   plan = change.over(board.plan)
   if not plan.has_same_order(board.plan) {
@@ -132,6 +141,9 @@ export mutation close(user: User, edit db: State, id: Text) {
 
 // A teacher who thinks that they're deleting a draft mustn't delete their students' work.
 export mutation delete(user: User, edit db: State, id: Text, seen: Seen<Stage>) {
+  // The rules let a teacher delete any of their closed boards, with all of its work.
+  claim db.boards.differs_only_at((old db).boards, id)
+
   board = access.taught_board(db, user, id)
   if board.stage == :open { fail calls.invalid("Close this board before you delete it.") }
   seen.check_unchanged(board.stage)

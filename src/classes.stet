@@ -96,6 +96,9 @@ export mutation remove_student(user: User, edit db: State, id: Text, student_id:
     }
   }
 
+  // The rules let a teacher remove anyone, so they wouldn't notice if a classmate went too.
+  claim db.roster.differs_only_at((old db).roster, (id, student_id))
+
   _ = access.taught_class(db, user, id)
   db.roster.remove((id, student_id))
   board_ids = db.boards.all_with_key(it => it.class, id).keys()
