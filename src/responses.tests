@@ -3,6 +3,7 @@ import ./account { joined }
 import ./classroom { Classroom, choose, handing_in, progress_of, refusal, submit }
 import ./main { play }
 import ./boards
+import ./people
 
 with scenarios
 
@@ -74,5 +75,19 @@ test "work after the due date is accepted as late, until the board is closed" {
       expect refusal(person, Server.responses.save(id, 2, Edit.of("", "Worms"))) == reason
       expect refusal(person, Server.responses.take_back(id, 0)) == reason
     }
+  })
+}
+
+test "a disabled student can't read their work or hand in more, and keeps their places" {
+  play(() => {
+    room = Classroom()
+    (id, ann) = (room.board(), room.student("Ann"))
+    choose(ann, id, :top_row)
+    submit(ann, id, 0)
+    next = handing_in(ann, id, 1)
+    room.teacher.send(Server.people.set_disabled(room.id_of("Ann"), true))
+    expect ann.send(Server.responses.get(id, 0)) fails e and e.kind is :signed_out
+    expect ann.send(next) fails e and e.kind is :signed_out
+    expect room.overview(id).taken == [1, 1, 1, 0, 0, 0, 0, 0, 0]
   })
 }

@@ -166,3 +166,19 @@ test "nobody else can read the pile or approve from it, even the student" {
     }
   })
 }
+
+test "a refused decision doesn't tell a teacher whether they've guessed unfinished writing" {
+  play(() => {
+    room = Classroom()
+    (id, ann) = (room.board(), room.student("Ann"))
+    choose(ann, id, :top_row)
+    submit(ann, id, 0, "Frogs")
+    room.review(id, "Ann", 0, :sent_back, "Say more.")
+    _ = ann.send(Server.responses.save(id, 0, calls.Edit.of("Frogs", "Newts")))
+    for text in ["Newts", "Toads"] {
+      guess = Seen.of(Submission { ..room.submission(id, "Ann", 0), text })
+      expect refusal(room.teacher, Server.reviews.decide(id, guess, :approved, ""))
+        == "That work has been changed or taken back since you saw it, so nothing was decided."
+    }
+  })
+}
