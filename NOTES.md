@@ -8,7 +8,15 @@ The brief leaves these open. Each says what the app does for now.
 - **What if three approved squares line up, but not on the line that the student has claimed?** That completes the board too. The finished line becomes theirs, as if they had switched to it.
 - **What if one approval finishes both the claimed line and another?** They stay on the claimed one. If the teacher then takes back an approval that the other line doesn't need, the board is still complete, so they move to that line. The square's place is freed, and it isn't reviewed again.
 - **What happens at the due date?** Work is still accepted, and is marked late. Only closing the board stops it.
-- **Who takes over when a teacher leaves?** Nobody. A class has one teacher, and it waits until they have that role again.
+- **Who takes over when a teacher leaves?** Nobody. A class has one teacher, and it waits until they have that role again. Its open boards still take work that nobody can review. An admin could instead hand the class on.
+- **May any teacher disable any student?** Yes, even in someone else's class, and they can also let back in a student whom an admin disabled. This could be left to admins.
+- **Should a disabled student keep their places?** They do, and the class list doesn't show that they're disabled. Their teacher has to remove them to free the places.
+- **How does a teacher tell two students with one name apart?** They can't. Students choose their names as they join, and nobody can correct one. The class's screens could show email addresses.
+- **Can an approval that was given by mistake always be undone?** No. Once the student switches away from that square, it and its place are theirs, unless it's on their line again.
+- **Is work that was on time late if it's taken back, and handed in again after the due date?** Yes, unless it had been reviewed, and the student isn't warned. The first hand-in could count instead.
+- **Does rewording a published task cancel its approvals?** No, even if it becomes a different task, and students aren't told.
+- **Are computers shared?** The app assumes that losing typing is worse than leaving it, so unsaved typing stays in the browser after a sign-out. Another account isn't shown it, but the browser's own tools could reach it. `erase_unsent_at_sign_out` would erase it.
+- **Which wins if someone acts from two devices at once?** For taking a response back, and for closing or reopening a board, it's the request that arrives last. So a delayed one can undo a newer hand-in or reopening. Refusing it would take a saved revision for each.
 
 ## Rules that must always hold
 
@@ -26,7 +34,7 @@ The brief leaves these open. Each says what the app does for now.
 - A student holds a place on the squares of their line and on their approved squares, and nowhere else.
 - A student whose board is complete is on a finished line, and holds no unfinished square.
 - A student's own line never becomes blocked.
-- A student keeps their line and what they've handed in until they switch, complete the board or are removed, or the board is deleted.
+- A student keeps their line and what they've handed in until they take it back, switch, complete the board or are removed, or the board is deleted.
 
 ### Work
 - A switch keeps every approved square, and frees only unfinished ones.
@@ -51,7 +59,6 @@ The brief leaves these open. Each says what the app does for now.
 - A closed board can still be read and reviewed, and can be reopened.
 - Only a draft or a closed board can be deleted, and its work goes with it. Only a class with no boards can be deleted.
 - A copy of a board is a draft, with no due date and places of its own.
-- Removing a student from a class frees their unfinished places. Their work is there if they join again, which they can until the code is changed. Disabling their account frees nothing.
+- Removing a student from a class frees their unfinished places. Their work is there if they join again, which they can until the code is changed.
 - A teacher can change their own name, and a student can't.
-- Typing that isn't saved is usually kept on that device for that account, even after a sign-out.
 - A response has up to 10,000 characters, and a comment or a task's instructions up to 1,000.

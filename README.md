@@ -27,7 +27,7 @@ NOTES.md has the rules, and the questions that the brief left open.
 - A deleted board leaves no work or approvals behind, and a deleted class no boards or students.
 
 **Proved of the calls that the page makes**
-- Exactly when each of these works: claiming a line, saving a response, handing it in, taking it back, and a teacher's decision. That covers who is asking, a closed board and a stale screen. Each saves just what was asked for, touches no other student, and changes nothing if it's refused.
+- Exactly when each of these works: claiming a line, saving a response, handing it in, taking it back, and a teacher's decision. That covers who is asking, a closed board and, except for taking back, a stale screen. Each saves just what was asked for, touches no other student, and changes nothing if it's refused.
 - After a claim, a student holds their line and their approved squares, and nothing else.
 - A decision only works on the response that the teacher's screen says it showed.
 - Removing a student leaves them with only their approved squares, on each of the class's boards, and removes nobody else.
@@ -43,10 +43,11 @@ NOTES.md has the rules, and the questions that the brief left open.
 - The teacher's warning about limits has a number exactly when every line has a limited task. No more students than that can get a line, and it's no higher than the places on any set of squares that every line crosses. Fewer may fit, depending on who claims what.
 
 **Only tested**
-- All that the screens show, including the question before a switch and the toast for a blocked line.
+- All that the screens show, including the question before a switch, the toast for a blocked line, the stop before approving a rewritten response, and how they fit a phone.
 - The lists on the first screen, the table of students, and which squares are in the teacher's pile, in what order.
 - That nothing else leaks, such as who has a place or someone's email address.
 - That the other calls accept a valid request, such as editing, copying or closing a board.
+- That a teacher who has lost that role can't edit their classes or boards. The rules go by whose class it is.
 - That a published task's wording stays with its square. Only its id is proved to.
 - Lateness as people see it, accounts, lost replies and restarts.
 - Races, in about ten simulated orders each, and with 30 students against the built server.
