@@ -1,30 +1,16 @@
 # Notes
 
 ## Open questions
-The brief leaves these open. Each says what the app does for now.
-
-- **Is a square that's handed in, but not yet approved, "unfinished"?** Yes. Switching away from it frees its place and takes it off the teacher's pile. The student is told first, and keeps what they wrote.
-- **Does an approved square go on using its place?** Yes, even after a switch, since the materials or the class time have been spent.
-- **What if three approved squares line up, but not on the line that the student has claimed?** That completes the board too. The finished line becomes theirs, as if they had switched to it.
-- **What if one approval finishes both the claimed line and another?** They stay on the claimed one. If the teacher then takes back an approval that the other line doesn't need, the board is still complete, so they move to that line. The square's place is freed, and it isn't reviewed again.
-- **What happens at the due date?** Work is still accepted, and is marked late. Only closing the board stops it.
-- **Who takes over when a teacher leaves?** Nobody. A class has one teacher, and it waits until they have that role again. Its open boards still take work that nobody can review. An admin could instead hand the class on.
-- **May any teacher disable any student?** Yes, even in someone else's class, and they can also let back in a student whom an admin disabled. This could be left to admins.
-- **Should a disabled student keep their places?** They do, and the class list doesn't show that they're disabled. Their teacher has to remove them to free the places.
-- **How does a teacher tell two students with one name apart?** They can't. Students choose their names as they join, and nobody can correct one. The class's screens could show email addresses.
-- **Can an approval that was given by mistake always be undone?** No. Once the student switches away from that square, it and its place are theirs, unless it's on their line again.
-- **Is work that was on time late if it's taken back, and handed in again after the due date?** Yes, unless it had been reviewed, and the student isn't warned. The first hand-in could count instead.
-- **Does rewording a published task cancel its approvals?** No, even if it becomes a different task, and students aren't told.
-- **Are computers shared?** The app assumes that losing typing is worse than leaving it, so unsaved typing stays in the browser after a sign-out. Another account isn't shown it, but the browser's own tools could reach it. `erase_unsent_at_sign_out` would erase it.
-- **Which wins if someone acts from two devices at once?** For taking a response back, and for closing or reopening a board, it's the request that arrives last. So a delayed one can undo a newer hand-in or reopening. Refusing it would take a saved revision for each.
+There are none.
 
 ## Rules that must always hold
 
 ### Who may see and do what
 - A **visitor** can only create an account, sign in or reset a password. A new account is a student's.
-- A **student** joins a class with its code. They see its published boards, how many places are taken, and their own work. They're never told who has a place, and never see a classmate's writing or feedback.
-- A **teacher** starts classes. Only a class's own teacher sees its code, its students and what they've handed in, or changes its boards. Teachers also see the list of accounts, and can invite or disable students.
+- A **student** joins a class with its code. They see its published boards, how many places are taken, and their own work. They're never told who has a place, and never see a classmate's email address, writing or feedback.
+- A **teacher** starts classes. Only a class's own teacher sees its code, its students and what they've handed in, or changes its boards. Teachers also see the list of accounts, and can invite students and withdraw those invitations.
 - An **admin** is a teacher who also gives out roles. That doesn't open anyone else's class to them.
+- Nobody but an admin disables or enables an account.
 - Nobody but the student sees writing that they haven't handed in.
 - Nobody is a student in their own class.
 
@@ -34,12 +20,14 @@ The brief leaves these open. Each says what the app does for now.
 - A student holds a place on the squares of their line and on their approved squares, and nowhere else.
 - A student whose board is complete is on a finished line, and holds no unfinished square.
 - A student's own line never becomes blocked.
-- A student keeps their line and what they've handed in until they take it back, switch, complete the board or are removed, or the board is deleted.
+- A student keeps their line and what they've handed in until they take it back, switch, complete the board or are removed, or the board is deleted. The exception is an approved square off their line, whose approval the teacher may take back.
+- Taking an approval back off the student's line frees that one place, and changes neither their line nor whether their board is complete.
 
 ### Work
 - A switch keeps every approved square, and frees only unfinished ones.
 - Only a student of the class claims a line or hands in work, only for themselves, and only while the board is open.
 - A square is handed in only with a written response, and only while it's on the student's line.
+- Nothing but a student's handing in a square changes when it counts as handed in.
 - Only the class's teacher approves a square or takes an approval back, one square at a time. Only a square that's handed in can be approved.
 - Only the class's teacher adds a review, and nobody changes or removes one, short of deleting its board.
 - The teacher never approves a response other than the one that they were shown.
@@ -48,17 +36,30 @@ The brief leaves these open. Each says what the app does for now.
 
 ## Other rules that a user would notice
 - The work that a line would take is the teacher's minutes for its squares that aren't handed in or approved.
+- A square that's handed in but not yet approved is unfinished. Switching away from it frees its place and takes it off the teacher's pile. The student is told first, and keeps what they wrote.
+- An approved square goes on using its place after a switch, since the materials or the class time have been spent.
+- Three approved squares in a line complete the board even if the student has claimed another line. The finished line becomes theirs, as if they had switched to it.
+- If one approval finishes both the claimed line and another, the student stays on the claimed one. If the teacher then takes back an approval on it that the other line doesn't need, they move to that line. The square's place is freed, and it isn't reviewed again.
 - A response that's only spaces, even zero-width ones, can't be handed in.
 - A student can take a response back to edit it until the teacher has decided. The square keeps its place.
 - If a response is rewritten while it's on the teacher's screen, their next decision on it is stopped once.
 - Sending a square back takes a comment. It keeps its place, and each review keeps the response that it was about.
-- A teacher can take an approval back only while that square is on the student's line. It then waits for review again, unless the board is still complete.
-- A square is late if the first response that the teacher gets to review was handed in after the due date. A rewrite doesn't make it late.
+- If an approval is taken back on the student's line, the square waits for review again, unless the board is still complete.
+- The teacher is asked before taking an approval back off the student's line, and told that the place will be freed. The square becomes "to do" and doesn't enter the pile. The student keeps their writing, and sees in the feedback that the approval was taken back.
+- After the due date, work is still accepted, and is marked late. Only closing the board stops it.
+- A square is late if the first response that the teacher gets to review was handed in after the due date. A rewrite after a review doesn't make it late.
+- So on-time work that was never reviewed becomes late if it's taken back and handed in again after the due date. Once that date has passed, the student is asked before taking such a square back, and the question before a switch that gives one up warns of it too.
 - A student who has completed a board can't claim another line on it.
 - A teacher can reword a published board and change its limits, but can't make it a draft again.
+- Rewording a task keeps its approvals, even if it becomes a different task, and students aren't told.
 - A closed board can still be read and reviewed, and can be reopened.
 - Only a draft or a closed board can be deleted, and its work goes with it. Only a class with no boards can be deleted.
 - A copy of a board is a draft, with no due date and places of its own.
 - Removing a student from a class frees their unfinished places. Their work is there if they join again, which they can until the code is changed.
-- A teacher can change their own name, and a student can't.
+- A disabled student keeps their places until their teacher removes them. The class list and the Students table mark them "Disabled".
+- A class has one teacher. If they lose that role, it waits until they have it again, and its open boards still take work that nobody can review.
+- A teacher can change their own name. A student chooses theirs as they join, and nobody can correct it.
+- Two students can have the same name. So their teacher sees each one's email address by their name in the class list, the Students table, the review cards, the student's page and the question before removing them.
 - A response has up to 10,000 characters, and a comment or a task's instructions up to 1,000.
+- Unsaved typing stays in the browser after a sign-out. Another account isn't shown it, but the browser's own tools could reach it.
+- If someone takes a response back, or closes or reopens a board, from two devices, the request that arrives last wins. So a delayed one can undo a newer hand-in or reopening.

@@ -12,8 +12,12 @@ A homework choice board. A teacher fills a three-by-three board with tasks, and 
 
 This needs Node 22.15 or later. `stet prove` and `stet test --scripts` run the checks, which also use Chromium and Python 3.
 
+## Two limits
+- **Unsaved typing stays in a shared computer's browser,** even after a sign-out. Another account isn't shown it, but the browser's own tools could reach it.
+- **Between two devices, the last take-back, close or reopen wins.** So a delayed request to take a response back can undo a newer hand-in, and a delayed Close or Reopen can undo a newer one.
+
 ## What's proved, and what's only tested
-NOTES.md has the rules, and the questions that the brief left open.
+NOTES.md has the rules, and any open questions.
 
 **Proved of every change that the server can save** (src/rules.stet), and checked again at each save
 - No task gets more students than places, whether by a claim or by a lower limit.
