@@ -10,6 +10,7 @@ import server/compression
 import server/config
 import server/earlier_pages
 import server/http
+import server/members
 import server/private_rows
 import server/saved_state
 import ./access
@@ -28,6 +29,10 @@ claim never uses private_rows.read_as except [
 
 // Only these read it for a teacher, so a new query can't show them unfinished writing by mistake.
 claim never uses access.taught_work except [reviews.paper, reviews.decide]
+
+// Only this disables or enables an account, and it claims to do so only for an admin.
+claim never uses members.disable except [people.set_disabled]
+claim never uses members.enable except [people.set_disabled]
 
 fn main() {
   system.private_file_modes()  // so that this machine's other users can't read what it saves

@@ -1,6 +1,6 @@
-// What teachers and admins do to other people's accounts. Each can change those of a lower rank,
-// and admins can also demote or disable each other. Nobody can change their own, so an admin is
-// always left.
+// What teachers and admins do to other people's accounts. A teacher can only invite students, and
+// withdraw those invitations. Admins also give roles, and disable or enable anyone, even each
+// other. Nobody can change their own account, so an admin is always left.
 //
 // Nothing here sets a password or an address, since whoever can do that can sign in as anyone, and
 // read what's private to them. People choose their own passwords, by a link that's mailed to them.
@@ -90,6 +90,11 @@ export mutation set_disabled(
   id: Text,
   is_disabled: Bool,
 ) {
+  claim if staff.role < Role.admin.rank() {
+    fails and members.disable never called and members.enable never called
+  }
+
+  roles.check_at_least(staff.role, :admin)
   if is_disabled {
     members.disable(edit tx, id, members.as_staff(staff), database)
   } else {

@@ -1,6 +1,7 @@
-import test_tabs { css, open_tab }
+import test_tabs { css, open_tab, role }
 import server/scenarios { TestClient, anonymous, checkpoint }
 import ./account { mailed_code, signed_in }
+import ./classroom { Classroom }
 import ./main { play }
 import ./people
 import ./reset
@@ -62,7 +63,7 @@ test "an admin can disable another, even the first, but not themselves" with sce
   })
 }
 
-test "a withdrawn invitation's link stops working, and a disabled student can be let back in"
+test "a teacher is only offered to withdraw an invitation, whose link then stops working"
     with scenarios, test_tabs {
   play(() => {
     ((teacher, _), _) = (invited("ann", :teacher), invited("bo"))
@@ -71,12 +72,29 @@ test "a withdrawn invitation's link stops working, and a disabled student can be
     teacher.send(Server.people.invite("cy", "cy@example.com", :student))
     code = mailed_code("cy", since)
     tab.reload()
-    for button in ["Change cy@example.com", "Withdraw the invitation"] { tab.click(button) }
+    expect tab.is_visible("bo@example.com") and not tab.is_visible("Change bo@example.com")
+    tab.click("Change cy@example.com")
+    expect tab.texts(role(:menuitem)) == ["Withdraw the invitation"]
+    tab.click("Withdraw the invitation")
     expect anonymous().send(Server.reset.set_password(code, "a-password")) fails _
+  })
+}
 
-    for button in ["Change bo@example.com", "Disable"] { tab.click(button) }
-    expect tab.is_visible("Disabled")
-    for button in ["Change bo@example.com", "Enable"] { tab.click(button) }
+test "only an admin disables or enables a student, and not even their own teacher"
+    with scenarios, test_tabs {
+  play(() => {
+    room = Classroom()
+    (teacher, _, ann_id) = (room.teacher, room.student("Ann"), room.id_of("Ann"))
+    expect teacher.send(Server.people.set_disabled(ann_id, true)) fails e and e.kind is :forbidden
+
+    tab = signed_in("admin").open_tab("/people")
+    for button in ["Change Ann@example.com", "Disable"] { tab.click(button) }
+    expect teacher.send(Server.people.set_disabled(ann_id, false)) fails e and e.kind is :forbidden
+    teachers_tab = teacher.open_tab("/people")
+    expect teachers_tab.is_visible("Disabled")
+      and not teachers_tab.is_visible("Change Ann@example.com")
+
+    for button in ["Change Ann@example.com", "Enable"] { tab.click(button) }
     expect teacher.send(Server.people.list()).map(it => it.is_disabled) == [false, false, false]
   })
 }

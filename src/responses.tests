@@ -1,5 +1,5 @@
 import server/scenarios { wait }
-import ./account { joined }
+import ./account { joined, signed_in }
 import ./classroom { Classroom, choose, handing_in, progress_of, refusal, submit }
 import ./main { play }
 import ./boards
@@ -85,7 +85,7 @@ test "a disabled student can't read their work or hand in more, and keeps their 
     choose(ann, id, :top_row)
     submit(ann, id, 0)
     next = handing_in(ann, id, 1)
-    room.teacher.send(Server.people.set_disabled(room.id_of("Ann"), true))
+    signed_in("admin").send(Server.people.set_disabled(room.id_of("Ann"), true))
     expect ann.send(Server.responses.get(id, 0)) fails e and e.kind is :signed_out
     expect ann.send(next) fails e and e.kind is :signed_out
     expect room.overview(id).taken == [1, 1, 1, 0, 0, 0, 0, 0, 0]
