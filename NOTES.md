@@ -1,7 +1,9 @@
 # Notes
 
 ## Open questions
-There are none.
+Each says what the app does for now.
+
+- **May a teacher withdraw the invitation of someone whom an admin has disabled?** No, only an admin may. Withdrawing it frees the address, so the teacher could let them back in by inviting them again.
 
 ## Rules that must always hold
 

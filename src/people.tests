@@ -98,3 +98,20 @@ test "only an admin disables or enables a student, and not even their own teache
     expect teacher.send(Server.people.list()).map(it => it.is_disabled) == [false, false, false]
   })
 }
+
+test "a teacher can't let a disabled invitee back in by inviting them afresh"
+    with scenarios, test_tabs {
+  play(() => {
+    ((teacher, _), admin) = (invited("ann", :teacher), signed_in("admin"))
+    inviting = Server.people.invite("cy", "cy@example.com", :student)
+    teacher.send(inviting)
+    id = id_of(admin, "cy")
+    admin.send(Server.people.set_disabled(id, true))
+    expect not teacher.open_tab("/people").is_visible("Change cy@example.com")
+    expect teacher.send(Server.people.withdraw(id)) fails e and e.kind is :forbidden
+    expect teacher.send(inviting) fails e and e.code == "taken"
+
+    admin.send(Server.people.withdraw(id))
+    expect teacher.send(inviting) succeeds
+  })
+}

@@ -48,7 +48,8 @@ view RoleCell(person: Person) {
 }
 
 view PersonMenu(person: Person, is_admin: Bool) {
-  if not person.may_change or not (is_admin or person.is_invited) { return }
+  has_choices = is_admin or (person.is_invited and not person.is_disabled)
+  if not person.may_change or not has_choices { return }
   <menus.Menu class="ghost icon" aria-label="Change {person.email}">
     view label() { <Icon name={icons.ellipsis}/> }
     for role in Role.all if is_admin and role != person.role {
