@@ -38,7 +38,7 @@ p.empty svg { display: block; margin: 0 auto .5rem }
 .facts { display: flex; flex-wrap: wrap; align-items: center; gap: .25rem .9rem }
 
 /* A long word breaks if it won't fit, except in a table, which scrolls. */
-main { overflow-wrap: anywhere }
+main, dialog { overflow-wrap: anywhere }
 table { overflow-wrap: normal }
 
 /* What people type keeps its line breaks. */

@@ -1,6 +1,7 @@
 /* A teacher's screens. */
 .class-heading hgroup { flex: 1 1 20rem }
 .class-columns { --column-width: 19rem }
+.email { display: block; overflow-wrap: anywhere }
 .class-code { font: 700 2.2rem/1.2 ui-monospace, monospace; letter-spacing: .06em; color: var(--primary-text) }
 
 .task-forms { display: grid; grid-template-columns: repeat(3, minmax(0, 1fr)); gap: 1rem }

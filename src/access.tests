@@ -149,7 +149,8 @@ fn small_board(teacher: TestClient, class_id: Str) -> Text {
 }
 
 // List what a lower role may use after `except`, so that a route that's added later is refused too.
-const only_for_admins = "/_calls/people/* except /_calls/people/list /_calls/people/invite /_calls/people/withdraw"
+const only_for_admins =
+  "/_calls/people/* except /_calls/people/list /_calls/people/invite /_calls/people/withdraw"
 
 // This is called for each of two users, on one server. If the test can't make an export work, it
 // prints a line to add here, and a release waits for that.

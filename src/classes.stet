@@ -1,11 +1,11 @@
 // Classes, and who is in them.
 import calls { Edit }
-import server/backend { After, Tx, User }
+import server/backend { After, Request, Tx, User }
 import ../share/grid { Square }
 import ./access
 import ./account
 import ./join_code
-import ./state { Class, Enrollment, State }
+import ./state { Class, Enrollment, State, database }
 
 pub type ClassName = state.ClassName
 pub type TypedCode = Text where it.size <= 40, "That's too long to be a class code."
@@ -24,6 +24,27 @@ pub fn students_in(db: State, class_id: Str) -> List<Student> {
     .under(class_id)
     .keys()
     .map(((_, id)) => Student { id, name: account.name_of(db, id) })
+}
+
+pub data Account { email: Text, is_disabled: Bool }
+pub type Accounts = Map<Text, Account>  // by student
+
+// A query that takes `db` can't read accounts, and one that doesn't is only brought up to date
+// every two seconds. So accounts have queries of their own, and the rest of a screen changes at
+// once.
+export query accounts(user: User, request: Request, id: Text) -> Accounts {
+  accounts_of(database.read(request, db => {
+    _ = access.taught_class(db, user, id)
+    students_in(db, id)
+  }))
+}
+
+pub fn accounts_of(students: [Student]) -> Accounts {
+  everyone = database.members()
+  Map.of(students, student => {
+    member = everyone.get(student.id) else panic("an account that has been used is never removed")
+    (student.id, Account { email: member.name, is_disabled: member.disabled })
+  })
 }
 
 export query taught(user: User, db: State) -> List<ClassSummary> {

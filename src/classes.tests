@@ -26,7 +26,7 @@ test "a teacher starts a class, and students join it with its code" with test_ta
     }
 
     wait(2s)
-    expect teacher.texts(css(".roster li > div")) == ["Ann", "Zed"]
+    expect teacher.texts(css(".roster li > div > span")) == ["Ann", "Zed"]
       and teacher.is_visible("2 students")
   })
 }
@@ -37,7 +37,7 @@ test "a student who is removed can't come back once the code has changed" with t
     (ann, _) = (room.student("Ann"), room.student("Bo"))
     tab = room.teacher.open_tab("/classes/{room.id}")
     for button in ["Remove Ann", "Remove", "Change the code", "Change it"] { tab.click(button) }
-    expect tab.texts(css(".roster li > div")) == ["Bo"]
+    expect tab.texts(css(".roster li > div > span")) == ["Bo"]
     expect refusal(ann, Server.classes.join(room.code)).starts_with("No class has that code.")
   })
 }
@@ -78,6 +78,7 @@ test "nobody but its teacher can look at a class or change it" {
     for other in [room.student("Ann"), invited("Okafor", :teacher).0, signed_in("admin")] {
       answers = [
         refusal(other, Server.classes.details(room.id)),
+        refusal(other, Server.classes.accounts(room.id)),
         refusal(other, Server.classes.change_code(room.id)),
         refusal(other, Server.classes.rename(room.id, Edit.of("Science 7B", "Mine"))),
         refusal(other, Server.classes.remove_student(room.id, room.id_of("Ann"))),

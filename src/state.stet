@@ -68,7 +68,7 @@ pub ProgressIndexes is store.Indexes<(Text, Text), Progress> {
 }
 
 pub type State {
-  // By user id. Show these to others, and not email addresses.
+  // By user id. Only a teacher is shown email addresses as well.
   pub names: store.Table<Text, UserName> = store.Table(),
   pub classes: store.Table<Text, Class, store.InMemory, ClassIndexes> = store.Table(),
   pub boards: store.Table<Text, Board, store.InMemory, BoardIndexes> = store.Table(),

@@ -5,11 +5,13 @@ import locale
 import router
 import widgets/dialog
 import widgets/toasts
-import ../../../src/classes { ClassName, Student }
+import ../../../src/classes { Account, ClassName, Student }
 import ../layout { BackLink, Field, Shell }
+import ./accounts { DisabledBadge, Email }
 
 view ClassScreen(id: Text) at "/classes/{id}" in Shell {
   live details = await Server.classes.details(id)
+  live accounts = await Server.classes.accounts(id)
 
   <title>{@details.name}</title>
   <main class="flow">
@@ -23,7 +25,7 @@ view ClassScreen(id: Text) at "/classes/{id}" in Shell {
         }
         <ul class="list roster">
           for student in by_name(@details.students) {
-            <StudentRow class_id={id} student={student}/>
+            <StudentRow class_id={id} student={student} account={@accounts.get(student.id)}/>
           }
         </ul>
       </section>
@@ -40,15 +42,19 @@ fn by_name(take students: List<Student>) -> List<Student> {
   students
 }
 
-view StudentRow(class_id: Text, student: Student) {
+view StudentRow(class_id: Text, student: Student, account: Account?) {
   <li>
     <Avatar name={student.name}/>
-    <div>{student.name}</div>
+    <div>
+      <span>{student.name}</span> " " <DisabledBadge account={account}/>
+      <Email account={account}/>
+    </div>
     <button
       class="ghost small"
       aria-label="Remove {student.name}"
       on.click={
-        detail = "Their unfinished places are freed, and their work is kept. They can join again unless you change the code."
+        who = if account is some(theirs) { "{student.name} signs in as {theirs.email}. " } else { "" }
+        detail = "{who}Their unfinished places are freed, and their work is kept. They can join again unless you change the code."
         if await dialog.confirm(
           "Remove {student.name}?",
           detail,

@@ -1,0 +1,14 @@
+// What a teacher sees by a student's name. For someone who has only just joined, the account may
+// arrive a moment after the name.
+import ../../../src/classes { Account }
+
+// Two students can have the same name, but not the same address.
+pub view Email(account: Account?) {
+  email = account?.email else return
+
+  <small class="muted email">{email}</small>
+}
+
+pub view DisabledBadge(account: Account?) {
+  if account?.is_disabled == true { <span class="badge danger">"Disabled"</span> }
+}
