@@ -1,8 +1,10 @@
 /* A teacher's screens. */
 .class-heading hgroup { flex: 1 1 20rem }
 .class-columns { --column-width: 19rem }
-.email { display: block; overflow-wrap: anywhere }
 .class-code { font: 700 2.2rem/1.2 ui-monospace, monospace; letter-spacing: .06em; color: var(--primary-text) }
+
+/* A list or a table would cut a long address short, and perhaps hide the part that differs. */
+.email { display: block; white-space: normal; overflow-wrap: anywhere }
 
 .task-forms { display: grid; grid-template-columns: repeat(3, minmax(0, 1fr)); gap: 1rem }
 .task-forms .card { --gap: .6rem; padding: 1rem }

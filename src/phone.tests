@@ -54,6 +54,18 @@ test "every screen fits a phone, even if each text is one long word" with scenar
       "/boards/{id}?show=students",
       "/boards/{id}/students/{room.id_of(word)}",
     ]) == []
+
+    // A table, a list or a dialog could cut an address off without making the page any wider.
+    (tab, email) = (room.teacher.open_tab("/"), css(".email", text: "{word}@example.com"))
+    tab.resize(390, 800)
+    for address in ["/boards/{id}?show=students", "/classes/{room.id}"] {
+      tab.visit(address)
+      box = tab.bounding_box(email)
+      expect box.x + box.width <= 390.0 and not tab.overflows_horizontally(email)
+    }
+
+    tab.click("Remove {word}")
+    expect not tab.overflows_horizontally(css("dialog"))
   })
 }
 

@@ -176,10 +176,10 @@ test "the table counts a student as complete only when their three approvals are
 
     expect tab.texts(css(".stats dd")) == ["2", "1", "1"]
     expect tab.texts(css("tbody td")).chunks(5).map(row => row.join("|")) == [
-      "Ann|Complete|Top row|3 of 3|0",
-      "Bo|Working|Bottom row|1 of 3|2",
-      "Cy|No line yet||0 of 3|0",
-      "Di|No line yet||0 of 3|0",
+      "Ann Ann@example.com|Complete|Top row|3 of 3|0",
+      "Bo Bo@example.com|Working|Bottom row|1 of 3|2",
+      "Cy Cy@example.com|No line yet||0 of 3|0",
+      "Di Di@example.com|No line yet||0 of 3|0",
     ]
     expect drawing(tab, "tr:has(.status.primary) .mini i") == "AA. ... wwA"
     tab.click("Ann")
@@ -231,9 +231,9 @@ test "a student's page says where a square stands, at each step that it can take
   })
 }
 
-// What the top of a card says once it has caught up, without the time.
+// What the top of a card says once it has caught up, without the address or the time.
 fn standing(tab: BrowserTab) -> List<Text> {
   wait(2s)
-  tab.texts(css(".paper > .row small, .paper > .row .end"))
+  tab.texts(css(".paper > .row small:not(.email), .paper > .row .end"))
     .map(text => if text.starts_with("Handed in") { Text("Handed in") } else { text })
 }

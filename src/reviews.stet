@@ -1,13 +1,13 @@
 // What students have handed in, and their teacher's decisions about it.
 import calls { Seen }
-import server/backend { Tx, User }
+import server/backend { Request, Tx, User }
 import server/private_rows { Private }
 import ../share/grid { Square, squares }
 import ../share/progress { Mark, Progress }
 import ./access
 import ./account
 import ./classes
-import ./state { State }
+import ./state { State, database }
 import ./work { Comment, Response, Review, Verdict, Work }
 
 // All that a decision depends on. `text` is empty unless the square is handed in.
@@ -38,6 +38,13 @@ export query standings(user: User, db: State, id: Text) -> List<Standing> {
     name: student.name,
     progress: db.progress_of(id, student.id),
   })
+}
+
+// The same as `classes.accounts`, for a screen that has a board's id.
+export query accounts(user: User, request: Request, id: Text) -> classes.Accounts {
+  classes.accounts_of(database.read(request, db => {
+    classes.students_in(db, access.taught_board(db, user, id).class_id)
+  }))
 }
 
 // The one that has waited longest comes first.

@@ -158,6 +158,7 @@ test "nobody else can read the pile or approve from it, even the student" {
       answers = [
         refusal(other, Server.reviews.waiting(id)),
         refusal(other, Server.reviews.standings(id)),
+        refusal(other, Server.reviews.accounts(id)),
         refusal(other, Server.reviews.portfolio(id, room.id_of("Ann"))),
         refusal(other, Server.reviews.decide(id, seen, :approved, "")),
       ]

@@ -20,6 +20,7 @@ view BoardScreen(id: Text, edit show: Section = :places) at "/boards/{id}" in Sh
   live board = await Server.boards.overview(id)
   live standings = await Server.reviews.standings(id)
   live pile = await Server.reviews.waiting(id)
+  live accounts = await Server.reviews.accounts(id)
 
   <title>{@board.plan.title}</title>
   <main class="flow">
@@ -56,8 +57,8 @@ view BoardScreen(id: Text, edit show: Section = :places) at "/boards/{id}" in Sh
       <tabs.Panel id="sections" class="stack">
         match @show {
           :places => <PlacesGrid board={@board} standings={@standings}/>
-          :review => <ReviewPile board={@board} papers={@pile}/>
-          :students => <Standings board_id={id} students={@standings}/>
+          :review => <ReviewPile board={@board} papers={@pile} accounts={@accounts}/>
+          :students => <Standings board_id={id} students={@standings} accounts={@accounts}/>
         }
       </tabs.Panel>
     }

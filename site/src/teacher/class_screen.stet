@@ -7,7 +7,7 @@ import widgets/dialog
 import widgets/toasts
 import ../../../src/classes { Account, ClassName, Student }
 import ../layout { BackLink, Field, Shell }
-import ./accounts { DisabledBadge, Email }
+import ./account_details { DisabledBadge, Email }
 
 view ClassScreen(id: Text) at "/classes/{id}" in Shell {
   live details = await Server.classes.details(id)

@@ -5,22 +5,24 @@ import icons { Icon }
 import ../../../share/grid { Line, Square }
 import ../../../share/task { Task }
 import ../../../src/boards { Overview }
+import ../../../src/classes { Account, Accounts }
 import ../../../src/reviews { Paper }
 import ../../../src/work { Comment, Verdict }
 import ../feedback { Feedback, HandedIn }
 import ../tiles { MarkBadge }
+import ./account_details { Email }
 
-pub view ReviewPile(board: Overview, papers: [Paper]) {
+pub view ReviewPile(board: Overview, papers: [Paper], accounts: Accounts) {
   <div class="papers" tabindex="-1">
     if papers.is_empty() {
       <p class="empty"><Icon name={icons.coffee}/>"Nothing is waiting for you."</p>
     }
-    <PaperCards board={board} papers={papers}/>
+    <PaperCards board={board} papers={papers} accounts={accounts}/>
   </div>
 }
 
 // An approval can be taken back if it's on `line`.
-pub view PaperCards(board: Overview, papers: [Paper], line: Line? = none) {
+pub view PaperCards(board: Overview, papers: [Paper], accounts: Accounts, line: Line? = none) {
   live current = Map.of(papers, paper => (key_of(paper), paper))
 
   // A card stays, unseen, while its student has the response back. A new one couldn't tell that the
@@ -39,6 +41,7 @@ pub view PaperCards(board: Overview, papers: [Paper], line: Line? = none) {
       board_id={board.id}
       shown={board.plan.tasks[paper.submission.square]}
       paper={paper}
+      account={accounts.get(paper.submission.student_id)}
       is_withdrawn={not @current.has(key_of(paper))}
       may_reopen={line?.has(paper.submission.square) == true}
       on.decided={_ = @undecided.swap_remove(key_of(paper))}
@@ -52,6 +55,7 @@ view PaperCard(
   board_id: Text,
   shown: Task,
   paper: Paper,
+  account: Account?,
   is_withdrawn: Bool,
   may_reopen: Bool,
   on.decided,
@@ -74,6 +78,7 @@ view PaperCard(
         <h3>{shown.title}</h3>
         <p class="facts">
           <a href="/boards/{board_id}/students/{@submission.student_id}">{paper.student_name}</a>
+          <Email account={account}/>
           if @submission.mark == :to_do {
             <small class="muted">"No longer handed in"</small>
           } else {

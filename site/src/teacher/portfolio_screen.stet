@@ -3,22 +3,28 @@ import ../../../src/boards
 import ../../../src/reviews
 import ../layout { BackLink, Shell }
 import ../tiles { MiniBoard, summary }
+import ./account_details { Email }
 import ./papers { PaperCards }
 
 view PortfolioScreen(id: Text, student_id: Text) at "/boards/{id}/students/{student_id}" in Shell {
   live board = await Server.boards.overview(id)
   live student = await Server.reviews.portfolio(id, student_id)
+  live accounts = await Server.reviews.accounts(id)
 
   <title>{@student.name}</title>
   <main class="flow">
     <BackLink href="/boards/{id}?show=students" label={@board.plan.title}/>
     <div class="row portrait">
       <MiniBoard progress={@student.progress}/>
-      <hgroup><h1>{@student.name}</h1><p>{summary(@student.progress)}</p></hgroup>
+      <hgroup>
+        <h1>{@student.name}</h1>
+        <p><Email account={@accounts.get(student_id)}/></p>
+        <p>{summary(@student.progress)}</p>
+      </hgroup>
     </div>
     <div class="papers">
       if @student.papers.is_empty() { <p class="empty">"Nothing has been handed in yet."</p> }
-      <PaperCards board={@board} papers={@student.papers} line={@student.progress.line}/>
+      <PaperCards board={@board} papers={@student.papers} accounts={@accounts} line={@student.progress.line}/>
     </div>
   </main>
 }

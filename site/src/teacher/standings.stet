@@ -2,17 +2,20 @@
 import fields
 import extra/data_table
 import ../../../share/progress { Progress }
+import ../../../src/classes { Account, Accounts }
 import ../../../src/reviews { Standing }
 import ../tiles { MiniBoard }
+import ./account_details { DisabledBadge, Email }
 
-data StudentRow { id: Text, name: Text, status: Text, line: Text, approved: Int, waiting: Int }
+data StudentRow { id: Text, name: Text, email: Text?, status: Text, line: Text, approved: Int, waiting: Int }
 
 StudentRow is fields.Fields
 
-fn StudentRow.new(student: Standing) -> StudentRow {
+fn StudentRow.new(student: Standing, account: Account?) -> StudentRow {
   StudentRow {
     id: student.id,
     name: student.name,
+    email: account?.email,
     status: status_of(student.progress).label,
     line: student.progress.line?.title else "",
     approved: student.progress.count_on_line(:approved),
@@ -36,16 +39,16 @@ fn status_of(progress: Progress) -> Status {
   }
 }
 
-pub view Standings(board_id: Text, students: [Standing]) {
+pub view Standings(board_id: Text, students: [Standing], accounts: Accounts) {
   live columns = [
-    data_table.column("name", "Student"),
+    data_table.column("name", "Student", also_shows: ["email"]),
     data_table.column("status", "Status", filter: true),
     data_table.column("line", "Line"),
     data_table.column("approved", "Approved on it", numeric: true),
     data_table.column("waiting", "To review", numeric: true),
   ]
   live table = data_table.table(
-    students.map(student => StudentRow(student)),
+    students.map(student => StudentRow(student, accounts.get(student.id))),
     row => row.id,
     @columns,
     default_sort: "name",
@@ -66,7 +69,11 @@ pub view Standings(board_id: Text, students: [Standing]) {
       view cell(row, field) {
         progress = students.first_where(student => student.id == row.id)?.progress else return
         match field {
-          "name" => <a class="row-link" href="/boards/{board_id}/students/{row.id}">{row.name}</a>
+          "name" => <div>
+            <a class="row-link" href="/boards/{board_id}/students/{row.id}">{row.name}</a>
+            " " <DisabledBadge account={accounts.get(row.id)}/>
+            <Email account={accounts.get(row.id)}/>
+          </div>
           "status" => <span class="status {status_of(progress).tone}">{row.status}</span>
           "line" => <span class="row"><MiniBoard progress={progress}/>{row.line}</span>
           "approved" => "{row.approved} of 3"
