@@ -48,6 +48,7 @@ Each says what the app does for now.
 - Sending a square back takes a comment. It keeps its place, and each review keeps the response that it was about.
 - If an approval is taken back on the student's line, the square waits for review again, unless the board is still complete.
 - The teacher is asked before taking an approval back off the student's line, and told that the place will be freed. The square becomes "to do" and doesn't enter the pile. The student keeps their writing, and sees in the feedback that the approval was taken back.
+- An earlier release could leave a student complete by a line that isn't their own. An approval off their line that the completion needs can't be taken back until a decision on their own line has moved them.
 - After the due date, work is still accepted, and is marked late. Only closing the board stops it.
 - A square is late if the first response that the teacher gets to review was handed in after the due date. A rewrite after a review doesn't make it late.
 - So on-time work that was never reviewed becomes late if it's taken back and handed in again after the due date. Once that date has passed, the student is asked before taking such a square back, and the question before a switch that gives one up warns of it too.

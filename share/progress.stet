@@ -157,6 +157,25 @@ pub fn Progress.decided(self, square: Square, mark: Mark) -> Progress {
   if marked.finished_line() is some(line) { marked.switched_to(line) } else { marked }
 }
 
+// Takes back the approval of a square that's off the student's line. It can't wait for another
+// review, since that approval was all that held its place.
+pub fn Progress.without_approval(self, square: Square) -> Progress {
+  require @is_approved(square) and not @is_on_line(square)
+  claim result.line == @line
+  claim every other: Square {
+    result.marks[other] == if other == square { Mark.to_do } else { @marks[other] }
+  }
+
+  claim every other: Square { result.holds(other) == (@holds(other) and other != square) }
+
+  // A student who has finished their line never finds that they have more to do.
+  claim if @is_on_finished_line() { result.is_on_finished_line() }
+
+  var marks = @marks
+  marks[square] = :to_do
+  Progress { line: @line, marks }
+}
+
 // Switching never costs a student a finished square or its place, and never earns them one.
 pub proof fn a_switch_frees_only_unfinished_squares(before: Progress, line: Line, square: Square) {
   spec after = before.switched_to(line)

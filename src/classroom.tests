@@ -86,6 +86,13 @@ pub fn Classroom.finish(self, board_id: Str, student: TestClient, squares: [Squa
   }
 }
 
+// Has the student claim the top row, get its first square approved, and switch to the bottom row.
+pub fn Classroom.leave_top_left_approved(self, board_id: Str, student: TestClient) {
+  choose(student, board_id, :top_row)
+  @finish(board_id, student, [0])
+  choose(student, board_id, :bottom_row)
+}
+
 pub fn progress_of(student: TestClient, board_id: Str) -> Progress {
   student.send(Server.homework.get(board_id)).progress
 }

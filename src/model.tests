@@ -62,6 +62,8 @@ type Pupil {
 
 fn Pupil.has_finished(self, line: Int) -> Bool { lines[line].all(it => @marks[it] == :approved) }
 
+fn Pupil.has_on_line(self, square: Int) -> Bool { @line is some(own) and lines[own].has(square) }
+
 fn Pupil.finished_line(self) -> Int? {
   if @line is some(own) and @has_finished(own) { return own }
   [0, 1, 2, 3, 4, 5, 6, 7].first_where(line => @has_finished(line))
@@ -99,10 +101,7 @@ fn Model.accepts(self, step: Step) -> Bool {
     :write | :hand_in => may_work and pupil.places.has(step.square) and mark is :to_do | :sent_back
     :take_back => may_work and mark == :waiting
     :approve | :send_back => mark == :waiting
-    :unapprove => pupil.is_enrolled
-      and mark == :approved
-      and pupil.line is some(own)
-      and lines[own].has(step.square)
+    :unapprove => pupil.is_enrolled and mark == :approved
     :set_limit => @taken(step.square) <= (step.limit else 99)
     :close | :reopen | :remove | :join => true
   }
@@ -115,6 +114,10 @@ fn Model.apply(edit self, step: Step) {
   match step.kind {
     :choose => pupil.move_to(step.line)
     :write => {}
+    :unapprove if not pupil.has_on_line(step.square) => {
+      pupil.marks[step.square] = :to_do
+      pupil.places.swap_remove(step.square)
+    }
     :hand_in | :unapprove => pupil.marks[step.square] = :waiting
     :take_back => pupil.marks[step.square] = :to_do
     :send_back => pupil.marks[step.square] = :sent_back
@@ -163,6 +166,7 @@ fn School.submission(self, model: Model, who: Int, square: Square) -> Submission
     student_id: @ids[who],
     square,
     mark,
+    is_on_line: pupil.has_on_line(square),
     text,
     review_count: pupil.review_counts[square],
   }

@@ -15,6 +15,7 @@ pub data Submission {
   student_id: Text,
   square: Square,
   mark: Mark,
+  is_on_line: Bool,  // Off their line, taking an approval back frees its place.
   text: Response,
   review_count: Int,
 }
@@ -78,10 +79,18 @@ export query portfolio(user: User, db: State, id: Text, student_id: Text) -> Por
 // What a teacher should be shown of one square.
 pub spec fn shown_paper(db: State, board_id: Str, student_id: Str, square: Square) -> Paper {
   saved = access.saved_work(db, board_id, student_id, square)
-  mark = db.progress_of(board_id, student_id).marks[square]
+  progress = db.progress_of(board_id, student_id)
+  (mark, is_on_line) = (progress.marks[square], progress.line?.has(square) == true)
   text: Response = if mark is :to_do | :sent_back { "" } else { saved.text }
   Paper {
-    submission: Submission { student_id, square, mark, text, review_count: saved.reviews.size },
+    submission: Submission {
+      student_id,
+      square,
+      mark,
+      is_on_line,
+      text,
+      review_count: saved.reviews.size,
+    },
     student_name: db.names.row(student_id) else "",
     handed_in: saved.handed_in,
     is_late: db.boards.row(board_id) is some(board) and saved.is_late(board.plan.due),
@@ -109,12 +118,20 @@ pub fn paper(db: State, user: User, board_id: Str, student_id: Str, square: Squa
 
   due = access.taught_board(db, user, board_id).plan.due
   saved = access.taught_work(db, user, board_id, student_id, square)
-  mark = db.progress_of(board_id, student_id).marks[square]
+  progress = db.progress_of(board_id, student_id)
+  (mark, is_on_line) = (progress.marks[square], progress.is_on_line(square))
 
   // Until they hand it in, a student's writing is their own.
   text: Response = if mark.is_handed_in() { saved.text } else { "" }
   Paper {
-    submission: Submission { student_id, square, mark, text, review_count: saved.reviews.size },
+    submission: Submission {
+      student_id,
+      square,
+      mark,
+      is_on_line,
+      text,
+      review_count: saved.reviews.size,
+    },
     student_name: account.name_of(db, student_id),
     handed_in: saved.handed_in,
     is_late: saved.is_late(due),
@@ -133,7 +150,9 @@ table mark_after(mark: Mark, verdict: Verdict) -> Mark? {
 // Whether the teacher's screen shows the square as it is now.
 spec fn is_up_to_date(db: State, board_id: Str, shown: Submission) -> Bool {
   saved = access.saved_work(db, board_id, shown.student_id, shown.square)
-  shown.mark == db.progress_of(board_id, shown.student_id).marks[shown.square]
+  progress = db.progress_of(board_id, shown.student_id)
+  shown.mark == progress.marks[shown.square]
+    and shown.is_on_line == (progress.line?.has(shown.square) == true)
     and shown.text == saved.text
     and shown.review_count == saved.reviews.size
 }
@@ -153,7 +172,11 @@ export mutation decide(
   spec applies = match verdict {
     :approved => shown.mark == :waiting
     :sent_back => shown.mark == :waiting and not comment.is_blank()
-    :reopened => shown.mark == :approved and had.line?.has(shown.square) == true
+    :reopened => shown.mark == :approved
+      and (shown.is_on_line
+        or had.is_on_finished_line()
+        or not had.is_complete()
+        or had.without_approval(shown.square).is_complete())
   }
 
   // So a teacher never approves a response other than the one that they were shown.
@@ -168,7 +191,8 @@ export mutation decide(
     db.progress_of(id, shown.student_id) == match verdict {
       :approved => had.decided(shown.square, :approved)
       :sent_back => had.decided(shown.square, :sent_back)
-      :reopened => had.decided(shown.square, :waiting)
+      :reopened if shown.is_on_line => had.decided(shown.square, :waiting)
+      :reopened => had.without_approval(shown.square)
     }
   }
 
@@ -192,8 +216,10 @@ export mutation decide(
 
   mark = mark_after(progress.marks[square], verdict)
     else fail calls.invalid("That decision doesn't fit the square as it is now.")
-  if not progress.is_on_line(square) {
-    fail calls.invalid("The student has moved to another line, so they keep this approval.")
+  decided = if progress.is_on_line(square) {
+    progress.decided(square, mark)
+  } else {
+    take_back_off_line(progress, square)
   }
 
   if verdict == :sent_back and comment.is_blank() {
@@ -203,5 +229,18 @@ export mutation decide(
   var reviewed = access.taught_work(db, user, id, student_id, square)
   reviewed.reviews.push(Review { verdict, comment, response: reviewed.text, at: tx.now })
   db.work.put((id, student_id, square), Private(student_id, reviewed))
-  db.progress.put((id, student_id), progress.decided(square, mark))
+  db.progress.put((id, student_id), decided)
+}
+
+fn take_back_off_line(progress: Progress, square: Square) -> Progress {
+  left = progress.without_approval(square)
+
+  // Only an earlier release could leave a student complete by a line that isn't their own.
+  if progress.is_complete() and not left.is_complete() {
+    fail calls.invalid(
+      "This square completes their board, so decide on a square of their own line first."
+    )
+  }
+
+  left
 }

@@ -1,5 +1,7 @@
 import tasks
 import server/scenarios { wait }
+import ../share/progress { with_approved }
+import ./boards
 import ./classroom { Classroom, choose, claiming, progress_of, refusal, submit }
 import ./main { play }
 import ./responses
@@ -84,7 +86,7 @@ test "work is sent back with a reason, and a rewrite after the due date isn't la
   })
 }
 
-test "an approval can be taken back until the student has moved on" {
+test "a square that loses its approval waits again, unless the student has moved on" {
   play(() => {
     room = Classroom()
     (id, ann) = (room.board(), room.student("Ann"))
@@ -93,9 +95,90 @@ test "an approval can be taken back until the student has moved on" {
     room.review(id, "Ann", 2, :reopened)
     expect progress_of(ann, id).marks[2] == :waiting
     choose(ann, id, :bottom_row)
-    expect room.review(id, "Ann", 1, :reopened) fails e
-      and e.message.ends_with("they keep this approval.")
+    room.review(id, "Ann", 1, :reopened)
+    expect progress_of(ann, id) == with_approved(:bottom_row, [0])
   })
+}
+
+test "taking an approval back after a switch frees the only place for a classmate" {
+  play(() => {
+    room = Classroom()
+    (id, ann, ben) = (room.board(), room.student("Ann"), room.student("Ben"))
+    room.change(id, plan => plan.tasks[0].places = 1)
+    room.leave_top_left_approved(id, ann)
+    submit(ann, id, 6)
+    expect refusal(ben, claiming(ben, id, :top_row)).contains("blocked")
+
+    room.review(id, "Ann", 0, :reopened)
+    expect progress_of(ann, id) == Progress { line: :bottom_row }.marked(6, :waiting)
+    expect room.teacher.send(Server.reviews.waiting(id)).map(it => it.submission.square) == [6]
+    kept = ann.send(Server.responses.get(id, 0))
+    expect kept.text == "Frogs eat flies."
+    expect kept.reviews.map(it => it.verdict) == [:approved, :reopened]
+
+    choose(ben, id, :top_row)
+    expect refusal(ann, claiming(ann, id, :top_row)).contains("blocked")
+  })
+}
+
+test "only their teacher takes back a finisher's spare approval, once, even on a closed board" {
+  play(() => {
+    room = Classroom()
+    (id, ann) = (room.board(), room.student("Ann"))
+    room.leave_top_left_approved(id, ann)
+    room.finish(id, ann, [6, 7, 8])
+    room.teacher.send(Server.boards.close(id))
+    taking_back = Server.reviews.decide(id, Seen.of(room.submission(id, "Ann", 0)), :reopened, "")
+    expect refusal(Classroom("Okafor").teacher, taking_back) == "That isn't one of your boards."
+
+    room.teacher.send(taking_back)
+    expect progress_of(ann, id) == with_approved(:bottom_row, [6, 7, 8])
+    expect room.overview(id).taken == [0, 0, 0, 0, 0, 0, 1, 1, 1]
+    expect refusal(room.teacher, taking_back).starts_with("That work has been changed")
+    expect ann.send(Server.responses.get(id, 0)).reviews.size == 2
+  })
+}
+
+test "an approval isn't taken back if it has left the student's line, or rejoined it, unseen" {
+  play(() => {
+    room = Classroom()
+    (id, ann) = (room.board(), room.student("Ann"))
+    choose(ann, id, :top_row)
+    room.finish(id, ann, [0])
+    for line in [grid.Line.bottom_row, :left_column] {
+      taking_back = Server.reviews.decide(id, Seen.of(room.submission(id, "Ann", 0)), :reopened, "")
+      choose(ann, id, line)
+      expect refusal(room.teacher, taking_back).starts_with("That work has been changed")
+    }
+  })
+}
+
+test "when taking an approval back races with two claims of its place, only one student gets it" {
+  set_time_limit(2m)
+  play(() => {
+    room = Classroom()
+    (id, ann, ben) = (room.board(), room.student("Ann"), room.student("Ben"))
+    room.change(id, plan => plan.tasks[0].places = 1)
+    room.leave_top_left_approved(id, ann)
+    taking_back = Server.reviews.decide(id, Seen.of(room.submission(id, "Ann", 0)), :reopened, "")
+    racers = [
+      (room.teacher, taking_back),
+      (ann, claiming(ann, id, :top_row)),
+      (ben, claiming(ben, id, :top_row)),
+    ]
+    simulate(only: [], () => {
+      worked = tasks.map_index(3, i => racers[i].0.post_call(racers[i].1).status() == 200)
+      expect worked is [false, true, false] | [true, false, _]
+      expect progress_of(ann, id).holds(0) == worked[1]
+        and progress_of(ben, id).holds(0) == worked[2]
+    })
+  })
+}
+
+test "a student whom an earlier release left complete off their own line stays complete" {
+  stuck = with_approved(:right_column, [0, 1, 2, 3])
+  expect take_back_off_line(stuck, 3) == with_approved(:right_column, [0, 1, 2])
+  expect take_back_off_line(stuck, 0) fails e and e.message.starts_with("This square completes")
 }
 
 test "if an approval finishes two lines, the teacher can still take one back on the claimed line" {

@@ -77,7 +77,8 @@ pub fn students_act_for_themselves(before: State, after: State, user_id: Str) ->
   })
 }
 
-// Sending a square back leaves its place with the student, and so does taking an approval back.
+// Sending a square back leaves its place with the student, and so does taking an approval back on
+// their line. The next rule covers an approval that's off it.
 pub fn students_keep_their_places(before: State, after: State, user_id: Str) -> Bool {
   after.progress.all_changes(before.progress, ((board_id, student_id), old_row, new_row) => {
     board = after.boards.get(board_id) else return true
@@ -86,10 +87,29 @@ pub fn students_keep_their_places(before: State, after: State, user_id: Str) -> 
     (was, now) = (old_row else Progress {}, new_row else Progress {})
     now.is_on_finished_line()
       or (now.line == was.line
-        and squares.all(
-          square => not was.marks[square].is_handed_in() or now.marks[square] != :to_do
-        ))
+        and squares.all(square => {
+          not was.marks[square].is_handed_in()
+            or now.marks[square] != :to_do
+            or is_approved_off_line(was, square)
+        }))
   })
+}
+
+pub fn an_approval_off_the_line_goes_alone(before: State, after: State) -> Bool {
+  after.progress.all_changes(before.progress, (_, old_row, new_row) => {
+    was = old_row else return true
+    now = new_row else return true
+    lost = squares.first_where(square => is_approved_off_line(was, square) and not now.is_approved(square))
+      else return true
+    now.line == was.line
+      and now.is_complete() == was.is_complete()
+      and now.marks[lost] == :to_do
+      and squares.all(square => square == lost or now.marks[square] == was.marks[square])
+  })
+}
+
+fn is_approved_off_line(student: Progress, square: grid.Square) -> Bool {
+  student.is_approved(square) and not student.is_on_line(square)
 }
 
 // They can't switch any more, so a place on an unfinished square would be lost to the class. An

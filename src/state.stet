@@ -215,10 +215,16 @@ pub State is saved_state.Stored {
     proved require kept_claims
 
     kept_lines = tx.keeps_rule(
-      "a student keeps their line and what they've handed in, until they switch, finish or leave",
+      "a student keeps their line and what's handed in on it, until they switch, finish or leave",
       rules.students_keep_their_places(before, after, tx.user_id),
     )
     proved require kept_lines
+
+    kept_the_rest = tx.keeps_rule(
+      "taking an approval back off a student's line frees that place, and changes nothing else",
+      rules.an_approval_off_the_line_goes_alone(before, after),
+    )
+    proved require kept_the_rest
 
     kept_finishers = tx.keeps_rule(
       "a student whose board is complete is on a finished line, and holds no unfinished square",

@@ -114,7 +114,7 @@ test "only a student of the class takes places and hands in, for themselves, on 
   expect saved.who_may(db => put_on(edit db, "bo", :top_row)) == ""
 }
 
-test "a student keeps their line and what they've handed in, until they switch, finish or leave" {
+test "a student keeps their line and what's handed in on it, until they switch, finish or leave" {
   var saved = under_way()
   expect saved.who_may(db => put_on(edit db, "ann", none)) == "ann"
   expect saved.who_may(db => mark_anns(edit db, 3, :to_do)) == "ann"
@@ -137,6 +137,31 @@ test "a student keeps their line and what they've handed in, until they switch, 
   expect saved.who_may(
     db => db.progress.put(("pond", "ann"), nearly.decided(3, :approved).leaving())
   ) == ""
+}
+
+test "taking an approval back off a student's line frees that place, and changes nothing else" {
+  var saved = school()
+  for square in 0..9 { write_anns(edit saved, square, "Frogs") }
+  saved.progress.put(("pond", "ann"), with_approved(:bottom_row, [0, 1, 6]))
+  expect saved.who_may_give_ann(with_approved(:bottom_row, [1, 6])) == "rivera"
+  expect saved.who_may_give_ann(with_approved(:bottom_row, [6])) == ""
+  expect saved.who_may_give_ann(with_approved(:bottom_row, [1, 6]).marked(7, :sent_back)) == ""
+  sent_back = with_approved(:top_row, [1, 6]).marked(0, :sent_back).switched_to(:bottom_row)
+  expect saved.who_may_give_ann(sent_back) == ""
+
+  // She has finished two lines, and stays on her own.
+  saved.progress.put(("pond", "ann"), with_approved(:bottom_row, [0, 2, 5, 6, 7, 8]))
+  expect saved.who_may_give_ann(with_approved(:bottom_row, [2, 5, 6, 7, 8])) == "rivera"
+  expect saved.who_may_give_ann(with_approved(:right_column, [2, 5, 6, 7, 8])) == ""
+
+  // An earlier release left her complete by the top row, but on the right column.
+  saved.progress.put(("pond", "ann"), with_approved(:right_column, [0, 1, 2, 3]))
+  expect saved.who_may_give_ann(with_approved(:right_column, [0, 1, 2])) == "rivera"
+  expect saved.who_may_give_ann(with_approved(:right_column, [1, 2, 3])) == ""
+}
+
+fn State.who_may_give_ann(self, progress: Progress) -> Text {
+  @who_may(db => db.progress.put(("pond", "ann"), progress))
 }
 
 test "a student whose board is complete is on a finished line, and holds no unfinished square" {
