@@ -2,6 +2,7 @@
 import calls { Edit }
 import test_tabs { BrowserTab, css }
 import server/scenarios { TestClient, wait }
+import ./boards
 import ./classroom { Classroom, choose, drawing, progress_of, submit }
 import ./main { play }
 import ./responses
@@ -152,9 +153,50 @@ test "a teacher looks over one student's work, and takes back an approval on the
     wait(2s)
     expect tab.texts(css("h3")) == ["Food web poster", "Energy pyramid"]
     expect tab.is_visible("Bottom row · 1 of 3 approved")
-    expect not tab.is_visible("Take back approval of Food web poster by Ann")
+    expect tab.is_visible("Take back approval of Food web poster by Ann")
     tab.click("Take back approval of Energy pyramid by Ann")
     expect drawing(tab, ".mini i") == "A.. ... owo"
+  })
+}
+
+test "a teacher is asked before taking an approval back off the line, and the student sees it" {
+  is_closed = each(false, true)
+  play(() => {
+    room = Classroom()
+    (id, ann) = (room.board(), room.student("Ann"))
+    room.leave_top_left_approved(id, ann)
+    if is_closed { room.teacher.send(Server.boards.close(id)) }
+    tab = open_anns_papers(room, id, false)
+    tab.click("Take back approval of Food web poster by Ann")
+    expect tab.has_text(
+      css("dialog"),
+      "“Food web poster” isn't on Ann's line, so their place on it will be freed",
+    )
+    tab.click("Cancel")
+    expect drawing(tab, ".mini i") == "A.. ... ooo"
+
+    for button in ["Take back approval of Food web poster by Ann", "Take it back"] {
+      tab.click(button)
+    }
+
+    expect drawing(tab, ".mini i") == "... ... ooo" and standing(tab) == ["No longer handed in"]
+    hers = ann.open_tab("/homework/{id}/0")
+    expect hers.texts(css(".feedback strong")) == ["Approval taken back", "Approved"]
+    expect hers.texts(css(".response")) == ["Frogs eat flies."]
+  })
+}
+
+test "an approval stays if its student switches back while the teacher is being asked" {
+  play(() => {
+    room = Classroom()
+    (id, ann) = (room.board(), room.student("Ann"))
+    room.leave_top_left_approved(id, ann)
+    tab = open_anns_papers(room, id, false)
+    tab.click("Take back approval of Food web poster by Ann")
+    choose(ann, id, :top_row)
+    wait(2s)
+    tab.click("Take it back")
+    expect progress_of(ann, id).is_approved(0) and tab.has_text(css("body"), "has changed since")
   })
 }
 

@@ -2,7 +2,8 @@
 import avatar { Avatar }
 import calls
 import icons { Icon }
-import ../../../share/grid { Line, Square }
+import widgets/dialog
+import ../../../share/grid { Square }
 import ../../../share/task { Task }
 import ../../../src/boards { Overview }
 import ../../../src/classes { Account, Accounts }
@@ -21,8 +22,7 @@ pub view ReviewPile(board: Overview, papers: [Paper], accounts: Accounts) {
   </div>
 }
 
-// An approval can be taken back if it's on `line`.
-pub view PaperCards(board: Overview, papers: [Paper], accounts: Accounts, line: Line? = none) {
+pub view PaperCards(board: Overview, papers: [Paper], accounts: Accounts) {
   live current = Map.of(papers, paper => (key_of(paper), paper))
 
   // A card stays, unseen, while its student has the response back. A new one couldn't tell that the
@@ -43,7 +43,6 @@ pub view PaperCards(board: Overview, papers: [Paper], accounts: Accounts, line: 
       paper={paper}
       account={accounts.get(paper.submission.student_id)}
       is_withdrawn={not @current.has(key_of(paper))}
-      may_reopen={line?.has(paper.submission.square) == true}
       on.decided={_ = @undecided.swap_remove(key_of(paper))}
     />
   }
@@ -57,7 +56,6 @@ view PaperCard(
   paper: Paper,
   account: Account?,
   is_withdrawn: Bool,
-  may_reopen: Bool,
   on.decided,
 ) {
   live submission = paper.submission
@@ -67,6 +65,18 @@ view PaperCard(
   fn decide(verdict: Verdict, comment: Comment) {
     await Server.reviews.decide(board_id, @decision.seen, verdict, comment)
     await on.decided()
+  }
+
+  fn take_back_approval() {
+    if @submission.is_on_line
+        or await dialog.confirm(
+          "Take back this approval?",
+          "“{shown.title}” isn't on {paper.student_name}'s line, so their place on it will be freed, and someone else may take it. They keep their writing.",
+          accept: "Take it back",
+          is_destructive: true,
+        ) {
+      await decide(:reopened, "")
+    }
   }
 
   if is_withdrawn { return }
@@ -114,12 +124,12 @@ view PaperCard(
           <Icon name={icons.check}/>"Approve"
         </button>
       </form>
-    } else if @submission.mark == :approved and may_reopen {
+    } else if @submission.mark == :approved {
       <div>
         <button
           class="small"
           aria-label="Take back approval of {@about}"
-          on.click={await decide(:reopened, "")}
+          on.click={await take_back_approval()}
         >
           "Take back approval"
         </button>

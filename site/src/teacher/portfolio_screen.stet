@@ -24,7 +24,7 @@ view PortfolioScreen(id: Text, student_id: Text) at "/boards/{id}/students/{stud
     </div>
     <div class="papers">
       if @student.papers.is_empty() { <p class="empty">"Nothing has been handed in yet."</p> }
-      <PaperCards board={@board} papers={@student.papers} accounts={@accounts} line={@student.progress.line}/>
+      <PaperCards board={@board} papers={@student.papers} accounts={@accounts}/>
     </div>
   </main>
 }
