@@ -1,6 +1,6 @@
 // Proves that the queries which read written work give away none that's hidden, even by a refusal.
 // Each proof asks, changes the work, and asks again. Nothing calls this code.
-import server/backend { User }
+import server/backend { Now, User }
 import server/private_rows { Private }
 import ../share/grid { Square }
 import ./access
@@ -44,6 +44,18 @@ pub fn a_square_keeps_it(
   before = outcome(() => responses.get(user, db, id, square))
   secret.save(edit db, secret.other)
   after = outcome(() => responses.get(user, db, id, square))
+  proof_only(identical(before, after))
+}
+
+pub fn a_warning_keeps_it(edit db: State, user: User, secret: Secret, now: Now, id: Text) -> ProofOnly<Bool>
+    fails nothing {
+  claim result
+
+  if not secret.is_hidden_from(db, user) { return proof_only(true) }
+  secret.save(edit db, secret.one)
+  before = outcome(() => responses.would_turn_late(user, db, now, id))
+  secret.save(edit db, secret.other)
+  after = outcome(() => responses.would_turn_late(user, db, now, id))
   proof_only(identical(before, after))
 }
 

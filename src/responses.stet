@@ -1,8 +1,8 @@
 // Writing a response for a square, and handing it in.
 import calls { Edit }
-import server/backend { Tx, User }
+import server/backend { Now, Tx, User }
 import server/private_rows { Private }
-import ../share/grid { Square }
+import ../share/grid { Square, squares }
 import ./access
 import ./state { State }
 import ./work { Response, Review, Work }
@@ -24,6 +24,29 @@ export query get(user: User, db: State, id: Text, square: Square) -> OwnWork {
     is_late: saved.is_late(board.plan.due),
     reviews: saved.reviews,
   }
+}
+
+// The squares to warn a student of before they take one back or switch away from it. The page asks
+// as they press, since it's the server's clock that makes work late, and not their device's.
+export query would_turn_late(user: User, db: State, now: Now, id: Text) -> List<Square> {
+  claim succeeds == access.may_read(db, user, id)
+  claim every square: Square {
+    if succeeds and db.boards.row(id) is some(board) {
+      own = access.saved_work(db, id, user.id, square)
+      result.has(square)
+        == (board.plan.due is some(due)
+          and due < now
+          and db.progress_of(id, user.id).marks[square] == :waiting
+          and not own.is_late(due)
+          and own.reviews.is_empty())
+    }
+  }
+
+  due = access.assigned_board(db, user, id).plan.due
+  marks = db.progress_of(id, user.id).marks
+  squares.filter(square => {
+    marks[square] == :waiting and access.own_work(db, user, id, square).would_turn_late(due, now)
+  })
 }
 
 spec fn may_write(db: State, user: User, board_id: Str, square: Square) -> Bool {

@@ -32,6 +32,15 @@ pub fn Work.is_late(self, due: Moment?) -> Bool {
   due is some(deadline) and @first_try is some(at) and at > deadline
 }
 
+// Whether it's on time, but wouldn't be if it were handed in again.
+pub fn Work.would_turn_late(self, due: Moment?, now: Moment) -> Bool {
+  claim every text: Response {
+    result == (not @is_late(due) and @handing_in(text, now).is_late(due))
+  }
+
+  due is some(deadline) and now > deadline and @reviews.is_empty() and not @is_late(due)
+}
+
 pub proof fn only_a_first_try_is_late(earlier: Work, text: Response, now: Moment, due: Moment?) {
   claim earlier.handing_in(text, now).is_late(due)
     == if earlier.reviews.is_empty() {

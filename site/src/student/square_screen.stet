@@ -3,6 +3,7 @@ import drafts
 import editing { Draft }
 import icons { Icon }
 import router
+import widgets/dialog
 import widgets/toasts
 import ../../../share/grid { Line, Square }
 import ../../../share/outlook { Outlook }
@@ -23,6 +24,19 @@ view SquareScreen(id: Text, square: Square) at "/homework/{id}/{square}" in Shel
   live mark = @board.progress.marks[square]
   live may_write =
     not @board.is_closed and @board.progress.is_on_line(square) and not @mark.is_handed_in()
+
+  fn take_back() {
+    at_risk = await Server.responses.would_turn_late(id)
+    if not at_risk.has(square)
+        or await dialog.confirm(
+          "Take it back after the due date?",
+          "You handed this in on time. It will be late if you hand it in again.",
+          accept: "Take it back",
+          is_destructive: true,
+        ) {
+      await Server.responses.take_back(id, square)
+    }
+  }
 
   <title>{@shown.title}</title>
   <main class="flow narrow">
@@ -49,11 +63,7 @@ view SquareScreen(id: Text, square: Square) at "/homework/{id}/{square}" in Shel
           </div>
           <p class="written response">{@saved.text}</p>
           if @mark == :waiting and not @board.is_closed {
-            <div>
-              <button on.click={await Server.responses.take_back(id, square)}>
-                "Take it back to edit"
-              </button>
-            </div>
+            <div><button on.click={await take_back()}>"Take it back to edit"</button></div>
           }
         </div>
       }

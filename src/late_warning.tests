@@ -1,0 +1,74 @@
+// The warnings that a student gets before on-time work can become late.
+import test_tabs { BrowserTab, css }
+import server/scenarios { TestClient, wait }
+import ./classroom { Classroom, choose, progress_of, submit }
+import ./main { play }
+import ./responses
+
+with scenarios, test_tabs
+
+// Returns a board's id, and Ann, who has its top row.
+fn due_in(room: Classroom, time_left: Duration) -> (Text, TestClient) {
+  (id, ann, due) = (room.board(), room.student("Ann"), Clock.now() + time_left)
+  room.change(id, plan => plan.due = due)
+  choose(ann, id, :top_row)
+  (id, ann)
+}
+
+fn takes_back_unasked(tab: BrowserTab) -> Bool {
+  tab.click("Take it back to edit")
+  tab.count(css("dialog")) == 0 and tab.is_visible("Hand in")
+}
+
+test "a student is asked before taking on-time work back, once the due date has passed" {
+  set_time_limit(2m)
+  play(() => {
+    (id, ann) = due_in(Classroom(), 1h)
+    submit(ann, id, 0)
+    wait(10m)
+    tab = ann.open_tab("/homework/{id}/0")
+    expect takes_back_unasked(tab)
+    wait(10m)
+    tab.click("Hand in")
+
+    wait(39m)
+    tab.visit("/homework/{id}/0")
+    wait(2m)
+    tab.click("Take it back to edit")
+    expect tab.has_text(css("dialog"), "It will be late if you hand it in again.")
+    tab.click("Cancel")
+    expect progress_of(ann, id).marks[0] == :waiting
+    expect not ann.send(Server.responses.get(id, 0)).is_late
+
+    for button in ["Take it back to edit", "Take it back", "Hand in"] { tab.click(button) }
+    again = ann.send(Server.responses.get(id, 0))
+    expect again.is_late and again.text == "Frogs eat flies."
+  })
+}
+
+test "a student isn't asked about a square that's already late, or that has been reviewed" {
+  play(() => {
+    room = Classroom()
+    (id, ann) = due_in(room, 1m)
+    for square in [0, 1] { submit(ann, id, square) }
+    room.review(id, "Ann", 1, :sent_back, "Say more.")
+    wait(2m)
+    for square in [1, 2] {
+      submit(ann, id, square, "Newts")
+      expect takes_back_unasked(ann.open_tab("/homework/{id}/{square}"))
+    }
+  })
+}
+
+test "a student isn't asked if the due date has been put off or removed" {
+  is_removed = each(false, true)
+  play(() => {
+    room = Classroom()
+    (id, ann) = due_in(room, 1m)
+    submit(ann, id, 0)
+    wait(2m)
+    (tab, tomorrow) = (ann.open_tab("/homework/{id}/0"), Clock.now() + 24h)
+    room.change(id, plan => plan.due = if is_removed { none } else { tomorrow })
+    expect takes_back_unasked(tab)
+  })
+}
