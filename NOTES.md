@@ -51,7 +51,7 @@ Each says what the app does for now.
 - An earlier release could leave a student complete by a line that isn't their own. An approval off their line that the completion needs can't be taken back until a decision on their own line has moved them.
 - After the due date, work is still accepted, and is marked late. Only closing the board stops it.
 - A square is late if the first response that the teacher gets to review was handed in after the due date. A rewrite after a review doesn't make it late.
-- So on-time work that was never reviewed becomes late if it's taken back and handed in again after the due date. Once that date has passed, the student is asked before taking such a square back, and the question before a switch that gives one up warns of it too.
+- So on-time work that was never reviewed becomes late if it's taken back and handed in again after the due date. Once that date has passed, the student is asked before taking such a square back, and the question before a switch that gives one up warns of it too. That goes by the server's clock. If the date passes while the question before a switch is open, it's asked again with the warning.
 - A student who has completed a board can't claim another line on it.
 - A teacher can reword a published board and change its limits, but can't make it a draft again.
 - Rewording a task keeps its approvals, even if it becomes a different task, and students aren't told.

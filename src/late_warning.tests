@@ -72,3 +72,49 @@ test "a student isn't asked if the due date has been put off or removed" {
     expect takes_back_unasked(tab)
   })
 }
+
+const switch_warning =
+  "The due date has passed, so “Food web poster” will be late if handed in again."
+
+fn question_before(tab: BrowserTab, button: Str) -> Text {
+  tab.click(button)
+  question = tab.texts(css("dialog p")).join("")
+  tab.click("Cancel")
+  question
+}
+
+test "the question before a switch warns of just the on-time, unreviewed work that it gives up" {
+  screen = each("", "/6")  // The board offers both lines, and so does its bottom left square.
+  play(() => {
+    room = Classroom()
+    (id, ann) = due_in(room, 1m)
+    for square in [0, 1] { submit(ann, id, square) }
+    room.review(id, "Ann", 1, :sent_back, "Say more.")
+    tab = ann.open_tab("/homework/{id}{screen}")
+    expect not question_before(tab, "Switch to the bottom row").contains("late")
+
+    wait(2m)
+    expect question_before(tab, "Switch to the bottom row").contains(switch_warning)
+    expect not question_before(tab, "Switch to the left column").contains("late")
+
+    // A rewrite and a late square add nothing.
+    for square in [1, 2] { submit(ann, id, square) }
+    wait(2s)
+    expect question_before(tab, "Switch to the bottom row").contains(switch_warning)
+    expect not question_before(tab, "Switch to the left column").contains("late")
+  })
+}
+
+test "the question before a switch is asked again if the due date passes while it's open" {
+  play(() => {
+    (id, ann) = due_in(Classroom(), 1m)
+    submit(ann, id, 0)
+    tab = ann.open_tab("/homework/{id}")
+    tab.click("Switch to the bottom row")
+    wait(2m)
+    tab.click(css("dialog button", text: "Switch"))
+    expect tab.has_text(css("dialog"), switch_warning) and progress_of(ann, id).line == :top_row
+    tab.click(css("dialog button", text: "Switch"))
+    expect progress_of(ann, id).line == :bottom_row
+  })
+}

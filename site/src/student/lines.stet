@@ -4,9 +4,10 @@ import icons { Icon }
 import locale
 import widgets/dialog
 import widgets/toasts
-import ../../../share/grid { Line, squares }
+import ../../../share/grid { Line, Square, squares }
 import ../../../share/outlook { Outlook }
 import ../../../src/homework
+import ../../../src/responses
 import ../tiles { MiniBoard, are_full, quoted, time_text }
 
 // The rows keep their order, so that a classmate's claim never moves a button under the pointer.
@@ -44,12 +45,7 @@ pub view LineRow(board_id: Text, mine: Outlook, line: Line, ...li) {
   fn choose() {
     // allow(unchecked-edit): The question that follows is worded from this same progress.
     seen = calls.Seen.of(mine.progress)
-    if @is_first
-        or await dialog.confirm(
-          "Switch to {named(line)}?",
-          cost_of_switch(mine, line),
-          accept: "Switch",
-        ) {
+    if @is_first or await agrees_to_switch(board_id, mine, line) {
       await Server.homework.claim_line(board_id, line, seen)
     }
   }
@@ -92,7 +88,27 @@ pub fn prospect(mine: Outlook, line: Line) -> Text {
   "{left.with_noun("task", "tasks")} to do · {time_text(mine.minutes_left(line))}"
 }
 
-fn cost_of_switch(mine: Outlook, line: Line) -> Text {
+// If the due date passes while the question is open, it's asked again with the warning.
+fn agrees_to_switch(board_id: Text, mine: Outlook, line: Line) -> Bool {
+  var warned_of = await at_risk_in_switch(board_id, mine, line)
+  loop {
+    detail = cost_of_switch(mine, line, warned_of)
+    if not await dialog.confirm("Switch to {named(line)}?", detail, accept: "Switch") { return false }
+    at_risk = await at_risk_in_switch(board_id, mine, line)
+    if at_risk.all(square => warned_of.has(square)) { return true }
+    warned_of = at_risk
+  }
+}
+
+// The on-time squares that it gives up, and that would be late if they were handed in again.
+fn at_risk_in_switch(board_id: Text, mine: Outlook, line: Line) -> List<Square> {
+  withdrawn = squares.filter(square => mine.progress.marks[square] == :waiting and not line.has(square))
+  if withdrawn.is_empty() { return [] }
+  at_risk = await Server.responses.would_turn_late(board_id)
+  withdrawn.filter(square => at_risk.has(square))
+}
+
+fn cost_of_switch(mine: Outlook, line: Line, at_risk: [Square]) -> Text {
   (before, after) = (mine.progress, mine.progress.switched_to(line))
   kept = squares.filter(square => before.is_approved(square))
   freed = squares.filter(square => before.holds(square) and not after.holds(square))
@@ -112,6 +128,10 @@ fn cost_of_switch(mine: Outlook, line: Line) -> Text {
 
   if not withdrawn.is_empty() {
     text.add("{quoted(mine.titles(withdrawn))} will no longer be handed in. ")
+  }
+
+  if not at_risk.is_empty() {
+    text.add("The due date has passed, so {quoted(mine.titles(at_risk))} will be late if handed in again. ")
   }
 
   text + "Any writing that you've saved is kept, in case you switch back."
