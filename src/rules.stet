@@ -167,7 +167,27 @@ pub fn responses_are_the_students(
     })
 }
 
-// This doesn't cover when a square was handed in, which only the mutations' own claims do.
+// These times decide whether a square is late, so even a hand-in can't choose them.
+pub fn only_handing_in_sets_the_time(
+  before: State,
+  after: State,
+  user_id: Str,
+  changed_at: Moment,
+  work_in: fn(Private<Work>) -> Work,
+) -> Bool {
+  after.work.all_changes(before.work, ((board_id, student_id, square), old_row, new_row) => {
+    now = work_in(new_row else return not after.boards.has(board_id))
+    was = if old_row is some(stored) { work_in(stored) } else { Work {} }
+    if now.handed_in == was.handed_in and now.first_try == was.first_try { return true }
+
+    student_id == user_id
+      and not before.progress_of(board_id, student_id).marks[square].is_handed_in()
+      and after.progress_of(board_id, student_id).marks[square] == :waiting
+      and now.handed_in == changed_at
+      and now.first_try == if was.reviews.is_empty() { some(changed_at) } else { was.first_try }
+  })
+}
+
 pub fn reviews_are_the_teachers(
   before: State,
   after: State,

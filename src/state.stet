@@ -246,6 +246,14 @@ pub State is saved_state.Stored {
     )
     proved require kept_reviews
 
+    kept_times = tx.keeps_rule(
+      "only a student's handing a square in sets when it was handed in",
+      rules.only_handing_in_sets_the_time(before, after, tx.user_id, tx.now, stored => {
+        stored.read(private_rows.read_as(stored.owner)) else Work {}
+      }),
+    )
+    proved require kept_times
+
     // This one's proof rests on what earlier changes have saved, so it has a line of its own.
     has_responses = rules.responses_are_the_students(before, after, tx.user_id, stored => {
       stored.read(private_rows.read_as(stored.owner)) else Work {}

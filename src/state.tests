@@ -34,9 +34,12 @@ fn set_stage(edit saved: State, stage: Stage) {
   saved.boards.put("pond", Board { ..pond(), stage })
 }
 
+// Every change here is made at this time.
+const noon = Moment.epoch() + 12h
+
 fn State.allows(self, user_id: Str, make_edit: fn(edit State)) -> Bool {
   role = if user_id == "rivera" or user_id == "okafor" { Role.teacher } else { Role.student }
-  var after = copy self, tx = saved_state.fake_tx(user_id, Moment.epoch(), role.rank())
+  var after = copy self, tx = saved_state.fake_tx(user_id, noon, role.rank())
   make_edit(edit after)
   saved_state.run_rules(self, after, edit tx)
   tx.broken_rule is none
@@ -225,6 +228,63 @@ test "only the teacher adds a review, of a response that's handed in, and none i
   expect saved.who_may(db => review_anns(edit db, 4, [second, second])) == ""
   expect saved.who_may(db => review_anns(edit db, 4, [second])) == ""
   expect saved.who_may(db => review_anns(edit db, 4, [])) == ""
+}
+
+fn save_anns(edit saved: State, square: Square, hers: Work) {
+  saved.work.put(("pond", "ann", square), Private("ann", hers))
+}
+
+test "nobody clears or moves the time of a hand-in, wherever the square stands" {
+  var saved = under_way()
+  late = Work { text: "Frogs", handed_in: noon - 1h, first_try: noon - 1h }
+  save_anns(edit saved, 4, late)
+  mark_anns(edit saved, 4, each(:to_do, :waiting, :sent_back, :approved))
+  for time in [none, some(noon - 5h), some(noon)] {
+    for changed in [
+      Work { ..late, first_try: time },
+      Work { ..late, handed_in: time },
+      Work { ..late, handed_in: time, first_try: time },
+    ] {
+      expect saved.who_may(db => save_anns(edit db, 4, changed)) == ""
+    }
+  }
+
+  expect saved.who_may(db => db.work.remove(("pond", "ann", 4))) == ""
+
+  // Nor can a square that has no writing yet begin with a time.
+  expect saved.who_may(db => save_anns(edit db, 0, late)) == ""
+}
+
+// Returns those who may save Ann's center square, and make it wait, in one change.
+fn State.who_may_hand_in(self, hers: Work) -> Text {
+  @who_may(db => {
+    save_anns(edit db, 4, hers)
+    mark_anns(edit db, 4, :waiting)
+  })
+}
+
+test "only a student's handing a square in sets when it was handed in" {
+  var saved = under_way()
+  late = Work { text: "Frogs", handed_in: noon - 1h, first_try: noon - 1h }
+  again = Work { text: "Frogs", handed_in: noon, first_try: noon }
+  save_anns(edit saved, 4, late)
+
+  // Taking an approval back makes a square wait too, but isn't a hand-in.
+  mark_anns(edit saved, 4, :approved)
+  expect saved.who_may_hand_in(late) == "rivera" and saved.who_may_hand_in(again) == ""
+
+  mark_anns(edit saved, 4, :to_do)
+  expect saved.who_may_hand_in(again) == "ann"
+  for time in [none, some(noon - 5h)] {
+    expect saved.who_may_hand_in(Work { ..again, first_try: time }) == ""
+    expect saved.who_may_hand_in(Work { ..again, handed_in: time }) == ""
+  }
+
+  // After a review, the first try stays as it was.
+  reviews = [Review { verdict: :sent_back, comment: "Say more.", response: "Frogs", at: noon }]
+  save_anns(edit saved, 4, Work { ..late, reviews })
+  expect saved.who_may_hand_in(Work { ..late, handed_in: noon, reviews }) == "ann"
+  expect saved.who_may_hand_in(Work { ..again, reviews }) == ""
 }
 
 test "a deleted board leaves no work behind, and a deleted class no boards or students" {
