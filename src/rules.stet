@@ -86,12 +86,11 @@ pub fn students_keep_their_places(before: State, after: State, user_id: Str) -> 
 
     (was, now) = (old_row else Progress {}, new_row else Progress {})
     now.is_on_finished_line()
-      or (now.line == was.line
-        and squares.all(square => {
-          not was.marks[square].is_handed_in()
-            or now.marks[square] != :to_do
-            or is_approved_off_line(was, square)
-        }))
+      or (now.line == was.line and squares.all(square => {
+        not was.marks[square].is_handed_in()
+          or now.marks[square] != :to_do
+          or is_approved_off_line(was, square)
+      }))
   })
 }
 
@@ -99,8 +98,9 @@ pub fn an_approval_off_the_line_goes_alone(before: State, after: State) -> Bool 
   after.progress.all_changes(before.progress, (_, old_row, new_row) => {
     was = old_row else return true
     now = new_row else return true
-    lost = squares.first_where(square => is_approved_off_line(was, square) and not now.is_approved(square))
-      else return true
+    lost = squares.first_where(
+      square => is_approved_off_line(was, square) and not now.is_approved(square)
+    ) else return true
     now.line == was.line
       and now.is_complete() == was.is_complete()
       and now.marks[lost] == :to_do

@@ -49,6 +49,7 @@ view RoleCell(person: Person) {
 
 view PersonMenu(person: Person, is_admin: Bool) {
   has_choices = is_admin or (person.is_invited and not person.is_disabled)
+
   if not person.may_change or not has_choices { return }
   <menus.Menu class="ghost icon" aria-label="Change {person.email}">
     view label() { <Icon name={icons.ellipsis}/> }
@@ -58,7 +59,9 @@ view PersonMenu(person: Person, is_admin: Bool) {
       </menus.MenuItem>
     }
     if is_admin {
-      <menus.MenuItem on.click={await Server.people.set_disabled(person.id, not person.is_disabled)}>
+      <menus.MenuItem
+        on.click={await Server.people.set_disabled(person.id, not person.is_disabled)}
+      >
         if person.is_disabled { "Enable" } else { "Disable" }
       </menus.MenuItem>
     }

@@ -93,7 +93,10 @@ fn agrees_to_switch(board_id: Text, mine: Outlook, line: Line) -> Bool {
   var warned_of = await at_risk_in_switch(board_id, mine, line)
   loop {
     detail = cost_of_switch(mine, line, warned_of)
-    if not await dialog.confirm("Switch to {named(line)}?", detail, accept: "Switch") { return false }
+    if not await dialog.confirm("Switch to {named(line)}?", detail, accept: "Switch") {
+      return false
+    }
+
     at_risk = await at_risk_in_switch(board_id, mine, line)
     if at_risk.all(square => warned_of.has(square)) { return true }
     warned_of = at_risk
@@ -102,7 +105,8 @@ fn agrees_to_switch(board_id: Text, mine: Outlook, line: Line) -> Bool {
 
 // The on-time squares that it gives up, and that would be late if they were handed in again.
 fn at_risk_in_switch(board_id: Text, mine: Outlook, line: Line) -> List<Square> {
-  withdrawn = squares.filter(square => mine.progress.marks[square] == :waiting and not line.has(square))
+  withdrawn =
+    squares.filter(square => mine.progress.marks[square] == :waiting and not line.has(square))
   if withdrawn.is_empty() { return [] }
   at_risk = await Server.responses.would_turn_late(board_id)
   withdrawn.filter(square => at_risk.has(square))
@@ -131,7 +135,9 @@ fn cost_of_switch(mine: Outlook, line: Line, at_risk: [Square]) -> Text {
   }
 
   if not at_risk.is_empty() {
-    text.add("The due date has passed, so {quoted(mine.titles(at_risk))} will be late if handed in again. ")
+    text.add(
+      "The due date has passed, so {quoted(mine.titles(at_risk))} will be late if handed in again. "
+    )
   }
 
   text + "Any writing that you've saved is kept, in case you switch back."

@@ -53,7 +53,11 @@ view StudentRow(class_id: Text, student: Student, account: Account?) {
       class="ghost small"
       aria-label="Remove {student.name}"
       on.click={
-        who = if account is some(theirs) { "{student.name} signs in as {theirs.email}. " } else { "" }
+        who = if account is some(theirs) {
+          "{student.name} signs in as {theirs.email}. "
+        } else {
+          ""
+        }
         detail = "{who}Their unfinished places are freed, and their work is kept. They can join again unless you change the code."
         if await dialog.confirm(
           "Remove {student.name}?",

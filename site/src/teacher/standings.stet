@@ -7,7 +7,15 @@ import ../../../src/reviews { Standing }
 import ../tiles { MiniBoard }
 import ./account_details { DisabledBadge, Email }
 
-data StudentRow { id: Text, name: Text, email: Text?, status: Text, line: Text, approved: Int, waiting: Int }
+data StudentRow {
+  id: Text,
+  name: Text,
+  email: Text?,
+  status: Text,
+  line: Text,
+  approved: Int,
+  waiting: Int,
+}
 
 StudentRow is fields.Fields
 
