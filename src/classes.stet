@@ -144,6 +144,13 @@ export mutation remove_student(user: User, edit db: State, id: Text, student_id:
       }
     }
 
+    // Nor is an approval lost.
+    invariant every key: (Text, Text) {
+      every square: Square {
+        db.progress.row(key)?.is_approved(square) == (old db).progress.row(key)?.is_approved(square)
+      }
+    }
+
     progress = db.progress.get((board_id, student_id)) else continue
     db.progress.put((board_id, student_id), progress.leaving())
   }

@@ -47,14 +47,25 @@ pub fn a_square_keeps_it(
   proof_only(identical(before, after))
 }
 
-pub fn a_warning_keeps_it(edit db: State, user: User, secret: Secret, now: Now, id: Text) -> ProofOnly<Bool>
-    fails nothing {
+pub fn a_warning_keeps_it(
+  edit db: State,
+  user: User,
+  secret: Secret,
+  now: Now,
+  id: Text,
+) -> ProofOnly<Bool> fails nothing {
   claim result
 
   if not secret.is_hidden_from(db, user) { return proof_only(true) }
   secret.save(edit db, secret.one)
   before = outcome(() => responses.would_turn_late(user, db, now, id))
+  spec first = db
   secret.save(edit db, secret.other)
+  prove every square: Square {
+    responses.needs_warning(first, user, now, id, square)
+      == responses.needs_warning(db, user, now, id, square)
+  }
+
   after = outcome(() => responses.would_turn_late(user, db, now, id))
   proof_only(identical(before, after))
 }

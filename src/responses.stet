@@ -26,27 +26,41 @@ export query get(user: User, db: State, id: Text, square: Square) -> OwnWork {
   }
 }
 
+pub spec fn needs_warning(
+  db: State,
+  user: User,
+  now: Moment,
+  board_id: Str,
+  square: Square,
+) -> Bool {
+  own = access.saved_work(db, board_id, user.id, square)
+  db.boards.row(board_id) is some(board)
+    and board.plan.due is some(due)
+    and due < now
+    and db.progress_of(board_id, user.id).marks[square] == :waiting
+    and not own.is_late(due)
+    and own.reviews.is_empty()
+}
+
 // The squares to warn a student of before they take one back or switch away from it. The page asks
 // as they press, since it's the server's clock that makes work late, and not their device's.
 export query would_turn_late(user: User, db: State, now: Now, id: Text) -> List<Square> {
   claim succeeds == access.may_read(db, user, id)
-  claim every square: Square {
-    if succeeds and db.boards.row(id) is some(board) {
-      own = access.saved_work(db, id, user.id, square)
-      result.has(square)
-        == (board.plan.due is some(due)
-          and due < now
-          and db.progress_of(id, user.id).marks[square] == :waiting
-          and not own.is_late(due)
-          and own.reviews.is_empty())
-    }
+  claim if succeeds {
+    identical(result, squares.filter(square => needs_warning(db, user, now, id, square)))
   }
 
   due = access.assigned_board(db, user, id).plan.due
   marks = db.progress_of(id, user.id).marks
-  squares.filter(square => {
-    marks[square] == :waiting and access.own_work(db, user, id, square).would_turn_late(due, now)
-  })
+  var found = List<Square>()
+  for done, square in squares {
+    invariant identical(found, squares[..done].filter(it => needs_warning(db, user, now, id, it)))
+
+    saved = access.own_work(db, user, id, square)
+    if marks[square] == :waiting and saved.would_turn_late(due, now) { found.push(square) }
+  }
+
+  found
 }
 
 spec fn may_write(db: State, user: User, board_id: Str, square: Square) -> Bool {
