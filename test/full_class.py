@@ -63,6 +63,32 @@ def check_longest_texts(teacher, student, board):
         "reviews/decide", id=board, seen=paper["submission"], verdict="approved", comment="👍" * 1_000)
 
 
+def check_accounts(teacher, class_id, board):
+    expected = {
+        student["id"]: {"email": f"s{student['name'].split()[1]}@example.com", "is_disabled": False}
+        for student in teacher.call("classes/details", id=class_id)["students"]}
+    assert teacher.call("classes/accounts", id=class_id) == expected
+    assert teacher.call("reviews/accounts", id=board) == expected
+
+
+def check_warning_and_taking_back(teacher, student, board):
+    """The student has the center approved, and leaves it for a row of the longest responses."""
+    assert gets_line(student, board, "bottom_row")
+    for square in [6, 7, 8]:
+        student.call("responses/hand_in", id=board, square=square, change={"was": "", "now": "🐸" * 10_000})
+    last = teacher.call("reviews/waiting", id=board)[-1]
+
+    # Work that's handed in at the very moment when it's due is on time.
+    saved = teacher.call("boards/overview", id=board)["plan"]
+    teacher.call("boards/update", id=board, change={"was": saved, "now": {**saved, "due": last["handed_in"]}})
+    time.sleep(0.01)
+    assert student.call("responses/would_turn_late", id=board) == [6, 7, 8]
+
+    center = teacher.call("reviews/portfolio", id=board, student_id=last["submission"]["student_id"])["papers"][0]
+    teacher.call("reviews/decide", id=board, seen=center["submission"], verdict="reopened", comment="👎" * 1_000)
+    assert teacher.call("boards/overview", id=board)["taken"][4] == 1
+
+
 def run_class(log):
     wait_for(log, "listening on")
     teacher = Person()
@@ -79,7 +105,10 @@ def run_class(log):
     # The example's center has two places.
     taken = teacher.call("boards/overview", id=board)["taken"]
     assert (sum(won), taken[4], sum(taken)) == (2, 2, 6), (won, taken)
-    check_longest_texts(teacher, students[won.index(True)], board)
+    check_accounts(teacher, class_id, board)
+    winner = students[won.index(True)]
+    check_longest_texts(teacher, winner, board)
+    check_warning_and_taking_back(teacher, winner, board)
 
 
 with tempfile.TemporaryDirectory() as folder:
