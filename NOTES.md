@@ -4,6 +4,7 @@
 Each says what the app does for now.
 
 - **May a teacher withdraw the invitation of someone whom an admin has disabled?** No, only an admin may. Withdrawing it frees the address, so the teacher could let them back in by inviting them again.
+- **Can the approval of a student who has been removed be taken back?** Only if they join again, since until then they have no page. The square keeps its place, so the teacher has to raise the limit to make room.
 
 ## Rules that must always hold
 
@@ -62,7 +63,7 @@ Each says what the app does for now.
 - A disabled student keeps their places until their teacher removes them. The class list and the Students table mark them "Disabled".
 - A class has one teacher. If they lose that role, it waits until they have it again, and its open boards still take work that nobody can review.
 - A teacher can change their own name. A student chooses theirs as they join, and nobody can correct it.
-- Two students can have the same name. So their teacher sees each one's email address by their name in the class list, the Students table, the review cards, the student's page and the question before removing them.
+- Two students can have the same name. So their teacher sees each one's email address by their name in the class list, the Students table, the review cards, the student's page and the question before removing them. On a screen that's already open, a new student's address or a "Disabled" mark can take two seconds to appear.
 - A response has up to 10,000 characters, and a comment or a task's instructions up to 1,000.
 - Unsaved typing stays in the browser after a sign-out. Another account isn't shown it, but the browser's own tools could reach it.
 - If someone takes a response back, or closes or reopens a board, from two devices, the request that arrives last wins. So a delayed one can undo a newer hand-in or reopening.

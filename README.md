@@ -22,10 +22,11 @@ NOTES.md has the rules, and any open questions.
 **Proved of every change that the server can save** (src/rules.stet), and checked again at each save
 - No task gets more students than places, whether by a claim or by a lower limit.
 - Only a student of the class takes a place or hands a square in, for themselves, on an open board.
-- Nobody else moves a student off their line or puts a handed-in square back to "to do", unless that leaves them on a finished line, they're out of the class, or the board is deleted.
+- Nobody else moves a student off their line or puts a handed-in square back to "to do", unless that leaves them on a finished line, they're out of the class, or the board is deleted. The one exception is an approval that's taken back off their line. That square becomes "to do" and frees its place, and their line, their other squares and whether their board is complete all stay as they were.
 - No change leaves a student with a complete board and a place on an unfinished square, unless an earlier release had left them so.
 - Only the class's teacher gives an approval or takes one back, for one of a student's handed-in squares at a time. So a switch never loses one.
 - Only the teacher adds a review, of a response that's handed in, and no review is ever changed.
+- Only a student's handing a square in changes when it counts as handed in, and only to the time of that change. Once a square has been reviewed, the time that decides whether it's late is fixed.
 - A handed-in square has a response, which only its student writes, and which doesn't change while it's handed in. This proof starts from a store where every such square has one, as a new store does.
 - Only a class's teacher changes it or its boards, or removes a student. Nobody can put someone else in a class, or join their own.
 - A deleted board leaves no work or approvals behind, and a deleted class no boards or students.
@@ -33,30 +34,33 @@ NOTES.md has the rules, and any open questions.
 **Proved of the calls that the page makes**
 - Exactly when each of these works: claiming a line, saving a response, handing it in, taking it back, and a teacher's decision. That covers who is asking, a closed board and, except for taking back, a stale screen. Each saves just what was asked for, touches no other student, and changes nothing if it's refused.
 - After a claim, a student holds their line and their approved squares, and nothing else.
-- A decision only works on the response that the teacher's screen says it showed.
+- A decision only works on the response that the teacher's screen says it showed, and only if that screen was right about whether the square is on the student's line.
+- Only one call disables or enables an account, and it refuses anyone but an admin.
+- The query behind the warning of lateness lists exactly the student's squares that are waiting, on time and never reviewed, once the due date has passed.
 - Removing a student leaves them with only their approved squares, on each of the class's boards, and removes nobody else.
 - An edit that's accepted saves the tasks and limits that were typed. Deleting a board deletes no other.
 - The query for one board answers just its teacher, or on the students' side just the class, once it's published. It sends the saved tasks and the true number of places taken.
-- The three queries that read written work give none of it away to anyone but its student and their teacher, or to the teacher before it's handed in, even by a refusal (src/privacy.stet). That leaves out timing, and what a mutation's refusal shows. A review does keep a copy of the response that it was about.
+- The four queries that read written work give none of it away to anyone but its student and their teacher, or to the teacher before it's handed in, even by a refusal (src/privacy.stet). That leaves out timing, and what a mutation's refusal shows. A review does keep a copy of the response that it was about.
 
 **Proved of the board's logic** (share/). That the page passes it the right values, and words its answers rightly, is only tested.
 - A line is open exactly when every place that the student lacks on it is free, which is the test that a claim has to pass. Their own line is never blocked, and a blocked line has a full task to name.
 - The work that a line would take is the minutes of its squares that aren't handed in or approved, and is the same after switching to it. "Least work" marks just the open lines with the fewest minutes, unless they all tie.
 - A board is complete exactly when three approved squares are in a straight line.
-- A teacher's decision leaves the student's line, places and other squares alone, unless the board is then complete. In that case they're on a finished line, their own if it's one, and hold only approved squares.
+- A teacher's decision on a square of the student's line leaves their line, places and other squares alone, unless the board is then complete. In that case they're on a finished line, their own if it's one, and hold only approved squares.
 - The teacher's warning about limits has a number exactly when every line has a limited task. No more students than that can get a line, and it's no higher than the places on any set of squares that every line crosses. Fewer may fit, depending on who claims what.
 
 **Only tested**
-- All that the screens show, including the question before a switch, the toast for a blocked line, the stop before approving a rewritten response, and how they fit a phone.
+- All that the screens show, including the questions before a switch and before taking a response or an approval back, each student's address and "Disabled" mark, the toast for a blocked line, the stop before approving a rewritten response, and how they fit a phone.
 - The lists on the first screen, the table of students, and which squares are in the teacher's pile, in what order.
 - That nothing else leaks, such as who has a place or someone's email address.
 - That the other calls accept a valid request, such as editing, copying or closing a board.
 - That a teacher who has lost that role can't edit their classes or boards. The rules go by whose class it is.
+- That a teacher can't let a disabled invitee back in by withdrawing the invitation and sending another.
 - That a published task's wording stays with its square. Only its id is proved to.
 - Lateness as people see it, accounts, lost replies and restarts.
 - Races, in about ten simulated orders each, and with 30 students against the built server.
 
-src/model.tests compares the server with a plain model over thousands of random steps by a teacher and four students. In src/access.tests, the search for a request that breaks a rule can't set a password, which needs a mailed link, and the access test has no record to try a disabled account on. Scenes cover both.
+src/model.tests compares the server with a plain model over thousands of random steps by a teacher and four students. In src/access.tests, the search for a request that breaks a rule can't set a password, which needs a mailed link, and the access test has no record to try a disabled account on. Scenes cover both. Nor can it tell whose squares a warning of lateness lists, which is proved instead.
 
 The proofs take Stet's store and its sign-in on trust, and say nothing of a call that panics.
 
