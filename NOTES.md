@@ -3,17 +3,16 @@
 ## Open questions
 Each says what the app does for now.
 
-- **May a teacher withdraw the invitation of someone whom an admin has disabled?** No, only an admin may. Withdrawing it frees the address, so the teacher could let them back in by inviting them again.
-- **Can the approval of a student who has been removed be taken back?** Only if they join again, since until then they have no page. The square keeps its place, so the teacher has to raise the limit to make room.
+- **Is a student told that their wait ended when they were disabled?** No, even if the admin who did it is their teacher. Once they're enabled, they're just not on the list.
 
 ## Rules that must always hold
 
 ### Who may see and do what
 - A **visitor** can only create an account, sign in or reset a password. A new account is a student's.
-- A **student** joins a class with its code. They see its published boards, how many places are taken, and their own work. They're never told who has a place, and never see a classmate's email address, writing or feedback.
-- A **teacher** starts classes. Only a class's own teacher sees its code, its students and what they've handed in, or changes its boards. Teachers also see the list of accounts, and can invite students and withdraw those invitations.
+- A **student** joins a class with its code. They see its published boards, how many places are taken, and their own work. They're never told who has a place or who is waiting, and never see a classmate's email address, writing or feedback.
+- A **teacher** starts classes. Only a class's own teacher sees its code, its students, its waiting lists and what they've handed in, or changes its boards. Teachers also see the list of accounts, and can invite students and withdraw those invitations.
 - An **admin** is a teacher who also gives out roles. That doesn't open anyone else's class to them.
-- Nobody but an admin disables or enables an account.
+- Nobody but an admin disables or enables an account, or withdraws the invitation of someone who is disabled. Withdrawing it frees the address, so a teacher could let them back in by inviting them again.
 - Nobody but the student sees writing that they haven't handed in.
 - Nobody is a student in their own class.
 
@@ -23,8 +22,17 @@ Each says what the app does for now.
 - A student holds a place on the squares of their line and on their approved squares, and nowhere else.
 - A student whose board is complete is on a finished line, and holds no unfinished square.
 - A student's own line never becomes blocked.
-- A student keeps their line and what they've handed in until they take it back, switch, complete the board or are removed, or the board is deleted. The exception is an approved square off their line, whose approval the teacher may take back.
+- A student keeps their line and what they've handed in until they take it back, switch, complete the board or are removed, or the board is deleted. The exception is an approved square off their line, whose approval the teacher may take back. A move by the waiting list is their own switch, agreed in advance.
 - Taking an approval back off the student's line frees that one place, and changes neither their line nor whether their board is complete.
+
+### The waiting list
+- Each board has one. Only a student of the class who isn't complete joins it, for themselves, on an open board, for one line that's blocked for them. They join at the back, and waiting holds no place.
+- On an open board, nobody is left waiting for a line that's open to them, and nobody gets a place while a student who waited earlier could be moved instead.
+- The list moves a student only to the line that they asked for, with all of its places or none, and never overfills a task. It moves nobody on a closed board.
+- Moves are saved together with the change that caused them. The other rules apply to that change itself, and then to each move.
+- A move never loses an approval or any writing, takes work off the teacher's pile or changes when it was handed in.
+- Nobody waits while they have a square in the teacher's pile that's off the line they want, or once they're complete, removed or disabled.
+- Only the student or the class's teacher takes someone off the list.
 
 ### Work
 - A switch keeps every approved square, and frees only unfinished ones.
@@ -54,16 +62,25 @@ Each says what the app does for now.
 - A square is late if the first response that the teacher gets to review was handed in after the due date. A rewrite after a review doesn't make it late.
 - So on-time work that was never reviewed becomes late if it's taken back and handed in again after the due date. Once that date has passed, the student is asked before taking such a square back, and the question before a switch that gives one up warns of it too. That goes by the server's clock. If the date passes while the question before a switch is open, it's asked again with the warning.
 - A student who has completed a board can't claim another line on it.
+- Before a student joins the waiting list, they're told that they'll be moved automatically, and which places they'd give up. They keep their line meanwhile, and can claim or switch without losing their turn.
+- Waiting for a different line sends them to the back, and asking again for the same line changes nothing.
+- When places are freed or added, or the board is reopened, the earliest student whose line is open to them is moved. That's repeated from the front until nobody can be. Anyone who is passed over keeps their turn, and the due date makes no difference.
+- Handing in a square that's off the wanted line ends the wait, and the student is asked first. If their screen didn't know of that wait, the hand-in is refused. A taken-back approval that puts such a square in the pile ends the wait too.
+- A student can leave the list, and their teacher can take them off it, even on a closed board. The teacher is asked first.
+- A waiting student sees their wanted line, and how many students ahead of them need a place on one of the full tasks that block it. Someone who already has a place on a task doesn't need one.
+- If they're moved, or their teacher's action ends their wait while they're in the class and not complete, they're told until they dismiss it, wait again or are removed. That's on the board, its squares and their first screen. No mail is sent.
+- The teacher's board shows the list in order, with each student's name, address and wanted line. Each full task shows how many of them need a place on it.
 - A teacher can reword a published board and change its limits, but can't make it a draft again.
 - Rewording a task keeps its approvals, even if it becomes a different task, and students aren't told.
 - A closed board can still be read and reviewed, and can be reopened.
 - Only a draft or a closed board can be deleted, and its work goes with it. Only a class with no boards can be deleted.
-- A copy of a board is a draft, with no due date and places of its own.
+- A copy of a board is a draft, with no due date, places of its own and an empty waiting list.
 - Removing a student from a class frees their unfinished places. Their work is there if they join again, which they can until the code is changed.
+- A removed student's approval can only be taken back if they join again, since until then they have no page. The square keeps its place, so the teacher has to raise the limit to make room.
 - A disabled student keeps their places until their teacher removes them. The class list and the Students table mark them "Disabled".
 - A class has one teacher. If they lose that role, it waits until they have it again, and its open boards still take work that nobody can review.
 - A teacher can change their own name. A student chooses theirs as they join, and nobody can correct it.
-- Two students can have the same name. So their teacher sees each one's email address by their name in the class list, the Students table, the review cards, the student's page and the question before removing them. On a screen that's already open, a new student's address or a "Disabled" mark can take two seconds to appear.
+- Two students can have the same name. So their teacher sees each one's email address by their name in the class list, the Students table, the review cards, the waiting list, the student's page and the questions before removing them or taking them off the list. On a screen that's already open, a new student's address or a "Disabled" mark can take two seconds to appear.
 - A response has up to 10,000 characters, and a comment or a task's instructions up to 1,000.
 - Unsaved typing stays in the browser after a sign-out. Another account isn't shown it, but the browser's own tools could reach it.
 - If someone takes a response back, or closes or reopens a board, from two devices, the request that arrives last wins. So a delayed one can undo a newer hand-in or reopening.
