@@ -99,6 +99,13 @@ pub fn Progress.switched_to(self, line: Line?) -> Progress {
   Progress { line, marks }
 }
 
+// The squares that a switch to this line would take off the teacher's pile.
+pub fn Progress.withdrawn_by(self, line: Line) -> List<Square> {
+  claim result.is_empty() == (@switched_to(line).marks == @marks)
+
+  grid.squares.filter(square => @marks[square] == :waiting and not line.has(square))
+}
+
 // Frees every unfinished square, for a student who leaves the class.
 pub fn Progress.leaving(self) -> Progress {
   claim every square: Square { result.holds(square) == @is_approved(square) }

@@ -4,7 +4,7 @@ import server/request_search
 import server/scenarios { TestClient, anonymous }
 import server/two_worlds
 import ./account { joined, signed_in }
-import ./classroom { Classroom, choose, claiming, handing_in, refusal, submit }
+import ./classroom { Classroom, choose, claiming, handing_in, refusal, submit, wait_for }
 import ./main { play }
 import ./people { id_of, invited }
 import ./classes
@@ -12,6 +12,7 @@ import ./boards
 import ./responses
 import ./reviews
 import ./home
+import ./waiting_list
 
 // This fails if a user can see or change what's another's, or use what's only for staff. It finds
 // each export by itself, so only what's meant to be shared is listed.
@@ -27,6 +28,7 @@ test "each route keeps users apart" with scenarios {
     :untested("/_calls/homework/*"),
     :untested("/_calls/responses/*"),
     :untested("/_calls/reviews/*"),
+    :untested("/_calls/waiting_list/*"),
   ])
 }
 
@@ -206,6 +208,9 @@ fn set_up_classroom(name: Str) -> Customer {
   approved = Seen.of(reviews.Submission { ..seen.value, mark: :approved, review_count: 1 })
   teacher.send(Server.reviews.decide(board_id, approved, :reopened, ""))
   _ = student.send(Server.home.learning())
+  wait_for(leaver, board_id, :top_row)
+  leaver.send(Server.waiting_list.leave(board_id))
+  wait_for(leaver, board_id, :middle_column)
   Customer {
     leavers: [(leaver, teacher.new_call(Server.classes.remove_student(class_id, leaver_id)))],
     people: [teacher, student],

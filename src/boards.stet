@@ -149,5 +149,6 @@ export mutation delete(user: User, edit db: State, id: Text, seen: Seen<Stage>) 
   seen.check_unchanged(board.stage)
   _ = db.work.remove_range(:under(id))
   _ = db.progress.remove_range(:under(id))
+  _ = db.waits.remove_range(:under(id))
   db.boards.remove(id)
 }

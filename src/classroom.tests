@@ -12,6 +12,7 @@ import ./homework
 import ./people { invited }
 import ./responses
 import ./reviews { Submission }
+import ./waiting_list
 import ./work
 
 pub data Classroom { teacher: TestClient, id: Text, code: Text }
@@ -42,6 +43,18 @@ pub fn Classroom.id_of(self, name: Str) -> Text {
 pub fn Classroom.board(self) -> Text {
   board_id = @draft()
   @teacher.send(Server.boards.open(board_id))
+  board_id
+}
+
+// The same board, where these squares have one place each and the rest have no limit.
+pub fn Classroom.board_with_one_place(self, scarce: [Square]) -> Text {
+  board_id = @board()
+  @change(board_id, plan => {
+    for square in grid.squares {
+      plan.tasks[square].places = if scarce.has(square) { 1 } else { none }
+    }
+  })
+
   board_id
 }
 
@@ -104,6 +117,19 @@ pub fn claiming(student: TestClient, board_id: Str, line: Line) -> ExportCall<()
 
 pub fn choose(student: TestClient, board_id: Str, line: Line) {
   student.send(claiming(student, board_id, line))
+}
+
+pub fn waiting_for(student: TestClient, board_id: Str, line: Line) -> ExportCall<()> {
+  Server.waiting_list.join(board_id, line, Seen.of(progress_of(student, board_id)))
+}
+
+pub fn wait_for(student: TestClient, board_id: Str, line: Line) {
+  student.send(waiting_for(student, board_id, line))
+}
+
+// The names on the teacher's waiting list, in order.
+pub fn Classroom.waiters(self, board_id: Str) -> Text {
+  @teacher.send(Server.waiting_list.waiters(board_id)).map(it => it.name).join(" ")
 }
 
 pub fn handing_in(

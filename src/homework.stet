@@ -2,11 +2,12 @@
 import calls { Seen }
 import server/backend { User }
 import ../share/grid { Line, Square }
-import ../share/outlook { Outlook, Taken }
+import ../share/outlook { Taken }
 import ../share/progress { Progress }
 import ../share/task { Plan }
 import ./access
 import ./state { Board, State }
+import ./waiting_list { Position }
 
 // This says how many places are taken, and never by whom.
 pub data Homework {
@@ -16,6 +17,7 @@ pub data Homework {
   is_closed: Bool,
   taken: Taken,
   progress: Progress,
+  wait: Position?,
 }
 
 export query get(user: User, db: State, id: Text) -> Homework {
@@ -41,6 +43,7 @@ pub fn Homework.new(db: State, user: User, id: Str, board: Board) -> Homework {
     is_closed: board.stage == :closed,
     taken: db.taken(id),
     progress: db.progress_of(id, user.id),
+    wait: waiting_list.position_of(db, user, id, board),
   }
 }
 
@@ -87,12 +90,7 @@ export mutation claim_line(user: User, edit db: State, id: Text, line: Line, see
   claim identical(db.work, (old db).work) and db.differs_only_for(old db, id, user.id)
 
   board = access.board_to_work_on(db, user, id)
-  now = Outlook {
-    tasks: board.plan.tasks,
-    taken: db.taken(id),
-    progress: db.progress_of(id, user.id),
-  }
-
+  now = db.outlook_of(id, board, user.id)
   seen.check_unchanged(
     now.progress,
     message: "Your board has changed since you saw it. Look again before you choose.",

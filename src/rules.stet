@@ -50,7 +50,10 @@ pub fn published_tasks_stay_put(before: State, after: State) -> Bool {
 // No screen would show what was left behind, so nothing else would notice it.
 pub fn deleting_leaves_nothing(before: State, after: State) -> Bool {
   after.boards.all_changes(before.boards, (id, _, board) => {
-    board is not none or (after.progress.count_under(id) == 0 and after.work.count_under(id) == 0)
+    board is not none
+      or (after.progress.count_under(id) == 0
+        and after.work.count_under(id) == 0
+        and after.waits.count_under(id) == 0)
   })
     and after.classes.all_changes(before.classes, (id, _, class) => {
       class is not none
@@ -230,4 +233,19 @@ fn fits(saved: State, board_id: Str, square: grid.Square) -> Bool {
   board = saved.boards.get(board_id) else return false
   places = board.plan.tasks[square].places else return true
   saved.places_taken(board_id, square) <= places
+}
+
+// ## The waiting list
+
+// So nobody's turn changes unless they ask for another line.
+pub fn students_wait_their_turn(before: State, after: State, user_id: Str) -> Bool {
+  after.waits.all_changes(before.waits, ((board_id, student_id), old_row, new_row) => {
+    now = new_row else return true
+    board = before.boards.get(board_id) else return false
+    student_id == user_id
+      and board.stage == :open
+      and before.roster.has((board.class_id, user_id))
+      and old_row?.line != now.line
+      and before.waits.all().under(board_id).values().all(other => other.turn < now.turn)
+  })
 }

@@ -4,8 +4,8 @@ import server/members
 import server/private_rows { Private }
 import server/saved_state
 import server/store
-import ../share/grid { Square, square_count }
-import ../share/outlook { Taken }
+import ../share/grid { Line, Square, square_count }
+import ../share/outlook { Outlook, Taken }
 import ../share/progress { Progress }
 import ../share/task { Plan }
 import ./access
@@ -67,6 +67,9 @@ pub ProgressIndexes is store.Indexes<(Text, Text), Progress> {
   }
 }
 
+// A student's entry on a board's waiting list, which is in order of `turn`. It holds no place.
+pub data Wait { line: Line, turn: Int }
+
 pub type State {
   // By user id. Only a teacher is shown email addresses as well.
   pub names: store.Table<Text, UserName> = store.Table(),
@@ -82,6 +85,9 @@ pub type State {
 
   // By board, student and square. Each row's owner is its student.
   pub work: store.Table<(Text, Text, Int), Private<Work>> = store.Table(),
+
+  // By board and student.
+  pub waits: store.Table<(Text, Text), Wait> = store.Table(),
 }
 
 pub State is store.Tables
@@ -125,6 +131,20 @@ pub fn State.taken(self, board_id: Str) -> Taken {
   var taken = [0; square_count]
   for square in 0..square_count { taken[square] = @places_taken(board_id, square) }
   taken
+}
+
+pub fn State.outlook_of(self, board_id: Str, board: Board, student_id: Str) -> Outlook {
+  Outlook {
+    tasks: board.plan.tasks,
+    taken: @taken(board_id),
+    progress: @progress_of(board_id, student_id),
+  }
+}
+
+pub fn State.wanted_line(self, board_id: Str, student_id: Str) -> Line? {
+  claim result == @waits.row((board_id, student_id))?.line
+
+  @waits.get((board_id, student_id))?.line
 }
 
 // Nothing differs from `was`, apart from this student's progress on this board, and written work.
@@ -172,7 +192,7 @@ pub State is saved_state.Stored {
   // nothing is saved. rules.stet has what each one tests, and state.tests breaks each on purpose.
   fn rules(before: State, after: State, edit tx: saved_state.Tx) {
     // A new table won't compile until it's listed here. Give it a rule too.
-    State { names, classes: _, boards: _, roster: _, progress: _, work: _ } = after
+    State { names, classes: _, boards: _, roster: _, progress: _, work: _, waits: _ } = after
     is_teacher = tx.role >= Role.teacher.rank()
 
     only_own_name = names.all_changes(before.names, (member_id, _, _) => member_id == tx.user_id)
@@ -219,6 +239,12 @@ pub State is saved_state.Stored {
       rules.students_keep_their_places(before, after, tx.user_id),
     )
     proved require kept_lines
+
+    kept_turns = tx.keeps_rule(
+      "a student joins a waiting list by themselves, at the back, on an open board",
+      rules.students_wait_their_turn(before, after, tx.user_id),
+    )
+    proved require kept_turns
 
     kept_the_rest = tx.keeps_rule(
       "taking an approval back off a student's line frees that place, and changes nothing else",

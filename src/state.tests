@@ -290,11 +290,13 @@ test "only a student's handing a square in sets when it was handed in" {
 test "a deleted board leaves no work behind, and a deleted class no boards or students" {
   var saved = under_way()
   set_stage(edit saved, :closed)
-  forgotten = each("nothing", "work", "progress", "board", "roster")
+  forgotten = each("nothing", "work", "progress", "waits", "board", "roster")
+  queue(edit saved, "bo", :middle_row, 1)
   if forgotten == "board" { saved.boards.put("another", pond()) }
   is_allowed = saved.allows("rivera", db => {
     if forgotten != "work" { _ = db.work.remove_range(:under("pond")) }
     if forgotten != "progress" { _ = db.progress.remove_range(:under("pond")) }
+    if forgotten != "waits" { _ = db.waits.remove_range(:under("pond")) }
     if forgotten != "roster" { _ = db.roster.remove_range(:under("science")) }
     db.boards.remove("pond")
     db.classes.remove("science")
@@ -316,4 +318,26 @@ test "no task has more students than places" {
   expect saved.who_may(db => db.boards.put("pond", limited)) == "rivera"
   put_on(edit saved, "bo", :left_column)
   expect saved.who_may(db => db.boards.put("pond", limited)) == ""
+}
+
+// ## The waiting list
+
+fn queue(edit saved: State, student: Str, line: Line, turn: Int) {
+  saved.waits.put(("pond", student), Wait { line, turn })
+}
+
+test "a student joins a waiting list by themselves, at the back, on an open board" {
+  var saved = under_way()
+  enroll(edit saved, "cy")
+  queue(edit saved, "cy", :middle_row, 5)
+  expect saved.who_may(db => queue(edit db, "bo", :middle_row, 6)) == "bo"
+  expect saved.who_may(db => queue(edit db, "bo", :middle_row, 5)) == ""
+  expect saved.who_may(db => queue(edit db, "mal", :middle_row, 6)) == ""
+
+  queue(edit saved, "bo", :middle_row, 4)
+  expect saved.who_may(db => queue(edit db, "bo", :middle_column, 6)) == "bo"
+  expect saved.who_may(db => queue(edit db, "bo", :middle_column, 4)) == ""
+  expect saved.who_may(db => queue(edit db, "bo", :middle_row, 6)) == ""
+  set_stage(edit saved, :closed)
+  expect saved.who_may(db => queue(edit db, "bo", :middle_column, 6)) == ""
 }

@@ -105,8 +105,7 @@ fn agrees_to_switch(board_id: Text, mine: Outlook, line: Line) -> Bool {
 
 // The on-time squares that it gives up, and that would be late if they were handed in again.
 fn at_risk_in_switch(board_id: Text, mine: Outlook, line: Line) -> List<Square> {
-  withdrawn =
-    squares.filter(square => mine.progress.marks[square] == :waiting and not line.has(square))
+  withdrawn = mine.progress.withdrawn_by(line)
   if withdrawn.is_empty() { return [] }
   at_risk = await Server.responses.would_turn_late(board_id)
   withdrawn.filter(square => at_risk.has(square))
