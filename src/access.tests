@@ -173,7 +173,7 @@ fn set_up_users(name: Str) -> Customer {
 fn set_up_classroom(name: Str) -> Customer {
   ((teacher, _), (leaver, leaver_id)) =
     (invited("teacher-{name}", :teacher), invited("left-{name}"))
-  student = joined(name)
+  (student, rival) = (joined(name), joined("rival-{name}"))
   teacher.send(Server.classes.delete(teacher.send(Server.classes.start("Old class of {name}"))))
   _ = teacher.send(Server.account.rename(Edit.of("teacher-{name}", "Teacher of {name}")))
   _ = teacher.send(Server.account.rename(Edit.of("Teacher of {name}", "teacher-{name}")))
@@ -183,7 +183,7 @@ fn set_up_classroom(name: Str) -> Customer {
   )
   teacher.send(Server.classes.change_code(class_id))
   code = teacher.send(Server.classes.details(class_id)).code
-  for person in [copy student, copy leaver] { person.send(Server.classes.join(code)) }
+  for person in [copy student, copy rival, copy leaver] { person.send(Server.classes.join(code)) }
 
   unwanted = teacher.send(Server.boards.create(class_id, "Old board of {name}", :blank))
   teacher.send(Server.boards.delete(unwanted, Seen.of(boards.Stage.draft)))
@@ -199,6 +199,15 @@ fn set_up_classroom(name: Str) -> Customer {
   teacher.send(
     Server.boards.move_task(teacher.send(Server.boards.copy_to(board_id, class_id)), 0, 2)
   )
+  choose(rival, board_id, :top_row)
+  wait_for(student, board_id, :top_row)
+  student.send(Server.waiting_list.leave(board_id))
+  wait_for(student, board_id, :top_row)
+  waiter = teacher.send(Server.waiting_list.waiters(board_id))[0]
+  teacher.send(Server.waiting_list.take_off(board_id, waiter.id))
+  notice = waiting_list.Notice { line: :top_row, ending: :taken_off }
+  student.send(Server.waiting_list.dismiss(board_id, Seen.of(notice)))
+  choose(rival, board_id, :bottom_row)
   choose(student, board_id, :top_row)
   _ = student.send(Server.responses.save(board_id, 0, Edit.of("", "Notes by {name}")))
   for square in 0..3 { submit(student, board_id, square, "Essay by {name}") }
@@ -208,12 +217,10 @@ fn set_up_classroom(name: Str) -> Customer {
   approved = Seen.of(reviews.Submission { ..seen.value, mark: :approved, review_count: 1 })
   teacher.send(Server.reviews.decide(board_id, approved, :reopened, ""))
   _ = student.send(Server.home.learning())
-  wait_for(leaver, board_id, :top_row)
-  leaver.send(Server.waiting_list.leave(board_id))
-  wait_for(leaver, board_id, :middle_column)
+  wait_for(rival, board_id, :middle_column)
   Customer {
     leavers: [(leaver, teacher.new_call(Server.classes.remove_student(class_id, leaver_id)))],
-    people: [teacher, student],
+    people: [teacher, student, rival],
   }
 }
 

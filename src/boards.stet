@@ -150,5 +150,6 @@ export mutation delete(user: User, edit db: State, id: Text, seen: Seen<Stage>) 
   _ = db.work.remove_range(:under(id))
   _ = db.progress.remove_range(:under(id))
   _ = db.waits.remove_range(:under(id))
+  _ = db.notices.remove_range(:under(id))
   db.boards.remove(id)
 }

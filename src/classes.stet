@@ -107,7 +107,8 @@ spec fn holds_only_approved(db: State, board_id: Str, student_id: Str) -> Bool {
   every square: Square { left.holds(square) == left.is_approved(square) }
 }
 
-// This frees the student's unfinished squares. Their work stays, in case they join again.
+// This frees the student's unfinished squares, and ends their waits. Their work stays, in case they
+// join again.
 export mutation remove_student(user: User, edit db: State, id: Text, student_id: Text) {
   claim succeeds == (access.may_teach(user) and (old db).teaches(user.id, id))
   claim every board_id: Text {
@@ -151,6 +152,8 @@ export mutation remove_student(user: User, edit db: State, id: Text, student_id:
       }
     }
 
+    db.waits.remove((board_id, student_id))
+    db.notices.remove((board_id, student_id))
     progress = db.progress.get((board_id, student_id)) else continue
     db.progress.put((board_id, student_id), progress.leaving())
   }

@@ -137,9 +137,10 @@ pub fn handing_in(
   board_id: Str,
   square: Square,
   text: Str = "Frogs eat flies.",
+  giving_up: Line? = none,
 ) -> ExportCall<work.Response> {
   saved = student.send(Server.responses.get(board_id, square)).text
-  Server.responses.hand_in(board_id, square, Edit.of(saved, text))
+  Server.responses.hand_in(board_id, square, giving_up, Edit.of(saved, text))
 }
 
 pub fn submit(student: TestClient, board_id: Str, square: Square, text: Str = "Frogs eat flies.") {

@@ -7,7 +7,7 @@ import ../share/progress { Progress }
 import ../share/task { Plan }
 import ./access
 import ./state { Board, State }
-import ./waiting_list { Position }
+import ./waiting_list { Notice, Position }
 
 // This says how many places are taken, and never by whom.
 pub data Homework {
@@ -18,6 +18,7 @@ pub data Homework {
   taken: Taken,
   progress: Progress,
   wait: Position?,
+  notice: Notice?,
 }
 
 export query get(user: User, db: State, id: Text) -> Homework {
@@ -44,6 +45,7 @@ pub fn Homework.new(db: State, user: User, id: Str, board: Board) -> Homework {
     taken: db.taken(id),
     progress: db.progress_of(id, user.id),
     wait: waiting_list.position_of(db, user, id, board),
+    notice: db.notices.get((id, user.id)),
   }
 }
 

@@ -191,7 +191,7 @@ fn School.send(self, model: Model, step: Step) -> Text {
     )
     :hand_in => refusal(
       student,
-      Server.responses.hand_in(id, step.square, Edit.of(pupil.texts[step.square], step.text)),
+      Server.responses.hand_in(id, step.square, none, Edit.of(pupil.texts[step.square], step.text)),
     )
     :take_back => refusal(student, Server.responses.take_back(id, step.square))
     :approve => @decide(model, step, :approved)

@@ -2,7 +2,7 @@
 import calls { Edit }
 import server/backend { Now, Tx, User }
 import server/private_rows { Private }
-import ../share/grid { Square, squares }
+import ../share/grid { Line, Square, squares }
 import ./access
 import ./state { State }
 import ./work { Response, Review, Work }
@@ -97,12 +97,15 @@ export mutation save(
   text
 }
 
+// Handing in a square ends a wait for a line that it isn't on. `giving_up` is the line whose wait
+// the student has agreed to lose, so a screen that didn't know to ask them is refused.
 export mutation hand_in(
   user: User,
   edit db: State,
   edit tx: Tx,
   id: Text,
   square: Square,
+  giving_up: Line?,
   change: Edit<Response>,
 ) -> Response {
   // `over` only returns if they began from the writing that's saved.
@@ -129,6 +132,16 @@ export mutation hand_in(
   text = change.over(saved.text)
   if text.is_blank() {
     fail calls.invalid("Write your response before you hand it in.")
+  }
+
+  if db.wanted_line(id, user.id) is some(wanted) and not wanted.has(square) {
+    if giving_up != wanted {
+      fail calls.invalid(
+        "You're waiting for the {wanted.title.lower_ascii()}, and handing this in would end that. Nothing has changed."
+      )
+    }
+
+    db.waits.remove((id, user.id))
   }
 
   db.work.put((id, user.id, square), Private(user.id, saved.handing_in(text, tx.now)))

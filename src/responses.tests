@@ -71,7 +71,7 @@ test "work after the due date is accepted as late, until the board is closed" {
       (ann, "Your teacher has closed this board."),
       (joined("Mal"), "That board isn't in any of your classes."),
     ] {
-      expect refusal(person, Server.responses.hand_in(id, 2, Edit.of("", "Worms"))) == reason
+      expect refusal(person, Server.responses.hand_in(id, 2, none, Edit.of("", "Worms"))) == reason
       expect refusal(person, Server.responses.save(id, 2, Edit.of("", "Worms"))) == reason
       expect refusal(person, Server.responses.take_back(id, 0)) == reason
     }

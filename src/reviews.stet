@@ -8,6 +8,7 @@ import ./access
 import ./account
 import ./classes
 import ./state { State, database }
+import ./waiting_list
 import ./work { Comment, Response, Review, Verdict, Work }
 
 // All that a decision depends on. `text` is empty unless the square is handed in.
@@ -230,6 +231,7 @@ export mutation decide(
   reviewed.reviews.push(Review { verdict, comment, response: reviewed.text, at: tx.now })
   db.work.put((id, student_id, square), Private(student_id, reviewed))
   db.progress.put((id, student_id), decided)
+  waiting_list.follow_decision(edit db, id, student_id)
 }
 
 fn take_back_off_line(progress: Progress, square: Square) -> Progress {

@@ -53,7 +53,8 @@ pub fn deleting_leaves_nothing(before: State, after: State) -> Bool {
     board is not none
       or (after.progress.count_under(id) == 0
         and after.work.count_under(id) == 0
-        and after.waits.count_under(id) == 0)
+        and after.waits.count_under(id) == 0
+        and after.notices.count_under(id) == 0)
   })
     and after.classes.all_changes(before.classes, (id, _, class) => {
       class is not none
@@ -248,4 +249,53 @@ pub fn students_wait_their_turn(before: State, after: State, user_id: Str) -> Bo
       and old_row?.line != now.line
       and before.waits.all().under(board_id).values().all(other => other.turn < now.turn)
   })
+}
+
+// An admin ends a student's waits by disabling them.
+pub fn nobody_loses_a_wait_untold(
+  before: State,
+  after: State,
+  user_id: Str,
+  is_admin: Bool,
+) -> Bool {
+  after.waits.all_changes(before.waits, (key, old_row, new_row) => {
+    (board_id, student_id) = key
+    was = old_row else return true
+    if new_row is not none or student_id == user_id or is_admin { return true }
+
+    before.teaches_board(user_id, board_id)
+      and (after.notices.get(key)?.line == was.line
+        or not after.has_student(board_id, student_id)
+        or after.progress_of(board_id, student_id).is_complete())
+  })
+}
+
+pub fn notices_follow_waits(before: State, after: State, user_id: Str) -> Bool {
+  after.notices.all_changes(before.notices, ((board_id, student_id), _, new_row) => {
+    now = new_row else return student_id == user_id or not after.has_student(board_id, student_id)
+    before.wanted_line(board_id, student_id) == now.line
+      and after.wanted_line(board_id, student_id) is none
+  })
+}
+
+// A wait can become wrong by a change to itself, to its student's progress or to the class.
+pub fn waiters_may_wait(before: State, after: State) -> Bool {
+  after.waits.all_changes(before.waits, (key, _, _) => may_wait(after, key))
+    and after.progress.all_changes(before.progress, (key, _, _) => may_wait(after, key))
+    and after.roster.all_changes(before.roster, ((class_id, student_id), _, joined) => {
+      joined is not none
+        or after.boards
+          .all_with_key(it => it.class, class_id)
+          .keys()
+          .all(board_id => not after.waits.has((board_id, student_id)))
+    })
+}
+
+// This is true of someone who isn't waiting.
+fn may_wait(saved: State, key: (Text, Text)) -> Bool {
+  wait = saved.waits.get(key) else return true
+  student = saved.progress_of(key.0, key.1)
+  saved.has_student(key.0, key.1)
+    and not student.is_complete()
+    and squares.all(square => student.marks[square] != :waiting or wait.line.has(square))
 }

@@ -1,5 +1,6 @@
 // What the server saves, and the rules that it follows. Rows are held in memory, and each change is
 // synced to a log on disk before the reply is sent.
+import json { Json }
 import server/members
 import server/private_rows { Private }
 import server/saved_state
@@ -70,6 +71,19 @@ pub ProgressIndexes is store.Indexes<(Text, Text), Progress> {
 // A student's entry on a board's waiting list, which is in order of `turn`. It holds no place.
 pub data Wait { line: Line, turn: Int }
 
+pub data WaitIndexes { student: store.Index<Text> }
+
+pub WaitIndexes is store.Indexes<(Text, Text), Wait> {
+  fn add_keys(edit self, key: (Text, Text), _wait: Wait) { @student.add(key.1) }
+}
+
+// Tells a student how their wait for a line ended, until they dismiss it or wait again.
+pub data Notice { line: Line, ending: Ending }
+pub type Ending = moved | taken_off | approval_taken_back
+
+// A student is sent the whole row.
+pub Notice is Json
+
 pub type State {
   // By user id. Only a teacher is shown email addresses as well.
   pub names: store.Table<Text, UserName> = store.Table(),
@@ -86,8 +100,9 @@ pub type State {
   // By board, student and square. Each row's owner is its student.
   pub work: store.Table<(Text, Text, Int), Private<Work>> = store.Table(),
 
-  // By board and student.
-  pub waits: store.Table<(Text, Text), Wait> = store.Table(),
+  // Both are by board and student.
+  pub waits: store.Table<(Text, Text), Wait, store.InMemory, WaitIndexes> = store.Table(),
+  pub notices: store.Table<(Text, Text), Notice> = store.Table(),
 }
 
 pub State is store.Tables
@@ -107,6 +122,12 @@ pub fn State.teaches_board(self, user_id: Str, board_id: Str) -> Bool {
       and @classes.row(saved.class_id)?.teacher_id == user_id)
 
   @boards.get(board_id) is some(board) and @teaches(user_id, board.class_id)
+}
+
+pub fn State.has_student(self, board_id: Str, student_id: Str) -> Bool {
+  claim result == access.is_student_of(self, student_id, board_id)
+
+  @boards.get(board_id) is some(board) and @roster.has((board.class_id, student_id))
 }
 
 pub fn State.progress_of(self, board_id: Str, student_id: Str) -> Progress {
@@ -192,7 +213,8 @@ pub State is saved_state.Stored {
   // nothing is saved. rules.stet has what each one tests, and state.tests breaks each on purpose.
   fn rules(before: State, after: State, edit tx: saved_state.Tx) {
     // A new table won't compile until it's listed here. Give it a rule too.
-    State { names, classes: _, boards: _, roster: _, progress: _, work: _, waits: _ } = after
+    State { names, classes: _, boards: _, roster: _, progress: _, work: _, waits: _, notices: _ } =
+      after
     is_teacher = tx.role >= Role.teacher.rank()
 
     only_own_name = names.all_changes(before.names, (member_id, _, _) => member_id == tx.user_id)
@@ -245,6 +267,18 @@ pub State is saved_state.Stored {
       rules.students_wait_their_turn(before, after, tx.user_id),
     )
     proved require kept_turns
+
+    kept_waits = tx.keeps_rule(
+      "only a student or their teacher ends their wait, and the student is told if it wasn't them",
+      rules.nobody_loses_a_wait_untold(before, after, tx.user_id, tx.role >= Role.admin.rank()),
+    )
+    proved require kept_waits
+
+    kept_notices = tx.keeps_rule(
+      "a notice is of a wait that has just ended, and stays until its student drops it or leaves",
+      rules.notices_follow_waits(before, after, tx.user_id),
+    )
+    proved require kept_notices
 
     kept_the_rest = tx.keeps_rule(
       "taking an approval back off a student's line frees that place, and changes nothing else",
@@ -301,5 +335,11 @@ pub State is saved_state.Stored {
       rules.places_suffice(before, after),
     )
     proved require kept_places
+
+    kept_waiters = checks.keeps_rule(
+      "whoever waits is in the class, isn't complete, and has nothing in the pile off that line",
+      rules.waiters_may_wait(before, after),
+    )
+    proved require kept_waiters
   }
 }

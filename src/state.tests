@@ -290,13 +290,15 @@ test "only a student's handing a square in sets when it was handed in" {
 test "a deleted board leaves no work behind, and a deleted class no boards or students" {
   var saved = under_way()
   set_stage(edit saved, :closed)
-  forgotten = each("nothing", "work", "progress", "waits", "board", "roster")
+  forgotten = each("nothing", "work", "progress", "waits", "notices", "board", "roster")
   queue(edit saved, "bo", :middle_row, 1)
+  tell(edit saved, "ann", :top_row, :taken_off)
   if forgotten == "board" { saved.boards.put("another", pond()) }
   is_allowed = saved.allows("rivera", db => {
     if forgotten != "work" { _ = db.work.remove_range(:under("pond")) }
     if forgotten != "progress" { _ = db.progress.remove_range(:under("pond")) }
     if forgotten != "waits" { _ = db.waits.remove_range(:under("pond")) }
+    if forgotten != "notices" { _ = db.notices.remove_range(:under("pond")) }
     if forgotten != "roster" { _ = db.roster.remove_range(:under("science")) }
     db.boards.remove("pond")
     db.classes.remove("science")
@@ -340,4 +342,44 @@ test "a student joins a waiting list by themselves, at the back, on an open boar
   expect saved.who_may(db => queue(edit db, "bo", :middle_row, 6)) == ""
   set_stage(edit saved, :closed)
   expect saved.who_may(db => queue(edit db, "bo", :middle_column, 6)) == ""
+}
+
+// Ends a student's wait, with a notice.
+fn tell(edit saved: State, student: Str, line: Line, ending: Ending) {
+  saved.waits.remove(("pond", student))
+  saved.notices.put(("pond", student), Notice { line, ending })
+}
+
+test "only a student or their teacher ends their wait, and the student is told if it wasn't them" {
+  var saved = under_way()
+  queue(edit saved, "bo", :middle_row, 1)
+  expect saved.who_may(db => db.waits.remove(("pond", "bo"))) == "bo"
+  expect saved.who_may(db => tell(edit db, "bo", :middle_row, :taken_off)) == "rivera bo"
+}
+
+test "a notice is of a wait that has just ended, and stays until its student drops it or leaves" {
+  var saved = under_way()
+  expect saved.who_may(db => tell(edit db, "bo", :middle_row, :taken_off)) == ""
+  queue(edit saved, "bo", :middle_row, 1)
+  expect saved.who_may(db => tell(edit db, "bo", :top_row, :taken_off)) == ""
+  notice = Notice { line: :middle_row, ending: :taken_off }
+  expect saved.who_may(db => db.notices.put(("pond", "bo"), notice)) == ""
+  tell(edit saved, "bo", :middle_row, :taken_off)
+  expect saved.who_may(db => db.notices.remove(("pond", "bo"))) == "bo"
+}
+
+test "whoever waits is in the class, isn't complete, and has nothing in the pile off that line" {
+  var saved = school()
+  put_on(edit saved, "bo", :middle_row)
+  for square in 0..3 { write_anns(edit saved, square, "Frogs") }
+  saved.progress.put(("pond", "ann"), with_approved(:top_row, [1, 2]))
+  queue(edit saved, "ann", :middle_row, 1)
+  expect saved.who_may(db => mark_anns(edit db, 0, :waiting)) == ""
+  expect saved.who_may(db => db.roster.remove(("science", "ann"))) == ""
+
+  queue(edit saved, "ann", :falling_diagonal, 1)
+  expect saved.who_may(db => mark_anns(edit db, 0, :waiting)) == "ann"
+  mark_anns(edit saved, 0, :waiting)
+  expect saved.who_may(db => queue(edit db, "ann", :middle_row, 2)) == ""
+  expect saved.who_may(db => mark_anns(edit db, 0, :approved)) == ""
 }

@@ -5,7 +5,9 @@ import ../share/grid { Line, Square }
 import ../share/progress { Progress }
 import ./access
 import ./account
-import ./state { Board, State, Wait }
+import ./state { Board, Ending, State, Wait }
+
+pub type Notice = state.Notice
 
 // The board's waiting students, by id, from the front of the list.
 fn in_order(db: State, board_id: Str) -> List<(Text, Wait)> {
@@ -75,6 +77,7 @@ export mutation join(user: User, edit db: State, id: Text, line: Line, seen: See
 
   last_turn = db.waits.all().under(id).values().map(wait => wait.turn).max() else 0
   db.waits.put((id, user.id), Wait { line, turn: last_turn + 1 })
+  db.notices.remove((id, user.id))
 }
 
 // This works on a closed board too.
@@ -85,4 +88,41 @@ export mutation leave(user: User, edit db: State, id: Text) {
   }
 
   db.waits.remove((id, user.id))
+}
+
+export mutation take_off(user: User, edit db: State, id: Text, student_id: Text) {
+  _ = access.taught_board(db, user, id)
+  line = db.wanted_line(id, student_id)
+    else fail calls.invalid("That student isn't on the waiting list any more.")
+  end_and_tell(edit db, id, student_id, line, :taken_off)
+}
+
+fn end_and_tell(edit db: State, board_id: Str, student_id: Str, line: Line, ending: Ending) {
+  db.waits.remove((board_id, student_id))
+  db.notices.put((board_id, student_id), Notice { line, ending })
+}
+
+// A screen that's out of date doesn't dismiss a notice that it never showed.
+// allow(mass-assignment): `seen` is only compared, and never saved.
+export mutation dismiss(user: User, edit db: State, id: Text, seen: Seen<Notice>) {
+  _ = access.assigned_board(db, user, id)
+  seen.check_unchanged(db.notices.get((id, user.id)) else return)
+  db.notices.remove((id, user.id))
+}
+
+// ## What other changes do to a wait
+
+// A decision can complete the board, or put a square back in the pile.
+pub fn follow_decision(edit db: State, board_id: Str, student_id: Str) {
+  line = db.wanted_line(board_id, student_id) else return
+  decided = db.progress_of(board_id, student_id)
+  if decided.is_complete() {
+    db.waits.remove((board_id, student_id))
+  } else if not decided.withdrawn_by(line).is_empty() {
+    end_and_tell(edit db, board_id, student_id, line, :approval_taken_back)
+  }
+}
+
+pub fn end_all_waits(edit db: State, student_id: Str) {
+  for key in db.waits.all_with_key(it => it.student, student_id).keys() { db.waits.remove(key) }
 }

@@ -1,10 +1,15 @@
 // Unless a test says otherwise, the center has one place, which Ann has, and no other task a limit.
 import server/scenarios { TestClient }
-import ./account { joined }
+import ./account { joined, signed_in }
 import ./boards
-import ./classroom { Classroom, choose, progress_of, refusal, submit, wait_for, waiting_for }
+import ./classes
+import ./classroom {
+  Classroom, choose, handing_in, progress_of, refusal, submit, wait_for, waiting_for,
+}
 import ./homework
 import ./main { play }
+import ./people
+import ./work
 
 with scenarios
 
@@ -87,5 +92,126 @@ test "only the class waits and only its teacher sees who, and a closed board can
     expect room.waiters(id) == "" and position(ben, id) is none
     expect refusal(ben, leaving) == "You aren't on the waiting list any more."
     expect refusal(ben, call) == "Your teacher has closed this board."
+  })
+}
+
+// ## Waits that end without a move
+
+fn notice(student: TestClient, board_id: Str) -> Notice? {
+  student.send(Server.homework.get(board_id)).notice
+}
+
+test "work in the pile that's off the wanted line ends a wait, whoever puts it there" {
+  play(() => {
+    room = Classroom()
+    ((id, _), ben) = (blocked_board(room), room.student("Ben"))
+    choose(ben, id, :bottom_row)
+    wait_for(ben, id, :middle_row)
+    for agreed in [none, some(Line.middle_column)] {
+      expect refusal(ben, handing_in(ben, id, 6, giving_up: agreed))
+        == "You're waiting for the middle row, and handing this in would end that. Nothing has changed."
+    }
+
+    _ = ben.send(handing_in(ben, id, 6, giving_up: :middle_row))
+    expect room.waiters(id) == "" and notice(ben, id) is none
+    expect refusal(ben, waiting_for(ben, id, :middle_row)).contains("“Backyard census” to review")
+    room.review(id, "Ben", 6, :approved)
+    wait_for(ben, id, :middle_row)
+
+    room.review(id, "Ben", 6, :reopened)
+    expect room.submission(id, "Ben", 6).mark == :waiting and room.waiters(id) == ""
+    expect notice(ben, id) == Notice { line: :middle_row, ending: :approval_taken_back }
+
+    // That square is on the rising diagonal, so nothing about it ends a wait for that.
+    wait_for(ben, id, :rising_diagonal)
+    for verdict in [work.Verdict.approved, :reopened] { room.review(id, "Ben", 6, verdict) }
+    expect room.waiters(id) == "Ben" and notice(ben, id) is none
+  })
+}
+
+test "completing the board ends a wait, with nothing to dismiss" {
+  play(() => {
+    room = Classroom()
+    ((id, _), ben) = (blocked_board(room), room.student("Ben"))
+    choose(ben, id, :top_row)
+    room.finish(id, ben, [1, 2])
+    wait_for(ben, id, :falling_diagonal)
+    room.finish(id, ben, [0])
+    expect room.waiters(id) == "" and notice(ben, id) is none
+  })
+}
+
+test "students leave the list as they're disabled, removed or taken off, and a copy has nobody" {
+  play(() => {
+    room = Classroom()
+    ((id, _), admin) = (blocked_board(room), signed_in("admin"))
+    students = ["Ben", "Cy", "Dee", "Eve"].map(name => room.student(name))
+    for student in students { wait_for(student, id, :middle_row) }
+    [ben, _, dee, eve] = students else panic("there are four")
+    choose(ben, id, :top_row)
+    wait_for(ben, id, :middle_row)
+    expect room.waiters(id) == "Ben Cy Dee Eve"
+    wait_for(ben, id, :middle_column)
+    expect room.waiters(id) == "Cy Dee Eve Ben"
+
+    for is_disabled in [true, false] {
+      admin.send(Server.people.set_disabled(room.id_of("Cy"), is_disabled))
+    }
+
+    room.teacher.send(Server.classes.remove_student(room.id, room.id_of("Dee")))
+    dee.send(Server.classes.join(room.code))
+    taking_off = Server.waiting_list.take_off(id, room.id_of("Eve"))
+    for other in [Classroom("Okafor").teacher, copy admin, copy ben] {
+      expect refusal(other, taking_off) == "That isn't one of your boards."
+    }
+
+    room.teacher.send(taking_off)
+    expect refusal(room.teacher, taking_off) == "That student isn't on the waiting list any more."
+    expect notice(eve, id) == Notice { line: :middle_row, ending: :taken_off }
+    expect room.waiters(id) == "Ben" and notice(dee, id) is none
+    expect room.waiters(room.teacher.send(Server.boards.copy_to(id, room.id))) == ""
+
+    room.teacher.send(Server.boards.close(id))
+    room.teacher.send(Server.boards.delete(id, Seen.of(boards.Stage.closed)))
+  })
+}
+
+test "being removed ends a student's waits in that class, and being disabled in every class" {
+  play(() => {
+    (science, art) = (Classroom(), Classroom("Okafor"))
+    ((id, ann), ben) = (blocked_board(science), science.student("Ben"))
+    for student in [copy ann, copy ben] { student.send(Server.classes.join(art.code)) }
+    art_boards = [art.board_with_one_place([4]), art.board_with_one_place([4])]
+    for board_id in art_boards { choose(ann, board_id, :middle_row) }
+    wait_for(ben, id, :middle_row)
+    for board_id in art_boards { wait_for(ben, board_id, :middle_row) }
+    art.teacher.send(Server.classes.remove_student(art.id, art.id_of("Ben")))
+    expect art_boards.all(it => art.waiters(it) == "") and science.waiters(id) == "Ben"
+
+    ben.send(Server.classes.join(art.code))
+    wait_for(ben, art_boards[0], :middle_row)
+    signed_in("admin").send(Server.people.set_disabled(art.id_of("Ben"), true))
+    expect art.waiters(art_boards[0]) == "" and science.waiters(id) == ""
+  })
+}
+
+test "a screen that's out of date doesn't dismiss a newer notice" {
+  play(() => {
+    room = Classroom()
+    ((id, _), ben) = (blocked_board(room), room.student("Ben"))
+    for line in [Line.middle_row, :middle_column] {
+      wait_for(ben, id, line)
+      room.teacher.send(Server.waiting_list.take_off(id, room.id_of("Ben")))
+    }
+
+    newer = Notice { line: :middle_column, ending: :taken_off }
+    expect ben.send(Server.waiting_list.dismiss(id, Seen.of(Notice {
+      ..newer,
+      line: :middle_row,
+    }))) fails _
+
+    expect notice(ben, id) == newer
+    ben.send(Server.waiting_list.dismiss(id, Seen.of(newer)))
+    expect notice(ben, id) is none
   })
 }

@@ -85,7 +85,7 @@ view ResponseForm(board_id: Text, square: Square, saved: Response) {
     edits={edit @draft}
     key={square}
     on.submit={
-      await Server.responses.hand_in(board_id, square, form)
+      await Server.responses.hand_in(board_id, square, none, form)
       toasts.show("That's handed in.", kind: :success)
       router.push("/homework/{board_id}")
     }
