@@ -4,7 +4,9 @@ import server/request_search
 import server/scenarios { TestClient, anonymous }
 import server/two_worlds
 import ./account { joined, signed_in }
-import ./classroom { Classroom, choose, claiming, handing_in, refusal, submit, wait_for }
+import ./classroom {
+  Classroom, choose, claiming, handing_in, refusal, submit, wait_for, waiting_for,
+}
 import ./main { play }
 import ./people { id_of, invited }
 import ./classes
@@ -12,6 +14,7 @@ import ./boards
 import ./responses
 import ./reviews
 import ./home
+import ./homework
 import ./waiting_list
 
 // This fails if a user can see or change what's another's, or use what's only for staff. It finds
@@ -47,7 +50,7 @@ test "each route keeps classrooms apart" with scenarios {
   ])
 }
 
-// Each of the next four plays a scene twice, changing only a secret, and fails if any route then
+// Each of the next five plays a scene twice, changing only a secret, and fails if any route then
 // sends an outsider something different.
 test "only teachers can tell what someone's email address is" with scenarios {
   set_time_limit(5m)
@@ -57,6 +60,13 @@ test "only teachers can tell what someone's email address is" with scenarios {
     bo.send(Server.classes.join(admin.send(Server.classes.details(class_id)).code))
     id = small_board(admin, class_id)
     choose(bo, id, :top_row)
+    for name in ["Di", "Ed"] {
+      classmate = joined(name)
+      classmate.send(Server.classes.join(admin.send(Server.classes.details(class_id)).code))
+      choose(classmate, id, :middle_row)
+    }
+
+    wait_and_leave(bo, id)
     work_on_top_row(bo, id)
     _ = worlds.secretly_either(
       owner: admin,
@@ -96,6 +106,8 @@ test "only their own teacher can tell that a student has handed something in" wi
     admin = signed_in("admin")
     _ = worlds.secretly(owner: ann, outsiders: [copy bo, copy admin], () => ann.post_call(call))
 
+    fill_center(room, id)
+    wait_and_leave(bo, id)
     work_on_top_row(bo, id)
     _ = small_board(admin, admin.send(Server.classes.start("Art")))
   })
@@ -121,9 +133,46 @@ test "a student can't tell which classmate has a place" with scenarios {
 
     choose(room.student("Di"), id, :middle_row)
     expect refusal(cy, call).contains("blocked")
+    wait_and_leave(cy, id)
     choose(cy, id, :top_row)
     work_on_top_row(cy, id)
   })
+}
+
+test "a student can't tell which classmate is waiting ahead of them" with scenarios {
+  set_time_limit(5m)
+  two_worlds.run(play, worlds => {
+    room = Classroom()
+    (id, ann, bo, cy) = (
+      small_board(room.teacher, room.id),
+      room.student("Ann"),
+      room.student("Bo"),
+      room.student("Cy"),
+    )
+    fill_center(room, id)
+    call = waiting_for(ann, id, :middle_row)
+    _ = worlds.secretly_either(
+      owner: room.teacher,
+      outsiders: [copy cy],
+      () => ann.post_call(call),
+      () => bo.post_call(call),
+    )
+
+    choose(cy, id, :top_row)
+    work_on_top_row(cy, id)
+    wait_for(cy, id, :middle_column)
+    expect cy.send(Server.homework.get(id)).wait?.ahead == 1
+  })
+}
+
+fn fill_center(room: Classroom, board_id: Str) {
+  for name in ["Di", "Ed"] { choose(room.student(name), board_id, :middle_row) }
+}
+
+// Only a blocked line can be waited for, so two_worlds can't make up these calls.
+fn wait_and_leave(student: TestClient, board_id: Str) {
+  wait_for(student, board_id, :middle_row)
+  student.send(Server.waiting_list.leave(board_id))
 }
 
 // An Edit has to begin from what's saved, so two_worlds can't make up the calls in these two.
@@ -199,15 +248,6 @@ fn set_up_classroom(name: Str) -> Customer {
   teacher.send(
     Server.boards.move_task(teacher.send(Server.boards.copy_to(board_id, class_id)), 0, 2)
   )
-  choose(rival, board_id, :top_row)
-  wait_for(student, board_id, :top_row)
-  student.send(Server.waiting_list.leave(board_id))
-  wait_for(student, board_id, :top_row)
-  waiter = teacher.send(Server.waiting_list.waiters(board_id))[0]
-  teacher.send(Server.waiting_list.take_off(board_id, waiter.id))
-  notice = waiting_list.Notice { line: :top_row, ending: :taken_off }
-  student.send(Server.waiting_list.dismiss(board_id, Seen.of(notice)))
-  choose(rival, board_id, :bottom_row)
   choose(student, board_id, :top_row)
   _ = student.send(Server.responses.save(board_id, 0, Edit.of("", "Notes by {name}")))
   for square in 0..3 { submit(student, board_id, square, "Essay by {name}") }
@@ -217,7 +257,14 @@ fn set_up_classroom(name: Str) -> Customer {
   approved = Seen.of(reviews.Submission { ..seen.value, mark: :approved, review_count: 1 })
   teacher.send(Server.reviews.decide(board_id, approved, :reopened, ""))
   _ = student.send(Server.home.learning())
-  wait_for(rival, board_id, :middle_column)
+  wait_for(rival, board_id, :top_row)
+  rival.send(Server.waiting_list.leave(board_id))
+  wait_for(rival, board_id, :top_row)
+  waiter = teacher.send(Server.waiting_list.waiters(board_id))[0]
+  teacher.send(Server.waiting_list.take_off(board_id, waiter.id))
+  notice = waiting_list.Notice { line: :top_row, ending: :taken_off }
+  rival.send(Server.waiting_list.dismiss(board_id, Seen.of(notice)))
+  wait_for(rival, board_id, :top_row)
   Customer {
     leavers: [(leaver, teacher.new_call(Server.classes.remove_student(class_id, leaver_id)))],
     people: [teacher, student, rival],

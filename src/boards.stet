@@ -7,6 +7,7 @@ import ../share/task { BoardTitle, Plan }
 import ./access
 import ./example_board
 import ./state { Board, State }
+import ./waiting_list
 
 pub type Stage = state.Stage
 
@@ -96,6 +97,7 @@ export mutation update(user: User, edit db: State, id: Text, change: Edit<Plan>)
   }
 
   save(edit db, id, Board { ..board, plan })
+  waiting_list.serve(edit db, id)
   plan
 }
 
@@ -131,6 +133,7 @@ export mutation open(user: User, edit db: State, id: Text) {
   }
 
   db.boards.put(id, Board { ..board, stage: :open })
+  waiting_list.serve(edit db, id)
 }
 
 export mutation close(user: User, edit db: State, id: Text) {

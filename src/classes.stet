@@ -6,6 +6,7 @@ import ./access
 import ./account
 import ./join_code
 import ./state { Class, Enrollment, State, database }
+import ./waiting_list
 
 pub type ClassName = state.ClassName
 pub type TypedCode = Text where it.size <= 40, "That's too long to be a class code."
@@ -156,5 +157,6 @@ export mutation remove_student(user: User, edit db: State, id: Text, student_id:
     db.notices.remove((board_id, student_id))
     progress = db.progress.get((board_id, student_id)) else continue
     db.progress.put((board_id, student_id), progress.leaving())
+    waiting_list.serve(edit db, board_id)
   }
 }

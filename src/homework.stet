@@ -107,4 +107,5 @@ export mutation claim_line(user: User, edit db: State, id: Text, line: Line, see
   }
 
   db.progress.put((id, user.id), now.progress.switched_to(line))
+  waiting_list.serve(edit db, id)
 }

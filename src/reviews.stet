@@ -232,6 +232,7 @@ export mutation decide(
   db.work.put((id, student_id, square), Private(student_id, reviewed))
   db.progress.put((id, student_id), decided)
   waiting_list.follow_decision(edit db, id, student_id)
+  waiting_list.serve(edit db, id)
 }
 
 fn take_back_off_line(progress: Progress, square: Square) -> Progress {

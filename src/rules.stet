@@ -3,7 +3,7 @@
 import server/private_rows { Private }
 import ../share/grid { squares }
 import ../share/progress { Progress }
-import ./state { State }
+import ./state { Notice, State }
 import ./work { Work }
 
 pub fn classes_are_their_teachers(
@@ -73,7 +73,11 @@ pub fn students_act_for_themselves(before: State, after: State, user_id: Str) ->
       return true
     }
 
-    (was, now) = (old_row else Progress {}, new_row else Progress {})
+    was = old_row else Progress {}
+    unmoved = before_move(before, after, board_id, student_id)
+    if unmoved == was { return true }
+
+    now = unmoved else new_row else Progress {}
     before.teaches(user_id, board.class_id) and squares.all(square => {
       (was.holds(square) or not now.holds(square))
         and (was.marks[square].is_handed_in() or not now.marks[square].is_handed_in())
@@ -88,7 +92,8 @@ pub fn students_keep_their_places(before: State, after: State, user_id: Str) -> 
     board = after.boards.get(board_id) else return true
     if student_id == user_id or not after.roster.has((board.class_id, student_id)) { return true }
 
-    (was, now) = (old_row else Progress {}, new_row else Progress {})
+    was = old_row else Progress {}
+    now = before_move(before, after, board_id, student_id) else new_row else Progress {}
     now.is_on_finished_line()
       or (now.line == was.line and squares.all(square => {
         not was.marks[square].is_handed_in()
@@ -99,9 +104,9 @@ pub fn students_keep_their_places(before: State, after: State, user_id: Str) -> 
 }
 
 pub fn an_approval_off_the_line_goes_alone(before: State, after: State) -> Bool {
-  after.progress.all_changes(before.progress, (_, old_row, new_row) => {
+  after.progress.all_changes(before.progress, ((board_id, student_id), old_row, new_row) => {
     was = old_row else return true
-    now = new_row else return true
+    now = before_move(before, after, board_id, student_id) else new_row else return true
     lost = squares.first_where(
       square => is_approved_off_line(was, square) and not now.is_approved(square)
     ) else return true
@@ -238,6 +243,25 @@ fn fits(saved: State, board_id: Str, square: grid.Square) -> Bool {
 
 // ## The waiting list
 
+// If the waiting list has moved this student, returns their progress with that move undone. The
+// rules above test that, so they apply to the action itself, even if it led to its student's move.
+//
+// It only counts as a move if it's to the line that they were waiting for, on an open board. Undoing
+// it leaves their marks as they are, so those rules would notice if it had changed one.
+fn before_move(before: State, after: State, board_id: Str, student_id: Str) -> Progress? {
+  wanted = try before.wanted_line(board_id, student_id)
+  now = after.progress_of(board_id, student_id)
+  unmoved = now.switched_to(before.progress_of(board_id, student_id).line)
+  is_move = now.line == wanted
+    and unmoved.marks == now.marks
+    and not now.is_complete()
+    and after.boards.get(board_id)?.stage == :open
+    and after.has_student(board_id, student_id)
+    and after.wanted_line(board_id, student_id) is none
+    and after.notices.get((board_id, student_id)) == Notice { line: wanted, ending: :moved }
+  if is_move { unmoved } else { none }
+}
+
 // So nobody's turn changes unless they ask for another line.
 pub fn students_wait_their_turn(before: State, after: State, user_id: Str) -> Bool {
   after.waits.all_changes(before.waits, ((board_id, student_id), old_row, new_row) => {
@@ -262,6 +286,7 @@ pub fn nobody_loses_a_wait_untold(
     (board_id, student_id) = key
     was = old_row else return true
     if new_row is not none or student_id == user_id or is_admin { return true }
+    if before_move(before, after, board_id, student_id) is not none { return true }
 
     before.teaches_board(user_id, board_id)
       and (after.notices.get(key)?.line == was.line
@@ -275,6 +300,7 @@ pub fn notices_follow_waits(before: State, after: State, user_id: Str) -> Bool {
     now = new_row else return student_id == user_id or not after.has_student(board_id, student_id)
     before.wanted_line(board_id, student_id) == now.line
       and after.wanted_line(board_id, student_id) is none
+      and (now.ending != :moved or after.progress_of(board_id, student_id).line == now.line)
   })
 }
 
@@ -298,4 +324,33 @@ fn may_wait(saved: State, key: (Text, Text)) -> Bool {
   saved.has_student(key.0, key.1)
     and not student.is_complete()
     and squares.all(square => student.marks[square] != :waiting or wait.line.has(square))
+}
+
+// A line can open by a change to who holds which place, or to the board's limits or stage.
+pub fn waiters_are_blocked(before: State, after: State) -> Bool {
+  after.waits.all_changes(before.waits, ((board_id, student_id), _, new_row) => {
+    wait = new_row else return true
+    not could_be_moved(after, board_id, student_id, wait.line)
+  })
+    and after.boards.all_changes(before.boards, (board_id, _, _) => is_served(after, board_id))
+    and after.progress.all_changes(before.progress, ((board_id, _), old_row, new_row) => {
+      (was, now) = (old_row else Progress {}, new_row else Progress {})
+      squares.all(square => was.holds(square) == now.holds(square)) or is_served(after, board_id)
+    })
+}
+
+fn is_served(saved: State, board_id: Str) -> Bool {
+  saved.waits.all()
+    .under(board_id)
+    .to_list()
+    .all((((_, student_id), wait)) => not could_be_moved(saved, board_id, student_id, wait.line))
+}
+
+fn could_be_moved(saved: State, board_id: Str, student_id: Str, line: grid.Line) -> Bool {
+  board = saved.boards.get(board_id) else return false
+  student = saved.progress_of(board_id, student_id)
+  board.stage == :open and line.squares().all(square => {
+    student.holds(square)
+      or board.plan.tasks[square].has_room_for(saved.places_taken(board_id, square) + 1)
+  })
 }

@@ -269,7 +269,7 @@ pub State is saved_state.Stored {
     proved require kept_turns
 
     kept_waits = tx.keeps_rule(
-      "only a student or their teacher ends their wait, and the student is told if it wasn't them",
+      "only a student, their teacher or a move ends their wait, and they're told if it wasn't them",
       rules.nobody_loses_a_wait_untold(before, after, tx.user_id, tx.role >= Role.admin.rank()),
     )
     proved require kept_waits
@@ -341,5 +341,11 @@ pub State is saved_state.Stored {
       rules.waiters_may_wait(before, after),
     )
     proved require kept_waiters
+
+    kept_moving = checks.keeps_rule(
+      "on an open board, nobody is left waiting for a line that's open to them",
+      rules.waiters_are_blocked(before, after),
+    )
+    proved require kept_moving
   }
 }

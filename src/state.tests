@@ -350,7 +350,7 @@ fn tell(edit saved: State, student: Str, line: Line, ending: Ending) {
   saved.notices.put(("pond", student), Notice { line, ending })
 }
 
-test "only a student or their teacher ends their wait, and the student is told if it wasn't them" {
+test "only a student, their teacher or a move ends their wait, and they're told if it wasn't them" {
   var saved = under_way()
   queue(edit saved, "bo", :middle_row, 1)
   expect saved.who_may(db => db.waits.remove(("pond", "bo"))) == "bo"
@@ -362,6 +362,7 @@ test "a notice is of a wait that has just ended, and stays until its student dro
   expect saved.who_may(db => tell(edit db, "bo", :middle_row, :taken_off)) == ""
   queue(edit saved, "bo", :middle_row, 1)
   expect saved.who_may(db => tell(edit db, "bo", :top_row, :taken_off)) == ""
+  expect saved.who_may(db => tell(edit db, "bo", :middle_row, :moved)) == ""
   notice = Notice { line: :middle_row, ending: :taken_off }
   expect saved.who_may(db => db.notices.put(("pond", "bo"), notice)) == ""
   tell(edit saved, "bo", :middle_row, :taken_off)
@@ -382,4 +383,61 @@ test "whoever waits is in the class, isn't complete, and has nothing in the pile
   mark_anns(edit saved, 0, :waiting)
   expect saved.who_may(db => queue(edit db, "ann", :middle_row, 2)) == ""
   expect saved.who_may(db => mark_anns(edit db, 0, :approved)) == ""
+}
+
+fn move_to(edit saved: State, student: Str, line: Line) {
+  put_on(edit saved, student, line)
+  tell(edit saved, student, line, :moved)
+}
+
+fn add_place(edit saved: State) {
+  var roomier = saved.boards.get("pond") else panic("there's a board")
+  roomier.plan.tasks[4].places = 2
+  saved.boards.put("pond", roomier)
+}
+
+test "on an open board, nobody is left waiting for a line that's open to them" {
+  var saved = under_way()
+  expect saved.who_may(db => queue(edit db, "bo", :top_row, 1)) == ""
+  queue(edit saved, "bo", :middle_row, 1)
+  expect saved.who_may(db => put_on(edit db, "ann", :top_row)) == ""
+  expect saved.who_may(db => add_place(edit db)) == ""
+
+  set_stage(edit saved, :closed)
+  expect saved.who_may(db => add_place(edit db)) == "rivera"
+  put_on(edit saved, "ann", :top_row)
+  expect saved.who_may(db => set_stage(edit db, :open)) == ""
+}
+
+// Returns those who may give the center another place, and move Bo to this line.
+fn State.who_may_move_bo(self, line: Line) -> Text {
+  @who_may(db => {
+    add_place(edit db)
+    move_to(edit db, "bo", line)
+  })
+}
+
+test "someone else only moves a student to the line that they wait for, with all of their work" {
+  var saved = under_way()
+  put_on(edit saved, "bo", :top_row)
+  expect saved.who_may_move_bo(:falling_diagonal) == ""
+  queue(edit saved, "bo", :falling_diagonal, 1)
+  expect saved.who_may_move_bo(:falling_diagonal) == "rivera"
+  expect saved.who_may(db => move_to(edit db, "bo", :falling_diagonal)) == ""
+  expect saved.who_may(db => {
+    put_on(edit db, "ann", :bottom_row)
+    move_to(edit db, "bo", :falling_diagonal)
+  }) == "ann"
+
+  expect saved.who_may(db => {
+    put_on(edit db, "bo", :bottom_row)
+    tell(edit db, "bo", :falling_diagonal, :taken_off)
+  }) == "bo"
+
+  var closed = copy saved
+  set_stage(edit closed, :closed)
+  expect closed.who_may_move_bo(:falling_diagonal) == ""
+
+  saved.progress.put(("pond", "bo"), Progress { line: :top_row }.marked(2, :waiting))
+  expect saved.who_may_move_bo(:falling_diagonal) == ""
 }

@@ -2,6 +2,7 @@
 import calls { Seen }
 import server/backend { User }
 import ../share/grid { Line, Square }
+import ../share/outlook { Outlook }
 import ../share/progress { Progress }
 import ./access
 import ./account
@@ -125,4 +126,30 @@ pub fn follow_decision(edit db: State, board_id: Str, student_id: Str) {
 
 pub fn end_all_waits(edit db: State, student_id: Str) {
   for key in db.waits.all_with_key(it => it.student, student_id).keys() { db.waits.remove(key) }
+}
+
+// ## Getting the line
+
+// Moves waiting students to their lines, until nobody can be moved. Each mutation that can free or
+// add a place ends with this, so that nobody can claim in between.
+pub fn serve(edit db: State, board_id: Str) {
+  board = db.boards.get(board_id) else return
+  if board.stage != :open { return }
+
+  // A move may free a place for someone who was passed over, so each search begins at the front.
+  while first_movable(db, board_id, board) is some((student_id, wait)) {
+    move(edit db, board_id, student_id, wait.line)
+  }
+}
+
+fn first_movable(db: State, board_id: Str, board: Board) -> (Text, Wait)? {
+  newcomer = Outlook { tasks: board.plan.tasks, taken: db.taken(board_id) }
+  in_order(db, board_id).first_where(((student_id, wait)) => {
+    Outlook { ..newcomer, progress: db.progress_of(board_id, student_id) }.is_open(wait.line)
+  })
+}
+
+fn move(edit db: State, board_id: Str, student_id: Str, line: Line) {
+  db.progress.put((board_id, student_id), db.progress_of(board_id, student_id).switched_to(line))
+  end_and_tell(edit db, board_id, student_id, line, :moved)
 }

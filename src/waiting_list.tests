@@ -1,14 +1,16 @@
 // Unless a test says otherwise, the center has one place, which Ann has, and no other task a limit.
-import server/scenarios { TestClient }
+import tasks
+import server/scenarios { TestClient, kill, start, wait }
 import ./account { joined, signed_in }
 import ./boards
 import ./classes
 import ./classroom {
-  Classroom, choose, handing_in, progress_of, refusal, submit, wait_for, waiting_for,
+  Classroom, choose, claiming, handing_in, progress_of, refusal, submit, wait_for, waiting_for,
 }
 import ./homework
 import ./main { play }
 import ./people
+import ./reviews
 import ./work
 
 with scenarios
@@ -213,5 +215,182 @@ test "a screen that's out of date doesn't dismiss a newer notice" {
     expect notice(ben, id) == newer
     ben.send(Server.waiting_list.dismiss(id, Seen.of(newer)))
     expect notice(ben, id) is none
+  })
+}
+
+// ## Getting the line
+
+fn lines_of(students: [TestClient], board_id: Str) -> List<Line?> {
+  students.map(student => progress_of(student, board_id).line)
+}
+
+test "a freed place goes to the front of the list, and not to a claim that races for it" {
+  set_time_limit(2m)
+  play(() => {
+    room = Classroom()
+    (id, ann) = blocked_board(room)
+    (ben, cy, dee) = (room.student("Ben"), room.student("Cy"), room.student("Dee"))
+    choose(ben, id, :top_row)
+    wait_for(ben, id, :falling_diagonal)
+    wait_for(cy, id, :middle_column)
+    expect position(ben, id)?.ahead == 0 and position(cy, id)?.ahead == 1
+    expect room.waiters(id) == "Ben Cy"
+
+    calls = [claiming(ann, id, :bottom_row), claiming(dee, id, :rising_diagonal)]
+    simulate(only: [], () => {
+      replies = tasks.map_index(2, i => [copy ann, copy dee][i].post_call(calls[i]))
+      expect replies[0].status() == 200 and replies[1].contains("That line is blocked")
+      expect lines_of([ann, ben, cy, dee], id) == [:bottom_row, :falling_diagonal, none, none]
+      expect position(cy, id) == Position { line: :middle_column, ahead: 0 }
+    })
+
+    kill()
+    start([])
+    expect room.waiters(id) == "Cy"
+    expect notice(ben, id) == Notice { line: :falling_diagonal, ending: :moved }
+  })
+}
+
+test "of students who join as the place is freed, one gets it or none waits for an open line" {
+  set_time_limit(2m)
+  play(() => {
+    room = Classroom()
+    (id, ann) = blocked_board(room)
+    people = [ann, room.student("Ben"), room.student("Cy"), room.student("Dee")]
+    (switching, joining) = (claiming(ann, id, :top_row), waiting_for(people[1], id, :middle_row))
+    simulate(only: [], () => {
+      replies =
+        tasks.map_index(4, i => people[i].post_call(if i == 0 { switching } else { joining }))
+      joined_count = replies[1..].count(reply => reply.status() == 200)
+      expect replies[0].status() == 200
+      expect replies.count(reply => reply.contains("That line is open")) == 3 - joined_count
+      moved = lines_of(people, id).count(line => line == :middle_row)
+      expect moved == min(joined_count, 1)
+      expect people.count(student => position(student, id) is not none) == joined_count - moved
+    })
+  })
+}
+
+test "a switch and its moves are saved together, even if the server crashes or its disk fails" {
+  set_time_limit(3m)
+  play(() => {
+    room = Classroom()
+    ((id, ann), ben) = (blocked_board(room), room.student("Ben"))
+    wait_for(ben, id, :middle_column)
+    call = claiming(ann, id, :top_row)
+    _ = simulate(() => ann.post_call(call))
+    expect (lines_of([ann, ben], id), room.waiters(id), notice(ben, id)?.ending) is (
+      [some(:middle_row), none],
+      "Ben",
+      none,
+    ) | ([some(:top_row), some(:middle_column)], "", some(:moved))
+  })
+}
+
+test "a move frees places for someone who was passed over, ahead of those behind them" {
+  play(() => {
+    room = Classroom()
+    (id, _) = blocked_board(room, [1, 4])
+    (ben, cy, dee) = (room.student("Ben"), room.student("Cy"), room.student("Dee"))
+    choose(ben, id, :top_row)
+    wait_for(cy, id, :top_row)
+    wait_for(ben, id, :falling_diagonal)
+    wait_for(dee, id, :top_row)
+    expect position(ben, id)?.ahead == 0 and position(dee, id)?.ahead == 1
+    room.teacher.send(Server.classes.remove_student(room.id, room.id_of("Ann")))
+    expect lines_of([ben, cy, dee], id) == [:falling_diagonal, :top_row, none]
+    expect room.waiters(id) == "Dee"
+  })
+}
+
+test "nothing is set aside for a student who is passed over, and students are never swapped" {
+  play(() => {
+    room = Classroom()
+    (id, ann) = blocked_board(room, [1, 4])
+    (ben, cy) = (room.student("Ben"), room.student("Cy"))
+    (dee, eve) = (room.student("Dee"), room.student("Eve"))
+    choose(ben, id, :top_row)
+    wait_for(cy, id, :middle_column)
+    wait_for(dee, id, :falling_diagonal)
+    choose(ann, id, :bottom_row)
+    expect lines_of([cy, dee], id) == [none, :falling_diagonal] and room.waiters(id) == "Cy"
+
+    choose(ben, id, :left_column)
+    choose(eve, id, :top_row)
+    wait_for(dee, id, :top_row)
+    wait_for(eve, id, :middle_row)
+    expect lines_of([cy, dee, eve], id) == [none, :falling_diagonal, :top_row]
+    expect room.waiters(id) == "Cy Dee Eve"
+  })
+}
+
+test "a higher limit moves a student with their approvals and their pile, even past the due date" {
+  is_lifted = each(false, true)
+  play(() => {
+    room = Classroom()
+    ((id, _), ben, due) = (blocked_board(room), room.student("Ben"), Clock.now() + 1m)
+    room.change(id, plan => plan.due = due)
+    choose(ben, id, :top_row)
+    room.finish(id, ben, [1])
+    submit(ben, id, 0)
+    (had, pile) = (progress_of(ben, id), room.teacher.send(Server.reviews.waiting(id)))
+    wait(2m)
+    wait_for(ben, id, :falling_diagonal)
+    room.change(id, plan => plan.tasks[4].places = if is_lifted { none } else { 2 })
+    expect progress_of(ben, id) == Progress { line: :falling_diagonal, marks: had.marks }
+    expect room.teacher.send(Server.reviews.waiting(id)) == pile and not pile[0].is_late
+  })
+}
+
+test "nobody joins or is moved on a closed board, and reopening it serves the list" {
+  play(() => {
+    room = Classroom()
+    ((id, ann), ben, cy) = (blocked_board(room), room.student("Ben"), room.student("Cy"))
+    room.finish(id, ann, [4])
+    choose(ann, id, :top_row)
+    wait_for(ben, id, :middle_row)
+    room.teacher.send(Server.boards.close(id))
+    expect refusal(cy, waiting_for(cy, id, :middle_column)) == "Your teacher has closed this board."
+    room.review(id, "Ann", 4, :reopened)
+    expect progress_of(ben, id).line is none and room.waiters(id) == "Ben"
+    room.teacher.send(Server.boards.open(id))
+    expect progress_of(ben, id).line == :middle_row and room.waiters(id) == ""
+  })
+}
+
+test "an approval that completes a board by another line frees its places for the list" {
+  play(() => {
+    room = Classroom()
+    id = room.board_with_one_place([4])
+    (ann, ben, cy) = (room.student("Ann"), room.student("Ben"), room.student("Cy"))
+    choose(ann, id, :top_row)
+    room.finish(id, ann, [0, 1])
+    choose(ann, id, :rising_diagonal)
+    submit(ann, id, 2)
+    wait_for(ben, id, :middle_row)
+    room.review(id, "Ann", 2, :approved)
+    expect lines_of([ann, ben], id) == [:top_row, :middle_row]
+      and progress_of(ann, id).is_complete()
+    expect refusal(ann, waiting_for(ann, id, :middle_column))
+      == "You've already completed this board."
+    expect refusal(cy, waiting_for(cy, id, :bottom_row)).starts_with("That line is open to you")
+  })
+}
+
+test "a student's own switch, or the loss of their approval, can lead to their own move" {
+  is_taken_back = each(false, true)
+  play(() => {
+    room = Classroom()
+    ((id, ann), ben) = (blocked_board(room, [1, 4]), room.student("Ben"))
+    if is_taken_back {
+      room.finish(id, ann, [4])
+      choose(ann, id, :bottom_row)
+    }
+
+    choose(ben, id, :top_row)
+    wait_for(ann, id, :top_row)
+    wait_for(ben, id, :middle_row)
+    if is_taken_back { room.review(id, "Ann", 4, :reopened) } else { choose(ann, id, :bottom_row) }
+    expect lines_of([ann, ben], id) == [:top_row, :middle_row] and room.waiters(id) == ""
   })
 }
