@@ -14,6 +14,7 @@ import ./homework
 import ./main { play }
 import ./responses
 import ./reviews { Submission }
+import ./waiting_list { Notice, Position }
 import ./work { Verdict }
 
 // These are in the order of `Line.all`.
@@ -31,20 +32,25 @@ const lines = [
 const minutes = [30, 45, 20, 25, 40, 35, 30, 15, 25]
 const names = ["Ann", "Bo", "Cy", "Di"]
 
-// A step's weight is how often it's drawn.
-table Kind  | weight: Int {
-  choose    | 9
-  write     | 4
-  hand_in   | 30
-  take_back | 10
-  approve   | 35
-  send_back | 10
-  unapprove | 5
-  set_limit | 5
-  close     | 2
-  reopen    | 12
-  remove    | 1
-  join      | 6
+// A step's weight is how often it's drawn. On a crowded board they mostly switch and wait, since
+// there's little waiting once students have work in the pile or are complete.
+table Kind  | weight: Int | crowded_weight: Int {
+  choose    | 9           | 40
+  write     | 4           | 2
+  hand_in   | 30          | 16
+  take_back | 10          | 14
+  approve   | 35          | 12
+  send_back | 10          | 10
+  unapprove | 5           | 20
+  set_limit | 5           | 15
+  close     | 2           | 2
+  reopen    | 12          | 12
+  remove    | 1           | 4
+  join      | 6           | 20
+  wait      | 0           | 60
+  leave     | 0           | 5
+  take_off  | 0           | 5
+  dismiss   | 0           | 5
 }
 
 data Step { kind: Kind, who: Int, square: Square, line: Int, limit: Places?, text: Text }
@@ -58,6 +64,7 @@ type Pupil {
   marks: [Mark; 9] = [Mark.to_do; 9],
   texts: List<Text> = List.filled(9, ""),
   review_counts: [Int; 9] = [0; 9],
+  notice: Notice? = none,
 }
 
 fn Pupil.has_finished(self, line: Int) -> Bool { lines[line].all(it => @marks[it] == :approved) }
@@ -81,16 +88,39 @@ fn Pupil.move_to(edit self, line: Int?) {
   }
 }
 
+fn Pupil.has_pile_off(self, line: Int) -> Bool {
+  grid.squares.any(square => @marks[square] == :waiting and not lines[line].has(square))
+}
+
+data Entry { who: Int, line: Int }
+
 type Model {
   pupils: List<Pupil> = List.filled(4, Pupil {}),
   limits: List<Places?> = [2, 3, none, none, 2, 1, 99, none, 2],
   is_open: Bool = true,
+  queue: List<Entry> = [],
+  move_count: Int = 0,
 }
 
 fn Model.taken(self, square: Int) -> Int { @pupils.count(pupil => pupil.places.has(square)) }
 
 fn Model.has_room(self, who: Int, line: [Int]) -> Bool {
   line.all(square => @pupils[who].places.has(square) or @taken(square) < (@limits[square] else 99))
+}
+
+fn Model.wanted(self, who: Int) -> Int? { @queue.first_where(entry => entry.who == who)?.line }
+
+fn Model.needs(self, entry: Entry) -> List<Square> {
+  grid.squares.filter(
+    square => lines[entry.line].has(square) and not @has_room(entry.who, [square])
+  )
+}
+
+fn Model.position(self, who: Int) -> Position? {
+  at = try @queue.find_where(entry => entry.who == who)
+  own = @needs(@queue[at])
+  ahead = @queue[..at].count(entry => @needs(entry).any(square => own.has(square)))
+  Position { line: Line.all[@queue[at].line], ahead }
 }
 
 fn Model.accepts(self, step: Step) -> Bool {
@@ -104,16 +134,57 @@ fn Model.accepts(self, step: Step) -> Bool {
     :unapprove => pupil.is_enrolled and mark == :approved
     :set_limit => @taken(step.square) <= (step.limit else 99)
     :close | :reopen | :remove | :join => true
+    :wait => may_work
+      and pupil.finished_line() is none
+      and not @has_room(step.who, lines[step.line])
+      and not pupil.has_pile_off(step.line)
+    :leave | :take_off => @wanted(step.who) is not none
+    :dismiss => pupil.is_enrolled
   }
 }
 
 fn Model.apply(edit self, step: Step) {
+  @change_pupil(step)
+  @change_wait(step)
+  while @is_open
+      and @queue.first_where(entry => @has_room(entry.who, lines[entry.line])) is some(entry) {
+    @pupils[entry.who].move_to(entry.line)
+    @end_wait(entry.who, Notice { line: Line.all[entry.line], ending: :moved })
+    @move_count += 1
+  }
+}
+
+fn Model.end_wait(edit self, who: Int, notice: Notice?) {
+  @queue.retain(entry => entry.who != who)
+  @pupils[who].notice = notice
+}
+
+fn Model.change_wait(edit self, step: Step) {
+  who = step.who
+  if step.kind is :dismiss | :remove { @pupils[who].notice = none }
+  if step.kind == :wait and @wanted(who) != step.line {
+    @end_wait(who, none)
+    @queue.push(Entry { who, line: step.line })
+  }
+
+  line = @wanted(who) else return
+  if step.kind is :leave | :remove or @pupils[who].finished_line() is not none {
+    @end_wait(who, none)
+  } else if step.kind == :take_off {
+    @end_wait(who, Notice { line: Line.all[line], ending: :taken_off })
+  } else if @pupils[who].has_pile_off(line) {
+    told = Notice { line: Line.all[line], ending: :approval_taken_back }
+    @end_wait(who, if step.kind == :hand_in { none } else { told })
+  }
+}
+
+fn Model.change_pupil(edit self, step: Step) {
   edit pupil = @pupils[step.who]
   if step.kind is :write | :hand_in { pupil.texts[step.square] = step.text }
   if step.kind is :approve | :send_back | :unapprove { pupil.review_counts[step.square] += 1 }
   match step.kind {
     :choose => pupil.move_to(step.line)
-    :write => {}
+    :write | :wait | :leave | :take_off | :dismiss => {}
     :unapprove if not pupil.has_on_line(step.square) => {
       pupil.marks[step.square] = :to_do
       pupil.places.swap_remove(step.square)
@@ -135,15 +206,14 @@ fn Model.apply(edit self, step: Step) {
 }
 
 // Most steps are about a square that they'd work on, or hardly anyone would complete the board.
-fn Model.draw_step(self, edit dice: random.Rng) -> Step {
-  step = random_step(edit dice)
+fn Model.draw_step(self, edit dice: random.Rng, bag: [Kind]) -> Step {
+  step = random_step(edit dice, bag)
   workable = grid.squares.filter(square => @accepts(Step { ..step, square }))
   if workable.is_empty() or dice.below(3) == 0 { return step }
   Step { ..step, square: workable[dice.below(workable.size)] }
 }
 
-fn random_step(edit dice: random.Rng) -> Step {
-  bag = Kind.all.flat_map(kind => List.filled(kind.weight, kind))
+fn random_step(edit dice: random.Rng, bag: [Kind]) -> Step {
   Step {
     kind: bag[dice.below(bag.size)],
     who: dice.below(names.size),
@@ -191,7 +261,12 @@ fn School.send(self, model: Model, step: Step) -> Text {
     )
     :hand_in => refusal(
       student,
-      Server.responses.hand_in(id, step.square, none, Edit.of(pupil.texts[step.square], step.text)),
+      Server.responses.hand_in(
+        id,
+        step.square,
+        model.position(step.who)?.line,
+        Edit.of(pupil.texts[step.square], step.text),
+      ),
     )
     :take_back => refusal(student, Server.responses.take_back(id, step.square))
     :approve => @decide(model, step, :approved)
@@ -208,6 +283,14 @@ fn School.send(self, model: Model, step: Step) -> Text {
     :reopen => refusal(teacher, Server.boards.open(id))
     :remove => refusal(teacher, Server.classes.remove_student(@room.id, @ids[step.who]))
     :join => refusal(student, Server.classes.join(@room.code))
+    :wait =>
+      refusal(student, Server.waiting_list.join(id, Line.all[step.line], Seen.of(pupil.progress())))
+    :leave => refusal(student, Server.waiting_list.leave(id))
+    :take_off => refusal(teacher, Server.waiting_list.take_off(id, @ids[step.who]))
+    :dismiss => {
+      shown = pupil.notice else Notice { line: :top_row, ending: :moved }
+      refusal(student, Server.waiting_list.dismiss(id, Seen.of(shown)))
+    }
   }
 }
 
@@ -226,6 +309,10 @@ fn School.compare(self, model: Model, who: Int) {
     expect pile.has(@submission(model, who, square)) == (pupil.marks[square] == :waiting)
   }
 
+  expect teacher.send(Server.waiting_list.waiters(id))
+      .map(it => (it.id, it.line, it.needs.sorted()))
+    == model.queue.map(it => (@ids[it.who], Line.all[it.line], model.needs(it)))
+
   if not pupil.is_enrolled {
     expect @students[who].send(Server.homework.get(id)) fails e and e.kind is :not_found
     return
@@ -233,6 +320,7 @@ fn School.compare(self, model: Model, who: Int) {
 
   board = @students[who].send(Server.homework.get(id))
   expect board.progress == pupil.progress() and board.is_closed != model.is_open
+  expect board.wait == model.position(who) and board.notice == pupil.notice
   expect board.progress.is_complete() == (pupil.finished_line() is not none)
   shown = Outlook { tasks: board.plan.tasks, taken: board.taken, progress: board.progress }
   for i, line in Line.all {
@@ -242,33 +330,58 @@ fn School.compare(self, model: Model, who: Int) {
   }
 }
 
+// Takes random steps on both, drawing each one's kind from the bag. Returns the model as it ends
+// up, the kinds of step that worked, and whether anyone completed the board on the way.
+fn run(take model: Model, seed: Int, bag: [Kind], step_count: Int) -> (Model, Set<Kind>, Bool) {
+  room = Classroom()
+  (board_id, students) = (room.board(), names.map(name => room.student(name)))
+  school = School { board_id, students, ids: names.map(name => room.id_of(name)), room }
+  var dice = random.new(seed), accepted = Set<Kind>(), has_winner = false
+  room.change(board_id, plan => {
+    for square in 0..9 { plan.tasks[square].places = model.limits[square] }
+  })
+
+  for _ in 0..step_count {
+    step = model.draw_step(edit dice, bag)
+    answer = school.send(model, step)
+
+    // A saved rule would refuse most bad steps too, but its mutation should get there first.
+    expect (answer == "accepted") == model.accepts(step) and answer != "Something went wrong."
+    waiters = model.queue.map(entry => entry.who)
+    if model.accepts(step) {
+      model.apply(step)
+      accepted.add(step.kind)
+    }
+
+    school.compare(model, step.who)
+    for who in waiters {
+      if model.wanted(who) is none { school.compare(model, who) }
+    }
+
+    if model.pupils[step.who].finished_line() is not none { has_winner = true }
+  }
+
+  (model, accepted, has_winner)
+}
+
 test "the server agrees with a plain model" with scenarios {
   set_time_limit(5m)
   seed = each(0..8)
   play(() => {
-    room = Classroom()
-    (board_id, students) = (room.board(), names.map(name => room.student(name)))
-    school = School { board_id, students, ids: names.map(name => room.id_of(name)), room }
-    var model = Model {}, dice = random.new(seed), accepted = Set<Kind>(), has_winner = false
-    room.change(board_id, plan => {
-      for square in 0..9 { plan.tasks[square].places = model.limits[square] }
-    })
+    bag = Kind.all.flat_map(kind => List.filled(kind.weight, kind))
+    (_, accepted, has_winner) = run(Model {}, seed, bag, 600)
+    expect has_winner and Kind.all.all(kind => accepted.has(kind) or kind.weight == 0)
+  })
+}
 
-    for _ in 0..600 {
-      step = model.draw_step(edit dice)
-      answer = school.send(model, step)
-
-      // A saved rule would refuse most bad steps too, but its mutation should get there first.
-      expect (answer == "accepted") == model.accepts(step) and answer != "Something went wrong."
-      if model.accepts(step) {
-        model.apply(step)
-        accepted.add(step.kind)
-      }
-
-      school.compare(model, step.who)
-      if model.pupils[step.who].finished_line() is not none { has_winner = true }
-    }
-
-    expect has_winner and accepted.size == Kind.all.size
+test "the server agrees with the model on a crowded board, where students often wait"
+    with scenarios {
+  set_time_limit(5m)
+  seed = each(0..8)
+  play(() => {
+    bag = Kind.all.flat_map(kind => List.filled(kind.crowded_weight, kind))
+    crowded = Model { limits: [2, 1, 2, 1, 1, 2, 2, 2, 1] }
+    (model, accepted, _) = run(crowded, seed, bag, 1_200)
+    expect model.move_count >= 10 and accepted.size == Kind.all.size
   })
 }
