@@ -15,7 +15,13 @@ a.tile:hover { box-shadow: 0 4px 14px rgb(0 0 0 / .12) }
 .line small { display: block; color: var(--muted-foreground) }
 .line.is-blocked strong { color: var(--muted-foreground) }
 .line.is-blocked .is-mine { --ink: var(--input) }
+.line .blocked { display: flex; flex: none; flex-direction: column; align-items: end; gap: .3rem }
 .quickest { margin-inline-start: .5rem; font-size: .75rem; font-weight: 600; color: var(--success) }
+
+.alert.wait { flex-wrap: wrap; align-items: center }
+.wait p { flex: 1 1 12rem; margin: 0 }
+.wait strong { display: block }
+.wait-summary { font-size: .85rem; font-weight: 600; color: var(--primary-text) }
 
 .celebration { display: flex; align-items: center; gap: 1rem; padding: 1.1rem 1.4rem; border-radius: 1rem; background: var(--success-soft) }
 .celebration svg { flex: none; width: 2.75rem; height: 2.75rem; color: var(--success) }

@@ -7,12 +7,18 @@ import ../../../src/homework { Homework }
 import ../tiles { DueDate, MiniBoard }
 import ./homework_screen { outlook_on }
 import ./lines { prospect }
+import ./waiting { WaitNotice, wait_summary }
 
 pub view HomeworkList(learning: Learning) {
   live current = learning.boards.filter(is_current)
   live past = learning.boards.filter(board => not is_current(board)).reversed()
 
   <h1>"Your homework"</h1>
+  for board in learning.boards key board.id {
+    if board.notice is some(notice) {
+      <WaitNotice board_id={board.id} notice={notice} title={board.plan.title}/>
+    }
+  }
   if @current.is_empty() {
     <p class="empty"><Icon name={icons.sun}/>"You have nothing to do right now."</p>
   }
@@ -69,6 +75,7 @@ view HomeworkCard(board: Homework) {
           if board.progress.line is some(line) { {prospect(@mine, line)} } else { "Pick your line" }
         </p>
       }
+      if board.wait is some(wait) { <p class="wait-summary">{wait_summary(wait)}</p> }
       <p class="badges">
         if board.progress.is_complete() {
           <span class="badge success">"Complete"</span>

@@ -6,6 +6,7 @@ import ../../../src/homework { Homework }
 import ../layout { BackLink, Shell }
 import ../tiles { DueDate, MarkBadge, PlacesLeft, Stroke, TaskFace, shade }
 import ./lines { BlockedWarning, LineList }
+import ./waiting { WaitStatus }
 
 pub fn outlook_on(board: Homework) -> Outlook {
   Outlook { tasks: board.plan.tasks, taken: board.taken, progress: board.progress }
@@ -31,6 +32,7 @@ view HomeworkScreen(id: Text) at "/homework/{id}" in Shell {
     if not @board.plan.introduction.is_blank() { <p class="written">{@board.plan.introduction}</p> }
     <div class="homework">
       <div class="stack">
+        <WaitStatus board={@board}/>
         <Notice board={@board}/>
         <div class="board" class.is-approved={@board.progress.is_complete()}>
           if @board.progress.line is some(line) { <Stroke line={line}/> }
@@ -45,7 +47,7 @@ view HomeworkScreen(id: Text) at "/homework/{id}" in Shell {
         </div>
       </div>
       if @may_choose {
-        <LineList board_id={id} mine={@mine} previewed={edit @previewed}/>
+        <LineList board_id={id} mine={@mine} wanted={@board.wait?.line} previewed={edit @previewed}/>
       }
     </div>
   </main>

@@ -8,10 +8,11 @@ import ../../../share/grid { Line, Square, squares }
 import ../../../share/outlook { Outlook }
 import ../../../src/homework
 import ../../../src/responses
+import ../../../src/waiting_list
 import ../tiles { MiniBoard, are_full, quoted, time_text }
 
 // The rows keep their order, so that a classmate's claim never moves a button under the pointer.
-pub view LineList(board_id: Text, mine: Outlook, edit previewed: Line?) {
+pub view LineList(board_id: Text, mine: Outlook, wanted: Line?, edit previewed: Line?) {
   <aside class="lines" aria-label="Lines">
     <hgroup>
       <h2>
@@ -29,6 +30,7 @@ pub view LineList(board_id: Text, mine: Outlook, edit previewed: Line?) {
         <LineRow
           board_id={board_id}
           mine={mine}
+          wanted={wanted}
           line={line}
           on.pointerenter={@previewed = line}
           on.focusin={@previewed = line}
@@ -38,7 +40,7 @@ pub view LineList(board_id: Text, mine: Outlook, edit previewed: Line?) {
   </aside>
 }
 
-pub view LineRow(board_id: Text, mine: Outlook, line: Line, ...li) {
+pub view LineRow(board_id: Text, mine: Outlook, wanted: Line?, line: Line, ...li) {
   live is_mine = mine.progress.line == line
   live is_first = mine.progress.line is none
 
@@ -47,6 +49,21 @@ pub view LineRow(board_id: Text, mine: Outlook, line: Line, ...li) {
     seen = calls.Seen.of(mine.progress)
     if @is_first or await agrees_to_switch(board_id, mine, line) {
       await Server.homework.claim_line(board_id, line, seen)
+    }
+  }
+
+  fn wait() {
+    // allow(unchecked-edit): The question that follows is worded from this same progress.
+    seen = calls.Seen.of(mine.progress)
+
+    // With work in the pile that's off this line there's nothing to ask. The server says why not.
+    if not mine.progress.withdrawn_by(line).is_empty()
+        or await dialog.confirm(
+          "Wait for {named(line)}?",
+          cost_of_waiting(mine, wanted, line),
+          accept: "Wait for it",
+        ) {
+      await Server.waiting_list.join(board_id, line, seen)
     }
   }
 
@@ -65,8 +82,15 @@ pub view LineRow(board_id: Text, mine: Outlook, line: Line, ...li) {
     </div>
     if @is_mine {
       <span class="badge primary">"Yours"</span>
+    } else if wanted == line {
+      <span class="badge warning">"Waiting"</span>
     } else if not mine.is_open(line) {
-      <span class="badge danger">"Blocked"</span>
+      <span class="blocked">
+        <span class="badge danger">"Blocked"</span>
+        <button class="small" aria-label="Wait for {named(line)}" on.click={await wait()}>
+          "Wait"
+        </button>
+      </span>
     } else {
       <button
         class="small"
@@ -79,7 +103,7 @@ pub view LineRow(board_id: Text, mine: Outlook, line: Line, ...li) {
   </li>
 }
 
-fn named(line: Line) -> Text { "the {line.title.lower_ascii()}" }
+pub fn named(line: Line) -> Text { "the {line.title.lower_ascii()}" }
 
 pub fn prospect(mine: Outlook, line: Line) -> Text {
   if not mine.is_open(line) { return are_full(mine.titles(mine.blockers(line))) }
@@ -140,6 +164,24 @@ fn cost_of_switch(mine: Outlook, line: Line, at_risk: [Square]) -> Text {
   }
 
   text + "Any writing that you've saved is kept, in case you switch back."
+}
+
+fn cost_of_waiting(mine: Outlook, wanted: Line?, line: Line) -> Text {
+  moved = mine.progress.switched_to(line)
+  freed = squares.filter(square => mine.progress.holds(square) and not moved.holds(square))
+
+  var text = "When it's your turn and the line has room, you'll be moved to it automatically. "
+  if freed.is_empty() {
+    text.add("You have no place to give up. ")
+  } else {
+    text.add("You'll then give up your place on {quoted(mine.titles(freed))}. ")
+  }
+
+  if wanted is some(other) {
+    text.add("You'll stop waiting for {named(other)}, and go to the back of the list. ")
+  }
+
+  text + "You keep your approvals and your writing, and can claim or switch while you wait."
 }
 
 pub view BlockedWarning(mine: Outlook) {

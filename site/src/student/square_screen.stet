@@ -15,6 +15,7 @@ import ../layout { BackLink, Shell }
 import ../tiles { TaskKind }
 import ./homework_screen { SquareBadge, outlook_on }
 import ./lines { LineRow }
+import ./waiting { WaitStatus }
 
 view SquareScreen(id: Text, square: Square) at "/homework/{id}/{square}" in Shell {
   live board = await Server.homework.get(id)
@@ -41,6 +42,7 @@ view SquareScreen(id: Text, square: Square) at "/homework/{id}/{square}" in Shel
   <title>{@shown.title}</title>
   <main class="flow narrow">
     <BackLink href="/homework/{id}" label={@board.plan.title}/>
+    <WaitStatus board={@board}/>
     <div class="stack">
       <div class="facts"><TaskKind shown={@shown}/><SquareBadge mine={@mine} square={square}/></div>
       <h1>{@shown.title}</h1>
@@ -72,7 +74,7 @@ view SquareScreen(id: Text, square: Square) at "/homework/{id}/{square}" in Shel
     if @board.is_closed {
       <p class="alert"><Icon name={icons.lock}/>"Your teacher has closed this board."</p>
     } else if not @board.progress.holds(square) and not @board.progress.is_complete() {
-      <LinesThrough board_id={id} mine={@mine} square={square}/>
+      <LinesThrough board_id={id} mine={@mine} wanted={@board.wait?.line} square={square}/>
     }
   </main>
 }
@@ -110,12 +112,12 @@ view ResponseForm(board_id: Text, square: Square, saved: Response) {
   </form>
 }
 
-view LinesThrough(board_id: Text, mine: Outlook, square: Square) {
+view LinesThrough(board_id: Text, mine: Outlook, wanted: Line?, square: Square) {
   <section class="lines">
     <h2>"To do this task, take a line through it"</h2>
     <ul>
       for line in Line.all if line.has(square) {
-        <LineRow board_id={board_id} mine={mine} line={line}/>
+        <LineRow board_id={board_id} mine={mine} wanted={wanted} line={line}/>
       }
     </ul>
   </section>

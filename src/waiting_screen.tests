@@ -1,0 +1,127 @@
+// What the screens show of a waiting list. Ann has the center's one place, on the middle row.
+import test_tabs { BrowserTab, css }
+import server/scenarios { kill, start, wait }
+import ./boards
+import ./classroom { Classroom, choose, drawing, progress_of, submit, wait_for }
+import ./main { play }
+import ./waiting_list { blocked_board }
+
+with scenarios, test_tabs
+
+fn question(tab: BrowserTab) -> Text { tab.texts(css("dialog p")).join("") }
+
+test "a student is told what a move would give up before they wait, and can leave the list" {
+  screen = each("", "/4")  // The board offers these lines, and so does its center square.
+  play(() => {
+    room = Classroom()
+    ((id, _), ben) = (blocked_board(room), room.student("Ben"))
+    tab = ben.open_tab("/homework/{id}{screen}")
+    tab.click("Wait for the middle row")
+    expect question(tab).contains("moved to it automatically. You have no place to give up.")
+    tab.click("Cancel")
+    expect room.waiters(id) == ""
+
+    choose(ben, id, :top_row)
+    room.finish(id, ben, [1])
+    wait(1s)
+    tab.click("Wait for the falling diagonal")
+    expect question(tab).contains("You'll then give up your place on “Diary of a worm”. You keep")
+    tab.click("Wait for it")
+    expect tab.texts(css(".wait strong"))
+      == ["Waiting for the falling diagonal · nobody ahead of you"]
+    expect tab.texts(css(".line:has(.warning) strong")) == ["Falling diagonal"]
+
+    tab.click("Wait for the middle row")
+    expect question(tab).contains("stop waiting for the falling diagonal, and go to the back")
+    tab.click("Cancel")
+    tab.click("Leave the list")
+    expect room.waiters(id) == "" and tab.count(css(".wait")) == 0
+  })
+}
+
+test "a student with other work in the pile is told why they can't wait, and isn't asked" {
+  play(() => {
+    room = Classroom()
+    ((id, _), ben) = (blocked_board(room), room.student("Ben"))
+    choose(ben, id, :bottom_row)
+    submit(ben, id, 6)
+    tab = ben.open_tab("/homework/{id}")
+    tab.click("Wait for the middle row")
+    expect tab.has_text(css("body"), "while your teacher has “Backyard census” to review")
+    expect not tab.is_visible("Wait for it") and room.waiters(id) == ""
+  })
+}
+
+test "both screens show a wait, and then a move until it's dismissed, even after a restart" {
+  dismissed_on = each("board", "first screen")
+  play(() => {
+    room = Classroom()
+    ((id, ann), ben, cy) = (blocked_board(room), room.student("Ben"), room.student("Cy"))
+    choose(ben, id, :top_row)
+    wait_for(ben, id, :falling_diagonal)
+    wait_for(cy, id, :middle_column)
+    (cys_board, cys_home) = (cy.open_tab("/homework/{id}"), cy.open_tab("/"))
+    behind = "Waiting for the middle column · 1 student ahead of you"
+    expect cys_board.is_visible(behind) and cys_home.is_visible(behind)
+
+    choose(ann, id, :bottom_row)
+    wait(1s)
+    first = "Waiting for the middle column · nobody ahead of you"
+    expect cys_board.is_visible(first) and cys_home.is_visible(first)
+
+    kill()
+    start([])
+    (board, home) = (ben.open_tab("/homework/{id}"), ben.open_tab("/"))
+    moved = "You got the line that you were waiting for, and were moved to the falling diagonal."
+    expect board.is_visible(moved) and home.is_visible(moved)
+    expect drawing(board, ".tile") == "o.. .o. ..o"
+    if dismissed_on == "board" {
+      board.click("Dismiss")
+    } else {
+      home.click("Dismiss the notice about Ecosystems")
+    }
+
+    wait(1s)
+    expect board.count(css(".wait")) == 0 and home.count(css(".wait")) == 0
+  })
+}
+
+test "both screens say that the teacher ended a wait, until the student waits again" {
+  is_taken_off = each(false, true)
+  play(() => {
+    room = Classroom()
+    ((id, _), ben) = (blocked_board(room), room.student("Ben"))
+    choose(ben, id, :bottom_row)
+    room.finish(id, ben, [6])
+    wait_for(ben, id, :middle_row)
+    tabs = [ben.open_tab("/homework/{id}"), ben.open_tab("/")]
+    told = if is_taken_off {
+      room.teacher.send(Server.waiting_list.take_off(id, room.id_of("Ben")))
+      "Your teacher took you off the waiting list for the middle row."
+    } else {
+      room.review(id, "Ben", 6, :reopened)
+      "Your wait for the middle row ended, since your teacher took back an approval"
+    }
+
+    wait(1s)
+    expect tabs.all(tab => tab.has_text(css(".wait"), told))
+    wait_for(ben, id, :rising_diagonal)
+    wait(1s)
+    expect not tabs.any(tab => tab.has_text(css("main"), told))
+  })
+}
+
+test "a student still sees their wait on a closed board, and can leave it" {
+  play(() => {
+    room = Classroom()
+    ((id, _), ben) = (blocked_board(room), room.student("Ben"))
+    wait_for(ben, id, :middle_row)
+    room.teacher.send(Server.boards.close(id))
+    tab = ben.open_tab("/")
+    expect tab.is_visible("Waiting for the middle row · nobody ahead of you")
+    tab.visit("/homework/{id}")
+    expect tab.has_text(css(".wait"), "Nobody is moved unless the board is reopened.")
+    tab.click("Leave the list")
+    expect room.waiters(id) == ""
+  })
+}
