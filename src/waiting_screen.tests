@@ -4,6 +4,7 @@ import server/scenarios { kill, start, wait }
 import ./boards
 import ./classroom { Classroom, choose, drawing, progress_of, submit, wait_for }
 import ./main { play }
+import ./reviews
 import ./waiting_list { blocked_board }
 
 with scenarios, test_tabs
@@ -123,5 +124,77 @@ test "a student still sees their wait on a closed board, and can leave it" {
     expect tab.has_text(css(".wait"), "Nobody is moved unless the board is reopened.")
     tab.click("Leave the list")
     expect room.waiters(id) == ""
+  })
+}
+
+// ## Handing in while waiting
+
+test "a student is asked before a hand-in ends their wait, and a move keeps all that they typed" {
+  way_back = each("same screen", "board", "reload")
+  play(() => {
+    room = Classroom()
+    ((id, _), ben) = (blocked_board(room), room.student("Ben"))
+    choose(ben, id, :top_row)
+    wait_for(ben, id, :falling_diagonal)
+    tab = ben.open_tab("/homework/{id}/0")
+    tab.type("Your response", "Frogs")
+    tab.click("Hand in")
+    pile = room.teacher.send(Server.reviews.waiting(id))
+    expect pile.size == 1 and room.waiters(id) == "Ben"
+
+    tab.visit("/homework/{id}/2")
+    tab.type("Your response", "Dear diary")
+    tab.click("Save for later")
+    tab.click("Hand in")
+    expect question(tab).contains("isn't on the falling diagonal, so handing it in ends your wait")
+    tab.click("Cancel")
+    tab.type("Your response", "Dear diary, I ate a leaf")
+    room.change(id, plan => plan.tasks[4].places = 2)
+    wait(1s)
+    expect progress_of(ben, id).line == :falling_diagonal
+    expect room.teacher.send(Server.reviews.waiting(id)) == pile
+    expect tab.has_text(css(".wait"), "moved to the falling diagonal")
+    expect tab.screen().contains("I ate a leaf")
+
+    if way_back == "reload" { tab.reload() }
+    if way_back == "board" { tab.click(css("a.back")) }
+    tab.click("Switch to the top row")
+    tab.click(css("dialog button", text: "Switch"))
+    if way_back == "board" { tab.click(css(".tile:nth-of-type(3)")) }
+    expect tab.value("Your response") == "Dear diary, I ate a leaf"
+  })
+}
+
+test "a student who accepts the question hands the square in, and is off the list" {
+  play(() => {
+    room = Classroom()
+    ((id, _), ben) = (blocked_board(room), room.student("Ben"))
+    choose(ben, id, :bottom_row)
+    wait_for(ben, id, :middle_row)
+    tab = ben.open_tab("/homework/{id}/6")
+    tab.type("Your response", "Nine ants")
+    tab.click("Hand in")
+    tab.click("Hand it in")
+    expect room.submission(id, "Ben", 6).text == "Nine ants" and room.waiters(id) == ""
+    expect tab.address() == "/homework/{id}" and tab.count(css(".wait")) == 0
+  })
+}
+
+test "a move withdraws that question if it's open, and the student keeps their typing" {
+  play(() => {
+    room = Classroom()
+    ((id, ann), ben) = (blocked_board(room), room.student("Ben"))
+    choose(ben, id, :bottom_row)
+    wait_for(ben, id, :middle_row)
+    tab = ben.open_tab("/homework/{id}/6")
+    tab.type("Your response", "Nine ants")
+    tab.click("Hand in")
+    choose(ann, id, :top_row)
+    wait(1s)
+    expect tab.count(css("dialog")) == 0
+    expect progress_of(ben, id).line == :middle_row and progress_of(ben, id).marks[6] == :to_do
+    tab.click("Switch to the bottom row")
+    tab.click(css("dialog button", text: "Switch"))
+    expect tab.value("Your response") == "Nine ants"
   })
 }

@@ -14,7 +14,7 @@ import ../feedback { Feedback, HandedIn }
 import ../layout { BackLink, Shell }
 import ../tiles { TaskKind }
 import ./homework_screen { SquareBadge, outlook_on }
-import ./lines { LineRow }
+import ./lines { LineRow, named }
 import ./waiting { WaitStatus }
 
 view SquareScreen(id: Text, square: Square) at "/homework/{id}/{square}" in Shell {
@@ -53,7 +53,7 @@ view SquareScreen(id: Text, square: Square) at "/homework/{id}/{square}" in Shel
     </div>
     if @may_write {
       <Feedback reviews={@saved.reviews} current={@saved.text}/>
-      <ResponseForm board_id={id} square={square} saved={@saved.text}/>
+      <ResponseForm board_id={id} square={square} saved={@saved.text} wanted={@board.wait?.line}/>
     } else {
       if not @saved.text.is_empty() {
         <div class="card stack">
@@ -79,7 +79,7 @@ view SquareScreen(id: Text, square: Square) at "/homework/{id}/{square}" in Shel
   </main>
 }
 
-view ResponseForm(board_id: Text, square: Square, saved: Response) {
+view ResponseForm(board_id: Text, square: Square, saved: Response, wanted: Line?) {
   var draft = Draft.of(saved)
 
   <form
@@ -87,7 +87,9 @@ view ResponseForm(board_id: Text, square: Square, saved: Response) {
     edits={edit @draft}
     key={square}
     on.submit={
-      await Server.responses.hand_in(board_id, square, none, form)
+      giving_up = if wanted?.has(square) == false { wanted } else { none }
+      if giving_up is some(line) and not await agrees_to_stop_waiting(line) { return }
+      await Server.responses.hand_in(board_id, square, giving_up, form)
       toasts.show("That's handed in.", kind: :success)
       router.push("/homework/{board_id}")
     }
@@ -110,6 +112,15 @@ view ResponseForm(board_id: Text, square: Square, saved: Response) {
       <button class="primary"><Icon name={icons.send}/>"Hand in"</button>
     </footer>
   </form>
+}
+
+fn agrees_to_stop_waiting(line: Line) -> Bool {
+  await dialog.confirm(
+    "Hand this in and stop waiting?",
+    "This task isn't on {named(line)}, so handing it in ends your wait for that line, and you lose your turn.",
+    accept: "Hand it in",
+    is_destructive: true,
+  )
 }
 
 view LinesThrough(board_id: Text, mine: Outlook, wanted: Line?, square: Square) {
