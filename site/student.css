@@ -15,7 +15,7 @@ a.tile:hover { box-shadow: 0 4px 14px rgb(0 0 0 / .12) }
 .line small { display: block; color: var(--muted-foreground) }
 .line.is-blocked strong { color: var(--muted-foreground) }
 .line.is-blocked .is-mine { --ink: var(--input) }
-.line .blocked { display: flex; flex: none; flex-direction: column; align-items: end; gap: .3rem }
+.line > div .badge { margin-inline-start: .5rem; padding-block: 0; font-size: .75rem }
 .quickest { margin-inline-start: .5rem; font-size: .75rem; font-weight: 600; color: var(--success) }
 
 .alert.wait { flex-wrap: wrap; align-items: center }

@@ -6,6 +6,11 @@
 /* A list or a table would cut a long address short, and perhaps hide the part that differs. */
 .email { display: block; white-space: normal; overflow-wrap: anywhere }
 
+.waiters { outline: 0 }
+.waiters .turn { flex: none; min-width: 1.25rem; text-align: end }
+.waiters :is(strong, .wanted) { display: block; white-space: normal }
+.waiters button { flex: none }
+
 .task-forms { display: grid; grid-template-columns: repeat(3, minmax(0, 1fr)); gap: 1rem }
 .task-forms .card { --gap: .6rem; padding: 1rem }
 .task-forms input { width: 100% }

@@ -5,15 +5,16 @@ import server/scenarios { TestClient }
 import ../share/task { Task }
 import ./account
 import ./classes
-import ./classroom { Classroom, choose, submit }
+import ./classroom { Classroom, choose, submit, wait_for }
 import ./main { play }
 import ./boards
+import ./waiting_list
 
 test "every screen fits a phone, even if each text is one long word" with scenarios, test_tabs {
   set_time_limit(3m)
   play(() => {
     (room, word) = (Classroom(), "w".repeat(60))
-    (id, student, _) = (room.board(), room.student(word), room.student("m".repeat(60)))
+    (id, student, waiter) = (room.board(), room.student(word), room.student("m".repeat(60)))
     _ = room.teacher.send(Server.account.rename(Edit.of("Rivera", word)))
     _ = room.teacher.send(Server.classes.rename(room.id, Edit.of("Science 7B", word)))
     room.change(id, plan => {
@@ -34,6 +35,12 @@ test "every screen fits a phone, even if each text is one long word" with scenar
     choose(student, id, :falling_diagonal)
     for square in [0, 4] { submit(student, id, square, word) }
     room.review(id, word, 0, :sent_back, word)
+
+    wait_for(waiter, id, :middle_row)
+    expect too_wide(waiter, ["/", "/homework/{id}", "/homework/{id}/4"]) == []
+    room.teacher.send(Server.waiting_list.take_off(id, room.id_of("m".repeat(60))))
+    expect too_wide(waiter, ["/", "/homework/{id}", "/homework/{id}/4"]) == []
+    wait_for(waiter, id, :middle_row)
 
     expect too_wide(student, [
       "/",
@@ -66,6 +73,13 @@ test "every screen fits a phone, even if each text is one long word" with scenar
 
     tab.click("Remove {word}")
     expect not tab.overflows_horizontally(css("dialog"))
+    tab.click("Cancel")
+
+    tab.visit("/boards/{id}")
+    for part in [".waiters strong", ".waiters .email", ".wanted", ".waiters button"] {
+      box = tab.bounding_box(css(part))
+      expect box.x + box.width <= 390.0 and not tab.overflows_horizontally(css(part))
+    }
   })
 }
 

@@ -198,3 +198,39 @@ test "a move withdraws that question if it's open, and the student keeps their t
     expect tab.value("Your response") == "Nine ants"
   })
 }
+
+// ## The teacher's board
+
+test "the teacher sees who is waiting in order, and how many need each full task" {
+  play(() => {
+    room = Classroom()
+    (id, _) = blocked_board(room, [1, 3, 4, 8])
+    tab = room.teacher.open_tab("/boards/{id}")
+    expect tab.is_visible("Nobody is waiting for a line.")
+
+    (ben, cy, dee) = (room.student("Ben"), room.student("Cy"), room.student("Dee"))
+    choose(ben, id, :top_row)
+    wait_for(dee, id, :falling_diagonal)
+    for student in [copy ben, copy cy] { wait_for(student, id, :middle_column) }
+    wait(3s)
+    expect tab.texts(css(".waiters strong")) == ["Dee", "Ben", "Cy"]
+    expect tab.texts(css(".waiters .email"))
+      == ["Dee@example.com", "Ben@example.com", "Cy@example.com"]
+    expect tab.texts(css(".wanted")) == ["Falling diagonal", "Middle column", "Middle column"]
+
+    // Ben has the top middle already, nobody wants the middle left, and the last square has room.
+    expect tab.texts(css(".tile:has(.demand) .task-title"))
+      == ["Bottle terrarium", "Wolves of Yellowstone", "Pond water lab"]
+    expect tab.texts(css(".demand")) == ["1 waiting", "0 waiting", "3 waiting"]
+
+    tab.click("Take Ben off the list")
+    expect question(tab).contains("Ben signs in as Ben@example.com.")
+    tab.click("Cancel")
+    expect room.waiters(id) == "Dee Ben Cy"
+    tab.click("Take Ben off the list")
+    tab.click("Take them off")
+    expect tab.texts(css(".waiters strong")) == ["Dee", "Cy"]
+    expect tab.texts(css(".turn")) == ["1", "2"]
+    expect tab.texts(css(".demand")) == ["1 waiting", "0 waiting", "2 waiting"]
+  })
+}

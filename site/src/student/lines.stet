@@ -78,6 +78,7 @@ pub view LineRow(board_id: Text, mine: Outlook, wanted: Line?, line: Line, ...li
     <div>
       <strong>{line.title}</strong>
       if mine.is_quickest(line) { <span class="quickest">"Least work"</span> }
+      if not mine.is_open(line) { <span class="badge danger">"Blocked"</span> }
       <small>{prospect(mine, line)}</small>
     </div>
     if @is_mine {
@@ -85,12 +86,9 @@ pub view LineRow(board_id: Text, mine: Outlook, wanted: Line?, line: Line, ...li
     } else if wanted == line {
       <span class="badge warning">"Waiting"</span>
     } else if not mine.is_open(line) {
-      <span class="blocked">
-        <span class="badge danger">"Blocked"</span>
-        <button class="small" aria-label="Wait for {named(line)}" on.click={await wait()}>
-          "Wait"
-        </button>
-      </span>
+      <button class="small" aria-label="Wait for {named(line)}" on.click={await wait()}>
+        "Wait"
+      </button>
     } else {
       <button
         class="small"

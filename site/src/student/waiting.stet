@@ -18,6 +18,7 @@ pub view WaitStatus(board: Homework) {
       <Icon name={icons.list_ordered}/>
       <p>
         <strong>{wait_summary(wait)}</strong>
+        "That counts those who need one of the same full tasks. "
         if board.is_closed {
           "Nobody is moved unless the board is reopened."
         } else {

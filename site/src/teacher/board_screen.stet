@@ -8,11 +8,13 @@ import widgets/tabs
 import ../../../src/boards { Overview, Stage }
 import ../../../src/classes
 import ../../../src/reviews
+import ../../../src/waiting_list
 import ../layout { BackLink, Shell }
 import ../tiles { DueDate }
 import ./papers { ReviewPile }
 import ./places { DraftGrid, PlacesGrid }
 import ./standings { Standings }
+import ./waiters { WaitingList }
 
 type Section = places | review | students
 
@@ -20,6 +22,7 @@ view BoardScreen(id: Text, edit show: Section = :places) at "/boards/{id}" in Sh
   live board = await Server.boards.overview(id)
   live standings = await Server.reviews.standings(id)
   live pile = await Server.reviews.waiting(id)
+  live waiters = await Server.waiting_list.waiters(id)
   live accounts = await Server.reviews.accounts(id)
 
   <title>{@board.plan.title}</title>
@@ -56,7 +59,10 @@ view BoardScreen(id: Text, edit show: Section = :places) at "/boards/{id}" in Sh
       </tabs.Tabs>
       <tabs.Panel id="sections" class="stack">
         match @show {
-          :places => <PlacesGrid board={@board} standings={@standings}/>
+          :places => {
+            <PlacesGrid board={@board} standings={@standings} waiters={@waiters}/>
+            <WaitingList board_id={id} waiters={@waiters} accounts={@accounts}/>
+          }
           :review => <ReviewPile board={@board} papers={@pile} accounts={@accounts}/>
           :students => <Standings board_id={id} students={@standings} accounts={@accounts}/>
         }

@@ -8,6 +8,7 @@ import ../../../share/outlook { Outlook }
 import ../../../share/task { Plan }
 import ../../../src/boards { Overview }
 import ../../../src/reviews { Standing }
+import ../../../src/waiting_list { Waiter }
 import ../tiles { PlacesLeft, TaskFace, are_full }
 
 pub view DraftGrid(board: Overview) {
@@ -48,7 +49,7 @@ fn with_moves(take plan: Plan, moves: [(Int, Int?)]) -> Plan {
   plan
 }
 
-pub view PlacesGrid(board: Overview, standings: [Standing]) {
+pub view PlacesGrid(board: Overview, standings: [Standing], waiters: [Waiter]) {
   live newcomer = Outlook { tasks: board.plan.tasks, taken: board.taken }
 
   if board.stage == :open { <Blockages newcomer={@newcomer} standings={standings}/> }
@@ -63,6 +64,10 @@ pub view PlacesGrid(board: Overview, standings: [Standing]) {
         <span class="tile-foot">
           <span class="count muted">{taken.with_noun("student", "students")}</span>
           <PlacesLeft shown={shown} taken={taken}/>
+          if @newcomer.is_out_of_reach(square) {
+            demand = waiters.count(waiter => waiter.needs.has(square))
+            <span class="badge demand" class.warning={demand > 0}>"{demand} waiting"</span>
+          }
         </span>
       </div>
     }
