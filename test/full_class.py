@@ -1,5 +1,5 @@
 #!/usr/bin/env python3
-"""Runs the built server with a class of thirty, who all claim at once, and with the longest texts."""
+"""Runs the built server with a class of thirty, who all claim and wait at once, and with the longest texts."""
 import json, os, re, subprocess, tempfile, time, urllib.error, urllib.request, uuid
 from concurrent.futures import ThreadPoolExecutor
 from pathlib import Path
@@ -89,6 +89,33 @@ def check_warning_and_taking_back(teacher, student, board):
     assert teacher.call("boards/overview", id=board)["taken"][4] == 1
 
 
+def check_waiting(teacher, students, board):
+    """The center has one place left. One student takes it, and the rest all wait for it at once."""
+    def waiters():
+        return teacher.call("waiting_list/waiters", id=board)
+
+    def wait(student):
+        seen = student.call("homework/get", id=board)["progress"]
+        student.call("waiting_list/join", id=board, line="falling_diagonal", seen=seen)
+
+    first, rest = students[0], students[1:]
+    assert gets_line(first, board, "middle_row")
+    with ThreadPoolExecutor(30) as pool:
+        list(pool.map(wait, rest))
+    queue = waiters()
+    ahead = [student.call("homework/get", id=board)["wait"]["ahead"] for student in rest]
+    assert sorted(ahead) == list(range(len(rest))) and len(queue) == len(rest)
+
+    assert gets_line(first, board, "bottom_row") and waiters() == queue[1:]
+    saved = teacher.call("boards/overview", id=board)["plan"]
+    tasks = [{**task, "places": 20} if task["id"] == 4 else task for task in saved["tasks"]]
+    teacher.call("boards/update", id=board, change={"was": saved, "now": {**saved, "tasks": tasks}})
+    assert waiters() == queue[19:] and teacher.call("boards/overview", id=board)["taken"][4] == 20
+    for student, turn in zip(rest, ahead):
+        line = student.call("homework/get", id=board)["progress"].get("line")
+        assert line == ("falling_diagonal" if turn < 19 else None)
+
+
 def run_class(log):
     wait_for(log, "listening on")
     teacher = Person()
@@ -109,6 +136,7 @@ def run_class(log):
     winner = students[won.index(True)]
     check_longest_texts(teacher, winner, board)
     check_warning_and_taking_back(teacher, winner, board)
+    check_waiting(teacher, [student for student, has_line in zip(students, won) if not has_line], board)
 
 
 with tempfile.TemporaryDirectory() as folder:
