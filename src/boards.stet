@@ -86,6 +86,20 @@ export mutation update(user: User, edit db: State, id: Text, change: Edit<Plan>)
       and now.stage == was.stage
   }
 
+  // Any places that it adds go to the waiting list.
+  claim if succeeds {
+    waiting_list.is_served(db, id)
+      and waiting_list.new_places_fit(old db, db)
+      and every square: Square { waiting_list.is_within_limit(db, id, square) }
+  }
+
+  claim every key: (Text, Text) {
+    waiting_list.is_untouched(old db, db, key)
+      or (key.0 == id and waiting_list.is_untouched_or_moved(old db, db, key))
+  }
+
+  claim identical(db.work, (old db).work) and db.boards.differs_only_at((old db).boards, id)
+
   board = access.taught_board(db, user, id)
   plan = change.over(board.plan)
   if not plan.has_same_order(board.plan) {

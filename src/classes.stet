@@ -122,6 +122,25 @@ export mutation remove_student(user: User, edit db: State, id: Text, student_id:
   // The rules let a teacher remove anyone, so they wouldn't notice if a classmate went too.
   claim db.roster.differs_only_at((old db).roster, (id, student_id))
 
+  // The places that they free go to the waiting lists of the class's boards.
+  claim every board_id: Text {
+    if succeeds and db.boards.row(board_id)?.class_id == id { waiting_list.is_served(db, board_id) }
+  }
+
+  claim every key: (Text, Text) {
+    waiting_list.is_untouched(old db, db, key)
+      or (succeeds and db.boards.row(key.0)?.class_id == id)
+  }
+
+  // The rules' proofs need to know that nothing is added.
+  claim every key: (Text, Text) {
+    db.waits.row(key) is none or db.waits.row(key) == (old db).waits.row(key)
+  }
+
+  claim identical(db.boards, (old db).boards)
+  claim identical(db.work, (old db).work) and db.hands_in_nothing_since(old db)
+  claim if (old db).has_every_response() { db.has_every_response() }
+
   _ = access.taught_class(db, user, id)
   db.roster.remove((id, student_id))
   board_ids = db.boards.all_with_key(it => it.class, id).keys()
@@ -137,14 +156,7 @@ export mutation remove_student(user: User, edit db: State, id: Text, student_id:
       }
     }
 
-    // Nor is anything handed in.
-    invariant every key: (Text, Text) {
-      every square: Square {
-        if db.progress.row(key) is some(now) and now.marks[square].is_handed_in() {
-          (old db).progress.row(key) is some(was) and was.marks[square].is_handed_in()
-        }
-      }
-    }
+    invariant db.hands_in_nothing_since(old db)
 
     // Nor is an approval lost.
     invariant every key: (Text, Text) {
@@ -153,10 +165,20 @@ export mutation remove_student(user: User, edit db: State, id: Text, student_id:
       }
     }
 
+    // Only this student's rows change, and their waits end.
+    invariant every key: (Text, Text) {
+      if key.1 == student_id and board_ids[..done].has(key.0) {
+        db.waits.row(key) is none and db.notices.row(key) is none
+      } else {
+        waiting_list.is_untouched(old db, db, key)
+      }
+    }
+
     db.waits.remove((board_id, student_id))
     db.notices.remove((board_id, student_id))
     progress = db.progress.get((board_id, student_id)) else continue
     db.progress.put((board_id, student_id), progress.leaving())
-    waiting_list.serve(edit db, board_id)
   }
+
+  waiting_list.serve_each(edit db, board_ids)
 }

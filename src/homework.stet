@@ -73,12 +73,24 @@ export mutation claim_line(user: User, edit db: State, id: Text, line: Line, see
   claim if fails {
     identical(db, old db)
   } else {
+    now = db.progress_of(id, user.id)
     every square: Square {
-      db.progress_of(id, user.id).holds(square) == (line.has(square) or had.is_approved(square))
+      now.holds(square) == (now.is_on_line(square) or had.is_approved(square))
     }
   }
 
-  claim if succeeds { db.progress_of(id, user.id) == had.switched_to(line) }
+  // A waiting student keeps their turn, unless the places that they free lead to their own move.
+  spec key = (id, user.id)
+  claim if succeeds {
+    waiting_list.was_moved(old db, db, key, had.switched_to(line))
+      or (db.progress.row(key) == had.switched_to(line)
+        and db.waits.row(key) == (old db).waits.row(key)
+        and db.notices.row(key) == (old db).notices.row(key))
+  }
+
+  claim if succeeds {
+    waiting_list.is_served(db, id) and waiting_list.new_places_fit(old db, db)
+  }
 
   // Nobody gets a place that isn't there.
   claim every square: Square {
@@ -88,8 +100,9 @@ export mutation claim_line(user: User, edit db: State, id: Text, line: Line, see
     }
   }
 
-  // A switch costs nobody their writing, and touches no classmate.
-  claim identical(db.work, (old db).work) and db.differs_only_for(old db, id, user.id)
+  // A switch costs nobody their writing, and touches no classmate whom the list doesn't move.
+  claim identical(db.work, (old db).work)
+    and waiting_list.only_moves_others(old db, db, id, user.id)
 
   board = access.board_to_work_on(db, user, id)
   now = db.outlook_of(id, board, user.id)
@@ -107,5 +120,6 @@ export mutation claim_line(user: User, edit db: State, id: Text, line: Line, see
   }
 
   db.progress.put((id, user.id), now.progress.switched_to(line))
+  proof waiting_list.a_switch_fits(old db, db, (id, user.id), line)
   waiting_list.serve(edit db, id)
 }

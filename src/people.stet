@@ -98,6 +98,10 @@ export mutation set_disabled(
     fails and members.disable never called and members.enable never called
   }
 
+  claim every board_id: Text {
+    if succeeds and is_disabled { db.waits.row((board_id, id)) is none }
+  }
+
   roles.check_at_least(staff.role, :admin)
   if is_disabled {
     members.disable(edit tx, id, members.as_staff(staff), database)

@@ -108,11 +108,15 @@ export mutation hand_in(
   giving_up: Line?,
   change: Edit<Response>,
 ) -> Response {
+  spec wanted = (old db).wanted_line(id, user.id)
+  spec ends_wait = wanted?.has(square) == false
+
   // `over` only returns if they began from the writing that's saved.
   claim succeeds
     == (may_write(old db, user, id, square)
       and change.over(access.saved_work(old db, id, user.id, square).text) returns typed
-      and not typed.is_blank())
+      and not typed.is_blank()
+      and (not ends_wait or giving_up == wanted))
   claim if fails {
     identical(db, old db)
   } else {
@@ -125,7 +129,12 @@ export mutation hand_in(
       and access.saved_work(db, id, user.id, square) == had.handing_in(result, tx.now)
   }
 
-  claim db.differs_only_for(old db, id, user.id)
+  claim if succeeds {
+    db.wanted_line(id, user.id) == if ends_wait { none } else { wanted }
+  }
+
+  claim db.differs_only_for(State { ..old db, waits: db.waits }, id, user.id)
+  claim db.waits.differs_only_at((old db).waits, (id, user.id))
   claim db.work.differs_only_at((old db).work, (id, user.id, square))
 
   saved = work_to_edit(db, user, id, square)

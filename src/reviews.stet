@@ -189,12 +189,20 @@ export mutation decide(
   claim if fails {
     identical(db, old db)
   } else {
-    db.progress_of(id, shown.student_id) == match verdict {
+    acted = match verdict {
       :approved => had.decided(shown.square, :approved)
       :sent_back => had.decided(shown.square, :sent_back)
       :reopened if shown.is_on_line => had.decided(shown.square, :waiting)
       :reopened => had.without_approval(shown.square)
     }
+
+    // A place that the decision frees can lead to the student's own move.
+    db.progress.row((id, shown.student_id)) == acted
+      or waiting_list.was_moved(old db, db, (id, shown.student_id), acted)
+  }
+
+  claim if succeeds {
+    waiting_list.is_served(db, id) and waiting_list.new_places_fit(old db, db)
   }
 
   claim if succeeds {
@@ -205,8 +213,10 @@ export mutation decide(
         == was.reviews + [Review { verdict, comment, response: shown.text, at: tx.now }]
   }
 
-  claim db.differs_only_for(old db, id, shown.student_id)
+  claim waiting_list.only_moves_others(old db, db, id, shown.student_id)
   claim db.work.differs_only_at((old db).work, (id, shown.student_id, shown.square))
+  claim db.hands_in_nothing_since(old db)
+  claim if (old db).has_every_response() { db.has_every_response() }
 
   Submission { student_id, square, .. } = seen.value
   progress = access.taught_progress(db, user, id, student_id)

@@ -4,6 +4,7 @@ import server/private_rows { Private }
 import ../share/grid { squares }
 import ../share/progress { Progress }
 import ./state { Notice, State }
+import ./waiting_list
 import ./work { Work }
 
 pub fn classes_are_their_teachers(
@@ -246,8 +247,8 @@ fn fits(saved: State, board_id: Str, square: grid.Square) -> Bool {
 // If the waiting list has moved this student, returns their progress with that move undone. The
 // rules above test that, so they apply to the action itself, even if it led to its student's move.
 //
-// It only counts as a move if it's to the line that they were waiting for, on an open board. Undoing
-// it leaves their marks as they are, so those rules would notice if it had changed one.
+// It only counts as a move if it's to the line that they were waiting for, on an open board.
+// Undoing it leaves their marks as they are, so those rules would notice if it had changed one.
 fn before_move(before: State, after: State, board_id: Str, student_id: Str) -> Progress? {
   wanted = try before.wanted_line(board_id, student_id)
   now = after.progress_of(board_id, student_id)
@@ -307,7 +308,10 @@ pub fn notices_follow_waits(before: State, after: State, user_id: Str) -> Bool {
 // A wait can become wrong by a change to itself, to its student's progress or to the class.
 pub fn waiters_may_wait(before: State, after: State) -> Bool {
   after.waits.all_changes(before.waits, (key, _, _) => may_wait(after, key))
-    and after.progress.all_changes(before.progress, (key, _, _) => may_wait(after, key))
+    and after.progress.all_changes(
+      before.progress,
+      (key, _, _) => may_wait(after, key) or not may_wait(before, key),
+    )
     and after.roster.all_changes(before.roster, ((class_id, student_id), _, joined) => {
       joined is not none
         or after.boards
@@ -340,6 +344,8 @@ pub fn waiters_are_blocked(before: State, after: State) -> Bool {
 }
 
 fn is_served(saved: State, board_id: Str) -> Bool {
+  claim result == waiting_list.is_served(saved, board_id)
+
   saved.waits.all()
     .under(board_id)
     .to_list()
@@ -347,6 +353,10 @@ fn is_served(saved: State, board_id: Str) -> Bool {
 }
 
 fn could_be_moved(saved: State, board_id: Str, student_id: Str, line: grid.Line) -> Bool {
+  claim result
+    == (saved.boards.row(board_id)?.stage == :open
+      and waiting_list.has_room(saved, board_id, student_id, line))
+
   board = saved.boards.get(board_id) else return false
   student = saved.progress_of(board_id, student_id)
   board.stage == :open and line.squares().all(square => {

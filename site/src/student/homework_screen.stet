@@ -47,7 +47,12 @@ view HomeworkScreen(id: Text) at "/homework/{id}" in Shell {
         </div>
       </div>
       if @may_choose {
-        <LineList board_id={id} mine={@mine} wanted={@board.wait?.line} previewed={edit @previewed}/>
+        <LineList
+          board_id={id}
+          mine={@mine}
+          wanted={@board.wait?.line}
+          previewed={edit @previewed}
+        />
       }
     </div>
   </main>

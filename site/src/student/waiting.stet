@@ -63,7 +63,6 @@ fn news(notice: Notice) -> Text {
   match notice.ending {
     :moved => "You got the line that you were waiting for, and were moved to {line}."
     :taken_off => "Your teacher took you off the waiting list for {line}."
-    :approval_taken_back =>
-      "Your wait for {line} ended, since your teacher took back an approval and had a square that isn't on that line to review again."
+    :approval_taken_back => "Your wait for {line} ended, since your teacher took back an approval and had a square that isn't on that line to review again."
   }
 }
