@@ -197,6 +197,25 @@ test "being removed ends a student's waits in that class, and being disabled in 
   })
 }
 
+test "a student who joins just as they're disabled isn't left on the list" {
+  set_time_limit(2m)
+  play(() => {
+    room = Classroom()
+    ((id, _), ben, admin) = (blocked_board(room), room.student("Ben"), signed_in("admin"))
+    joining = waiting_for(ben, id, :middle_row)
+    disabling = Server.people.set_disabled(room.id_of("Ben"), true)
+    simulate(only: [], () => {
+      replies = tasks.map_index(2, i => if i == 0 {
+        admin.post_call(disabling)
+      } else {
+        ben.post_call(joining)
+      })
+
+      expect replies[0].status() == 200 and room.waiters(id) == ""
+    })
+  })
+}
+
 test "a screen that's out of date doesn't dismiss a newer notice" {
   play(() => {
     room = Classroom()
