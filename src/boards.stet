@@ -99,6 +99,7 @@ export mutation update(user: User, edit db: State, id: Text, change: Edit<Plan>)
   }
 
   claim identical(db.work, (old db).work) and db.boards.differs_only_at((old db).boards, id)
+  claim db.hands_in_nothing_since(old db)
 
   board = access.taught_board(db, user, id)
   plan = change.over(board.plan)

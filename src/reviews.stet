@@ -205,6 +205,30 @@ export mutation decide(
     waiting_list.is_served(db, id) and waiting_list.new_places_fit(old db, db)
   }
 
+  // Short of completing the board, it changes no other square, and only a move changes their line.
+  spec key = (id, shown.student_id)
+  claim if succeeds {
+    now = db.progress_of(id, shown.student_id)
+    now.is_on_finished_line()
+      or ((now.line == had.line or waiting_list.was_moved(old db, db, key, now))
+        and squares.all(square => square == shown.square or now.marks[square] == had.marks[square])
+        and squares.all(square => now.marks[square] != :waiting or had.is_on_line(square))
+        and (now.marks[shown.square] != :to_do
+          or (had.is_approved(shown.square) and not had.is_on_line(shown.square))))
+  }
+
+  // It only costs them their turn by completing the board, or putting other work in the pile.
+  claim if succeeds and (old db).waits.row(key) is some(wait) {
+    now = db.progress_of(id, shown.student_id)
+    if now.is_complete() {
+      db.waits.row(key) is none
+    } else if squares.any(square => now.marks[square] == :waiting and not wait.line.has(square)) {
+      db.waits.row(key) is none and db.notices.row(key)?.ending == :approval_taken_back
+    } else {
+      db.waits.row(key) == wait or now.line == wait.line
+    }
+  }
+
   claim if succeeds {
     was = access.saved_work(old db, id, shown.student_id, shown.square)
     now = access.saved_work(db, id, shown.student_id, shown.square)

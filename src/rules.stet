@@ -250,6 +250,13 @@ fn fits(saved: State, board_id: Str, square: grid.Square) -> Bool {
 // It only counts as a move if it's to the line that they were waiting for, on an open board.
 // Undoing it leaves their marks as they are, so those rules would notice if it had changed one.
 fn before_move(before: State, after: State, board_id: Str, student_id: Str) -> Progress? {
+  spec had = before.progress_of(board_id, student_id)
+  spec has = after.progress_of(board_id, student_id)
+  claim (result is not none)
+    == (waiting_list.was_moved(before, after, (board_id, student_id), has)
+      and squares.all(square => has.marks[square] != :waiting or had.is_on_line(square)))
+  claim if result is some(undone) { undone.line == had.line and undone.marks == has.marks }
+
   wanted = try before.wanted_line(board_id, student_id)
   now = after.progress_of(board_id, student_id)
   unmoved = now.switched_to(before.progress_of(board_id, student_id).line)

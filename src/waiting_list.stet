@@ -128,6 +128,7 @@ export mutation take_off(user: User, edit db: State, id: Text, student_id: Text)
   claim succeeds
     == (access.is_teacher_of(old db, user, id) and (old db).waits.row((id, student_id)) is not none)
   claim if fails { identical(db, old db) } else { db.waits.row((id, student_id)) is none }
+  claim if succeeds { db.notices.row((id, student_id))?.ending == :taken_off }
   claim db.waits.differs_only_at((old db).waits, (id, student_id))
 
   _ = access.taught_board(db, user, id)
