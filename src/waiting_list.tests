@@ -256,6 +256,7 @@ test "a freed place goes to the front of the list, and not to a claim that races
     expect room.waiters(id) == "Ben Cy"
 
     calls = [claiming(ann, id, :bottom_row), claiming(dee, id, :rising_diagonal)]
+    expect refusal(dee, calls[1]).starts_with("That line is blocked")
     simulate(only: [], () => {
       replies = tasks.map_index(2, i => [copy ann, copy dee][i].post_call(calls[i]))
       expect replies[0].status() == 200 and replies[1].contains("That line is blocked")
@@ -263,6 +264,7 @@ test "a freed place goes to the front of the list, and not to a claim that races
       expect position(cy, id) == Position { line: :middle_column, ahead: 0 }
     })
 
+    expect refusal(dee, calls[1]).starts_with("That line is blocked")
     kill()
     start([])
     expect room.waiters(id) == "Cy"
