@@ -70,7 +70,7 @@ NOTES.md has the rules, and any open questions.
 - That a teacher can't let a disabled invitee back in by withdrawing the invitation and sending another.
 - That a published task's wording stays with its square. Only its id is proved to.
 - Lateness as people see it, accounts, lost replies and restarts.
-- Races, in about ten simulated orders each, and with 30 students against the built server.
+- Races, in six to ten simulated orders each, and with 30 students against the built server.
 
 src/model.tests compares the server with a plain model over thousands of random steps by a teacher and four students. In src/access.tests, the search for a request that breaks a rule can't set a password, which needs a mailed link, and the access test has no record to try a disabled account on. Scenes cover both. Nor can it tell whose squares a warning of lateness lists, which is proved instead, and it only tries a wait for the two lines that are blocked in its set-up.
 
