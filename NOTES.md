@@ -3,7 +3,8 @@
 ## Open questions
 Each says what the app does for now.
 
-- **Is a student told that their wait ended when they were disabled?** No, even if the admin who did it is their teacher. Once they're enabled, they're just not on the list.
+- **Can a line be released while its student has work in the teacher's pile?** No, though the ticket doesn't list that refusal. Freeing those places would undo the hand-in, and a student keeps what they've handed in. On-time work could then turn late, unasked. The teacher is told to approve it or send it back first, and can then release the line.
+- **Can the line of a student whose board is complete be released?** No, though the ticket doesn't list that refusal either. Such a student is always on a finished line, which has no place to free, and they couldn't claim another.
 
 ## Rules that must always hold
 
@@ -22,7 +23,7 @@ Each says what the app does for now.
 - A student holds a place on the squares of their line and on their approved squares, and nowhere else.
 - A student whose board is complete is on a finished line, and holds no unfinished square.
 - A student's own line never becomes blocked.
-- A student keeps their line and what they've handed in until they take it back, switch, complete the board or are removed, or the board is deleted. The exception is an approved square off their line, whose approval the teacher may take back. A move by the waiting list is their own switch, agreed in advance.
+- A student keeps their line and what they've handed in until they take it back, switch, complete the board or are removed, or the board is deleted. The exception is an approved square off their line, whose approval the teacher may take back. A move by the waiting list is their own switch, agreed in advance. A release by their teacher takes their line, but nothing that they've handed in.
 - Taking an approval back off the student's line frees that one place, and changes neither their line nor whether their board is complete.
 
 ### The waiting list
@@ -33,6 +34,11 @@ Each says what the app does for now.
 - A move never loses an approval or any writing, takes work off the teacher's pile or changes when it was handed in.
 - Nobody waits while they have a square in the teacher's pile that's off the line they want, or once they're complete, removed or disabled.
 - Only the student or the class's teacher takes someone off the list.
+
+### Releasing a line
+- Only the class's own teacher releases a line, on an open board, and only the one that they were shown.
+- A release leaves the student with no line, and frees only that line's unfinished places. It never loses an approval or any writing, or takes work off the teacher's pile.
+- The student is told which line was released, until they dismiss that or have a line again.
 
 ### Work
 - A switch keeps every approved square, and frees only unfinished ones.
@@ -69,7 +75,12 @@ Each says what the app does for now.
 - A student can leave the list, and their teacher can take them off it, even on a closed board. The teacher is asked first.
 - A waiting student sees their wanted line, and how many students ahead of them need a place on one of the full tasks that block it. Someone who already has a place on a task doesn't need one.
 - If they're moved, or their teacher's action ends their wait while they're in the class and not complete, they're told until they dismiss it, wait again or are removed. That's on the board, its squares and their first screen. No mail is sent.
+- A student isn't told that their wait ended when they were disabled, even if the admin who did it is their teacher. Once they're enabled, they're just not on the list.
 - The teacher's board shows the list in order, with each student's name, address and wanted line. Each full task shows how many of them need a place on it.
+- "Release line" is on the teacher's page for a student who has a line. It asks first, with the student's name and address, the line, and the tasks whose places would be freed. If the board is closed or complete, or the student has work in the pile, it's disabled and says why.
+- A release is refused if the student is no longer on the line that the question named. One who has left that line and come back to it is released. Being disabled and the due date make no difference.
+- A released student keeps their feedback, their unsaved typing and their turn on the waiting list, and can claim any open line at once, even the same one. The freed places go to the waiting list first, which may lead to the student's own move.
+- The message about a release is on the board, its squares and the student's first screen, beside any notice about a wait. Waiting for a line doesn't clear it, and it's still there if they're removed and join again. No mail is sent.
 - A teacher can reword a published board and change its limits, but can't make it a draft again.
 - Rewording a task keeps its approvals, even if it becomes a different task, and students aren't told.
 - A closed board can still be read and reviewed, and can be reopened.
@@ -77,10 +88,10 @@ Each says what the app does for now.
 - A copy of a board is a draft, with no due date, places of its own and an empty waiting list.
 - Removing a student from a class frees their unfinished places. Their work is there if they join again, which they can until the code is changed.
 - A removed student's approval can only be taken back if they join again, since until then they have no page. The square keeps its place, so the teacher has to raise the limit to make room.
-- A disabled student keeps their places until their teacher removes them. The class list and the Students table mark them "Disabled".
+- A disabled student keeps their places until their teacher releases their line or removes them. The class list and the Students table mark them "Disabled".
 - A class has one teacher. If they lose that role, it waits until they have it again, and its open boards still take work that nobody can review.
 - A teacher can change their own name. A student chooses theirs as they join, and nobody can correct it.
-- Two students can have the same name. So their teacher sees each one's email address by their name in the class list, the Students table, the review cards, the waiting list, the student's page and the questions before removing them or taking them off the list. On a screen that's already open, a new student's address or a "Disabled" mark can take two seconds to appear.
+- Two students can have the same name. So their teacher sees each one's email address by their name in the class list, the Students table, the review cards, the waiting list, the student's page and the questions before removing them, releasing their line or taking them off the list. On a screen that's already open, a new student's address or a "Disabled" mark can take two seconds to appear.
 - A response has up to 10,000 characters, and a comment or a task's instructions up to 1,000.
 - Unsaved typing stays in the browser after a sign-out. Another account isn't shown it, but the browser's own tools could reach it.
 - If someone takes a response back, or closes or reopens a board, from two devices, the request that arrives last wins. So a delayed one can undo a newer hand-in or reopening.
