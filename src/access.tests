@@ -11,6 +11,7 @@ import ./main { play }
 import ./people { id_of, invited }
 import ./classes
 import ./boards
+import ./releases
 import ./responses
 import ./reviews
 import ./home
@@ -29,6 +30,7 @@ test "each route keeps users apart" with scenarios {
     :untested("/_calls/classes/*"),
     :untested("/_calls/home/*"),
     :untested("/_calls/homework/*"),
+    :untested("/_calls/releases/*"),
     :untested("/_calls/responses/*"),
     :untested("/_calls/reviews/*"),
     :untested("/_calls/waiting_list/*"),
@@ -248,6 +250,10 @@ fn set_up_classroom(name: Str) -> Customer {
   teacher.send(
     Server.boards.move_task(teacher.send(Server.boards.copy_to(board_id, class_id)), 0, 2)
   )
+  choose(student, board_id, :bottom_row)
+  standings = teacher.send(Server.reviews.standings(board_id))
+  idle = standings.first_where(it => it.name == name) else panic("they're in the class")
+  teacher.send(Server.releases.release(board_id, idle.id, Seen.of(grid.Line.bottom_row)))
   choose(student, board_id, :top_row)
   _ = student.send(Server.responses.save(board_id, 0, Edit.of("", "Notes by {name}")))
   for square in 0..3 { submit(student, board_id, square, "Essay by {name}") }

@@ -10,6 +10,7 @@ import ./boards
 import ./classes
 import ./homework
 import ./people { invited }
+import ./releases
 import ./responses
 import ./reviews { Submission }
 import ./waiting_list
@@ -130,6 +131,15 @@ pub fn wait_for(student: TestClient, board_id: Str, line: Line) {
 // The names on the teacher's waiting list, in order.
 pub fn Classroom.waiters(self, board_id: Str) -> Text {
   @teacher.send(Server.waiting_list.waiters(board_id)).map(it => it.name).join(" ")
+}
+
+// The call from a screen that shows the student on this line.
+pub fn Classroom.releasing(self, board_id: Str, name: Str, line: Line) -> ExportCall<()> {
+  Server.releases.release(board_id, @id_of(name), Seen.of(line))
+}
+
+pub fn Classroom.release(self, board_id: Str, name: Str, line: Line) {
+  @teacher.send(@releasing(board_id, name, line))
 }
 
 pub fn handing_in(

@@ -8,6 +8,7 @@ import ./classes
 import ./home
 import ./homework
 import ./people
+import ./releases
 import ./reset
 import ./responses
 import ./reviews
@@ -29,6 +30,7 @@ pub fn add(edit router: backend.Router) {
   home.add_routes(edit router)
   homework.add_routes(edit router)
   people.add_routes(edit router)
+  releases.add_routes(edit router)
   reset.add_routes(edit router)
   responses.add_routes(edit router)
   reviews.add_routes(edit router)

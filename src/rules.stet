@@ -96,12 +96,24 @@ pub fn students_keep_their_places(before: State, after: State, user_id: Str) -> 
     was = old_row else Progress {}
     now = before_move(before, after, board_id, student_id) else new_row else Progress {}
     now.is_on_finished_line()
+      or is_release(before, after, board_id, student_id, user_id)
       or (now.line == was.line and squares.all(square => {
         not was.marks[square].is_handed_in()
           or now.marks[square] != :to_do
           or is_approved_off_line(was, square)
       }))
   })
+}
+
+// Whether the teacher has taken this student's line on an open board, and left all of their marks.
+fn is_release(before: State, after: State, board_id: Str, student_id: Str, user_id: Str) -> Bool {
+  (was, now) = (before.progress_of(board_id, student_id), after.progress_of(board_id, student_id))
+  was.line is not none
+    and now.line is none
+    and now.marks == was.marks
+    and not was.is_complete()
+    and before.teaches_board(user_id, board_id)
+    and before.boards.get(board_id)?.stage == :open
 }
 
 pub fn an_approval_off_the_line_goes_alone(before: State, after: State) -> Bool {

@@ -300,7 +300,7 @@ pub State is saved_state.Stored {
     proved require kept_claims
 
     kept_lines = tx.keeps_rule(
-      "a student keeps their line and what's handed in on it, until they switch, finish or leave",
+      "until they switch, finish or leave, a student keeps their hand-ins, and their line unless it's released",
       rules.students_keep_their_places(before, after, tx.user_id),
     )
     proved require kept_lines

@@ -117,7 +117,7 @@ test "only a student of the class takes places and hands in, for themselves, on 
   expect saved.who_may(db => put_on(edit db, "bo", :top_row)) == ""
 }
 
-test "a student keeps their line and what's handed in on it, until they switch, finish or leave" {
+test "until they switch, finish or leave, a student keeps their hand-ins, and their line unless it's released" {
   var saved = under_way()
   expect saved.who_may(db => put_on(edit db, "ann", none)) == "ann"
   expect saved.who_may(db => mark_anns(edit db, 3, :to_do)) == "ann"
@@ -140,6 +140,26 @@ test "a student keeps their line and what's handed in on it, until they switch, 
   expect saved.who_may(
     db => db.progress.put(("pond", "ann"), nearly.decided(3, :approved).leaving())
   ) == ""
+}
+
+fn release_anns(edit saved: State) { put_on(edit saved, "ann", none) }
+
+test "only the teacher releases a line, on an open board, and it costs no hand-in or approval" {
+  var saved = under_way()
+  expect not saved.allows("rivera", db => release_anns(edit db))
+  mark_anns(edit saved, 3, :sent_back)
+  mark_anns(edit saved, 4, :approved)
+  expect saved.who_may(db => release_anns(edit db)) == "rivera ann"
+  expect saved.who_may(db => {
+    mark_anns(edit db, 4, :to_do)
+    release_anns(edit db)
+  }) == ""
+
+  var closed = copy saved
+  set_stage(edit closed, :closed)
+  expect closed.who_may(db => release_anns(edit db)) == ""
+  saved.progress.put(("pond", "ann"), with_approved(:middle_row, [3, 4, 5]))
+  expect saved.who_may(db => release_anns(edit db)) == ""
 }
 
 test "taking an approval back off a student's line frees that place, and changes nothing else" {
