@@ -254,6 +254,7 @@ fn set_up_classroom(name: Str) -> Customer {
   standings = teacher.send(Server.reviews.standings(board_id))
   idle = standings.first_where(it => it.name == name) else panic("they're in the class")
   teacher.send(Server.releases.release(board_id, idle.id, Seen.of(grid.Line.bottom_row)))
+  student.send(Server.releases.dismiss(board_id, Seen.of(grid.Line.bottom_row)))
   choose(student, board_id, :top_row)
   _ = student.send(Server.responses.save(board_id, 0, Edit.of("", "Notes by {name}")))
   for square in 0..3 { submit(student, board_id, square, "Essay by {name}") }

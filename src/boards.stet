@@ -169,5 +169,6 @@ export mutation delete(user: User, edit db: State, id: Text, seen: Seen<Stage>) 
   _ = db.progress.remove_range(:under(id))
   _ = db.waits.remove_range(:under(id))
   _ = db.notices.remove_range(:under(id))
+  _ = db.releases.remove_range(:under(id))
   db.boards.remove(id)
 }

@@ -19,6 +19,7 @@ pub data Homework {
   progress: Progress,
   wait: Position?,
   notice: Notice?,
+  released: Line?,
 }
 
 export query get(user: User, db: State, id: Text) -> Homework {
@@ -46,6 +47,7 @@ pub fn Homework.new(db: State, user: User, id: Str, board: Board) -> Homework {
     progress: db.progress_of(id, user.id),
     wait: waiting_list.position_of(db, user, id, board),
     notice: db.notices.get((id, user.id)),
+    released: db.releases.get((id, user.id)),
   }
 }
 
@@ -122,6 +124,7 @@ export mutation claim_line(user: User, edit db: State, id: Text, line: Line, see
   }
 
   db.progress.put((id, user.id), now.progress.switched_to(line))
+  db.releases.remove((id, user.id))
   proof waiting_list.a_switch_fits(old db, db, (id, user.id), line)
   waiting_list.serve(edit db, id)
 }

@@ -16,11 +16,21 @@ export mutation release(user: User, edit db: State, id: Text, student_id: Text, 
     fail calls.invalid(obstacle.reason)
   }
 
+  line = progress.line else panic("having no line is an obstacle")
   seen.check_unchanged(
-    progress.line else panic("having no line is an obstacle"),
+    line,
     message: "They've changed line since you saw it, so nothing was released.",
   )
 
   db.progress.put((id, student_id), progress.switched_to(none))
+  db.releases.put((id, student_id), line)
   waiting_list.serve(edit db, id)
+}
+
+// A screen that's out of date doesn't dismiss the message about another line.
+// allow(mass-assignment): `seen` is only compared, and never saved.
+export mutation dismiss(user: User, edit db: State, id: Text, seen: Seen<Line>) {
+  _ = access.assigned_board(db, user, id)
+  seen.check_unchanged(db.releases.get((id, user.id)) else return)
+  db.releases.remove((id, user.id))
 }

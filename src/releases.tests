@@ -1,18 +1,23 @@
 // The center has one place, and no other task a limit. Ann has it, on the middle row.
 import tasks
-import server/scenarios { wait }
+import server/scenarios { TestClient }
 import ./account { joined, signed_in }
 import ./boards
 import ./classes
 import ./classroom {
   Classroom, choose, claiming, handing_in, progress_of, refusal, submit, wait_for,
 }
+import ./homework
 import ./main { play }
 import ./responses
 import ./reviews
 import ./waiting_list { blocked_board }
 
 with scenarios
+
+pub fn released(student: TestClient, board_id: Str) -> Line? {
+  student.send(Server.homework.get(board_id)).released
+}
 
 test "a release frees a line on one board, and its student can claim it again, even when overdue" {
   play(() => {
@@ -101,8 +106,66 @@ test "the freed places go to the waiting list, and a released student keeps thei
     expect progress_of(ben, id).line == :falling_diagonal
 
     // If Ben had the top row, his move opens it for her.
-    expect (progress_of(ann, id).line, room.waiters(id))
-      == if bens_line == :top_row { (some(Line.top_row), "") } else { (none, "Ann") }
+    hers = (progress_of(ann, id).line, room.waiters(id), released(ann, id))
+    if bens_line == :top_row {
+      expect hers == (some(Line.top_row), "", none)
+    } else {
+      expect hers == (none, "Ann", some(Line.middle_row))
+    }
+  })
+}
+
+test "the message outlasts a wait, its notice and a removal, but not a move to a line" {
+  play(() => {
+    room = Classroom()
+    ((id, ann), ben) = (blocked_board(room), room.student("Ben"))
+    room.release(id, "Ann", :middle_row)
+    choose(ben, id, :middle_row)
+    room.teacher.send(Server.classes.remove_student(room.id, room.id_of("Ann")))
+    ann.send(Server.classes.join(room.code))
+    wait_for(ann, id, :middle_column)
+    room.teacher.send(Server.waiting_list.take_off(id, room.id_of("Ann")))
+    board = ann.send(Server.homework.get(id))
+    expect board.released == :middle_row and board.notice?.ending == :taken_off
+
+    wait_for(ann, id, :middle_column)
+    room.release(id, "Ben", :middle_row)
+    expect progress_of(ann, id).line == :middle_column and released(ann, id) is none
+
+    // Ben's message goes with the board.
+    room.teacher.send(Server.boards.close(id))
+    room.teacher.send(Server.boards.delete(id, Seen.of(boards.Stage.closed)))
+  })
+}
+
+test "a message can be dismissed on a closed board, but not from a screen that showed another" {
+  play(() => {
+    room = Classroom()
+    (id, ann) = blocked_board(room)
+    room.release(id, "Ann", :middle_row)
+    choose(ann, id, :top_row)
+    room.release(id, "Ann", :top_row)
+    room.teacher.send(Server.boards.close(id))
+    expect ann.send(Server.releases.dismiss(id, Seen.of(Line.middle_row))) fails _
+    expect released(ann, id) == :top_row
+    for _ in 0..2 { ann.send(Server.releases.dismiss(id, Seen.of(Line.top_row))) }
+    expect released(ann, id) is none
+  })
+}
+
+test "a release, its message and its moves are saved together, even if the server or its disk fails" {
+  set_time_limit(3m)
+  play(() => {
+    room = Classroom()
+    ((id, ann), ben) = (blocked_board(room), room.student("Ben"))
+    wait_for(ben, id, :middle_column)
+    call = room.releasing(id, "Ann", :middle_row)
+    _ = simulate(() => room.teacher.post_call(call))
+    expect (progress_of(ann, id).line, released(ann, id), progress_of(ben, id).line) is (
+      some(:middle_row),
+      none,
+      none,
+    ) | (none, some(:middle_row), some(:middle_column))
   })
 }
 

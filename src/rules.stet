@@ -55,7 +55,8 @@ pub fn deleting_leaves_nothing(before: State, after: State) -> Bool {
       or (after.progress.count_under(id) == 0
         and after.work.count_under(id) == 0
         and after.waits.count_under(id) == 0
-        and after.notices.count_under(id) == 0)
+        and after.notices.count_under(id) == 0
+        and after.releases.count_under(id) == 0)
   })
     and after.classes.all_changes(before.classes, (id, _, class) => {
       class is not none
@@ -103,17 +104,6 @@ pub fn students_keep_their_places(before: State, after: State, user_id: Str) -> 
           or is_approved_off_line(was, square)
       }))
   })
-}
-
-// Whether the teacher has taken this student's line on an open board, and left all of their marks.
-fn is_release(before: State, after: State, board_id: Str, student_id: Str, user_id: Str) -> Bool {
-  (was, now) = (before.progress_of(board_id, student_id), after.progress_of(board_id, student_id))
-  was.line is not none
-    and now.line is none
-    and now.marks == was.marks
-    and not was.is_complete()
-    and before.teaches_board(user_id, board_id)
-    and before.boards.get(board_id)?.stage == :open
 }
 
 pub fn an_approval_off_the_line_goes_alone(before: State, after: State) -> Bool {
@@ -252,6 +242,44 @@ fn fits(saved: State, board_id: Str, square: grid.Square) -> Bool {
   board = saved.boards.get(board_id) else return false
   places = board.plan.tasks[square].places else return true
   saved.places_taken(board_id, square) <= places
+}
+
+// ## Releasing a line
+
+// Whether the teacher has taken this student's line on an open board, left all of their marks, and
+// told them.
+fn is_release(before: State, after: State, board_id: Str, student_id: Str, user_id: Str) -> Bool {
+  (was, now) = (before.progress_of(board_id, student_id), after.progress_of(board_id, student_id))
+  was.line is not none
+    and now.line is none
+    and now.marks == was.marks
+    and not was.is_complete()
+    and before.teaches_board(user_id, board_id)
+    and before.boards.get(board_id)?.stage == :open
+    and after.releases.get((board_id, student_id)) == was.line
+}
+
+pub fn messages_follow_releases(before: State, after: State, user_id: Str) -> Bool {
+  after.releases.all_changes(before.releases, ((board_id, student_id), _, new_row) => {
+    if new_row is not none { return is_release(before, after, board_id, student_id, user_id) }
+    student_id == user_id
+      or after.progress_of(board_id, student_id).line is not none
+      or not after.boards.has(board_id)
+  })
+}
+
+// So whatever gives a student a line has to clear their message.
+pub fn released_students_have_no_line(before: State, after: State) -> Bool {
+  after.releases.all_changes(before.releases, (key, _, _) => is_told_rightly(after, key))
+    and after.progress.all_changes(
+      before.progress,
+      (key, _, _) => is_told_rightly(after, key) or not is_told_rightly(before, key),
+    )
+}
+
+fn is_told_rightly(saved: State, key: (Text, Text)) -> Bool {
+  student = saved.progress_of(key.0, key.1)
+  not saved.releases.has(key) or (student.line is none and not student.is_complete())
 }
 
 // ## The waiting list

@@ -103,6 +103,10 @@ pub type State {
   // Both are by board and student.
   pub waits: store.Table<(Text, Text), Wait, store.InMemory, WaitIndexes> = store.Table(),
   pub notices: store.Table<(Text, Text), Notice> = store.Table(),
+
+  // By board and student, the line that they're told was released. This isn't a Notice, since they
+  // may have both, and waiting for a line doesn't clear it.
+  pub releases: store.Table<(Text, Text), Line> = store.Table(),
 }
 
 pub State is store.Tables
@@ -256,8 +260,18 @@ pub State is saved_state.Stored {
   // nothing is saved. rules.stet has what each one tests, and state.tests breaks each on purpose.
   fn rules(before: State, after: State, edit tx: saved_state.Tx) {
     // A new table won't compile until it's listed here. Give it a rule too.
-    State { names, classes: _, boards: _, roster: _, progress: _, work: _, waits: _, notices: _ } =
-      after
+    State {
+      names,
+      classes: _,
+      boards: _,
+      roster: _,
+      progress: _,
+      work: _,
+      waits: _,
+      notices: _,
+      releases: _,
+    } = after
+
     is_teacher = tx.role >= Role.teacher.rank()
 
     only_own_name = names.all_changes(before.names, (member_id, _, _) => member_id == tx.user_id)
@@ -323,6 +337,12 @@ pub State is saved_state.Stored {
     )
     proved require kept_notices
 
+    kept_releases = tx.keeps_rule(
+      "a student is only told of a real release, and until they dismiss it or have a line",
+      rules.messages_follow_releases(before, after, tx.user_id),
+    )
+    proved require kept_releases
+
     kept_the_rest = tx.keeps_rule(
       "taking an approval back off a student's line frees that place, and changes nothing else",
       rules.an_approval_off_the_line_goes_alone(before, after),
@@ -384,6 +404,12 @@ pub State is saved_state.Stored {
       rules.waiters_may_wait(before, after),
     )
     proved require kept_waiters
+
+    kept_released = checks.keeps_rule(
+      "whoever is told of a release has no line, and isn't complete",
+      rules.released_students_have_no_line(before, after),
+    )
+    proved require kept_released
 
     kept_moving = checks.keeps_rule(
       "on an open board, nobody is left waiting for a line that's open to them",

@@ -142,14 +142,17 @@ test "until they switch, finish or leave, a student keeps their hand-ins, and th
   ) == ""
 }
 
-fn release_anns(edit saved: State) { put_on(edit saved, "ann", none) }
+fn release_anns(edit saved: State, told: Line = :middle_row) {
+  put_on(edit saved, "ann", none)
+  saved.releases.put(("pond", "ann"), told)
+}
 
 test "only the teacher releases a line, on an open board, and it costs no hand-in or approval" {
   var saved = under_way()
-  expect not saved.allows("rivera", db => release_anns(edit db))
+  expect saved.who_may(db => release_anns(edit db)) == ""
   mark_anns(edit saved, 3, :sent_back)
   mark_anns(edit saved, 4, :approved)
-  expect saved.who_may(db => release_anns(edit db)) == "rivera ann"
+  expect saved.who_may(db => release_anns(edit db)) == "rivera"
   expect saved.who_may(db => {
     mark_anns(edit db, 4, :to_do)
     release_anns(edit db)
@@ -160,6 +163,23 @@ test "only the teacher releases a line, on an open board, and it costs no hand-i
   expect closed.who_may(db => release_anns(edit db)) == ""
   saved.progress.put(("pond", "ann"), with_approved(:middle_row, [3, 4, 5]))
   expect saved.who_may(db => release_anns(edit db)) == ""
+}
+
+test "a student is only told of a real release, and until they dismiss it or have a line" {
+  var saved = school()
+  expect saved.who_may(db => release_anns(edit db)) == ""
+  put_on(edit saved, "ann", :middle_row)
+  expect saved.who_may(db => put_on(edit db, "ann", none)) == "ann"
+  expect saved.who_may(db => release_anns(edit db, told: :top_row)) == ""
+  expect saved.who_may(db => db.releases.put(("pond", "ann"), :middle_row)) == ""
+
+  release_anns(edit saved)
+  expect saved.who_may(db => db.releases.remove(("pond", "ann"))) == "ann"
+  expect saved.who_may(db => put_on(edit db, "ann", :top_row)) == ""
+  expect saved.who_may(db => {
+    put_on(edit db, "ann", :top_row)
+    db.releases.remove(("pond", "ann"))
+  }) == "ann"
 }
 
 test "taking an approval back off a student's line frees that place, and changes nothing else" {
@@ -310,15 +330,17 @@ test "only a student's handing a square in sets when it was handed in" {
 test "a deleted board leaves no work behind, and a deleted class no boards or students" {
   var saved = under_way()
   set_stage(edit saved, :closed)
-  forgotten = each("nothing", "work", "progress", "waits", "notices", "board", "roster")
+  forgotten = each("nothing", "work", "progress", "waits", "notices", "releases", "board", "roster")
   queue(edit saved, "bo", :middle_row, 1)
   tell(edit saved, "ann", :top_row, :taken_off)
+  saved.releases.put(("pond", "bo"), :top_row)
   if forgotten == "board" { saved.boards.put("another", pond()) }
   is_allowed = saved.allows("rivera", db => {
     if forgotten != "work" { _ = db.work.remove_range(:under("pond")) }
     if forgotten != "progress" { _ = db.progress.remove_range(:under("pond")) }
     if forgotten != "waits" { _ = db.waits.remove_range(:under("pond")) }
     if forgotten != "notices" { _ = db.notices.remove_range(:under("pond")) }
+    if forgotten != "releases" { _ = db.releases.remove_range(:under("pond")) }
     if forgotten != "roster" { _ = db.roster.remove_range(:under("science")) }
     db.boards.remove("pond")
     db.classes.remove("science")

@@ -241,6 +241,7 @@ fn move(edit db: State, board_id: Str, student_id: Str) {
   }
 
   db.progress.put((board_id, student_id), had.switched_to(line))
+  db.releases.remove((board_id, student_id))
   end_and_tell(edit db, board_id, student_id, line, :moved)
   proof a_switch_fits(old db, db, (board_id, student_id), line)
   prove was_moved(old db, db, (board_id, student_id), had)
