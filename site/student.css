@@ -18,9 +18,9 @@ a.tile:hover { box-shadow: 0 4px 14px rgb(0 0 0 / .12) }
 .line > div .badge { margin-inline-start: .5rem; padding-block: 0; font-size: .75rem }
 .quickest { margin-inline-start: .5rem; font-size: .75rem; font-weight: 600; color: var(--success) }
 
-.alert.wait { flex-wrap: wrap; align-items: center }
-.wait p { flex: 1 1 12rem; margin: 0 }
-.wait strong { display: block }
+.alert:is(.wait, .released) { flex-wrap: wrap; align-items: center }
+:is(.wait, .released) p { flex: 1 1 12rem; margin: 0 }
+:is(.wait, .released) strong { display: block }
 .wait-summary { font-size: .85rem; font-weight: 600; color: var(--primary-text) }
 
 .celebration { display: flex; align-items: center; gap: 1rem; padding: 1.1rem 1.4rem; border-radius: 1rem; background: var(--success-soft) }

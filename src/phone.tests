@@ -80,6 +80,10 @@ test "every screen fits a phone, even if each text is one long word" with scenar
       box = tab.bounding_box(css(part))
       expect box.x + box.width <= 390.0 and not tab.overflows_horizontally(css(part))
     }
+
+    room.review(id, word, 4, :sent_back, word)
+    room.release(id, word, :falling_diagonal)
+    expect too_wide(student, ["/", "/homework/{id}", "/homework/{id}/4"]) == []
   })
 }
 

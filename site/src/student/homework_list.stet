@@ -7,6 +7,7 @@ import ../../../src/homework { Homework }
 import ../tiles { DueDate, MiniBoard }
 import ./homework_screen { outlook_on }
 import ./lines { prospect }
+import ./released { ReleaseMessage }
 import ./waiting { WaitNotice, wait_summary }
 
 pub view HomeworkList(learning: Learning) {
@@ -17,6 +18,9 @@ pub view HomeworkList(learning: Learning) {
   for board in learning.boards key board.id {
     if board.notice is some(notice) {
       <WaitNotice board_id={board.id} notice={notice} title={board.plan.title}/>
+    }
+    if board.released is some(line) {
+      <ReleaseMessage board_id={board.id} line={line} title={board.plan.title}/>
     }
   }
   if @current.is_empty() {

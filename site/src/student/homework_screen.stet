@@ -6,6 +6,7 @@ import ../../../src/homework { Homework }
 import ../layout { BackLink, Shell }
 import ../tiles { DueDate, MarkBadge, PlacesLeft, Stroke, TaskFace, shade }
 import ./lines { BlockedWarning, LineList }
+import ./released { ReleaseMessage }
 import ./waiting { WaitStatus }
 
 pub fn outlook_on(board: Homework) -> Outlook {
@@ -33,6 +34,7 @@ view HomeworkScreen(id: Text) at "/homework/{id}" in Shell {
     <div class="homework">
       <div class="stack">
         <WaitStatus board={@board}/>
+        if @board.released is some(line) { <ReleaseMessage board_id={id} line={line}/> }
         <Notice board={@board}/>
         <div class="board" class.is-approved={@board.progress.is_complete()}>
           if @board.progress.line is some(line) { <Stroke line={line}/> }

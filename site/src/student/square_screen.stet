@@ -15,6 +15,7 @@ import ../layout { BackLink, Shell }
 import ../tiles { TaskKind }
 import ./homework_screen { SquareBadge, outlook_on }
 import ./lines { LineRow, named }
+import ./released { ReleaseMessage }
 import ./waiting { WaitStatus }
 
 view SquareScreen(id: Text, square: Square) at "/homework/{id}/{square}" in Shell {
@@ -43,6 +44,7 @@ view SquareScreen(id: Text, square: Square) at "/homework/{id}/{square}" in Shel
   <main class="flow narrow">
     <BackLink href="/homework/{id}" label={@board.plan.title}/>
     <WaitStatus board={@board}/>
+    if @board.released is some(line) { <ReleaseMessage board_id={id} line={line}/> }
     <div class="stack">
       <div class="facts"><TaskKind shown={@shown}/><SquareBadge mine={@mine} square={square}/></div>
       <h1>{@shown.title}</h1>
