@@ -1,6 +1,6 @@
 // When a teacher may release a student's line. The server refuses by the same function that the
 // page disables its button by.
-import ./grid
+import ./grid { Square }
 import ./progress { Progress }
 
 pub table Obstacle | reason: Str {
@@ -18,4 +18,9 @@ pub fn obstacle(student: Progress, is_board_open: Bool) -> Obstacle? {
   // Work can't wait without a place, so a release would undo their hand-in.
   if grid.squares.any(square => student.marks[square] == :waiting) { return :in_pile }
   none
+}
+
+// The squares whose places a release would free.
+pub fn freed(student: Progress) -> List<Square> {
+  grid.squares.filter(square => student.is_on_line(square) and not student.is_approved(square))
 }

@@ -5,7 +5,7 @@ import server/scenarios { TestClient }
 import ../share/task { Task }
 import ./account
 import ./classes
-import ./classroom { Classroom, choose, submit, wait_for }
+import ./classroom { Classroom, choose, progress_of, submit, wait_for }
 import ./main { play }
 import ./boards
 import ./waiting_list
@@ -82,7 +82,12 @@ test "every screen fits a phone, even if each text is one long word" with scenar
     }
 
     room.review(id, word, 4, :sent_back, word)
-    room.release(id, word, :falling_diagonal)
+    tab.visit("/boards/{id}/students/{room.id_of(word)}")
+    tab.click("Release line")
+    question = tab.bounding_box(css("dialog"))
+    expect question.x + question.width <= 390.0 and not tab.overflows_horizontally(css("dialog"))
+    tab.click("Release it")
+    expect progress_of(student, id).line is none
     expect too_wide(student, ["/", "/homework/{id}", "/homework/{id}/4"]) == []
   })
 }

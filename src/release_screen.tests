@@ -1,10 +1,12 @@
 // What the screens show of a release. Ann has the center's one place, on the middle row.
-import test_tabs { css }
+import test_tabs { BrowserTab, css }
 import server/scenarios { kill, start, wait }
 import ./account { signed_in }
-import ./classroom { Classroom, choose, drawing, wait_for }
+import ./boards
+import ./classroom { Classroom, choose, claiming, drawing, progress_of, refusal, submit, wait_for }
 import ./main { play }
 import ./people
+import ./releases { released }
 import ./waiting_list { blocked_board }
 
 with scenarios, test_tabs
@@ -86,4 +88,110 @@ test "a release leaves an earlier notice about a wait, and each is dismissed by 
     tab.click(css(".wait button"))
     expect tab.count(css(".wait")) == 0 and tab.is_visible(told)
   })
+}
+
+// ## The teacher's page for a student
+
+fn anns_page(room: Classroom, board_id: Str) -> BrowserTab {
+  room.teacher.open_tab("/boards/{board_id}/students/{room.id_of("Ann")}")
+}
+
+fn question(tab: BrowserTab) -> Text { tab.texts(css("dialog :is(h2, p)")).join(" ") }
+
+test "the teacher is asked before a release, which frees that line and no other board's" {
+  play(() => {
+    room = Classroom()
+    ((id, ann), ben, other) = (blocked_board(room), room.student("Ben"), room.board())
+    choose(ann, other, :top_row)
+    expect refusal(ben, claiming(ben, id, :falling_diagonal)).starts_with("That line is blocked")
+
+    tab = anns_page(room, id)
+    tab.click("Release line")
+    expect question(tab).starts_with(
+      "Release Ann's line, the middle row? Ann signs in as Ann@example.com. Their place on “Wolves of Yellowstone”, “Pond water lab”, and “Two-minute talk” will be freed"
+    )
+    tab.click("Cancel")
+    expect progress_of(ann, id).line == :middle_row and released(ann, id) is none
+
+    tab.click("Release line")
+    tab.click("Release it")
+    expect tab.is_visible("No line yet") and not tab.is_visible("Release line")
+    tab.click(css("a.back"))
+    expect tab.texts(css("tr:has(.row-link[href$='{room.id_of("Ann")}']) .status"))
+      == ["No line yet"]
+    choose(ben, id, :falling_diagonal)
+    expect progress_of(ann, other).line == :top_row
+  })
+}
+
+test "an approved square isn't in the question, and keeps its place for the student's next line" {
+  play(() => {
+    room = Classroom()
+    ((id, ann), ben) = (blocked_board(room), room.student("Ben"))
+    room.finish(id, ann, [4])
+    tab = anns_page(room, id)
+    tab.click("Release line")
+    expect question(tab).contains("place on “Wolves of Yellowstone” and “Two-minute talk” will be")
+    tab.click("Release it")
+    expect drawing(tab, ".portrait i") == "... .A. ..."
+    expect refusal(ben, claiming(ben, id, :middle_column)).starts_with("That line is blocked")
+
+    choose(ann, id, :falling_diagonal)
+    wait(1s)
+    expect tab.is_visible("Falling diagonal · 1 of 3 approved")
+  })
+}
+
+test "a release is refused if the student switches while it's asked about or on its way" {
+  is_on_its_way = each(false, true)
+  play(() => {
+    room = Classroom()
+    (id, ann) = blocked_board(room)
+    tab = anns_page(room, id)
+    tab.click("Release line")
+    if is_on_its_way {
+      tab.set_network(:late_request(5s))
+      tab.click("Release it")
+    }
+
+    choose(ann, id, :top_row)
+    wait(10s)
+    if not is_on_its_way { tab.click("Release it") }
+    expect tab.has_text(
+      css("body"),
+      "They've changed line since you saw it, so nothing was released.",
+    )
+    expect progress_of(ann, id).line == :top_row and released(ann, id) is none
+
+    // The next question is about her new line.
+    tab.set_network(:ok)
+    wait(10s)
+    tab.click("Release line")
+    expect question(tab).contains("the top row?")
+    tab.click("Release it")
+    expect released(ann, id) == :top_row
+  })
+}
+
+test "the button says why a line can't be released" {
+  play(() => {
+    room = Classroom()
+    (id, ann) = blocked_board(room)
+    tab = anns_page(room, id)
+    room.teacher.send(Server.boards.close(id))
+    expect is_disabled_since(tab, "This board is closed.")
+    room.teacher.send(Server.boards.open(id))
+    submit(ann, id, 3)
+    expect is_disabled_since(tab, "They've handed in work that's waiting for you.")
+
+    tab.click("Approve Wolves of Yellowstone by Ann")
+    expect not tab.is_disabled("Release line") and tab.count(css(".release small")) == 0
+    room.finish(id, ann, [4, 5])
+    expect is_disabled_since(tab, "They've completed this board")
+  })
+}
+
+fn is_disabled_since(tab: BrowserTab, reason: Str) -> Bool {
+  wait(1s)
+  tab.is_disabled("Release line") and tab.has_text(css(".release"), reason)
 }

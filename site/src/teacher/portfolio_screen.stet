@@ -1,10 +1,11 @@
-// All that one student has handed in on a board.
+// One student's line on a board, and all that they have handed in.
 import ../../../src/boards
 import ../../../src/reviews
 import ../layout { BackLink, Shell }
 import ../tiles { MiniBoard, summary }
 import ./account_details { Email }
 import ./papers { PaperCards }
+import ./release_button { ReleaseButton }
 
 view PortfolioScreen(id: Text, student_id: Text) at "/boards/{id}/students/{student_id}" in Shell {
   live board = await Server.boards.overview(id)
@@ -22,6 +23,9 @@ view PortfolioScreen(id: Text, student_id: Text) at "/boards/{id}/students/{stud
         <p>{summary(@student.progress)}</p>
       </hgroup>
     </div>
+    if @accounts.get(student_id) is some(account) {
+      <ReleaseButton board={@board} student_id={student_id} student={@student} email={account.email}/>
+    }
     <div class="papers">
       if @student.papers.is_empty() { <p class="empty">"Nothing has been handed in yet."</p> }
       <PaperCards board={@board} papers={@student.papers} accounts={@accounts}/>
