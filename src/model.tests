@@ -12,6 +12,7 @@ import ./classes
 import ./classroom { Classroom, refusal }
 import ./homework
 import ./main { play }
+import ./releases
 import ./responses
 import ./reviews { Submission }
 import ./waiting_list { Notice, Position }
@@ -34,23 +35,25 @@ const names = ["Ann", "Bo", "Cy", "Di"]
 
 // A step's weight is how often it's drawn. On a crowded board they mostly switch and wait, since
 // there's little waiting once students have work in the pile or are complete.
-table Kind  | weight: Int | crowded_weight: Int {
-  choose    | 9           | 40
-  write     | 4           | 2
-  hand_in   | 30          | 16
-  take_back | 10          | 14
-  approve   | 35          | 12
-  send_back | 10          | 10
-  unapprove | 5           | 20
-  set_limit | 5           | 15
-  close     | 2           | 2
-  reopen    | 12          | 12
-  remove    | 1           | 4
-  join      | 6           | 20
-  wait      | 0           | 60
-  leave     | 0           | 5
-  take_off  | 0           | 5
-  dismiss   | 0           | 5
+table Kind        | weight: Int | crowded_weight: Int {
+  choose          | 9           | 40
+  write           | 8           | 4
+  hand_in         | 30          | 16
+  take_back       | 10          | 14
+  approve         | 35          | 12
+  send_back       | 10          | 10
+  unapprove       | 5           | 20
+  set_limit       | 5           | 15
+  close           | 2           | 2
+  reopen          | 12          | 12
+  remove          | 1           | 4
+  join            | 6           | 20
+  wait            | 0           | 60
+  leave           | 0           | 5
+  take_off        | 0           | 10
+  dismiss         | 0           | 5
+  release         | 4           | 12
+  dismiss_release | 2           | 5
 }
 
 data Step { kind: Kind, who: Int, square: Square, line: Int, limit: Places?, text: Text }
@@ -65,6 +68,7 @@ type Pupil {
   texts: List<Text> = List.filled(9, ""),
   review_counts: [Int; 9] = [0; 9],
   notice: Notice? = none,
+  released: Line? = none,
 }
 
 fn Pupil.has_finished(self, line: Int) -> Bool { lines[line].all(it => @marks[it] == :approved) }
@@ -78,6 +82,7 @@ fn Pupil.finished_line(self) -> Int? {
 
 fn Pupil.move_to(edit self, line: Int?) {
   @line = line
+  if line is not none { @released = none }
   for square in 0..9 {
     if line is some(wanted) and lines[wanted].has(square) {
       @places.add(square)
@@ -139,7 +144,11 @@ fn Model.accepts(self, step: Step) -> Bool {
       and not @has_room(step.who, lines[step.line])
       and not pupil.has_pile_off(step.line)
     :leave | :take_off => @wanted(step.who) is not none
-    :dismiss => pupil.is_enrolled
+    :dismiss | :dismiss_release => pupil.is_enrolled
+    :release => may_work
+      and pupil.line == step.line
+      and pupil.finished_line() is none
+      and not pupil.marks.has(:waiting)
   }
 }
 
@@ -200,6 +209,11 @@ fn Model.change_pupil(edit self, step: Step) {
       pupil.move_to(pupil.finished_line())
     }
     :join => pupil.is_enrolled = true
+    :release => {
+      pupil.move_to(none)
+      pupil.released = Line.all[step.line]
+    }
+    :dismiss_release => pupil.released = none
   }
 
   if pupil.finished_line() is some(line) { pupil.move_to(line) }
@@ -207,7 +221,13 @@ fn Model.change_pupil(edit self, step: Step) {
 
 // Most steps are about a square that they'd work on, or hardly anyone would complete the board.
 fn Model.draw_step(self, edit dice: random.Rng, bag: [Kind]) -> Step {
-  step = random_step(edit dice, bag)
+  var step = random_step(edit dice, bag)
+
+  // Likewise, the teacher's screen usually shows the right line.
+  if step.kind == :release and dice.below(4) > 0 {
+    step.line = @pupils[step.who].line else step.line
+  }
+
   workable = grid.squares.filter(square => @accepts(Step { ..step, square }))
   if workable.is_empty() or dice.below(3) == 0 { return step }
   Step { ..step, square: workable[dice.below(workable.size)] }
@@ -291,6 +311,10 @@ fn School.send(self, model: Model, step: Step) -> Text {
       shown = pupil.notice else Notice { line: :top_row, ending: :moved }
       refusal(student, Server.waiting_list.dismiss(id, Seen.of(shown)))
     }
+    :release =>
+      refusal(teacher, Server.releases.release(id, @ids[step.who], Seen.of(Line.all[step.line])))
+    :dismiss_release =>
+      refusal(student, Server.releases.dismiss(id, Seen.of(pupil.released else Line.top_row)))
   }
 }
 
@@ -321,6 +345,7 @@ fn School.compare(self, model: Model, who: Int) {
   board = @students[who].send(Server.homework.get(id))
   expect board.progress == pupil.progress() and board.is_closed != model.is_open
   expect board.wait == model.position(who) and board.notice == pupil.notice
+  expect board.released == pupil.released
   expect board.progress.is_complete() == (pupil.finished_line() is not none)
   shown = Outlook { tasks: board.plan.tasks, taken: board.taken, progress: board.progress }
   for i, line in Line.all {
