@@ -22,5 +22,9 @@ pub fn obstacle(student: Progress, is_board_open: Bool) -> Obstacle? {
 
 // The squares whose places a release would free.
 pub fn freed(student: Progress) -> List<Square> {
+  claim every square: Square {
+    result.has(square) == (student.holds(square) and not student.switched_to(none).holds(square))
+  }
+
   grid.squares.filter(square => student.is_on_line(square) and not student.is_approved(square))
 }

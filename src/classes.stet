@@ -165,6 +165,12 @@ export mutation remove_student(user: User, edit db: State, id: Text, student_id:
       }
     }
 
+    // Nor does anyone who is still choosing get a line.
+    invariant every key: (Text, Text) {
+      had = (old db).progress_of(key.0, key.1)
+      if had.line is none and not had.is_complete() { db.progress_of(key.0, key.1) == had }
+    }
+
     // Only this student's rows change, and their waits end.
     invariant every key: (Text, Text) {
       if key.1 == student_id and board_ids[..done].has(key.0) {

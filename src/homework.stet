@@ -31,6 +31,7 @@ export query get(user: User, db: State, id: Text) -> Homework {
       and result.plan == board.plan
       and result.is_closed != access.may_work(db, user, id)
       and result.progress == db.progress_of(id, user.id)
+      and result.released == db.releases.row((id, user.id))
       and every square: Square { result.taken[square] == db.places_taken(id, square) }
   }
 
@@ -93,6 +94,9 @@ export mutation claim_line(user: User, edit db: State, id: Text, line: Line, see
   claim if succeeds {
     waiting_list.is_served(db, id) and waiting_list.new_places_fit(old db, db)
   }
+
+  // Once they have a line, they're no longer told of a release.
+  claim if succeeds { db.releases.row(key) is none }
 
   // Nobody gets a place that isn't there.
   claim every square: Square {

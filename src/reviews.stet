@@ -237,10 +237,30 @@ export mutation decide(
         == was.reviews + [Review { verdict, comment, response: shown.text, at: tx.now }]
   }
 
+  // A released student is still told so afterwards, unless they've been moved to a line.
+  claim if succeeds {
+    now = db.progress_of(id, shown.student_id)
+    waiting_list.was_moved(old db, db, key, now)
+      or (db.releases.row(key) == (old db).releases.row(key)
+        and if had.line is none and not had.is_complete() {
+          now.line is none and not now.is_complete()
+        })
+  }
+
   claim waiting_list.only_moves_others(old db, db, id, shown.student_id)
   claim db.work.differs_only_at((old db).work, (id, shown.student_id, shown.square))
   claim db.hands_in_nothing_since(old db)
   claim if (old db).has_every_response() { db.has_every_response() }
+
+  // The rule about responses looks at the rows themselves, so its proof needs this spelled out.
+  claim every other: (Text, Text) {
+    every square: Square {
+      if (old db).has_every_response()
+          and db.progress.row(other)?.marks[square].is_handed_in() == true {
+        db.work.row((other.0, other.1, square)) is not none
+      }
+    }
+  }
 
   Submission { student_id, square, .. } = seen.value
   progress = access.taught_progress(db, user, id, student_id)

@@ -261,7 +261,10 @@ fn is_release(before: State, after: State, board_id: Str, student_id: Str, user_
 
 pub fn messages_follow_releases(before: State, after: State, user_id: Str) -> Bool {
   after.releases.all_changes(before.releases, ((board_id, student_id), _, new_row) => {
-    if new_row is not none { return is_release(before, after, board_id, student_id, user_id) }
+    if new_row is not none {
+      return is_release(before, after, board_id, student_id, user_id)
+    }
+
     student_id == user_id
       or after.progress_of(board_id, student_id).line is not none
       or not after.boards.has(board_id)
@@ -307,6 +310,7 @@ fn before_move(before: State, after: State, board_id: Str, student_id: Str) -> P
     and after.has_student(board_id, student_id)
     and after.wanted_line(board_id, student_id) is none
     and after.notices.get((board_id, student_id)) == Notice { line: wanted, ending: :moved }
+    and not after.releases.has((board_id, student_id))
   if is_move { unmoved } else { none }
 }
 

@@ -288,6 +288,7 @@ pub spec fn was_moved(was: State, db: State, key: (Text, Text), had: Progress) -
     and access.is_student_of(db, key.1, key.0)
     and db.waits.row(key) is none
     and db.notices.row(key) == Notice { line: wait.line, ending: :moved }
+    and db.releases.row(key) is none
 }
 
 pub spec fn is_untouched_or_moved(was: State, db: State, key: (Text, Text)) -> Bool {
@@ -298,6 +299,7 @@ pub spec fn is_untouched(was: State, db: State, key: (Text, Text)) -> Bool {
   db.progress.row(key) == was.progress.row(key)
     and db.waits.row(key) == was.waits.row(key)
     and db.notices.row(key) == was.notices.row(key)
+    and db.releases.row(key) == was.releases.row(key)
 }
 
 pub spec fn is_within_limit(db: State, board_id: Str, square: Square) -> Bool {
@@ -325,7 +327,13 @@ pub spec fn is_served(db: State, board_id: Str) -> Bool {
 
 // All that differs from `was` is moves, and none has overfilled a task.
 spec fn differs_by_moves(was: State, db: State) -> Bool {
-  identical(db, State { ..was, progress: db.progress, waits: db.waits, notices: db.notices })
+  identical(db, State {
+    ..was,
+    progress: db.progress,
+    waits: db.waits,
+    notices: db.notices,
+    releases: db.releases,
+  })
     and (every key: (Text, Text) { is_untouched_or_moved(was, db, key) })
     and new_places_fit(was, db)
     and every board_id: Text {
@@ -353,6 +361,7 @@ pub spec fn only_moves_others(was: State, db: State, board_id: Str, student_id: 
     work: db.work,
     waits: db.waits,
     notices: db.notices,
+    releases: db.releases,
   })
     and every key: (Text, Text) {
       is_untouched(was, db, key)

@@ -13,7 +13,9 @@ pub view ReleaseMessage(board_id: Text, line: Line, title: Text? = none) {
     <Icon name={icons.bell}/>
     <p>
       if title is some(board_title) { <strong>{board_title}</strong> }
-      <span>"Your teacher released your line, {named(line)}. You keep your approvals and your writing."</span>
+      <span>
+        "Your teacher released your line, {named(line)}. You keep your approvals and your writing."
+      </span>
     </p>
     // A notice about a wait may be beside this, with a Dismiss of its own.
     <button
