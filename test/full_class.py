@@ -116,6 +116,22 @@ def check_waiting(teacher, students, board):
         assert line == ("falling_diagonal" if turn < 19 else None)
 
 
+def check_releasing(teacher, board):
+    """The teacher releases everyone on the falling diagonal at once, and those who wait take over."""
+    def on_diagonal():
+        standings = teacher.call("reviews/standings", id=board)
+        return {it["id"] for it in standings if it["progress"].get("line") == "falling_diagonal"}
+
+    def release(student_id):
+        teacher.call("releases/release", id=board, student_id=student_id, seen="falling_diagonal")
+
+    waiting = {waiter["id"] for waiter in teacher.call("waiting_list/waiters", id=board)}
+    with ThreadPoolExecutor(30) as pool:
+        list(pool.map(release, on_diagonal()))
+    assert waiting and on_diagonal() == waiting
+    assert teacher.call("waiting_list/waiters", id=board) == []
+
+
 def run_class(log):
     wait_for(log, "listening on")
     teacher = Person()
@@ -137,6 +153,7 @@ def run_class(log):
     check_longest_texts(teacher, winner, board)
     check_warning_and_taking_back(teacher, winner, board)
     check_waiting(teacher, [student for student, has_line in zip(students, won) if not has_line], board)
+    check_releasing(teacher, board)
 
 
 with tempfile.TemporaryDirectory() as folder:
