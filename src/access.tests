@@ -283,7 +283,7 @@ test "no request breaks a rule" with scenarios {
   set_time_limit(10m)
   request_search.run(
     play,
-    request_search.Seed(each(1, 2, 3, 4)),
+    request_search.Seed(each(1, 2, 3, 4, 7, 8)),
     set_up_classroom,
     except: account_writes,
   )
@@ -298,7 +298,7 @@ const account_writes: [Str] = [
 
 test "no request breaks a rule while an admin changes people's accounts" with scenarios {
   set_time_limit(10m)
-  request_search.run(play, request_search.Seed(each(5, 6)), set_up_school)
+  request_search.run(play, request_search.Seed(each(5, 6, 9, 10, 11, 12)), set_up_school)
 }
 
 fn set_up_school(name: Str) -> Customer {
