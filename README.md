@@ -85,6 +85,7 @@ The proofs take Stet's store and its sign-in on trust, and say nothing of a call
 - share/ has the board's logic, which the server and the page both use. Start with progress.stet.
 - src/ is the server. state.stet and rules.stet have the data and its rules, access.stet says who may see what, waiting_list.stet moves the students who wait, releases.stet frees an idle student's line, and privacy.stet proves that for written work. The tests of the screens are here too, since they run against the real server.
 - site/src/ is the page, with a folder for students and one for teachers.
+- test/ has the scripts that run the built server. play.sh starts Chromium through scripts/chromium_with_own_profile.sh, which says why.
 
 The page uses Stet's look, data_table, sortable, dialog, toasts, tabs, menus, relative_time, drafts, avatar and icons. It leaves out tooltips, so that the reason for a block can be read on a phone, and `typing.saver`, which rests on the module `offline`. The board is a CSS grid and not a data table, since its rows aren't records. The waiting list is a plain numbered list, like the class list, since sorting or filtering would hide the order that it's there to show.
 
