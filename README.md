@@ -19,50 +19,54 @@ This needs Node 22.15 or later. `stet prove` and `stet test --scripts` run the c
 - **Between two devices, the last take-back, close or reopen wins.** So a delayed request to take a response back can undo a newer hand-in, and a delayed Close or Reopen can undo a newer one.
 
 ## What's proved, and what's only tested
-NOTES.md has the rules, and any open questions.
+NOTES.md has the rules, and any open questions. Below, the *pile* is the work that's waiting for the teacher's review. A *move* is the waiting list's switching a student to the line that they waited for, and a *notice* tells them how their wait ended. A *release* is a teacher's use of "Release line".
+
+The proofs take Stet's store and its sign-in on trust, and say nothing of a call that panics. None of them covers the screens.
 
 **Proved of every change that the server can save** (src/rules.stet), and checked again at each save
 - No task gets more students than places, whether by a claim or by a lower limit.
-- Only a student of the class takes a place or hands a square in, for themselves, on an open board. Here and below, a move by the waiting list counts as the student's own switch. That's a move to the line that they were waiting for, on an open board, which changes none of their squares' marks.
-- Nobody else moves a student off their line or puts a handed-in square back to "to do", unless that leaves them on a finished line, they're out of the class, or the board is deleted. There are two exceptions. One is a release, below. The other is an approval that's taken back off their line. That square becomes "to do" and frees its place, and their line, their other squares and whether their board is complete all stay as they were.
-- Only the class's teacher releases a line, on an open board, and never once the student is complete. That changes none of their squares' marks, so it costs no approval or hand-in, and it leaves them a message that names the line.
-- That message comes from nothing but a release. It stays until its student dismisses it or has a line, or the board is deleted, and no change leaves one with a student who has a line.
-- No change leaves a student with a complete board and a place on an unfinished square, unless an earlier release had left them so.
+- Only a student of the class takes a place or hands a square in, for themselves, on an open board. Here and below, a move counts as the student's own switch. It only happens on an open board, and it undoes no approval or hand-in.
+- Nobody else takes a student off their line or puts a handed-in square back to "to do". The exceptions are a release, an approval that's taken back off their line, completing the board, being removed from the class, and the board's deletion.
+- Taking an approval back off a student's line makes that square "to do" and frees its place. Their line, their other squares and whether their board is complete all stay as they were.
+- Only the class's teacher releases a line, on an open board, and never once the student is complete. It undoes no approval or hand-in, and leaves the student a message that names the line.
+- Only a release leaves that message. It stays until the student dismisses it or has a line, or the board is deleted. A student who has a line never has the message.
+- A student who has completed a board holds no unfinished square, unless an older version of the app left them so.
 - Only the class's teacher gives an approval or takes one back, for one of a student's handed-in squares at a time. So a switch never loses one.
 - Only the teacher adds a review, of a response that's handed in, and no review is ever changed.
-- Only a student's handing a square in changes when it counts as handed in, and only to the time of that change. Once a square has been reviewed, the time that decides whether it's late is fixed.
-- A handed-in square has a response, which only its student writes, and which doesn't change while it's handed in. This proof starts from a store where every such square has one, as a new store does.
+- Only a student's handing a square in sets when it counts as handed in, and they can't choose that time. Once a square has been reviewed, the time that decides whether it's late is fixed.
+- A handed-in square has a response, which only its student writes, and which doesn't change while it's handed in. The proof assumes that this was true of the data that the server started with, as it is of a new site.
 - Only a class's teacher changes it or its boards, or removes a student. Nobody can put someone else in a class, or join their own.
-- No change to a board, to who holds its places or to a wait leaves anyone waiting on an open board for a line that's open to them.
-- A student joins a waiting list only by themselves, at the back, on an open board, and their turn only changes if they ask for another line.
-- No change leaves someone waiting who is out of the class, is complete, or has a square in the pile that's off their wanted line.
-- Only the student, their teacher, an admin or a move ends a wait. Unless it was the student or an admin, they then have a notice, or are complete or out of the class. While they're in the class, only they remove a notice.
+- On an open board, nobody is left waiting for a line that's open to them.
+- A student joins a waiting list only by themselves, at the back, on an open board. Their turn only changes if they ask for another line.
+- Nobody waits once they're out of the class or complete, or while they have a square in the pile that's off the line they want.
+- Only the student, their teacher, an admin or a move ends a wait. After a move or a teacher's action, the student has a notice, unless they're complete or out of the class. While they're in the class, only they remove it. This rule lets an admin end a wait with no notice.
 - A deleted board leaves no work, approvals, waits, notices or messages behind, and a deleted class no boards or students.
 
-**Proved of the calls that the page makes**
-- Exactly when each of these works: claiming a line, saving a response, handing it in, taking it back, and a teacher's decision. That covers who is asking, a closed board and, except for taking back, a stale screen. Each saves what was asked for, touches no other student except to move one who is waiting, and changes nothing if it's refused.
+**Proved of the calls that the page makes today.** A call that's added later would need proofs of its own.
+- Claiming a line, saving a response, handing it in, taking it back and a teacher's decision each work exactly when they should. That covers who is asking, a closed board and, except for taking back, a screen that's out of date. Each saves what was asked for, touches no other student except to move one who is waiting, and changes nothing if it's refused.
 - After a claim, a student holds their line and their approved squares, and nothing else. If they're waiting, they keep their turn or are moved.
-- Exactly when joining a waiting list, leaving it and taking a student off it work. None touches another student's wait, joining takes no place, and asking again for the same line changes nothing.
-- Each move is of the earliest student who can be moved. It gives them all of the line that they asked for, overfills no task, and leaves their approvals, their squares in the pile, their writing and its times as they were. Each move also checks that its student is still allowed to wait, which the rules above ensure.
-- A hand-in ends a wait exactly when its square is off the wanted line, and is refused unless the page says that the student agreed to that. Disabling a student ends all of their waits.
-- A decision only costs a student their turn by completing their board, or by putting a square in the pile that's off their wanted line. That square, a move and being taken off each leave a notice with the reason, even if their teacher is an admin.
-- A decision only works on the response that the teacher's screen says it showed, and only if that screen was right about whether the square is on the student's line.
-- Only one call disables or enables an account, and it refuses anyone but an admin.
-- The query behind the warning of lateness lists exactly the student's squares that are waiting, on time and never reviewed, once the due date has passed.
-- Exactly when a release works: for the class's own teacher, on an open board, of the line that their screen says it showed, if the student isn't complete and has nothing in the pile. A refusal changes nothing.
+- Joining a waiting list, leaving it and taking a student off it each work exactly when they should. None touches another student's wait, joining takes no place, and asking again for the same line changes nothing.
+- A move gives a student all of the line that they asked for, and overfills no task. Their approvals, their squares in the pile, their writing and its times stay as they were.
+- The waiting list always moves the earliest student who can be moved. That's proved of the one function that moves students. No proof stops other code from moving someone out of turn, though none does today.
+- A hand-in ends a wait exactly when its square is off the wanted line. Such a hand-in is refused unless the page says that the student agreed. Disabling a student ends all of their waits.
+- A teacher's decision only costs a student their turn by completing their board, or by putting a square in the pile that's off their wanted line. In the second case they get a notice with the reason, as they do when they're moved or taken off the list, even if their teacher is an admin.
+- A decision only works if the page sends the response as it's now saved, and is right about whether the square is on the student's line. That doesn't show that the teacher noticed a rewrite. The stop that warns them of one is only tested, and can lapse after ten minutes (REVIEWS.md).
+- Only an admin disables or enables an account.
+- Once the due date has passed, the squares that the server lists for the warning of lateness are exactly the student's that are in the pile, on time and never reviewed.
+- A release works exactly when the class's own teacher asks, the board is open, the page names the student's present line, and the student isn't complete and has nothing in the pile. A refusal changes nothing.
 - A release leaves the student with no line and with their turn on the waiting list, unless the freed places lead to their own move. Their approvals, writing and feedback stay as they were. It touches no other board, and no classmate except to move one who is waiting.
-- Removing a student leaves them with only their approved squares, on each of the class's boards, and removes nobody else.
+- Removing a student leaves them holding only their approved squares, on each of the class's boards, and removes nobody else.
 - An edit that's accepted saves the tasks and limits that were typed. Deleting a board deletes no other.
-- The query for one board answers just its teacher, or on the students' side just the class, once it's published. It sends the saved tasks and the true number of places taken.
-- The four queries that read written work give none of it away to anyone but its student and their teacher, or to the teacher before it's handed in, even by a refusal (src/privacy.stet). That leaves out timing, and what a mutation's refusal shows. A review does keep a copy of the response that it was about.
+- Opening a board works only for its teacher, and for the class once it's published. They're sent the saved tasks and the true number of places taken.
+- The four queries that read written work give it to nobody but its student and their teacher, and to the teacher only once it's handed in. Not even their refusals give it away (src/privacy.stet). That doesn't cover how long a reply takes, or what's said when a change is refused. A review keeps a copy of the response that it was about, which the teacher can still read.
 
 **Proved of the board's logic** (share/). That the page passes it the right values, and words its answers rightly, is only tested.
 - A line is open exactly when every place that the student lacks on it is free, which is the test that a claim has to pass. Their own line is never blocked, and a blocked line has a full task to name.
 - The work that a line would take is the minutes of its squares that aren't handed in or approved, and is the same after switching to it. "Least work" marks just the open lines with the fewest minutes, unless they all tie.
 - A board is complete exactly when three approved squares are in a straight line.
 - A teacher's decision on a square of the student's line leaves their line, places and other squares alone, unless the board is then complete. In that case they're on a finished line, their own if it's one, and hold only approved squares.
-- The tasks in the question before a release are exactly those whose places it frees.
-- The teacher's warning about limits has a number exactly when every line has a limited task. No more students than that can get a line, and it's no higher than the places on any set of squares that every line crosses. Fewer may fit, depending on who claims what.
+- The question before a release names exactly the tasks whose places it would free, as things stand when it's asked. If an approval changes while the question is open, the release isn't refused for that, and may free other places than those named.
+- The teacher's warning that "at most" so many students can get a line appears exactly when every line has a limited task. No more than that can fit, though fewer may, depending on who claims what. If every line needs one of some limited tasks, the number is no higher than their places added up.
 
 **Only tested**
 - All that the screens show, including the questions before a switch, a release, a wait or a hand-in that ends one, and before taking a response or an approval back, each student's address and "Disabled" mark, the toast for a blocked line, the stop before approving a rewritten response, and how they fit a phone.
@@ -71,15 +75,13 @@ NOTES.md has the rules, and any open questions.
 - That a removal costs no classmate their turn, that a notice or a release's message is shown and can be dismissed, and that unsaved typing outlasts a move or a release.
 - That nothing else leaks, such as who has a place, who is waiting or someone's email address.
 - That the other calls accept a valid request, such as editing, copying or closing a board.
-- That a teacher who has lost that role can't edit their classes or boards. The rules go by whose class it is.
+- That a teacher who has lost that role can't edit their classes or boards. The rules for every change only ask whose class it is.
 - That a teacher can't let a disabled invitee back in by withdrawing the invitation and sending another.
-- That a published task's wording stays with its square. Only its id is proved to.
+- That a published task's wording stays with its square. Only its hidden id is proved to stay there.
 - Lateness as people see it, accounts, lost replies and restarts.
 - Races, in five to eleven simulated orders each, and with 30 students against the built server.
 
-src/model.tests compares the server with a plain model over thousands of random steps by a teacher and four students. In src/access.tests, the search for a request that breaks a rule can't set a password, which needs a mailed link, and the access test has no record to try a disabled account on. Scenes cover both. Nor can it tell whose squares a warning of lateness lists, which is proved instead, and it only tries a wait for the two lines that are blocked in its set-up.
-
-The proofs take Stet's store and its sign-in on trust, and say nothing of a call that panics.
+src/model.tests compares the server with a plain model over thousands of random steps by a teacher and four students. src/access.tests searches for requests that break a rule or show someone else's data. It can't set a password or try a disabled account, so other tests cover those. It can't tell whose squares a warning of lateness lists, which is proved instead. And it only tries waiting for the two lines that are blocked in its set-up.
 
 ## Finding your way
 - share/ has the board's logic, which the server and the page both use. Start with progress.stet.
