@@ -31,3 +31,36 @@ These are as NOTES.md says, and the owner has already accepted them:
 - **The built server:** 5,400 random requests for changes, from 30 students at once and their teacher on six connections. The places added up, nobody was left waiting for an open line, and the board read the same after a kill. With 200 boards, the first screen's queries took about 10 ms.
 
 I didn't try timing leaks, a real mail relay, data from an older version, or any browser but Chromium.
+
+## 2027-01-08, a second review, of commit 4bf524a
+The code is the same as above, so that bug and those cases still stand. I looked where that review didn't, mostly with the built server and Chromium, and found one more bug. I found no lost writing, leak, overfilled task or panic.
+
+### Bug: a press on one student's Approve can approve the next student's unread response
+- **Input.** Ann, Bo, Cy and Di hand in one line each for the same task, in that order, and Cy's is "Rubbish". The teacher opens "To review" in a window of 1280 by 760, which shows Ann's and Bo's responses and not Cy's. They point at Bo's Approve. Ann's card then leaves the pile, and the teacher's click lands 0.2 seconds later. I saw it with each of two causes: Ann takes her response back, or the teacher has just approved hers on a connection that takes a second to answer.
+- **Right answer.** Bo's is approved, or nothing is. NOTES.md says "The teacher never approves a response other than the one that they were shown", and Cy's was off the screen until a moment before the click.
+- **What it did.** Cy's card moved up under the pointer, and "Rubbish" was approved, with no message. Bo's stayed in the pile, so it looks as if the click had missed. Taking an approval back doesn't always undo its harm (case 1 above).
+- **Its limits.** The two cards have to be about the same height. With one more line in Cy's response, the click approved nothing. A true double-click or double tap approves only one card.
+
+### For the owner to decide
+I saw each of these. The likeliest to matter come first.
+1. **Sending a square back on a closed board is a dead end, and nobody is warned.** Ann has two squares approved and the third handed in. The teacher closes the board, which says that they can still review, and sends the third back with "Add a date". Ann can't rewrite it, and her first screen says "You have nothing to do right now", with no "sent back" badge. The teacher can't approve it after all. The only way on is to reopen the board for the whole class.
+2. **An invited student never chooses their name,** though NOTES.md says "A student chooses theirs as they join". A teacher invites "Anne Smiht". She's only asked for a password, and after that nobody can correct the name.
+3. **"You have no place to give up" can stop being true.** Ann has no line, and is told that as she agrees to wait for the middle column. She then claims the top row, with the only place on top left, and is asked nothing. When the center comes free she's moved, and loses that place.
+4. **"Take them off" can end a wait that the teacher didn't choose.** While the question is open about Ann, who waits for the middle row, she asks for the top row instead. That new wait is ended.
+
+These are as README.md and NOTES.md say:
+- A student who waits for a line with two full tasks can be passed over, while being told that nobody is ahead. The first place to come free went to a later claim, so the second was no use to them.
+- Two students who each want the other's place both go on waiting.
+- After a sign-out, unsaved typing can be read in the browser's storage. It isn't on any screen, even after Back.
+- A student who is disabled and then enabled is off the waiting list, with no notice.
+
+### Tried, and found nothing
+- **Stored data:** data from before the waiting list opens unchanged, and that older version then refuses to open it. A journal that's cut short or has one bit changed is refused, and a second server on the same folder waits.
+- **Mail,** through a small SMTP relay on this machine that refused, deferred or hung on some addresses. Ninety students behind one proxy address got their codes within ten seconds, joined and signed in.
+- **Accounts:** demoting a teacher whose pile is open, two admins demoting each other at once, a restart with a disabled admin's or a student's address as ADMIN_EMAIL, and a session that ends in the middle of a response.
+- **Typing:** an old draft at school beside a newer save from home, a reload during a save, a removal while writing, a comment with two Anns in the pile and their cards reordered, and an editor's draft restored after its tasks were moved.
+- **The stop before approving a rewrite** held through a hidden tab, an outage, a restart, closing the board and renaming the task.
+- **The editor:** odd numbers of places, a two-digit year, a partly cleared due date, and three moves and then Publish on a slow connection.
+- **Size:** 120 students with 360 of the longest responses in the pile, each sent back twice. It opened in about three seconds, and an approval took 0.2. One square took 120 reviews of the longest response, and eleven tabs of one browser all loaded.
+
+I didn't try timing leaks, a relay with TLS or a login, out/backup, or any browser but Chromium.
