@@ -1,10 +1,7 @@
 # Notes
 
 ## Open questions
-Each says what the app does for now.
-
-- **Can a line be released while its student has work in the teacher's pile?** No, though the ticket doesn't list that refusal. Freeing those places would undo the hand-in, and a student keeps what they've handed in. On-time work could then turn late, unasked. The teacher is told to approve it or send it back first, and can then release the line.
-- **Can the line of a student whose board is complete be released?** No, though the ticket doesn't list that refusal either. Such a student is always on a finished line, which has no place to free, and they couldn't claim another.
+There are none.
 
 ## Rules that must always hold
 
@@ -37,6 +34,8 @@ Each says what the app does for now.
 
 ### Releasing a line
 - Only the class's own teacher releases a line, on an open board, and only the one that they were shown.
+- A line isn't released while its student has work in the teacher's pile, since that would undo the hand-in. Any hand-in counts, even "." or a disabled student's, so the teacher approves it or sends it back first.
+- Nor is the line of a student whose board is complete. It has no place to free, and they couldn't claim another.
 - A release leaves the student with no line, and frees only that line's unfinished places. It never loses an approval or any writing, or takes work off the teacher's pile.
 - The student is told which line was released, until they dismiss that or have a line again.
 
@@ -67,18 +66,22 @@ Each says what the app does for now.
 - After the due date, work is still accepted, and is marked late. Only closing the board stops it.
 - A square is late if the first response that the teacher gets to review was handed in after the due date. A rewrite after a review doesn't make it late.
 - So on-time work that was never reviewed becomes late if it's taken back and handed in again after the due date. Once that date has passed, the student is asked before taking such a square back, and the question before a switch that gives one up warns of it too. That goes by the server's clock. If the date passes while the question before a switch is open, it's asked again with the warning.
+- A take-back that's pressed just before the due date asks nothing, even if it arrives after it. The next hand-in is then late.
 - A student who has completed a board can't claim another line on it.
 - Before a student joins the waiting list, they're told that they'll be moved automatically, and which places they'd give up. They keep their line meanwhile, and can claim or switch without losing their turn.
+- The places that they're told they'd give up are those that they hold then. If they claim a line afterwards they aren't asked again, and a move gives up its places.
 - Waiting for a different line sends them to the back, and asking again for the same line changes nothing.
 - When places are freed or added, or the board is reopened, the earliest student whose line is open to them is moved. That's repeated from the front until nobody can be. Anyone who is passed over keeps their turn, and the due date makes no difference.
 - Handing in a square that's off the wanted line ends the wait, and the student is asked first. If their screen didn't know of that wait, the hand-in is refused. A taken-back approval that puts such a square in the pile ends the wait too.
-- A student can leave the list, and their teacher can take them off it, even on a closed board. The teacher is asked first.
+- A student can leave the list, and their teacher can take them off it, even on a closed board. The teacher is asked first. If the student asks for another line while that question is open, it's the new wait that ends.
 - A waiting student sees their wanted line, and how many students ahead of them need a place on one of the full tasks that block it. Someone who already has a place on a task doesn't need one.
+- So being told that nobody is ahead promises no place. On a closed board, a place that's been added isn't full, though an earlier student gets it when the board is reopened.
 - If they're moved, or their teacher's action ends their wait while they're in the class and not complete, they're told until they dismiss it, wait again or are removed. That's on the board, its squares and their first screen. No mail is sent.
 - A student isn't told that their wait ended when they were disabled, even if the admin who did it is their teacher. Once they're enabled, they're just not on the list.
 - The teacher's board shows the list in order, with each student's name, address and wanted line. Each full task shows how many of them need a place on it.
 - "Release line" is on the teacher's page for a student who has a line. It asks first, with the student's name and address, the line, and the tasks whose places would be freed. If the board is closed or complete, or the student has work in the pile, it's disabled and says why.
 - A release is refused if the student is no longer on the line that the question named. One who has left that line and come back to it is released. Being disabled and the due date make no difference.
+- If an approval changes while that question is open, the release can free a place that it didn't name.
 - A released student keeps their feedback, their unsaved typing and their turn on the waiting list, and can claim any open line at once, even the same one. The freed places go to the waiting list first, which may lead to the student's own move.
 - The message about a release is on the board, its squares and the student's first screen, beside any notice about a wait. Waiting for a line doesn't clear it, and it's still there if they're removed and join again. No mail is sent.
 - A teacher can reword a published board and change its limits, but can't make it a draft again.
@@ -90,7 +93,7 @@ Each says what the app does for now.
 - A removed student's approval can only be taken back if they join again, since until then they have no page. The square keeps its place, so the teacher has to raise the limit to make room.
 - A disabled student keeps their places until their teacher releases their line or removes them. The class list and the Students table mark them "Disabled".
 - A class has one teacher. If they lose that role, it waits until they have it again, and its open boards still take work that nobody can review.
-- A teacher can change their own name. A student chooses theirs as they join, and nobody can correct it.
+- A teacher can change their own name. A student who creates an account chooses theirs, and an invited student has the name that their inviter typed. Once a student has joined, nobody can correct it.
 - Two students can have the same name. So their teacher sees each one's email address by their name in the class list, the Students table, the review cards, the waiting list, the student's page and the questions before removing them, releasing their line or taking them off the list. On a screen that's already open, a new student's address or a "Disabled" mark can take two seconds to appear.
 - A response has up to 10,000 characters, and a comment or a task's instructions up to 1,000.
 - Unsaved typing stays in the browser after a sign-out. Another account isn't shown it, but the browser's own tools could reach it.
