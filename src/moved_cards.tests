@@ -1,6 +1,9 @@
 // A press on a card that has just moved decides nothing, since it may have been meant for another.
+import random
 import test_tabs { BrowserTab, css }
 import server/scenarios { TestClient, wait }
+import ../share/grid { Square }
+import ../share/progress { Mark }
 import ./classroom { Classroom, choose, progress_of, submit }
 import ./main { play }
 import ./responses
@@ -59,5 +62,104 @@ test "the teacher's own approval moves the cards below it, which keep their comm
     tab.click("Send back Food web poster by Bo")
     expect bo.send(Server.responses.get(id, 0)).reviews.map(it => (it.verdict, it.comment))
       == [(:sent_back, "Say more.")]
+  })
+}
+
+test "a card that has moved while the teacher was on another screen is stopped just after Back" {
+  play(() => {
+    room = Classroom()
+    id = room.board()
+    (ann, bo) = (hand_in_top_left(room, id, "Ann"), hand_in_top_left(room, id, "Bo"))
+    tab = room.teacher.open_tab("/boards/{id}?show=review")
+    tab.click("Ann")
+    ann.send(Server.responses.take_back(id, 0))
+    wait(5s)
+
+    // Back shows the pile as it was, until the server has answered.
+    tab.back()
+    expect names_in_pile(tab) == "Bo"
+    tab.click("Approve Food web poster by Bo")
+    expect not progress_of(bo, id).is_approved(0) and tab.is_visible(has_moved)
+  })
+}
+
+// ## Any change, and any decision
+
+data Card { name: Text, student: TestClient, square: Square }
+
+// Has a card come, go or lose its turn. No response changes, so only a move can stop a press.
+fn Card.disturb(self, room: Classroom, board_id: Str, comes_back: Bool) {
+  match progress_of(@student, board_id).marks[@square] {
+    :to_do | :sent_back => submit(@student, board_id, @square)
+    :approved => room.review(board_id, @name, @square, :reopened)
+    :waiting => {
+      @student.send(Server.responses.take_back(board_id, @square))
+      if comes_back { submit(@student, board_id, @square) }
+    }
+  }
+}
+
+fn review_count(cards: [Card], board_id: Str) -> Int {
+  cards.sum(card => card.student.send(Server.responses.get(board_id, card.square)).reviews.size)
+}
+
+// The cards on the screen, from the top.
+fn labels(tab: BrowserTab) -> List<Text> {
+  List.filled_by(tab.count(css(".paper")), i => tab.name_of(css(".paper:nth-of-type({i + 1})")))
+}
+
+test "a press is stopped just when the cards down to it have changed in the last second" {
+  set_time_limit(3m)
+  is_in_pile = each(true, false)
+  play(() => {
+    room = Classroom()
+    (ann, bo, tab) = (room.student("Ann"), room.student("Bo"), room.teacher.open_tab("/"))
+    cards = [("Ann", ann), ("Bo", bo)][..if is_in_pile { 2 } else { 1 }].flat_map(
+      ((name, student)) => [0, 1, 2].map(square => Card { name, student, square })
+    )
+    var dice = random.new(1), stopped = Set<Text>(), decided = Set<Text>()
+    for _ in 0..40 {
+      id = room.board_with_one_place([])
+      for student in [copy ann, copy bo] { choose(student, id, :top_row) }
+      for card in cards {
+        mark = [Mark.to_do, :waiting, :approved][dice.below(3)]
+        if mark != :to_do { submit(card.student, id, card.square) }
+        if mark == :approved { room.review(id, card.name, card.square, :approved) }
+      }
+
+      screen: Text = if is_in_pile { "?show=review" } else { "/students/{room.id_of("Ann")}" }
+      tab.visit("/boards/{id}{screen}")
+      aimed_at = labels(tab)
+
+      // A hidden tab gets all of the changes at once.
+      tab.hide()
+      for card in cards {
+        if dice.below(3) == 0 { card.disturb(room, id, dice.below(2) == 0) }
+      }
+
+      hidden_until = Clock.now()
+      tab.show()
+      (shown, delay) = (labels(tab), [200ms, 900ms, 1s][dice.below(3)])
+      if shown.is_empty() { continue }
+      at = dice.below(shown.size)
+      buttons = tab.texts(css(".paper:nth-of-type({at + 1}) button"))
+      button = copy buttons[dice.below(buttons.size)]
+      if button == "Send back" { tab.type("Comment on {shown[at]}", "Say more.") }
+      before = review_count(cards, id)
+
+      // The cards moved at some time during `show`, which can take half a second.
+      wait(if delay < 1s { max(hidden_until + delay - Clock.now(), 0s) } else { delay })
+      tab.click(css(".paper:nth-of-type({at + 1}) button", text: button))
+
+      // A card that comes last, below all that were there, has taken no other's place.
+      is_stopped =
+        delay < 1s and not shown.starts_with(aimed_at) and not aimed_at.starts_with(shown[..at + 1])
+      expect review_count(cards, id) == if is_stopped { before } else { before + 1 }
+      expect tab.is_visible(has_moved) == is_stopped
+      if is_stopped { stopped.add(button) } else { decided.add(button) }
+    }
+
+    button_count = if is_in_pile { 2 } else { 3 }
+    expect stopped.size == button_count and decided.size == button_count
   })
 }
