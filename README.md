@@ -12,11 +12,12 @@ A homework choice board. A teacher fills a three-by-three board with tasks, and 
 
 This needs Node 22.15 or later. `stet prove` and `stet test --scripts` run the checks, which also use Chromium and Python 3.
 
-## Four limits
+## Limits
 - **Nothing is set aside for a student who is waiting.** If their line needs two full tasks and only one comes free, they're passed over, and someone else can take that place. They keep their turn.
 - **Waiting students are never swapped.** If each of two holds the place that the other wants, both go on waiting, until one switches or the teacher adds a place.
 - **Unsaved typing stays in a shared computer's browser,** even after a sign-out. Another account isn't shown it, but the browser's own tools could reach it.
 - **Between two devices, the last take-back, close or reopen wins.** So a delayed request to take a response back can undo a newer hand-in, and a delayed Close or Reopen can undo a newer one.
+- **A card that has moved is only held for one second.** That's when other cards came, went or changed order. A later press decides the card that's under it, and so does one after any other movement, such as scrolling or a card above it growing taller.
 
 ## What's proved, and what's only tested
 NOTES.md has the rules, and any open questions. Below, the *pile* is the work that's waiting for the teacher's review. A *move* is the waiting list's switching a student to the line that they waited for, and a *notice* tells them how their wait ended. A *release* is a teacher's use of "Release line".
@@ -69,7 +70,7 @@ The proofs take Stet's store and its sign-in on trust, and say nothing of a call
 - The teacher's warning that "at most" so many students can get a line appears exactly when every line has a limited task. No more than that can fit, though fewer may, depending on who claims what. If every line needs one of some limited tasks, the number is no higher than their places added up.
 
 **Only tested**
-- All that the screens show, including the questions before a switch, a release, a wait or a hand-in that ends one, and before taking a response or an approval back, each student's address and "Disabled" mark, the toast for a blocked line, the stop before approving a rewritten response, and how they fit a phone.
+- All that the screens show, including the questions before a switch, a release, a wait or a hand-in that ends one, and before taking a response or an approval back, each student's address and "Disabled" mark, the toast for a blocked line, the stops before deciding on a rewritten response or a card that has just moved, and how they fit a phone.
 - The lists on the first screen, the table of students, and which squares are in the teacher's pile, in what order.
 - The order of the teacher's waiting list, how many need each full task, and how many are ahead of a student.
 - That a removal costs no classmate their turn, that a notice or a release's message is shown and can be dismissed, and that unsaved typing outlasts a move or a release.

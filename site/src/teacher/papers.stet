@@ -3,7 +3,6 @@ import avatar { Avatar }
 import calls
 import icons { Icon }
 import widgets/dialog
-import ../../../share/grid { Square }
 import ../../../share/task { Task }
 import ../../../src/boards { Overview }
 import ../../../src/classes { Account, Accounts }
@@ -12,22 +11,25 @@ import ../../../src/work { Comment, Verdict }
 import ../feedback { Feedback, HandedIn }
 import ../tiles { MarkBadge }
 import ./account_details { Email }
+import ./noticing { CardKey, card_order }
 
 pub view ReviewPile(board: Overview, papers: [Paper], accounts: Accounts) {
   <div class="papers" tabindex="-1">
     if papers.is_empty() {
       <p class="empty"><Icon name={icons.coffee}/>"Nothing is waiting for you."</p>
     }
-    <PaperCards board={board} papers={papers} accounts={accounts}/>
+    <PaperCards list="pile" board={board} papers={papers} accounts={accounts}/>
   </div>
 }
 
-pub view PaperCards(board: Overview, papers: [Paper], accounts: Accounts) {
+// `list` tells these cards from the board's other lists of them.
+pub view PaperCards(list: Text, board: Overview, papers: [Paper], accounts: Accounts) {
   live current = Map.of(papers, paper => (key_of(paper), paper))
+  live order = card_order("{board.id} {list}", @current.keys())
 
   // A card stays, unseen, while its student has the response back. A new one couldn't tell that the
   // teacher had read something else.
-  var undecided = Map<(Text, Square), Paper>()
+  var undecided = Map<CardKey, Paper>()
   live withdrawn = @undecided.values().filter(paper => not @current.has(key_of(paper)))
 
   task remember {
@@ -43,12 +45,13 @@ pub view PaperCards(board: Overview, papers: [Paper], accounts: Accounts) {
       paper={paper}
       account={accounts.get(paper.submission.student_id)}
       is_withdrawn={not @current.has(key_of(paper))}
+      order={@order}
       on.decided={_ = @undecided.swap_remove(key_of(paper))}
     />
   }
 }
 
-fn key_of(paper: Paper) -> (Text, Square) { (paper.submission.student_id, paper.submission.square) }
+fn key_of(paper: Paper) -> CardKey { (paper.submission.student_id, paper.submission.square) }
 
 view PaperCard(
   board_id: Text,
@@ -56,6 +59,7 @@ view PaperCard(
   paper: Paper,
   account: Account?,
   is_withdrawn: Bool,
+  order: card_order,
   on.decided,
 ) {
   live submission = paper.submission
@@ -63,20 +67,27 @@ view PaperCard(
   live about = "{shown.title} by {paper.student_name}"
 
   fn decide(verdict: Verdict, comment: Comment) {
+    if order.has_just_moved(key_of(paper)) {
+      fail calls.invalid(
+        "This card has just moved, so nothing was decided. Check it, and press again."
+      )
+    }
+
+    if verdict == :reopened and not @submission.is_on_line and not await agrees_to_free_place() {
+      return
+    }
+
     await Server.reviews.decide(board_id, @decision.seen, verdict, comment)
     await on.decided()
   }
 
-  fn take_back_approval() {
-    if @submission.is_on_line
-        or await dialog.confirm(
-          "Take back this approval?",
-          "“{shown.title}” isn't on {paper.student_name}'s line, so their place on it will be freed, and someone else may take it. They keep their writing.",
-          accept: "Take it back",
-          is_destructive: true,
-        ) {
-      await decide(:reopened, "")
-    }
+  fn agrees_to_free_place() -> Bool {
+    await dialog.confirm(
+      "Take back this approval?",
+      "“{shown.title}” isn't on {paper.student_name}'s line, so their place on it will be freed, and someone else may take it. They keep their writing.",
+      accept: "Take it back",
+      is_destructive: true,
+    )
   }
 
   if is_withdrawn { return }
@@ -129,7 +140,7 @@ view PaperCard(
         <button
           class="small"
           aria-label="Take back approval of {@about}"
-          on.click={await take_back_approval()}
+          on.click={await decide(:reopened, "")}
         >
           "Take back approval"
         </button>

@@ -1,0 +1,40 @@
+// What a teacher may not have noticed about a card when they press on it.
+import ../../../share/grid { Square }
+
+// A card is for one student's work on one square.
+pub type CardKey = (Text, Square)
+
+const settling_time = 1s
+
+// The cards that a list showed, from the top, until they changed.
+data PastOrder { list: Text, cards: List<CardKey>, until: MonotonicTime }
+
+// This outlasts a screen, since Back starts one over if its cards have changed.
+var past_orders = List<PastOrder>()
+
+// Follows the order of a list's cards. No other list may have the same name.
+pub helper card_order(list: Text, cards: [CardKey]) {
+  task remember {
+    restart on cards
+
+    shown: List<CardKey> = cards
+    on_exit(() => {
+      now = Clock.monotonic()
+      @past_orders.retain(past => now - past.until < settling_time)
+      @past_orders.push(PastOrder { list, cards: shown, until: now })
+    })
+
+    await sleep(forever)
+  }
+
+  // A new card counts too if it has taken another's place, but not if it has only come last.
+  pub fn has_just_moved(card: CardKey) -> Bool {
+    (now, at) = (Clock.monotonic(), cards.find(card) else return false)
+    @past_orders.any(past => {
+      shared = min(at + 1, past.cards.size)
+      past.list == list
+        and now - past.until < settling_time
+        and past.cards[..shared] != cards[..shared]
+    })
+  }
+}
