@@ -1,4 +1,5 @@
 // The first press on a response that was rewritten on the teacher's screen is stopped.
+import random
 import test_tabs { css }
 import server/scenarios { wait }
 import ./classroom { Classroom, choose, progress_of, submit }
@@ -29,6 +30,81 @@ test "an old rewrite still stops a press, after the teacher has decided on somet
     tab.click("Approve Food web poster by Bo")
     expect progress_of(bo, id).is_approved(0)
     wait(2s)
+    tab.click("Approve Food web poster by Ann")
+    expect not progress_of(ann, id).is_approved(0) and tab.is_visible(has_changed)
+    tab.click("Approve Food web poster by Ann")
+    expect progress_of(ann, id).is_approved(0)
+  })
+}
+
+type Step = rewrite | pause | look_elsewhere | press
+
+test "a press is stopped once for a rewrite, whatever comes between, and at no other time" {
+  set_time_limit(3m)
+  is_in_pile = each(true, false)
+  play(() => {
+    room = Classroom()
+    (ann, tab) = (room.student("Ann"), room.teacher.open_tab("/"))
+    var dice = random.new(1), stop_count = 0
+    for _ in 0..4 {
+      id = room.board()
+      titles = room.overview(id).plan.tasks.map(it => it.title)
+      choose(ann, id, :top_row)
+      var undecided: List<Int> = [0, 1, 2], unwarned = Set<Int>()
+      for square in undecided { submit(ann, id, square, "Frogs") }
+      screen: Text = if is_in_pile { "?show=review" } else { "/students/{room.id_of("Ann")}" }
+      tab.visit("/boards/{id}{screen}")
+      while not undecided.is_empty() {
+        square = copy undecided[dice.below(undecided.size)]
+        match Step.all[dice.below(Step.all.size)] {
+          :rewrite => {
+            // A second rewrite may bring back the first wording.
+            was = ann.send(Server.responses.get(id, square)).text
+            ann.send(Server.responses.take_back(id, square))
+            submit(ann, id, square, if was == "Frogs" { "Newts" } else { "Frogs" })
+            unwarned.add(square)
+          }
+          :pause => wait(11m)
+          :look_elsewhere => {
+            tab.click(if is_in_pile { "Board" } else { "Classes" })
+            if is_in_pile { tab.click("To review ({undecided.size})") } else { tab.back() }
+          }
+          :press => {
+            about: Text = "{titles[square]} by Ann"
+            tab.type("Comment on {about}", "I've read it.")
+            tab.click("{["Approve", "Send back"][dice.below(2)]} {about}")
+            is_stopped = progress_of(ann, id).marks[square] == :waiting
+            expect is_stopped == unwarned.has(square)
+            if is_stopped {
+              expect tab.is_visible(has_changed)
+                and tab.value("Comment on {about}") == "I've read it."
+              unwarned.swap_remove(square)
+              stop_count += 1
+            } else {
+              undecided.retain(it => it != square)
+            }
+          }
+        }
+
+        wait(2s)
+      }
+    }
+
+    expect stop_count >= 5
+  })
+}
+
+test "a rewrite stops just one press, even if that comes at once" {
+  play(() => {
+    room = Classroom()
+    (id, ann) = (room.board(), room.student("Ann"))
+    choose(ann, id, :top_row)
+    submit(ann, id, 0, "A careful answer")
+    tab = room.teacher.open_tab("/boards/{id}?show=review")
+    ann.send(Server.responses.take_back(id, 0))
+    expect test_tabs.becomes_true(2s, () => tab.count(css(".paper")) == 0)
+    submit(ann, id, 0, "Rubbish")
+    expect test_tabs.becomes_true(2s, () => tab.is_visible("Rubbish"))
     tab.click("Approve Food web poster by Ann")
     expect not progress_of(ann, id).is_approved(0) and tab.is_visible(has_changed)
     tab.click("Approve Food web poster by Ann")
