@@ -47,7 +47,7 @@ There are none.
 - Only the class's teacher approves a square or takes an approval back, one square at a time. Only a square that's handed in can be approved.
 - Only the class's teacher adds a review, and nobody changes or removes one, short of deleting its board.
 - The teacher never approves a response other than the one that they were shown.
-- A card that has just moved is never decided on.
+- A response that's rewritten while it's on the teacher's screen is never decided on the first press, and nor is a card that has just moved.
 - A board is complete when three approved squares are in a row, a column or a diagonal, and only then.
 - A published board has nine named tasks, which stay in their squares.
 
@@ -60,7 +60,7 @@ There are none.
 - A response that's only spaces, even zero-width ones, can't be handed in.
 - A student can take a response back to edit it until the teacher has decided. The square keeps its place.
 - For one second after a card moves because others came, went or changed order, a press on it decides nothing and says why. Its typed comment stays. That goes for every decision, in the pile and on a student's page, and for a new card that takes another's place.
-- If a response is rewritten while it's on the teacher's screen, their next decision on it is stopped once.
+- If a response is rewritten while it's on the teacher's screen, their next decision on it is stopped once, however long ago that was and whatever they've decided since. That lasts through a visit to another screen, but not a reload.
 - Sending a square back takes a comment. It keeps its place, and each review keeps the response that it was about.
 - If an approval is taken back on the student's line, the square waits for review again, unless the board is still complete.
 - The teacher is asked before taking an approval back off the student's line, and told that the place will be freed. The square becomes "to do" and doesn't enter the pile. The student keeps their writing, and sees in the feedback that the approval was taken back.

@@ -51,7 +51,7 @@ The proofs take Stet's store and its sign-in on trust, and say nothing of a call
 - The waiting list always moves the earliest student who can be moved. That's proved of the one function that moves students. No proof stops other code from moving someone out of turn, though none does today.
 - A hand-in ends a wait exactly when its square is off the wanted line. Such a hand-in is refused unless the page says that the student agreed. Disabling a student ends all of their waits.
 - A teacher's decision only costs a student their turn by completing their board, or by putting a square in the pile that's off their wanted line. In the second case they get a notice with the reason, as they do when they're moved or taken off the list, even if their teacher is an admin.
-- A decision only works if the page sends the response as it's now saved, and is right about whether the square is on the student's line. That doesn't show that the teacher noticed a rewrite. The stop that warns them of one is only tested, and can lapse after ten minutes (REVIEWS.md).
+- A decision only works if the page sends the response as it's now saved, and is right about whether the square is on the student's line. That doesn't show that the teacher noticed a rewrite. The stop that warns them of one is only tested.
 - Only an admin disables or enables an account.
 - Once the due date has passed, the squares that the server lists for the warning of lateness are exactly the student's that are in the pile, on time and never reviewed.
 - A release works exactly when the class's own teacher asks, the board is open, the page names the student's present line, and the student isn't complete and has nothing in the pile. A refusal changes nothing.

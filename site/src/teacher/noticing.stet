@@ -1,5 +1,7 @@
 // What a teacher may not have noticed about a card when they press on it.
+import calls { Seen }
 import ../../../share/grid { Square }
+import ../../../src/reviews { Submission }
 
 // A card is for one student's work on one square.
 pub type CardKey = (Text, Square)
@@ -36,5 +38,41 @@ pub helper card_order(list: Text, cards: [CardKey]) {
         and now - past.until < settling_time
         and past.cards[..shared] != cards[..shared]
     })
+  }
+}
+
+// The cards, with their boards, that have changed on the screen and haven't stopped a press yet.
+var unnoticed = Set<(Text, CardKey)>()
+
+// This is used in place of `calls.deciding_on`, which forgets a change after ten minutes.
+pub helper card_changes(board_id: Text, shown: Submission) {
+  live card = (board_id, (shown.student_id, shown.square))
+  var last_handed_in: Submission? = none
+
+  task compare {
+    restart on shown
+
+    if not shown.mark.is_handed_in() { return }
+
+    // A new mark brings other buttons, as the teacher's own decision does, so that's no surprise.
+    if @last_handed_in is some(last)
+        and (shown.text != last.text or (shown.mark == last.mark and shown != last)) {
+      @unnoticed.add(@card)
+    }
+
+    @last_handed_in = shown
+  }
+
+  // Fails once after any change.
+  pub fn seen() -> Seen<Submission> {
+    if @unnoticed.has(@card) {
+      @unnoticed.swap_remove(@card)
+      fail calls.invalid(
+        "That wasn't saved, because this has changed since you opened it. Please check it and try again."
+      )
+    }
+
+    // allow(unchecked-edit): A change that the page has been sent was stopped above.
+    Seen.of(shown)
   }
 }

@@ -11,7 +11,7 @@ import ../../../src/work { Comment, Verdict }
 import ../feedback { Feedback, HandedIn }
 import ../tiles { MarkBadge }
 import ./account_details { Email }
-import ./noticing { CardKey, card_order }
+import ./noticing { CardKey, card_changes, card_order }
 
 pub view ReviewPile(board: Overview, papers: [Paper], accounts: Accounts) {
   <div class="papers" tabindex="-1">
@@ -63,7 +63,7 @@ view PaperCard(
   on.decided,
 ) {
   live submission = paper.submission
-  live decision = calls.deciding_on(@submission)
+  live changes = card_changes(board_id, @submission)
   live about = "{shown.title} by {paper.student_name}"
 
   fn decide(verdict: Verdict, comment: Comment) {
@@ -77,7 +77,7 @@ view PaperCard(
       return
     }
 
-    await Server.reviews.decide(board_id, @decision.seen, verdict, comment)
+    await Server.reviews.decide(board_id, @changes.seen(), verdict, comment)
     await on.decided()
   }
 
