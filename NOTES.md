@@ -48,6 +48,7 @@ There are none.
 - Only the class's teacher adds a review, and nobody changes or removes one, short of deleting its board.
 - The teacher never approves a response other than the one that they were shown.
 - A response that's rewritten while it's on the teacher's screen is never decided on the first press, and nor is a card that has just moved.
+- Cancelling a question, or a press that's stopped, changes nobody's work, line or place.
 - A board is complete when three approved squares are in a row, a column or a diagonal, and only then.
 - A published board has nine named tasks, which stay in their squares.
 
@@ -62,6 +63,7 @@ There are none.
 - For one second after a card moves because others came, went or changed order, a press on it decides nothing and says why. Its typed comment stays. That goes for every decision, in the pile and on a student's page, and for a new card that takes another's place.
 - If a response is rewritten while it's on the teacher's screen, their next decision on it is stopped once, however long ago that was and whatever they've decided since. That lasts through a visit to another screen, but not a reload.
 - Sending a square back takes a comment. It keeps its place, and each review keeps the response that it was about.
+- On a closed board, Send back asks first, and says that the student can't hand it in again unless the board is reopened. Their first screen has its "sent back" badge on a closed board too.
 - If an approval is taken back on the student's line, the square waits for review again, unless the board is still complete.
 - The teacher is asked before taking an approval back off the student's line, and told that the place will be freed. The square becomes "to do" and doesn't enter the pile. The student keeps their writing, and sees in the feedback that the approval was taken back.
 - An earlier release could leave a student complete by a line that isn't their own. An approval off their line that the completion needs can't be taken back until a decision on their own line has moved them.

@@ -83,11 +83,10 @@ view HomeworkCard(board: Homework) {
       <p class="badges">
         if board.progress.is_complete() {
           <span class="badge success">"Complete"</span>
-        } else if board.is_closed {
-          <span class="badge">"Closed"</span>
         } else {
+          if board.is_closed { <span class="badge">"Closed"</span> }
           if @sent_back > 0 { <span class="badge danger">"{@sent_back} sent back"</span> }
-          if @blocked > 0 {
+          if @blocked > 0 and not board.is_closed {
             <span class="badge warning">"{@blocked} lines blocked"</span>
           }
         }

@@ -63,16 +63,19 @@ pub helper card_changes(board_id: Text, shown: Submission) {
     @last_handed_in = shown
   }
 
-  // Fails once after any change.
-  pub fn seen() -> Seen<Submission> {
+  pub fn stop_once_if_changed() {
     if @unnoticed.has(@card) {
       @unnoticed.swap_remove(@card)
       fail calls.invalid(
         "That wasn't saved, because this has changed since you opened it. Please check it and try again."
       )
     }
+  }
 
-    // allow(unchecked-edit): A change that the page has been sent was stopped above.
+  pub fn seen() -> Seen<Submission> {
+    stop_once_if_changed()
+
+    // allow(unchecked-edit): Any change that the page has been sent was stopped above.
     Seen.of(shown)
   }
 }

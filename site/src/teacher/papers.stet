@@ -73,12 +73,28 @@ view PaperCard(
       )
     }
 
-    if verdict == :reopened and not @submission.is_on_line and not await agrees_to_free_place() {
-      return
+    @changes.stop_once_if_changed()
+    agrees = match verdict {
+      :approved => true
+      // With no comment there's nothing to ask. The server says why not.
+      :sent_back => comment.is_blank() or await agrees_to_send_back()
+      :reopened => @submission.is_on_line or await agrees_to_free_place()
     }
 
+    if not agrees { return }
     await Server.reviews.decide(board_id, @changes.seen(), verdict, comment)
     await on.decided()
+  }
+
+  // This asks the server, since the screen may be behind.
+  fn agrees_to_send_back() -> Bool {
+    (await Server.boards.overview(board_id)).stage != :closed
+      or await dialog.confirm(
+        "Send this back on a closed board?",
+        "{paper.student_name} can't hand it in again unless you reopen the board.",
+        accept: "Send it back",
+        is_destructive: true,
+      )
   }
 
   fn agrees_to_free_place() -> Bool {
