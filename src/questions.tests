@@ -1,10 +1,13 @@
 // The questions that a teacher is asked before a decision or a removal that would cost a student.
 import test_tabs { BrowserTab, css }
-import server/scenarios { wait }
+import server/scenarios { TestClient, wait }
+import ./account { joined }
 import ./boards
-import ./classroom { Classroom, choose, handing_in, progress_of, refusal, submit }
+import ./classroom { Classroom, choose, handing_in, progress_of, refusal, submit, wait_for }
+import ./classes
 import ./main { play }
 import ./responses
+import ./reviews
 
 with scenarios, test_tabs
 
@@ -97,5 +100,91 @@ test "a Send back that can't work isn't asked about" {
       tab.click("Send back Food web poster by Ann")
       expect question(tab) == "" and tab.has_text(css(".form-error"), reason)
     }
+  })
+}
+
+// ## Approving
+
+// Ann has two of the top row approved, and all of the rising diagonal in the pile. Ben waits for
+// the middle row.
+fn crossing_lines(room: Classroom) -> (Text, TestClient, TestClient) {
+  (id, ann, ben) = (room.board_with_one_place([4]), room.student("Ann"), room.student("Ben"))
+  choose(ann, id, :top_row)
+  room.finish(id, ann, [0, 1])
+  choose(ann, id, :rising_diagonal)
+  for square in [2, 4, 6] { submit(ann, id, square) }
+  wait_for(ben, id, :middle_row)
+  (id, ann, ben)
+}
+
+fn pile_size(room: Classroom, board_id: Str) -> Int {
+  room.teacher.send(Server.reviews.waiting(board_id)).size
+}
+
+test "a teacher is asked before an approval that moves a student off their line" {
+  is_in_pile = each(true, false)
+  play(() => {
+    room = Classroom()
+    (id, ann, ben) = crossing_lines(room)
+    tab = open_cards(room, id, is_in_pile, false)
+    tab.type("Comment on Diary of a worm by Ann", "Lovely.")
+    tab.click("Approve Diary of a worm by Ann")
+    expect question(tab)
+      == "Approve this and move Ann to the top row? This completes the top row, so Ann would leave the line that they claimed. “Pond water lab” and “Backyard census” would leave your pile. Taking the approval back won't restore their line."
+    tab.click("Cancel")
+    expect pile_size(room, id) == 3 and room.waiters(id) == "Ben"
+    expect tab.value("Comment on Diary of a worm by Ann") == "Lovely."
+
+    for button in ["Approve Diary of a worm by Ann", "Approve it"] { tab.click(button) }
+    expect progress_of(ann, id).line == :top_row and progress_of(ann, id).is_complete()
+    expect pile_size(room, id) == 0 and progress_of(ben, id).line == :middle_row
+    expect ann.send(Server.responses.get(id, 2)).reviews.map(it => it.comment) == ["Lovely."]
+  })
+}
+
+test "nothing is asked if the approval finishes the student's own line as well" {
+  play(() => {
+    room = Classroom()
+    (id, ann, _) = crossing_lines(room)
+    tab = open_cards(room, id, true, false)
+    for title in ["Pond water lab", "Backyard census", "Diary of a worm"] {
+      tab.click("Approve {title} by Ann")
+      expect question(tab) == ""
+      wait(2s)
+    }
+
+    expect progress_of(ann, id).line == :rising_diagonal and progress_of(ann, id).is_complete()
+  })
+}
+
+// ## Removing a student
+
+test "the question before a removal counts the student's squares in that class's piles" {
+  play(() => {
+    (room, ann, ben) = (Classroom(), joined("Ann"), joined("Ben"))
+    other_id = room.teacher.send(Server.classes.start("Science 7C"))
+    other_code = room.teacher.send(Server.classes.details(other_id)).code
+    other = Classroom { ..room, id: other_id, code: other_code }
+    for code in [room.code, other.code] { ann.send(Server.classes.join(code)) }
+    ben.send(Server.classes.join(room.code))
+    ids = [room, room, other].map(it => it.board_with_one_place([4]))
+    for id in ids {
+      choose(ann, id, :top_row)
+      submit(ann, id, 0)
+    }
+
+    submit(ann, ids[0], 1)
+    choose(ben, ids[0], :top_row)
+    room.finish(ids[0], ben, [0])
+
+    tab = room.teacher.open_tab("/classes/{room.id}")
+    tab.click("Remove Ann")
+    expect question(tab)
+      == "Remove Ann? Ann signs in as Ann@example.com. Their unfinished places are freed, and their work is kept. 3 squares that are waiting for your review will no longer be handed in, and may be late if handed in again. They can join again unless you change the code."
+    tab.click("Cancel")
+    expect ids.map(id => pile_size(room, id)) == [2, 1, 1]
+    tab.click("Remove Ben")
+    expect question(tab)
+      == "Remove Ben? Ben signs in as Ben@example.com. Their unfinished places are freed, and their work is kept. They can join again unless you change the code."
   })
 }
