@@ -1,6 +1,8 @@
 // The questions that a teacher is asked before a decision or a removal that would cost a student.
+import random
 import test_tabs { BrowserTab, css }
 import server/scenarios { TestClient, wait }
+import ../share/grid { Line, squares }
 import ./account { joined }
 import ./boards
 import ./classroom { Classroom, choose, handing_in, progress_of, refusal, submit, wait_for }
@@ -157,6 +159,59 @@ test "nothing is asked if the approval finishes the student's own line as well" 
   })
 }
 
+test "a screen that hasn't heard of the student's switch still asks" {
+  play(() => {
+    room = Classroom()
+    (id, ann) = (room.board(), room.student("Ann"))
+    choose(ann, id, :top_row)
+    room.finish(id, ann, [0, 1])
+    submit(ann, id, 2)
+    tab = open_cards(room, id, false, true)
+    choose(ann, id, :rising_diagonal)
+    wait(2s)
+    expect tab.is_visible("Top row · 2 of 3 approved")
+    tab.click("Approve Diary of a worm by Ann")
+    expect question(tab)
+      == "Approve this and move Ann to the top row? This completes the top row, so Ann would leave the line that they claimed. Taking the approval back won't restore their line."
+  })
+}
+
+test "while the question is open, a rewrite stops the approval once, and a card that moves doesn't" {
+  is_rewritten = each(true, false)
+  play(() => {
+    room = Classroom()
+    (id, ann, _) = crossing_lines(room)
+    ann.send(Server.responses.take_back(id, 2))
+    submit(ann, id, 2)
+    tab = open_cards(room, id, true, false)
+    tab.click("Approve Diary of a worm by Ann")
+    ann.send(Server.responses.take_back(id, if is_rewritten { 2 } else { 4 }))
+    if is_rewritten { submit(ann, id, 2, "Rubbish") }
+    wait(200ms)
+    tab.click("Approve it")
+    if is_rewritten {
+      expect pile_size(room, id) == 3 and tab.has_text(css(".form-error"), "has changed since")
+      for button in ["Approve Diary of a worm by Ann", "Approve it"] { tab.click(button) }
+    }
+
+    expect progress_of(ann, id).is_complete()
+  })
+}
+
+test "an approval is still saved if the teacher moves on while the page finds out whether to ask" {
+  play(() => {
+    room = Classroom()
+    (id, ann, _) = crossing_lines(room)
+    tab = open_cards(room, id, true, false)
+    tab.set_network(:late_reply(3s), only: "reviews/standings")
+    tab.click("Approve Pond water lab by Ann")
+    tab.click("Board")
+    expect not progress_of(ann, id).is_approved(4)
+    wait(5s)
+    expect progress_of(ann, id).is_approved(4)
+  })
+}
+
 // ## Removing a student
 
 test "the question before a removal counts the student's squares in that class's piles" {
@@ -186,5 +241,101 @@ test "the question before a removal counts the student's squares in that class's
     tab.click("Remove Ben")
     expect question(tab)
       == "Remove Ben? Ben signs in as Ben@example.com. Their unfinished places are freed, and their work is kept. They can join again unless you change the code."
+  })
+}
+
+// ## Any position
+
+// Has the student try a few lines, leaving each of their squares as it falls.
+fn wander(room: Classroom, board_id: Str, name: Str, student: TestClient, edit dice: random.Rng) {
+  for _ in 0..4 {
+    line = Line.all[dice.below(8)]
+    choose(student, board_id, line)
+    for square in line.squares() {
+      if progress_of(student, board_id).marks[square].is_handed_in() or dice.below(6) == 0 {
+        continue
+      }
+
+      submit(student, board_id, square)
+      would_complete = progress_of(student, board_id).decided(square, :approved).is_complete()
+      match dice.below(6) {
+        0..=2 if not would_complete => room.review(board_id, name, square, :approved)
+        3 => room.review(board_id, name, square, :sent_back, "Say more.")
+        else => {}
+      }
+    }
+  }
+}
+
+test "an approval asks just when it changes the student's line, and names all that leaves the pile" {
+  set_time_limit(3m)
+  play(() => {
+    room = Classroom()
+    (ann, tab) = (room.student("Ann"), room.teacher.open_tab("/"))
+    var dice = random.new(3), losses = Set<Int>(), unasked_finishes = 0
+    for _ in 0..40 {
+      id = room.board()
+      titles = room.overview(id).plan.tasks.map(it => it.title)
+      wander(room, id, "Ann", ann, edit dice)
+      tab.visit("/boards/{id}/students/{room.id_of("Ann")}")
+      for square in squares {
+        before = progress_of(ann, id)
+        if before.marks[square] != :waiting { continue }
+        tab.click("Approve {titles[square]} by Ann")
+        asked = question(tab)
+        if asked != "" {
+          expect progress_of(ann, id) == before
+          tab.click("Approve it")
+        }
+
+        after = progress_of(ann, id)
+        lost = squares.filter(it => before.marks[it] == :waiting and after.marks[it] == :to_do)
+        expect after.is_approved(square) and (asked != "") == (after.line != before.line)
+        expect squares.filter(it => asked.contains(titles[it])) == lost
+        if after.line != before.line {
+          expect asked.contains("completes the {(after.line?.title else "").lower_ascii()}")
+          expect asked.contains("your pile") == (not lost.is_empty())
+          losses.add(lost.size)
+        } else if after.is_complete() {
+          unasked_finishes += 1
+        }
+
+        wait(1s)
+      }
+    }
+
+    expect losses.size == 3 and unasked_finishes > 0
+  })
+}
+
+test "the question before a removal counts exactly the squares that then leave the piles" {
+  set_time_limit(3m)
+  play(() => {
+    room = Classroom()
+    (ann, bo) = (room.student("Ann"), room.student("Bo"))
+    var dice = random.new(1), counts = Set<Int>()
+    for _ in 0..12 {
+      ann.send(Server.classes.join(room.code))
+      tab = room.teacher.open_tab("/classes/{room.id}")
+      ids = List.filled_by(dice.below(4), _ => room.board_with_one_place([]))
+      for id in ids {
+        wander(room, id, "Ann", ann, edit dice)
+        wander(room, id, "Bo", bo, edit dice)
+        if dice.below(2) == 0 { room.teacher.send(Server.boards.close(id)) }
+      }
+
+      before = ids.sum(id => pile_size(room, id))
+      tab.click("Remove Ann")
+      asked = question(tab)
+      tab.click("Remove")
+      lost = before - ids.sum(id => pile_size(room, id))
+      expect asked.contains("no longer be handed in") == (lost > 0)
+      expect lost == 0
+        or asked.contains(if lost == 1 { " 1 square that's " } else { " {lost} squares " })
+      counts.add(min(lost, 2))
+      tab.close()
+    }
+
+    expect counts.size == 3
   })
 }
