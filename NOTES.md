@@ -57,6 +57,7 @@ There are none.
 - A square that's handed in but not yet approved is unfinished. Switching away from it frees its place and takes it off the teacher's pile. The student is told first, and keeps what they wrote.
 - An approved square goes on using its place after a switch, since the materials or the class time have been spent.
 - Three approved squares in a line complete the board even if the student has claimed another line. The finished line becomes theirs, as if they had switched to it.
+- The teacher is asked before an approval that would move a student off their claimed line. The question names the line that it completes and the tasks that would leave the pile, and says that taking the approval back won't restore their line.
 - If one approval finishes both the claimed line and another, the student stays on the claimed one. If the teacher then takes back an approval on it that the other line doesn't need, they move to that line. The square's place is freed, and it isn't reviewed again.
 - A response that's only spaces, even zero-width ones, can't be handed in.
 - A student can take a response back to edit it until the teacher has decided. The square keeps its place.
@@ -94,6 +95,8 @@ There are none.
 - Only a draft or a closed board can be deleted, and its work goes with it. Only a class with no boards can be deleted.
 - A copy of a board is a draft, with no due date, places of its own and an empty waiting list.
 - Removing a student from a class frees their unfinished places. Their work is there if they join again, which they can until the code is changed.
+- If they have work in the pile, the question before removing them says how many squares, on all of the class's boards, will no longer be handed in, and that those may be late if handed in again.
+- That question, and those before an approval or a Send back, go by how things stand on the server as they're asked. They aren't asked again if that changes. Cancelling keeps a typed comment.
 - A removed student's approval can only be taken back if they join again, since until then they have no page. The square keeps its place, so the teacher has to raise the limit to make room.
 - A disabled student keeps their places until their teacher releases their line or removes them. The class list and the Students table mark them "Disabled".
 - A class has one teacher. If they lose that role, it waits until they have it again, and its open boards still take work that nobody can review.

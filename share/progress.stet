@@ -109,6 +109,7 @@ pub fn Progress.withdrawn_by(self, line: Line) -> List<Square> {
 // Frees every unfinished square, for a student who leaves the class.
 pub fn Progress.leaving(self) -> Progress {
   claim every square: Square { result.holds(square) == @is_approved(square) }
+  claim result.count_on_line(:waiting) == 0
 
   @switched_to(@finished_line())
 }
@@ -162,6 +163,27 @@ pub fn Progress.decided(self, square: Square, mark: Mark) -> Progress {
 
   marked = @marked(square, mark)
   if marked.finished_line() is some(line) { marked.switched_to(line) } else { marked }
+}
+
+// The other line that approving this square would move the student to, and the squares that would
+// then leave the teacher's pile. It's none if they would keep their line.
+pub fn Progress.move_on_approving(self, square: Square) -> (Line, List<Square>)? {
+  require @is_on_line(square)
+
+  spec after = @decided(square, :approved)
+  claim (result is none) == (after.line == @line)
+  claim if result is some((line, _)) { after.line == line and after.has_finished(line) }
+
+  // No other square leaves the pile unless it's listed.
+  claim every other: Square {
+    (result is some((_, lost)) and lost.has(other))
+      == (other != square and @marks[other] == :waiting and after.marks[other] != :waiting)
+  }
+
+  approved = @marked(square, :approved)
+  line = try approved.finished_line()
+  if line == @line { return none }
+  (line, approved.withdrawn_by(line))
 }
 
 // Takes back the approval of a square that's off the student's line. It can't wait for another

@@ -103,6 +103,15 @@ export mutation join(user: User, edit db: State, edit tx: Tx, code: TypedCode) {
   if not db.roster.has(key) { db.roster.insert(key, Enrollment { joined: tx.now }) }
 }
 
+// How many of a student's squares removing them would take out of the teacher's piles.
+export query squares_in_piles(user: User, db: State, id: Text, student_id: Text) -> Int {
+  _ = access.taught_class(db, user, id)
+  db.boards
+    .all_with_key(it => it.class, id)
+    .keys()
+    .sum(board_id => db.progress_of(board_id, student_id).count_on_line(:waiting))
+}
+
 spec fn holds_only_approved(db: State, board_id: Str, student_id: Str) -> Bool {
   left = db.progress.row((board_id, student_id)) else return true
   every square: Square { left.holds(square) == left.is_approved(square) }

@@ -81,6 +81,7 @@ test "nobody but its teacher can look at a class or change it" {
         refusal(other, Server.classes.accounts(room.id)),
         refusal(other, Server.classes.change_code(room.id)),
         refusal(other, Server.classes.rename(room.id, Edit.of("Science 7B", "Mine"))),
+        refusal(other, Server.classes.squares_in_piles(room.id, room.id_of("Ann"))),
         refusal(other, Server.classes.remove_student(room.id, room.id_of("Ann"))),
         refusal(other, Server.classes.delete(room.id)),
       ]

@@ -1,6 +1,6 @@
 // How the screens fit on a phone. This runs in Chromium, since it needs a layout.
 import calls { Edit }
-import test_tabs { css }
+import test_tabs { BrowserTab, css }
 import server/scenarios { TestClient }
 import ../share/task { Task }
 import ./account
@@ -90,6 +90,42 @@ test "every screen fits a phone, even if each text is one long word" with scenar
     expect progress_of(student, id).line is none
     expect too_wide(student, ["/", "/homework/{id}", "/homework/{id}/4"]) == []
   })
+}
+
+test "the questions before a decision or a removal fit a phone" with scenarios, test_tabs {
+  set_time_limit(3m)
+  play(() => {
+    (room, word) = (Classroom(), "w".repeat(59))
+    (id, student) = (room.board(), room.student(word))
+    room.change(id, plan => {
+      for square in 0..9 { plan.tasks[square].title = "{word}{square}" }
+    })
+
+    choose(student, id, :top_row)
+    room.finish(id, student, [0, 1])
+    choose(student, id, :rising_diagonal)
+    for square in [2, 4, 6] { submit(student, id, square) }
+    room.teacher.send(Server.boards.close(id))
+
+    (tab, about) = (room.teacher.open_tab("/boards/{id}?show=review"), "{word}2 by {word}")
+    tab.resize(390, 800)
+    tab.type("Comment on {about}", "Say more.")
+    for button in ["Approve {about}", "Send back {about}"] { expect question_fits(tab, button) }
+    tab.visit("/classes/{room.id}")
+    expect question_fits(tab, "Remove {word}")
+  })
+}
+
+fn question_fits(tab: BrowserTab, button: Str) -> Bool {
+  tab.click(button)
+  box = tab.bounding_box(css("dialog"))
+  is_cut_off = tab.overflows_horizontally(css("dialog"))
+  tab.click("Cancel")
+  not is_cut_off
+    and box.x >= 0.0
+    and box.x + box.width <= 390.0
+    and box.y >= 0.0
+    and box.y + box.height <= 800.0
 }
 
 fn too_wide(person: TestClient, addresses: [Text]) -> List<Text> {

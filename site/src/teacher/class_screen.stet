@@ -43,32 +43,33 @@ fn by_name(take students: List<Student>) -> List<Student> {
 }
 
 view StudentRow(class_id: Text, student: Student, account: Account?) {
+  fn remove() {
+    who = if account is some(theirs) { "{student.name} signs in as {theirs.email}. " } else { "" }
+    in_piles = await Server.classes.squares_in_piles(class_id, student.id)
+    warning = if in_piles > 0 {
+      "{in_piles.with_noun("square that's", "squares that are")} waiting for your review will no longer be handed in, and may be late if handed in again. "
+    } else {
+      ""
+    }
+
+    detail = "{who}Their unfinished places are freed, and their work is kept. {warning}They can join again unless you change the code."
+    if await dialog.confirm(
+      "Remove {student.name}?",
+      detail,
+      accept: "Remove",
+      is_destructive: true,
+    ) {
+      await Server.classes.remove_student(class_id, student.id)
+    }
+  }
+
   <li>
     <Avatar name={student.name}/>
     <div>
       <span>{student.name}</span> " " <DisabledBadge account={account}/>
       <Email account={account}/>
     </div>
-    <button
-      class="ghost small"
-      aria-label="Remove {student.name}"
-      on.click={
-        who = if account is some(theirs) {
-          "{student.name} signs in as {theirs.email}. "
-        } else {
-          ""
-        }
-        detail = "{who}Their unfinished places are freed, and their work is kept. They can join again unless you change the code."
-        if await dialog.confirm(
-          "Remove {student.name}?",
-          detail,
-          accept: "Remove",
-          is_destructive: true,
-        ) {
-          await Server.classes.remove_student(class_id, student.id)
-        }
-      }
-    >
+    <button class="ghost small" aria-label="Remove {student.name}" on.click={await remove()}>
       "Remove"
     </button>
   </li>

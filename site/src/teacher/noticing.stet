@@ -1,5 +1,5 @@
 // What a teacher may not have noticed about a card when they press on it.
-import calls { Seen }
+import calls
 import ../../../share/grid { Square }
 import ../../../src/reviews { Submission }
 
@@ -70,12 +70,5 @@ pub helper card_changes(board_id: Text, shown: Submission) {
         "That wasn't saved, because this has changed since you opened it. Please check it and try again."
       )
     }
-  }
-
-  pub fn seen() -> Seen<Submission> {
-    stop_once_if_changed()
-
-    // allow(unchecked-edit): Any change that the page has been sent was stopped above.
-    Seen.of(shown)
   }
 }

@@ -3,13 +3,13 @@ import avatar { Avatar }
 import calls
 import icons { Icon }
 import widgets/dialog
-import ../../../share/task { Task }
+import ../../../share/task { Tasks }
 import ../../../src/boards { Overview }
 import ../../../src/classes { Account, Accounts }
 import ../../../src/reviews { Paper }
 import ../../../src/work { Comment, Verdict }
 import ../feedback { Feedback, HandedIn }
-import ../tiles { MarkBadge }
+import ../tiles { MarkBadge, quoted }
 import ./account_details { Email }
 import ./noticing { CardKey, card_changes, card_order }
 
@@ -41,7 +41,7 @@ pub view PaperCards(list: Text, board: Overview, papers: [Paper], accounts: Acco
   for paper in @current.values() + @withdrawn key key_of(paper) {
     <PaperCard
       board_id={board.id}
-      shown={board.plan.tasks[paper.submission.square]}
+      tasks={board.plan.tasks}
       paper={paper}
       account={accounts.get(paper.submission.student_id)}
       is_withdrawn={not @current.has(key_of(paper))}
@@ -55,7 +55,7 @@ fn key_of(paper: Paper) -> CardKey { (paper.submission.student_id, paper.submiss
 
 view PaperCard(
   board_id: Text,
-  shown: Task,
+  tasks: Tasks,
   paper: Paper,
   account: Account?,
   is_withdrawn: Bool,
@@ -63,8 +63,9 @@ view PaperCard(
   on.decided,
 ) {
   live submission = paper.submission
+  live shown = tasks[@submission.square]
   live changes = card_changes(board_id, @submission)
-  live about = "{shown.title} by {paper.student_name}"
+  live about = "{@shown.title} by {paper.student_name}"
 
   fn decide(verdict: Verdict, comment: Comment) {
     if order.has_just_moved(key_of(paper)) {
@@ -74,19 +75,46 @@ view PaperCard(
     }
 
     @changes.stop_once_if_changed()
+
+    // allow(unchecked-edit): A change that the page has been sent is stopped, here and below.
+    seen = calls.Seen.of(@submission)
     agrees = match verdict {
-      :approved => true
+      :approved => await agrees_to_approve()
       // With no comment there's nothing to ask. The server says why not.
       :sent_back => comment.is_blank() or await agrees_to_send_back()
       :reopened => @submission.is_on_line or await agrees_to_free_place()
     }
 
     if not agrees { return }
-    await Server.reviews.decide(board_id, @changes.seen(), verdict, comment)
+    @changes.stop_once_if_changed()
+    await Server.reviews.decide(board_id, seen, verdict, comment)
     await on.decided()
   }
 
-  // This asks the server, since the screen may be behind.
+  // These two ask the server how things stand, since the screen may be behind.
+  fn agrees_to_approve() -> Bool {
+    standings = await Server.reviews.standings(board_id)
+
+    // If the square has left the pile there's nothing to ask. The server says so.
+    progress =
+      standings.first_where(it => it.id == @submission.student_id)?.progress else return true
+    if progress.marks[@submission.square] != :waiting { return true }
+    (line, lost) = progress.move_on_approving(@submission.square) else return true
+    (name, finished) = (paper.student_name, line.title.lower_ascii())
+    leaving = if lost.is_empty() {
+      ""
+    } else {
+      "{quoted(lost.map(square => Text(tasks[square].title)))} would leave your pile. "
+    }
+
+    await dialog.confirm(
+      "Approve this and move {name} to the {finished}?",
+      "This completes the {finished}, so {name} would leave the line that they claimed. {leaving}Taking the approval back won't restore their line.",
+      accept: "Approve it",
+      is_destructive: true,
+    )
+  }
+
   fn agrees_to_send_back() -> Bool {
     (await Server.boards.overview(board_id)).stage != :closed
       or await dialog.confirm(
@@ -100,7 +128,7 @@ view PaperCard(
   fn agrees_to_free_place() -> Bool {
     await dialog.confirm(
       "Take back this approval?",
-      "“{shown.title}” isn't on {paper.student_name}'s line, so their place on it will be freed, and someone else may take it. They keep their writing.",
+      "“{@shown.title}” isn't on {paper.student_name}'s line, so their place on it will be freed, and someone else may take it. They keep their writing.",
       accept: "Take it back",
       is_destructive: true,
     )
@@ -112,7 +140,7 @@ view PaperCard(
     <div class="row">
       <Avatar name={paper.student_name}/>
       <div>
-        <h3>{shown.title}</h3>
+        <h3>{@shown.title}</h3>
         <p class="facts">
           <a href="/boards/{board_id}/students/{@submission.student_id}">{paper.student_name}</a>
           <Email account={account}/>
@@ -127,7 +155,7 @@ view PaperCard(
         <span class="end"><MarkBadge mark={@submission.mark}/></span>
       }
     </div>
-    <small class="muted written">{shown.instructions}</small>
+    <small class="muted written">{@shown.instructions}</small>
     if @submission.mark.is_handed_in() { <p class="written response">{@submission.text}</p> }
     <Feedback reviews={paper.reviews} current={@submission.text}/>
     if @submission.mark == :waiting {
