@@ -1,12 +1,14 @@
 // Text with nothing to see is refused wherever blank text is.
 import calls { Edit, Seen }
+import random
 import test_tabs { css }
-import server/scenarios { anonymous, wait }
+import server/scenarios { TestClient, anonymous }
 import ./account { signed_in }
 import ./boards
 import ./classes
 import ./classroom { Classroom, choose, handing_in, progress_of, refusal, submit }
 import ./home
+import ./people
 import ./main { play, play_on }
 
 with scenarios
@@ -40,6 +42,90 @@ test "a response with anything to see is saved as it was typed" {
     choose(ann, id, :top_row)
     submit(ann, id, 0, text)
     expect room.submission(id, "Ann", 0).text == text
+  })
+}
+
+// These are from Unicode's lists of control characters, White_Space and
+// Default_Ignorable_Code_Point.
+const unseen_ranges: [(u32, u32)] = [
+  (0x0, 0x20), (0x7f, 0xa0), (0xad, 0xad), (0x34f, 0x34f), (0x61c, 0x61c), (0x115f, 0x1160),
+  (0x1680, 0x1680), (0x17b4, 0x17b5), (0x180b, 0x180f), (0x2000, 0x200f), (0x2028, 0x202f),
+  (0x205f, 0x206f), (0x3000, 0x3000), (0x3164, 0x3164), (0xfe00, 0xfe0f), (0xfeff, 0xfeff),
+  (0xffa0, 0xffa0), (0xfff0, 0xfff8), (0x1bca0, 0x1bca3), (0x1d173, 0x1d17a), (0xe0000, 0xe0fff),
+]
+
+// Every call that refuses blank text, and what it says.
+table Entry     | message: Str {
+  response      | "Write your response before you hand it in."
+  comment       | "Write a comment, so that they know what to change."
+  new_class     | "Enter a name of up to 60 characters."
+  renamed_class | "Enter a name of up to 60 characters."
+  new_board     | "Enter a title of up to 80 characters."
+  retitled      | "Enter a title of up to 80 characters."
+  draft_title   | "Enter a title of up to 80 characters."
+  renamed_task  | "Every task on a published board needs a name."
+  published     | "Name all nine tasks before you publish the board."
+  new_account   | "Enter a name of up to 100 characters."
+  invitation    | "Enter a name of up to 100 characters."
+  own_name      | "Enter a name of up to 100 characters."
+}
+
+fn Entry.enter(self, room: Classroom, ann: TestClient, email: Str, text: Str) {
+  (id, teacher) = (room.board_with_one_place([]), room.teacher)
+  choose(ann, id, :top_row)
+  match self {
+    :response => submit(ann, id, 0, text)
+    :comment => {
+      submit(ann, id, 0)
+      room.review(id, "Ann", 0, :sent_back, text)
+    }
+    :new_class => _ = teacher.send(Server.classes.start(text))
+    :renamed_class =>
+      _ = teacher.send(Server.classes.rename(room.id, Edit.of(room.overview(id).class_name, text)))
+    :new_board => _ = teacher.send(Server.boards.create(room.id, text, :blank))
+    :retitled => room.change(id, plan => plan.title = text)
+    :draft_title => room.change(room.draft(), plan => plan.title = text)
+    :renamed_task => room.change(id, plan => plan.tasks[4].title = text)
+    :published => {
+      draft = room.draft()
+      room.change(draft, plan => plan.tasks[4].title = text)
+      teacher.send(Server.boards.open(draft))
+    }
+    :new_account => anonymous().send(Server.account.join(text, email, "a-password", none))
+    :invitation => teacher.send(Server.people.invite(text, email, :student))
+    :own_name =>
+      _ = teacher.send(Server.account.rename(Edit.of(teacher.send(Server.account.my_name()), text)))
+  }
+}
+
+fn unseen_text(edit dice: random.Rng) -> Text {
+  var text = ""
+
+  // White space alone can't be passed for most of these parameters.
+  while text.is_blank() or dice.below(2) == 0 {
+    (first, last) = unseen_ranges[dice.below(unseen_ranges.size)]
+    text.push_char(
+      Char.of(first + u32(dice.below(last - first + 1))) else panic("it's a character")
+    )
+  }
+
+  text
+}
+
+test "each call refuses any text with nothing to see, and accepts it with one character more" {
+  set_time_limit(2m)
+  entry = Entry.all[each(0..Entry.all.size)]
+  play(() => {
+    room = Classroom()
+    ann = room.student("Ann")
+    var dice = random.new(Int(entry))
+
+    // A braille blank and a lone accent are hard to see, but are on none of those lists.
+    for i, seen in [".", "蛙", "\u{2800}", "\u{301}", "\u{fffd}"] {
+      (email, unseen) = ("new{i}@example.com", unseen_text(edit dice))
+      expect entry.enter(room, ann, email, unseen) fails e and e.message == entry.message
+      entry.enter(room, ann, email, "{unseen}{seen}{unseen_text(edit dice)}")
+    }
   })
 }
 
