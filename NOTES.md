@@ -59,7 +59,8 @@ There are none.
 - Three approved squares in a line complete the board even if the student has claimed another line. The finished line becomes theirs, as if they had switched to it.
 - The teacher is asked before an approval that would move a student off their claimed line. The question names the line that it completes and the tasks that would leave the pile, and says that taking the approval back won't restore their line.
 - If one approval finishes both the claimed line and another, the student stays on the claimed one. If the teacher then takes back an approval on it that the other line doesn't need, they move to that line. The square's place is freed, and it isn't reviewed again.
-- A response that's only spaces, even zero-width ones, can't be handed in.
+- Text is blank if it has only white space, control characters and Unicode's default ignorable characters. That's refused as a hand-in, a send-back comment, a person's or a class's name, a board's title and a published task's name.
+- Such text that an earlier release saved still opens and can be used. A board that has it can be edited, copied and reopened, but a draft's tasks need real names before it's published.
 - A student can take a response back to edit it until the teacher has decided. The square keeps its place.
 - For one second after a card moves because others came, went or changed order, a press on it decides nothing and says why. Its typed comment stays. That goes for every decision, in the pile and on a student's page, and for a new card that takes another's place.
 - If a response is rewritten while it's on the teacher's screen, their next decision on it is stopped once, however long ago that was and whatever they've decided since. That lasts through a visit to another screen, but not a reload.

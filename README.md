@@ -18,6 +18,7 @@ This needs Node 22.15 or later. `stet prove` and `stet test --scripts` run the c
 - **Unsaved typing stays in a shared computer's browser,** even after a sign-out. Another account isn't shown it, but the browser's own tools could reach it.
 - **Between two devices, the last take-back, close or reopen wins.** So a delayed request to take a response back can undo a newer hand-in, and a delayed Close or Reopen can undo a newer one.
 - **A card that has moved is only held for one second.** That's when other cards came, went or changed order. A later press decides the card that's under it, and so does one after any other movement, such as scrolling or a card above it growing taller.
+- **Text only counts as blank if it's all white space, control characters and Unicode's default ignorable characters.** Text with anything else in it is accepted and saved as typed, even if that's hard to see, like a braille blank (U+2800) or a lone accent.
 
 ## What's proved, and what's only tested
 NOTES.md has the rules, and any open questions. Below, the *pile* is the work that's waiting for the teacher's review. A *move* is the waiting list's switching a student to the line that they waited for, and a *notice* tells them how their wait ended. A *release* is a teacher's use of "Release line".

@@ -3,6 +3,7 @@ import calls { Edit, Seen }
 import random
 import test_tabs { css }
 import server/scenarios { TestClient, anonymous }
+import ../share/blank { looks_blank }
 import ./account { signed_in }
 import ./boards
 import ./classes
@@ -53,6 +54,13 @@ const unseen_ranges: [(u32, u32)] = [
   (0x205f, 0x206f), (0x3000, 0x3000), (0x3164, 0x3164), (0xfe00, 0xfe0f), (0xfeff, 0xfeff),
   (0xffa0, 0xffa0), (0xfff0, 0xfff8), (0x1bca0, 0x1bca3), (0x1d173, 0x1d17a), (0xe0000, 0xe0fff),
 ]
+
+test "exactly those characters have nothing to see" {
+  for code in u32(0)..=0x10ffff {
+    c = Char.of(code) else continue
+    expect looks_blank("{c}") == unseen_ranges.any(((first, last)) => first <= code <= last)
+  }
+}
 
 // Every call that refuses blank text, and what it says.
 table Entry     | message: Str {
@@ -125,6 +133,34 @@ test "each call refuses any text with nothing to see, and accepts it with one ch
       (email, unseen) = ("new{i}@example.com", unseen_text(edit dice))
       expect entry.enter(room, ann, email, unseen) fails e and e.message == entry.message
       entry.enter(room, ann, email, "{unseen}{seen}{unseen_text(edit dice)}")
+    }
+  })
+}
+
+test "a form shows the refusal, as it does for blank text" with test_tabs {
+  text: Text = each(" ", "\u{3164}")
+  play(() => {
+    room = Classroom()
+    (id, tab) = (room.board(), room.teacher.open_tab("/"))
+    forms: [(Text, Str, Str, Str, Entry)] = [
+      ("/", "New class", "Class name", "Start the class", :new_class),
+      ("/", "New board for Science 7B", "Title", "Make the board", :new_board),
+      ("/classes/{room.id}", "Class name", "Class name", "Rename", :renamed_class),
+      ("/boards/{id}", "Edit", "Title", "Save", :retitled),
+      (
+        "/account",
+        "The name that students see",
+        "The name that students see",
+        "Change name",
+        :own_name,
+      ),
+    ]
+    for (address, opener, field, button, entry) in forms {
+      tab.visit(address)
+      tab.click(opener)
+      tab.type(field, text)
+      tab.click(button)
+      expect tab.texts(css(".field-error, .form-error")) == [entry.message]
     }
   })
 }

@@ -1,6 +1,7 @@
 // Making boards, publishing them and closing them.
 import calls { Edit, Seen }
 import server/backend { Tx, User }
+import ../share/blank { looks_blank }
 import ../share/grid { Square, square_count }
 import ../share/outlook { Taken }
 import ../share/task { BoardTitle, Plan }
@@ -43,6 +44,12 @@ export query overview(user: User, db: State, id: Text) -> Overview {
   }
 }
 
+fn check_title(title: BoardTitle) {
+  if looks_blank(title) {
+    fail calls.invalid("Enter a title of up to 80 characters.", field: "title")
+  }
+}
+
 pub type Template = blank | example
 
 export mutation create(
@@ -54,6 +61,7 @@ export mutation create(
   template: Template,
 ) -> Text {
   _ = access.taught_class(db, user, class_id)
+  check_title(title)
   plan = match template {
     :blank => Plan.blank(title)
     :example => example_board.plan(title)
@@ -100,6 +108,7 @@ export mutation update(user: User, edit db: State, id: Text, change: Edit<Plan>)
 
   claim identical(db.work, (old db).work) and db.boards.differs_only_at((old db).boards, id)
   claim db.hands_in_nothing_since(old db)
+  claim if (old db).has_every_response() { db.has_every_response() }
 
   board = access.taught_board(db, user, id)
   plan = change.over(board.plan)
@@ -107,7 +116,14 @@ export mutation update(user: User, edit db: State, id: Text, change: Edit<Plan>)
     fail calls.invalid("Tasks can't change squares in an edit.")
   }
 
-  if board.stage != :draft and not plan.is_filled() {
+  // Only what's changed is tested, so that an older title or name doesn't hold up an edit.
+  if plan.title != board.plan.title { check_title(plan.title) }
+  loses_a_name = grid.squares.any(square => {
+    name = plan.tasks[square].title
+    name != board.plan.tasks[square].title and looks_blank(name)
+  })
+
+  if board.stage != :draft and loses_a_name {
     fail calls.invalid("Every task on a published board needs a name.")
   }
 
@@ -143,7 +159,7 @@ export mutation move_task(user: User, edit db: State, id: Text, task_id: Int, be
 // Publishes a draft, or reopens a board that was closed.
 export mutation open(user: User, edit db: State, id: Text) {
   board = access.taught_board(db, user, id)
-  if not board.plan.is_filled() {
+  if board.stage == :draft and board.plan.tasks.any(it => looks_blank(it.title)) {
     fail calls.invalid("Name all nine tasks before you publish the board.")
   }
 

@@ -2,6 +2,7 @@
 import calls { Edit }
 import server/backend { Now, Tx, User }
 import server/private_rows { Private }
+import ../share/blank { looks_blank }
 import ../share/grid { Line, Square, squares }
 import ./access
 import ./state { State }
@@ -115,7 +116,7 @@ export mutation hand_in(
   claim succeeds
     == (may_write(old db, user, id, square)
       and change.over(access.saved_work(old db, id, user.id, square).text) returns typed
-      and not typed.is_blank()
+      and not looks_blank(typed)
       and (not ends_wait or giving_up == wanted))
   claim if fails {
     identical(db, old db)
@@ -129,6 +130,9 @@ export mutation hand_in(
       and access.saved_work(db, id, user.id, square) == had.handing_in(result, tx.now)
   }
 
+  // The rule about responses asks only this much, since older ones may have nothing to see.
+  claim if succeeds { not result.is_blank() }
+
   claim if succeeds {
     db.wanted_line(id, user.id) == if ends_wait { none } else { wanted }
   }
@@ -139,7 +143,7 @@ export mutation hand_in(
 
   saved = work_to_edit(db, user, id, square)
   text = change.over(saved.text)
-  if text.is_blank() {
+  if looks_blank(text) {
     fail calls.invalid("Write your response before you hand it in.")
   }
 

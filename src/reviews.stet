@@ -2,6 +2,7 @@
 import calls { Seen }
 import server/backend { Request, Tx, User }
 import server/private_rows { Private }
+import ../share/blank { looks_blank }
 import ../share/grid { Square, squares }
 import ../share/progress { Mark, Progress }
 import ./access
@@ -172,7 +173,7 @@ export mutation decide(
   spec had = (old db).progress_of(id, shown.student_id)
   spec applies = match verdict {
     :approved => shown.mark == :waiting
-    :sent_back => shown.mark == :waiting and not comment.is_blank()
+    :sent_back => shown.mark == :waiting and not looks_blank(comment)
     :reopened => shown.mark == :approved
       and (shown.is_on_line
         or had.is_on_finished_line()
@@ -277,7 +278,7 @@ export mutation decide(
     take_back_off_line(progress, square)
   }
 
-  if verdict == :sent_back and comment.is_blank() {
+  if verdict == :sent_back and looks_blank(comment) {
     fail calls.invalid("Write a comment, so that they know what to change.")
   }
 

@@ -3,6 +3,7 @@ import avatar { Avatar }
 import calls
 import icons { Icon }
 import widgets/dialog
+import ../../../share/blank { looks_blank }
 import ../../../share/task { Tasks }
 import ../../../src/boards { Overview }
 import ../../../src/classes { Account, Accounts }
@@ -81,7 +82,7 @@ view PaperCard(
     agrees = match verdict {
       :approved => await agrees_to_approve()
       // With no comment there's nothing to ask. The server says why not.
-      :sent_back => comment.is_blank() or await agrees_to_send_back()
+      :sent_back => looks_blank(comment) or await agrees_to_send_back()
       :reopened => @submission.is_on_line or await agrees_to_free_place()
     }
 
