@@ -111,3 +111,24 @@ test "a rewrite stops just one press, even if that comes at once" {
     expect progress_of(ann, id).is_approved(0)
   })
 }
+
+test "a rewrite that the server stops, since the screen is behind, isn't stopped a second time" {
+  play(() => {
+    room = Classroom()
+    (id, ann, tab) = (room.board(), room.student("Ann"), room.teacher.open_tab("/"))
+    choose(ann, id, :top_row)
+    submit(ann, id, 0, "A careful answer")
+    tab.set_network(:lost_request(1_000), only: "/_calls/live")
+    tab.visit("/boards/{id}?show=review")
+    ann.send(Server.responses.take_back(id, 0))
+    submit(ann, id, 0, "Rubbish")
+    tab.set_network(:ok)
+    expect tab.is_visible("A careful answer")
+    tab.click("Approve Food web poster by Ann")
+    expect tab.is_visible("Rubbish")
+    expect not progress_of(ann, id).is_approved(0)
+      and tab.has_text(css(".form-error"), "has been changed or taken back")
+    tab.click("Approve Food web poster by Ann")
+    expect progress_of(ann, id).is_approved(0)
+  })
+}

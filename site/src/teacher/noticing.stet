@@ -63,6 +63,14 @@ pub helper card_changes(board_id: Text, shown: Submission) {
     @last_handed_in = shown
   }
 
+  // For when the server has stopped a press, so that the change which comes with its answer doesn't
+  // stop another.
+  pub fn count_as_noticed() {
+    await next_draw()
+    @unnoticed.swap_remove(@card)
+    if shown.mark.is_handed_in() { @last_handed_in = shown }
+  }
+
   pub fn stop_once_if_changed() {
     if @unnoticed.has(@card) {
       @unnoticed.swap_remove(@card)

@@ -88,7 +88,11 @@ view PaperCard(
 
     if not agrees { return }
     @changes.stop_once_if_changed()
-    await Server.reviews.decide(board_id, seen, verdict, comment)
+    await Server.reviews.decide(board_id, seen, verdict, comment) catch error {
+      if error.code == "changed_elsewhere" { await @changes.count_as_noticed() }
+      fail error
+    }
+
     await on.decided()
   }
 
