@@ -6,11 +6,8 @@ pub fn looks_blank(text: Str) -> Bool {
   claim if text.is_blank() { result }
 
   for c in text.chars {
-    if not c.is_space()
-        and unicode.category(c) != :control
-        and not unicode.is_default_ignorable(c) {
-      return false
-    }
+    is_control = Int(c) is 0..=0x1f | 0x7f..=0x9f
+    if not c.is_space() and not is_control and not unicode.is_default_ignorable(c) { return false }
   }
 
   true
