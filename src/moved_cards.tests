@@ -83,6 +83,34 @@ test "a card that has moved while the teacher was on another screen is stopped j
   })
 }
 
+// This runs in Chromium. If the page is scrolled to its end, a card that leaves pulls down those
+// above it.
+test "a press where a card's Approve was approves that card or nothing, wherever the page is scrolled" {
+  // `next` is whose button is in that place afterwards.
+  (is_at_end, aimed, leaver, next) =
+    each((false, "Ann", 0, "Bo"), (false, "Ann", 3, "Ann"), (true, "Di", 3, "Cy"))
+  play(() => {
+    room = Classroom()
+    id = room.board_with_one_place([4])
+    names = ["Ann", "Bo", "Cy", "Di"]
+    students = names.map(name => hand_in_top_left(room, id, name))
+    tab = room.teacher.open_tab("/boards/{id}?show=review")
+    tab.resize(1280, 760)
+    if is_at_end { tab.scroll_by(css("h1"), 0.0, 5_000.0) }
+    wait(2s)
+    box = tab.bounding_box("Approve Food web poster by {aimed}")
+    students[leaver].send(Server.responses.take_back(id, 0))
+    expect test_tabs.becomes_true(2s, () => tab.count(css(".paper")) == 3)
+    wait(200ms)
+    expect tab.bounding_box("Approve Food web poster by {next}").overlaps(box)
+    tab.click("Approve Food web poster by {next}")
+    approved =
+      [0, 1, 2, 3].filter(i => progress_of(students[i], id).is_approved(0)).map(i => names[i])
+    expect approved.join(" ") == if next == aimed { aimed } else { "" }
+    expect tab.is_visible(has_moved) == (next != aimed)
+  })
+}
+
 // ## Any change, and any decision
 
 data Card { name: Text, student: TestClient, square: Square }
