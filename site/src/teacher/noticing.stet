@@ -1,4 +1,5 @@
 // What a teacher may not have noticed about a card when they press on it.
+import browser
 import calls
 import ../../../share/grid { Square }
 import ../../../src/reviews { Submission }
@@ -16,6 +17,21 @@ var past_orders = List<PastOrder>()
 
 // Follows the order of a list's cards. No other list may have the same name.
 pub helper card_order(list: Text, cards: [CardKey]) {
+  // If the page is near its end when a card leaves, the browser scrolls it to the new end. That
+  // moves the cards above as well.
+  var scrolled_to_end = MonotonicTime.distant_past()
+
+  task follow_scrolling {
+    document.on_scroll(_ => {
+      page = document.scrolling_element else return
+      if page.scroll_top + F64(page.client_height) + 1.0 >= F64(page.scroll_height) {
+        @scrolled_to_end = Clock.monotonic()
+      }
+    })
+
+    await sleep(forever)
+  }
+
   task remember {
     restart on cards
 
@@ -33,10 +49,10 @@ pub helper card_order(list: Text, cards: [CardKey]) {
   pub fn has_just_moved(card: CardKey) -> Bool {
     (now, at) = (Clock.monotonic(), cards.find(card) else return false)
     @past_orders.any(past => {
+      if past.list != list or now - past.until >= settling_time { return false }
+      if @scrolled_to_end >= past.until and not cards.starts_with(past.cards) { return true }
       shared = min(at + 1, past.cards.size)
-      past.list == list
-        and now - past.until < settling_time
-        and past.cards[..shared] != cards[..shared]
+      past.cards[..shared] != cards[..shared]
     })
   }
 }
