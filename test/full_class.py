@@ -56,6 +56,11 @@ def check_longest_texts(teacher, student, board):
 
     first, second = "🐸" * 10_000, "🐛" * 10_000
     student.call("responses/save", id=board, square=4, change={"was": "", "now": first})
+    try:
+        student.call("responses/hand_in", id=board, square=4, change={"was": first, "now": "\U000e0020" * 10_000})
+        raise AssertionError("A response with nothing to see was accepted")
+    except urllib.error.HTTPError as refusal:
+        assert json.load(refusal)["message"] == "Write your response before you hand it in."
     student.call("responses/hand_in", id=board, square=4, change={"was": first, "now": second})
     [paper] = teacher.call("reviews/waiting", id=board)
     assert paper["submission"]["text"] == second
@@ -71,12 +76,13 @@ def check_accounts(teacher, class_id, board):
     assert teacher.call("reviews/accounts", id=board) == expected
 
 
-def check_warning_and_taking_back(teacher, student, board):
+def check_warning_and_taking_back(teacher, student, class_id, board):
     """The student has the center approved, and leaves it for a row of the longest responses."""
     assert gets_line(student, board, "bottom_row")
     for square in [6, 7, 8]:
         student.call("responses/hand_in", id=board, square=square, change={"was": "", "now": "🐸" * 10_000})
     last = teacher.call("reviews/waiting", id=board)[-1]
+    assert teacher.call("classes/squares_in_piles", id=class_id, student_id=last["submission"]["student_id"]) == 3
 
     # Work that's handed in at the very moment when it's due is on time.
     saved = teacher.call("boards/overview", id=board)["plan"]
@@ -151,7 +157,7 @@ def run_class(log):
     check_accounts(teacher, class_id, board)
     winner = students[won.index(True)]
     check_longest_texts(teacher, winner, board)
-    check_warning_and_taking_back(teacher, winner, board)
+    check_warning_and_taking_back(teacher, winner, class_id, board)
     check_waiting(teacher, [student for student, has_line in zip(students, won) if not has_line], board)
     check_releasing(teacher, board)
 
