@@ -17,7 +17,7 @@ This needs Node 22.15 or later. `stet prove` and `stet test --scripts` run the c
 - **Waiting students are never swapped.** If each of two holds the place that the other wants, both go on waiting, until one switches or the teacher adds a place.
 - **Unsaved typing stays in a shared computer's browser,** even after a sign-out. Another account isn't shown it, but the browser's own tools could reach it.
 - **Between two devices, the last take-back, close or reopen wins.** So a delayed request to take a response back can undo a newer hand-in, and a delayed Close or Reopen can undo a newer one.
-- **A card that has moved is only held for one second.** That's when other cards came, went or changed order. A later press decides the card that's under it, and so does one after any other movement, such as scrolling or a card above it growing taller.
+- **A card that has moved is only held for one second.** That's when other cards came, went or changed order above it, or one that left below it pulled the page down. A later press decides the card that's under it, and so does one after any other movement, such as your own scrolling or a card above it growing taller.
 - **Text only counts as blank if it's all white space, control characters and Unicode's default ignorable characters.** Text with anything else in it is accepted and saved as typed, even if that's hard to see, like a braille blank (U+2800) or a lone accent.
 
 ## What's proved, and what's only tested
@@ -50,6 +50,7 @@ The proofs take Stet's store and its sign-in on trust, and say nothing of a call
 - Joining a waiting list, leaving it and taking a student off it each work exactly when they should. None touches another student's wait, joining takes no place, and asking again for the same line changes nothing.
 - A move gives a student all of the line that they asked for, and overfills no task. Their approvals, their squares in the pile, their writing and its times stay as they were.
 - The waiting list always moves the earliest student who can be moved. That's proved of the one function that moves students. No proof stops other code from moving someone out of turn, though none does today.
+- A hand-in or a Send back is refused if its text counts as blank. Which characters count is only tested, though for every one in Unicode.
 - A hand-in ends a wait exactly when its square is off the wanted line. Such a hand-in is refused unless the page says that the student agreed. Disabling a student ends all of their waits.
 - A teacher's decision only costs a student their turn by completing their board, or by putting a square in the pile that's off their wanted line. In the second case they get a notice with the reason, as they do when they're moved or taken off the list, even if their teacher is an admin.
 - A decision only works if the page sends the response as it's now saved, and is right about whether the square is on the student's line. That doesn't show that the teacher noticed a rewrite. The stop that warns them of one is only tested.
@@ -68,11 +69,14 @@ The proofs take Stet's store and its sign-in on trust, and say nothing of a call
 - A board is complete exactly when three approved squares are in a straight line.
 - A teacher's decision on a square of the student's line leaves their line, places and other squares alone, unless the board is then complete. In that case they're on a finished line, their own if it's one, and hold only approved squares.
 - The question before a release names exactly the tasks whose places it would free, as things stand when it's asked. If an approval changes while the question is open, the release isn't refused for that, and may free other places than those named.
+- The squares that the question before an approval names are exactly the others that it would take out of the pile, as things stand when it's asked. There's a question exactly when the student's line would change, and it has the finished line that they'd move to.
 - The teacher's warning that "at most" so many students can get a line appears exactly when every line has a limited task. No more than that can fit, though fewer may, depending on who claims what. If every line needs one of some limited tasks, the number is no higher than their places added up.
 
 **Only tested**
-- All that the screens show, including the questions before a switch, a release, a wait or a hand-in that ends one, and before taking a response or an approval back, each student's address and "Disabled" mark, the toast for a blocked line, the stops before deciding on a rewritten response or a card that has just moved, and how they fit a phone.
+- All that the screens show, including the questions before a switch, a release, a wait or a hand-in that ends one, an approval that moves a student, a Send back on a closed board or a removal, and before taking a response or an approval back, each student's address and "Disabled" mark, the toast for a blocked line, the stops before deciding on a rewritten response or a card that has just moved, and how they fit a phone.
 - The lists on the first screen, the table of students, and which squares are in the teacher's pile, in what order.
+- How many squares the question before a removal counts.
+- That a name or a title with nothing to see is refused, and that older data which has such text can still be used.
 - The order of the teacher's waiting list, how many need each full task, and how many are ahead of a student.
 - That a removal costs no classmate their turn, that a notice or a release's message is shown and can be dismissed, and that unsaved typing outlasts a move or a release.
 - That nothing else leaks, such as who has a place, who is waiting or someone's email address.
@@ -88,7 +92,8 @@ src/model.tests compares the server with a plain model over thousands of random 
 ## Finding your way
 - share/ has the board's logic, which the server and the page both use. Start with progress.stet.
 - src/ is the server. state.stet and rules.stet have the data and its rules, access.stet says who may see what, waiting_list.stet moves the students who wait, releases.stet frees an idle student's line, and privacy.stet proves that for written work. The tests of the screens are here too, since they run against the real server.
-- site/src/ is the page, with a folder for students and one for teachers.
+- site/src/ is the page, with a folder for students and one for teachers. There, noticing.stet knows which cards have just moved or changed.
+- src/older_data/ is a small store that an earlier version saved, which src/blank_text.tests opens.
 - test/ has the scripts that run the built server. play.sh starts Chromium through scripts/chromium_with_own_profile.sh, which says why.
 
 The page uses Stet's look, data_table, sortable, dialog, toasts, tabs, menus, relative_time, drafts, avatar and icons. It leaves out tooltips, so that the reason for a block can be read on a phone, and `typing.saver`, which rests on the module `offline`. The board is a CSS grid and not a data table, since its rows aren't records. The waiting list is a plain numbered list, like the class list, since sorting or filtering would hide the order that it's there to show.

@@ -1,4 +1,5 @@
 # Reviews
+Each is of the code as it was then. Both bugs below have since been fixed, and the owner has settled every case. NOTES.md has the rules.
 
 ## 2027-01-08, of commit 7427586, after "Release line"
 I found one small bug. I found no lost writing, leak, overfilled task or panic.
