@@ -116,20 +116,24 @@ export mutation update(user: User, edit db: State, id: Text, change: Edit<Plan>)
     fail calls.invalid("Tasks can't change squares in an edit.")
   }
 
-  // Only what's changed is tested, so that an older title or name doesn't hold up an edit.
-  if plan.title != board.plan.title { check_title(plan.title) }
-  loses_a_name = grid.squares.any(square => {
-    name = plan.tasks[square].title
-    name != board.plan.tasks[square].title and looks_blank(name)
-  })
-
-  if board.stage != :draft and loses_a_name {
-    fail calls.invalid("Every task on a published board needs a name.")
-  }
-
+  check_new_names(board, plan)
   save(edit db, id, Board { ..board, plan })
   waiting_list.serve(edit db, id)
   plan
+}
+
+// Only what's changed is tested, so that an older title or name doesn't hold up an edit.
+fn check_new_names(board: Board, plan: Plan) {
+  claim if succeeds { board.stage == :draft or plan.is_filled() }
+
+  if plan.title != board.plan.title { check_title(plan.title) }
+  if board.stage == :draft { return }
+  for square in 0..square_count {
+    name = plan.tasks[square].title
+    if name != board.plan.tasks[square].title and looks_blank(name) {
+      fail calls.invalid("Every task on a published board needs a name.")
+    }
+  }
 }
 
 // Saves a board's tasks, unless a limit would take a place from a student who has one.

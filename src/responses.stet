@@ -132,6 +132,7 @@ export mutation hand_in(
 
   // The rule about responses asks only this much, since older ones may have nothing to see.
   claim if succeeds { not result.is_blank() }
+  claim if (old db).has_every_response() { db.has_every_response() }
 
   claim if succeeds {
     db.wanted_line(id, user.id) == if ends_wait { none } else { wanted }
