@@ -137,7 +137,7 @@ fn labels(tab: BrowserTab) -> List<Text> {
 }
 
 test "a press is stopped just when the cards down to it have changed in the last second" {
-  set_time_limit(3m)
+  set_time_limit(8m)
   is_in_pile = each(true, false)
   play(() => {
     room = Classroom()

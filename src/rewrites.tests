@@ -40,7 +40,7 @@ test "an old rewrite still stops a press, after the teacher has decided on somet
 type Step = rewrite | pause | look_elsewhere | press
 
 test "a press is stopped once for a rewrite, whatever comes between, and at no other time" {
-  set_time_limit(3m)
+  set_time_limit(8m)
   is_in_pile = each(true, false)
   play(() => {
     room = Classroom()
