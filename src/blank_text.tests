@@ -188,7 +188,7 @@ fn play_on_older_data(scene: fn(Classroom, Text)) {
 
 test "a saved response with nothing to see can be sent back and rewritten" with test_tabs {
   play_on_older_data((room, id) => {
-    (tab, ann) = (room.teacher.open_tab("/boards/{id}?show=review"), signed_in("ann"))
+    (tab, ann) = (room.open(id, :pile), signed_in("ann"))
     expect room.submission(id, "Ann", 0).text == "\u{ad}"
     tab.type("Comment on Food web poster by Ann", "Write something.")
     tab.click("Send back Food web poster by Ann")

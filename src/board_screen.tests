@@ -1,7 +1,7 @@
 // The teacher's screen for one board.
 import test_tabs { css }
 import server/scenarios { wait }
-import ./classroom { Classroom, choose }
+import ./classroom { Classroom, choose, question }
 import ./main { play }
 import ./classes
 
@@ -170,7 +170,7 @@ test "a teacher who backs out of an edit, a closing or a deletion changes nothin
     for button in ["Close board", "Close it"] { tab.click(button) }
     expect tab.count(css(".alert")) == 0
     for button in ["More", "Delete board"] { tab.click(button) }
-    expect tab.has_text(css("dialog"), "All of your students' work on it is deleted too")
+    expect question(tab).contains("All of your students' work on it is deleted too")
     for button in ["Cancel", "Reopen"] { tab.click(button) }
     expect room.overview(id) == before and tab.count(css(".alert")) == 1
   })

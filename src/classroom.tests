@@ -59,6 +59,13 @@ pub fn Classroom.board_with_one_place(self, scarce: [Square]) -> Text {
   board_id
 }
 
+// Returns such a board, and Ann, who has its middle row.
+pub fn Classroom.blocked_board(self, scarce: [Square] = [4]) -> (Text, TestClient) {
+  (board_id, ann) = (@board_with_one_place(scarce), @student("Ann"))
+  choose(ann, board_id, :middle_row)
+  (board_id, ann)
+}
+
 pub fn Classroom.draft(self) -> Text {
   @teacher.send(Server.boards.create(@id, "Ecosystems", :example))
 }
@@ -142,6 +149,11 @@ pub fn Classroom.release(self, board_id: Str, name: Str, line: Line) {
   @teacher.send(@releasing(board_id, name, line))
 }
 
+// The line that the student is told was released.
+pub fn released(student: TestClient, board_id: Str) -> Line? {
+  student.send(Server.homework.get(board_id)).released
+}
+
 pub fn handing_in(
   student: TestClient,
   board_id: Str,
@@ -162,6 +174,35 @@ pub fn refusal<T: Owned>(person: TestClient, call: ExportCall<T>) -> Text {
   _ = person.send(call) catch error { return error.message }
   "accepted"
 }
+
+// ## Screens
+
+// The screens where a teacher decides on cards.
+pub type CardScreen = pile | anns_page
+
+pub fn Classroom.address_of(self, board_id: Str, screen: CardScreen) -> Text {
+  match screen {
+    :pile => "/boards/{board_id}?show=review"
+    :anns_page => "/boards/{board_id}/students/{@id_of("Ann")}"
+  }
+}
+
+// With `is_behind`, the screen hears of nobody else's changes.
+pub fn Classroom.open(
+  self,
+  board_id: Str,
+  screen: CardScreen,
+  is_behind: Bool = false,
+) -> BrowserTab {
+  if not is_behind { return @teacher.open_tab(@address_of(board_id, screen)) }
+  tab = @teacher.open_tab("/")
+  tab.set_network(:lost_request(1_000), only: "/_calls/live")
+  tab.visit(@address_of(board_id, screen))
+  tab
+}
+
+// The open question's heading and then its detail. This is empty if nothing is being asked.
+pub fn question(tab: BrowserTab) -> Text { tab.texts(css("dialog h2, dialog p")).join(" ") }
 
 // Reads back how nine squares are colored, a row at a time, as in "Aw! ... .x.". An `o` is a square
 // that's still to do.

@@ -2,7 +2,7 @@
 import test_tabs { css }
 import server/scenarios { wait }
 import ./boards
-import ./classroom { Classroom, choose, drawing, submit }
+import ./classroom { Classroom, choose, drawing, question, submit }
 import ./main { play }
 
 with scenarios, test_tabs
@@ -96,9 +96,8 @@ test "a student is told what a switch keeps and gives up, and goes on to complet
     ]
 
     tab.click("Switch to the middle column")
-    expect tab.has_text(
-      css("dialog"),
-      "You keep your approval for “Pond water lab”. You give up your place on “Two-minute talk”, and someone else may take it. “Wolves of Yellowstone” will no longer be handed in.",
+    expect question(tab).contains(
+      "You keep your approval for “Pond water lab”. You give up your place on “Two-minute talk”, and someone else may take it. “Wolves of Yellowstone” will no longer be handed in."
     )
     tab.click(css("dialog button", text: "Switch"))
     expect drawing(tab, ".tile") == ".o. .A. .o."
@@ -170,9 +169,8 @@ test "a switch only warns of what's left behind, and nothing changes unless the 
     room.review(id, "Ann", 3, :sent_back, "Say more.")
     tab = ann.open_tab("/homework/{id}")
     tab.click("Switch to the middle column")
-    expect tab.texts(css("dialog p")) == [
-      "You give up your place on “Two-minute talk”, and someone else may take it. Any writing that you've saved is kept, in case you switch back.",
-    ]
+    expect question(tab)
+      == "Switch to the middle column? You give up your place on “Two-minute talk”, and someone else may take it. Any writing that you've saved is kept, in case you switch back."
     tab.click("Cancel")
     expect drawing(tab, ".tile") == "... !wo ..."
 

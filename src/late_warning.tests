@@ -1,7 +1,7 @@
 // The warnings that a student gets before on-time work can become late.
 import test_tabs { BrowserTab, css }
 import server/scenarios { TestClient, wait }
-import ./classroom { Classroom, choose, progress_of, submit }
+import ./classroom { Classroom, choose, progress_of, question, submit }
 import ./main { play }
 import ./responses
 
@@ -35,7 +35,7 @@ test "a student is asked before taking on-time work back, once the due date has 
     tab.visit("/homework/{id}/0")
     wait(2m)
     tab.click("Take it back to edit")
-    expect tab.has_text(css("dialog"), "It will be late if you hand it in again.")
+    expect question(tab).contains("It will be late if you hand it in again.")
     tab.click("Cancel")
     expect progress_of(ann, id).marks[0] == :waiting
     expect not ann.send(Server.responses.get(id, 0)).is_late
@@ -78,9 +78,9 @@ const switch_warning =
 
 fn question_before(tab: BrowserTab, button: Str) -> Text {
   tab.click(button)
-  question = tab.texts(css("dialog p")).join("")
+  asked = question(tab)
   tab.click("Cancel")
-  question
+  asked
 }
 
 test "the question before a switch warns of just the on-time, unreviewed work that it gives up" {
@@ -113,7 +113,7 @@ test "the question before a switch is asked again if the due date passes while i
     tab.click("Switch to the bottom row")
     wait(2m)
     tab.click(css("dialog button", text: "Switch"))
-    expect tab.has_text(css("dialog"), switch_warning) and progress_of(ann, id).line == :top_row
+    expect question(tab).contains(switch_warning) and progress_of(ann, id).line == :top_row
     tab.click(css("dialog button", text: "Switch"))
     expect progress_of(ann, id).line == :bottom_row
   })

@@ -4,7 +4,7 @@ import test_tabs { BrowserTab, css }
 import server/scenarios { TestClient, wait }
 import ../share/grid { Square }
 import ../share/progress { Mark }
-import ./classroom { Classroom, choose, progress_of, submit }
+import ./classroom { CardScreen, Classroom, choose, progress_of, submit }
 import ./main { play }
 import ./responses
 
@@ -26,7 +26,7 @@ test "a press on a card that has slid into another's place approves nobody" {
     room = Classroom()
     id = room.board_with_one_place([4])
     students = ["Ann", "Bo", "Cy", "Di"].map(name => hand_in_top_left(room, id, name))
-    tab = room.teacher.open_tab("/boards/{id}?show=review")
+    tab = room.open(id, :pile)
     tab.resize(1280, 760)
     students[0].send(Server.responses.take_back(id, 0))
     expect test_tabs.becomes_true(2s, () => names_in_pile(tab) == "Bo Cy Di")
@@ -46,7 +46,7 @@ test "the teacher's own approval moves the cards below it, which keep their comm
     room = Classroom()
     id = room.board_with_one_place([4])
     (_, bo) = (hand_in_top_left(room, id, "Ann"), hand_in_top_left(room, id, "Bo"))
-    tab = room.teacher.open_tab("/boards/{id}?show=review")
+    tab = room.open(id, :pile)
     tab.type("Comment on Food web poster by Bo", "Say more.")
     _ = hand_in_top_left(room, id, "Cy")
     expect test_tabs.becomes_true(2s, () => names_in_pile(tab) == "Ann Bo Cy")
@@ -70,7 +70,7 @@ test "a card that has moved while the teacher was on another screen is stopped j
     room = Classroom()
     id = room.board()
     (ann, bo) = (hand_in_top_left(room, id, "Ann"), hand_in_top_left(room, id, "Bo"))
-    tab = room.teacher.open_tab("/boards/{id}?show=review")
+    tab = room.open(id, :pile)
     tab.click("Ann")
     ann.send(Server.responses.take_back(id, 0))
     wait(5s)
@@ -94,7 +94,7 @@ test "a press where a card's Approve was approves that card or nothing, wherever
     id = room.board_with_one_place([4])
     names = ["Ann", "Bo", "Cy", "Di"]
     students = names.map(name => hand_in_top_left(room, id, name))
-    tab = room.teacher.open_tab("/boards/{id}?show=review")
+    tab = room.open(id, :pile)
     tab.resize(1280, 760)
     if is_at_end { tab.scroll_by(css("h1"), 0.0, 5_000.0) }
     wait(2s)
@@ -138,11 +138,11 @@ fn labels(tab: BrowserTab) -> List<Text> {
 
 test "a press is stopped just when the cards down to it have changed in the last second" {
   set_time_limit(8m)
-  is_in_pile = each(true, false)
+  screen = each(CardScreen.pile, :anns_page)
   play(() => {
     room = Classroom()
     (ann, bo, tab) = (room.student("Ann"), room.student("Bo"), room.teacher.open_tab("/"))
-    cards = [("Ann", ann), ("Bo", bo)][..if is_in_pile { 2 } else { 1 }].flat_map(
+    cards = [("Ann", ann), ("Bo", bo)][..if screen == :pile { 2 } else { 1 }].flat_map(
       ((name, student)) => [0, 1, 2].map(square => Card { name, student, square })
     )
     var dice = random.new(1), stopped = Set<Text>(), decided = Set<Text>()
@@ -155,8 +155,7 @@ test "a press is stopped just when the cards down to it have changed in the last
         if mark == :approved { room.review(id, card.name, card.square, :approved) }
       }
 
-      screen: Text = if is_in_pile { "?show=review" } else { "/students/{room.id_of("Ann")}" }
-      tab.visit("/boards/{id}{screen}")
+      tab.visit(room.address_of(id, screen))
       aimed_at = labels(tab)
 
       // A hidden tab gets all of the changes at once.
@@ -187,7 +186,7 @@ test "a press is stopped just when the cards down to it have changed in the last
       if is_stopped { stopped.add(button) } else { decided.add(button) }
     }
 
-    button_count = if is_in_pile { 2 } else { 3 }
+    button_count = if screen == :pile { 2 } else { 3 }
     expect stopped.size == button_count and decided.size == button_count
   })
 }

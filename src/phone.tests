@@ -71,9 +71,7 @@ test "every screen fits a phone, even if each text is one long word" with scenar
       expect box.x + box.width <= 390.0 and not tab.overflows_horizontally(email)
     }
 
-    tab.click("Remove {word}")
-    expect not tab.overflows_horizontally(css("dialog"))
-    tab.click("Cancel")
+    expect question_fits(tab, "Remove {word}")
 
     tab.visit("/boards/{id}")
     for part in [".waiters strong", ".waiters .email", ".wanted", ".waiters button"] {
@@ -83,10 +81,8 @@ test "every screen fits a phone, even if each text is one long word" with scenar
 
     room.review(id, word, 4, :sent_back, word)
     tab.visit("/boards/{id}/students/{room.id_of(word)}")
-    tab.click("Release line")
-    question = tab.bounding_box(css("dialog"))
-    expect question.x + question.width <= 390.0 and not tab.overflows_horizontally(css("dialog"))
-    tab.click("Release it")
+    expect question_fits(tab, "Release line")
+    for button in ["Release line", "Release it"] { tab.click(button) }
     expect progress_of(student, id).line is none
     expect too_wide(student, ["/", "/homework/{id}", "/homework/{id}/4"]) == []
   })
@@ -107,7 +103,7 @@ test "the questions before a decision or a removal fit a phone" with scenarios, 
     for square in [2, 4, 6] { submit(student, id, square) }
     room.teacher.send(Server.boards.close(id))
 
-    (tab, about) = (room.teacher.open_tab("/boards/{id}?show=review"), "{word}2 by {word}")
+    (tab, about) = (room.open(id, :pile), "{word}2 by {word}")
     tab.resize(390, 800)
     tab.type("Comment on {about}", "Say more.")
     for button in ["Approve {about}", "Send back {about}"] { expect question_fits(tab, button) }

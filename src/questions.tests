@@ -5,16 +5,15 @@ import server/scenarios { TestClient, wait }
 import ../share/grid { Line, squares }
 import ./account { joined }
 import ./boards
-import ./classroom { Classroom, choose, handing_in, progress_of, refusal, submit, wait_for }
+import ./classroom {
+  CardScreen, Classroom, choose, handing_in, progress_of, question, refusal, submit, wait_for,
+}
 import ./classes
 import ./main { play }
 import ./responses
 import ./reviews
 
 with scenarios, test_tabs
-
-// This is empty if nothing is being asked.
-fn question(tab: BrowserTab) -> Text { tab.texts(css("dialog h2, dialog p")).join(" ") }
 
 // ## Sending a square back
 
@@ -25,7 +24,7 @@ test "a teacher is asked before sending a square back on a closed board, and the
     choose(ann, id, :top_row)
     room.finish(id, ann, [0, 1])
     submit(ann, id, 2)
-    tab = room.teacher.open_tab("/boards/{id}?show=review")
+    tab = room.open(id, :pile)
     for button in ["Close board", "Close it"] { tab.click(button) }
     tab.type("Comment on Diary of a worm by Ann", "Add a date")
     tab.click("Send back Diary of a worm by Ann")
@@ -48,28 +47,20 @@ test "a teacher is asked before sending a square back on a closed board, and the
   })
 }
 
-// With `is_behind`, the screen hears of nobody else's changes.
-fn open_cards(room: Classroom, board_id: Str, is_in_pile: Bool, is_behind: Bool) -> BrowserTab {
-  screen: Text = if is_in_pile { "?show=review" } else { "/students/{room.id_of("Ann")}" }
-  tab = room.teacher.open_tab("/")
-  if is_behind { tab.set_network(:lost_request(1_000), only: "/_calls/live") }
-  tab.visit("/boards/{board_id}{screen}")
-  tab
-}
-
 test "Send back asks just when the student couldn't hand it in again, and always shows them" {
   set_time_limit(2m)
-  (is_in_pile, is_behind, ends_closed) = (each(true, false), each(false, true), each(false, true))
+  screen = each(CardScreen.pile, :anns_page)
+  (is_behind, ends_closed) = (each(false, true), each(false, true))
   play(() => {
     room = Classroom()
     (id, ann) = (room.board(), room.student("Ann"))
     choose(ann, id, :top_row)
     for square in [0, 1] { submit(ann, id, square) }
     if not ends_closed { room.teacher.send(Server.boards.close(id)) }
-    tab = open_cards(room, id, is_in_pile, is_behind)
+    tab = room.open(id, screen, is_behind: is_behind)
     room.teacher.send(if ends_closed { Server.boards.close(id) } else { Server.boards.open(id) })
     wait(2s)
-    if is_in_pile {
+    if screen == :pile {
       expect tab.is_visible("Reopen") == (ends_closed != is_behind)
     }
 
@@ -92,7 +83,7 @@ test "a Send back that can't work isn't asked about" {
     (id, ann) = (room.board(), room.student("Ann"))
     choose(ann, id, :top_row)
     submit(ann, id, 0, "A careful answer")
-    tab = open_cards(room, id, true, false)
+    tab = room.open(id, :pile)
     ann.send(Server.responses.take_back(id, 0))
     submit(ann, id, 0, "Rubbish")
     room.teacher.send(Server.boards.close(id))
@@ -124,11 +115,11 @@ fn pile_size(room: Classroom, board_id: Str) -> Int {
 }
 
 test "a teacher is asked before an approval that moves a student off their line" {
-  is_in_pile = each(true, false)
+  screen = each(CardScreen.pile, :anns_page)
   play(() => {
     room = Classroom()
     (id, ann, ben) = crossing_lines(room)
-    tab = open_cards(room, id, is_in_pile, false)
+    tab = room.open(id, screen)
     tab.type("Comment on Diary of a worm by Ann", "Lovely.")
     tab.click("Approve Diary of a worm by Ann")
     expect question(tab)
@@ -148,7 +139,7 @@ test "nothing is asked if the approval finishes the student's own line as well" 
   play(() => {
     room = Classroom()
     (id, ann, _) = crossing_lines(room)
-    tab = open_cards(room, id, true, false)
+    tab = room.open(id, :pile)
     for title in ["Pond water lab", "Backyard census", "Diary of a worm"] {
       tab.click("Approve {title} by Ann")
       expect question(tab) == ""
@@ -166,7 +157,7 @@ test "a screen that hasn't heard of the student's switch still asks" {
     choose(ann, id, :top_row)
     room.finish(id, ann, [0, 1])
     submit(ann, id, 2)
-    tab = open_cards(room, id, false, true)
+    tab = room.open(id, :anns_page, is_behind: true)
     choose(ann, id, :rising_diagonal)
     wait(2s)
     expect tab.is_visible("Top row · 2 of 3 approved")
@@ -183,7 +174,7 @@ test "while the question is open, a rewrite stops the approval once, and a card 
     (id, ann, _) = crossing_lines(room)
     ann.send(Server.responses.take_back(id, 2))
     submit(ann, id, 2)
-    tab = open_cards(room, id, true, false)
+    tab = room.open(id, :pile)
     tab.click("Approve Diary of a worm by Ann")
     ann.send(Server.responses.take_back(id, if is_rewritten { 2 } else { 4 }))
     if is_rewritten { submit(ann, id, 2, "Rubbish") }
@@ -202,7 +193,7 @@ test "an approval is still saved if the teacher moves on while the page finds ou
   play(() => {
     room = Classroom()
     (id, ann, _) = crossing_lines(room)
-    tab = open_cards(room, id, true, false)
+    tab = room.open(id, :pile)
     tab.set_network(:late_reply(3s), only: "reviews/standings")
     tab.click("Approve Pond water lab by Ann")
     tab.click("Board")
@@ -277,7 +268,7 @@ test "an approval asks just when it changes the student's line, and names all th
       id = room.board()
       titles = room.overview(id).plan.tasks.map(it => it.title)
       wander(room, id, "Ann", ann, edit dice)
-      tab.visit("/boards/{id}/students/{room.id_of("Ann")}")
+      tab.visit(room.address_of(id, :anns_page))
       for square in squares {
         before = progress_of(ann, id)
         if before.marks[square] != :waiting { continue }

@@ -3,11 +3,11 @@ import test_tabs { BrowserTab, css }
 import server/scenarios { kill, start, wait }
 import ./account { signed_in }
 import ./boards
-import ./classroom { Classroom, choose, claiming, drawing, progress_of, refusal, submit, wait_for }
+import ./classroom {
+  Classroom, choose, claiming, drawing, progress_of, question, refusal, released, submit, wait_for,
+}
 import ./main { play }
 import ./people
-import ./releases { released }
-import ./waiting_list { blocked_board }
 
 with scenarios, test_tabs
 
@@ -20,7 +20,7 @@ test "both screens say which line was released until that's dismissed, even afte
   dismissed_on = each("board", "first screen")
   play(() => {
     room = Classroom()
-    (id, ann) = blocked_board(room)
+    (id, ann) = room.blocked_board()
     room.release(id, "Ann", :middle_row)
     kill()
     start([])
@@ -44,7 +44,7 @@ test "a released student keeps all that they typed, and a new line clears the me
   way_back = each("same screen", "board", "reload")
   play(() => {
     room = Classroom()
-    (id, ann) = blocked_board(room)
+    (id, ann) = room.blocked_board()
     tab = ann.open_tab("/homework/{id}/3")
     tab.type("Your response", "Wolves")
     tab.click("Save for later")
@@ -65,7 +65,7 @@ test "a released student keeps all that they typed, and a new line clears the me
 test "a disabled student's line can be released, and they're told once they're back" {
   play(() => {
     room = Classroom()
-    ((id, _), ben, admin) = (blocked_board(room), room.student("Ben"), signed_in("admin"))
+    ((id, _), ben, admin) = (room.blocked_board(), room.student("Ben"), signed_in("admin"))
     admin.send(Server.people.set_disabled(room.id_of("Ann"), true))
     room.release(id, "Ann", :middle_row)
     choose(ben, id, :rising_diagonal)
@@ -79,7 +79,7 @@ test "a disabled student's line can be released, and they're told once they're b
 test "a release leaves an earlier notice about a wait, and each is dismissed by itself" {
   play(() => {
     room = Classroom()
-    ((id, ann), ben) = (blocked_board(room), room.student("Ben"))
+    ((id, ann), ben) = (room.blocked_board(), room.student("Ben"))
     wait_for(ben, id, :middle_row)
     choose(ann, id, :top_row)
     room.release(id, "Ben", :middle_row)
@@ -92,20 +92,14 @@ test "a release leaves an earlier notice about a wait, and each is dismissed by 
 
 // ## The teacher's page for a student
 
-fn anns_page(room: Classroom, board_id: Str) -> BrowserTab {
-  room.teacher.open_tab("/boards/{board_id}/students/{room.id_of("Ann")}")
-}
-
-fn question(tab: BrowserTab) -> Text { tab.texts(css("dialog :is(h2, p)")).join(" ") }
-
 test "the teacher is asked before a release, which frees that line and no other board's" {
   play(() => {
     room = Classroom()
-    ((id, ann), ben, other) = (blocked_board(room), room.student("Ben"), room.board())
+    ((id, ann), ben, other) = (room.blocked_board(), room.student("Ben"), room.board())
     choose(ann, other, :top_row)
     expect refusal(ben, claiming(ben, id, :falling_diagonal)).starts_with("That line is blocked")
 
-    tab = anns_page(room, id)
+    tab = room.open(id, :anns_page)
     tab.click("Release line")
     expect question(tab).starts_with(
       "Release Ann's line, the middle row? Ann signs in as Ann@example.com. Their place on “Wolves of Yellowstone”, “Pond water lab”, and “Two-minute talk” will be freed"
@@ -127,9 +121,9 @@ test "the teacher is asked before a release, which frees that line and no other 
 test "an approved square isn't in the question, and keeps its place for the student's next line" {
   play(() => {
     room = Classroom()
-    ((id, ann), ben) = (blocked_board(room), room.student("Ben"))
+    ((id, ann), ben) = (room.blocked_board(), room.student("Ben"))
     room.finish(id, ann, [4])
-    tab = anns_page(room, id)
+    tab = room.open(id, :anns_page)
     tab.click("Release line")
     expect question(tab).contains("place on “Wolves of Yellowstone” and “Two-minute talk” will be")
     tab.click("Release it")
@@ -146,8 +140,8 @@ test "a release is refused if the student switches while it's asked about or on 
   is_on_its_way = each(false, true)
   play(() => {
     room = Classroom()
-    (id, ann) = blocked_board(room)
-    tab = anns_page(room, id)
+    (id, ann) = room.blocked_board()
+    tab = room.open(id, :anns_page)
     tab.click("Release line")
     if is_on_its_way {
       tab.set_network(:late_request(5s))
@@ -176,8 +170,8 @@ test "a release is refused if the student switches while it's asked about or on 
 test "the button says why a line can't be released" {
   play(() => {
     room = Classroom()
-    (id, ann) = blocked_board(room)
-    tab = anns_page(room, id)
+    (id, ann) = room.blocked_board()
+    tab = room.open(id, :anns_page)
     room.teacher.send(Server.boards.close(id))
     expect is_disabled_since(tab, "This board is closed.")
     room.teacher.send(Server.boards.open(id))

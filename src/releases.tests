@@ -5,24 +5,20 @@ import ./account { joined, signed_in }
 import ./boards
 import ./classes
 import ./classroom {
-  Classroom, choose, claiming, handing_in, progress_of, refusal, submit, wait_for,
+  Classroom, choose, claiming, handing_in, progress_of, refusal, released, submit, wait_for,
 }
 import ./homework
 import ./main { play }
 import ./responses
 import ./reviews
-import ./waiting_list { blocked_board }
+import ./waiting_list
 
 with scenarios
-
-pub fn released(student: TestClient, board_id: Str) -> Line? {
-  student.send(Server.homework.get(board_id)).released
-}
 
 test "a release frees a line on one board, and its student can claim it again, even when overdue" {
   play(() => {
     room = Classroom()
-    ((id, ann), ben, other) = (blocked_board(room), room.student("Ben"), room.board())
+    ((id, ann), ben, other) = (room.blocked_board(), room.student("Ben"), room.board())
     choose(ann, other, :top_row)
     room.change(id, plan => plan.due = Moment.epoch())
     room.release(id, "Ann", :middle_row)
@@ -39,7 +35,7 @@ test "a release frees a line on one board, and its student can claim it again, e
 test "only the class's teacher releases a line, if there is one, on an open board" {
   play(() => {
     room = Classroom()
-    ((id, ann), ben, _) = (blocked_board(room), room.student("Ben"), room.student("Cy"))
+    ((id, ann), ben, _) = (room.blocked_board(), room.student("Ben"), room.student("Cy"))
     call = room.releasing(id, "Ann", :middle_row)
     for other in [copy ann, ben, Classroom("Okafor").teacher, signed_in("admin"), joined("Mal")] {
       expect refusal(other, call) == "That isn't one of your boards."
@@ -62,7 +58,7 @@ test "only the class's teacher releases a line, if there is one, on an open boar
 test "a release never undoes a hand-in, and works once the teacher has decided on it" {
   play(() => {
     room = Classroom()
-    (id, ann) = blocked_board(room)
+    (id, ann) = room.blocked_board()
     call = room.releasing(id, "Ann", :middle_row)
     for square in [3, 4] { submit(ann, id, square) }
     room.review(id, "Ann", 4, :approved)
@@ -85,7 +81,7 @@ test "a release never undoes a hand-in, and works once the teacher has decided o
 test "a student whose board is complete stays on their finished line" {
   play(() => {
     room = Classroom()
-    (id, ann) = blocked_board(room)
+    (id, ann) = room.blocked_board()
     room.finish(id, ann, [3, 4, 5])
     expect refusal(room.teacher, room.releasing(id, "Ann", :middle_row))
       == "They've completed this board, so their line has no place to free."
@@ -97,7 +93,7 @@ test "the freed places go to the waiting list, and a released student keeps thei
   bens_line = each(Line.top_row, :bottom_row)
   play(() => {
     room = Classroom()
-    ((id, ann), ben, cy) = (blocked_board(room, [1, 4]), room.student("Ben"), room.student("Cy"))
+    ((id, ann), ben, cy) = (room.blocked_board([1, 4]), room.student("Ben"), room.student("Cy"))
     choose(ben, id, bens_line)
     if bens_line == :bottom_row { choose(cy, id, :top_row) }
     wait_for(ann, id, :top_row)
@@ -118,7 +114,7 @@ test "the freed places go to the waiting list, and a released student keeps thei
 test "the message outlasts a wait, its notice and a removal, but not a move to a line" {
   play(() => {
     room = Classroom()
-    ((id, ann), ben) = (blocked_board(room), room.student("Ben"))
+    ((id, ann), ben) = (room.blocked_board(), room.student("Ben"))
     room.release(id, "Ann", :middle_row)
     choose(ben, id, :middle_row)
     room.teacher.send(Server.classes.remove_student(room.id, room.id_of("Ann")))
@@ -141,7 +137,7 @@ test "the message outlasts a wait, its notice and a removal, but not a move to a
 test "a message can be dismissed on a closed board, but not from a screen that showed another" {
   play(() => {
     room = Classroom()
-    (id, ann) = blocked_board(room)
+    (id, ann) = room.blocked_board()
     room.release(id, "Ann", :middle_row)
     choose(ann, id, :top_row)
     room.release(id, "Ann", :top_row)
@@ -157,7 +153,7 @@ test "a release, its message and its moves are saved together, even if the serve
   set_time_limit(3m)
   play(() => {
     room = Classroom()
-    ((id, ann), ben) = (blocked_board(room), room.student("Ben"))
+    ((id, ann), ben) = (room.blocked_board(), room.student("Ben"))
     wait_for(ben, id, :middle_column)
     call = room.releasing(id, "Ann", :middle_row)
     _ = simulate(() => room.teacher.post_call(call))
@@ -173,7 +169,7 @@ test "a release that races with a switch never takes the new line" {
   set_time_limit(2m)
   play(() => {
     room = Classroom()
-    (id, ann) = blocked_board(room)
+    (id, ann) = room.blocked_board()
     calls = [room.releasing(id, "Ann", :middle_row), claiming(ann, id, :top_row)]
     simulate(only: [], () => {
       replies = tasks.map_index(2, i => [copy room.teacher, copy ann][i].post_call(calls[i]))
@@ -190,7 +186,7 @@ test "of a release and a hand-in that race, just one works" {
   set_time_limit(2m)
   play(() => {
     room = Classroom()
-    (id, ann) = blocked_board(room)
+    (id, ann) = room.blocked_board()
     (releasing, handing) = (room.releasing(id, "Ann", :middle_row), handing_in(ann, id, 4))
     simulate(only: [], () => {
       replies = tasks.map_index(2, i => if i == 0 {

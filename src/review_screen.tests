@@ -3,7 +3,7 @@ import calls { Edit }
 import test_tabs { BrowserTab, css }
 import server/scenarios { TestClient, wait }
 import ./boards
-import ./classroom { Classroom, choose, drawing, progress_of, submit }
+import ./classroom { CardScreen, Classroom, choose, drawing, progress_of, question, submit }
 import ./main { play }
 import ./responses
 import ./work { Verdict }
@@ -44,7 +44,7 @@ test "Approve is stopped once if the response has changed under the teacher's ey
     (id, ann) = (room.board(), room.student("Ann"))
     choose(ann, id, :top_row)
     submit(ann, id, 0, "A careful answer")
-    tab = room.teacher.open_tab("/boards/{id}?show=review")
+    tab = room.open(id, :pile)
     tab.hide()
     ann.send(Server.responses.take_back(id, 0))
     submit(ann, id, 0, "Rubbish")
@@ -59,12 +59,13 @@ test "Approve is stopped once if the response has changed under the teacher's ey
 
 test "Approve is stopped once if a response left the screen and came back rewritten" {
   set_time_limit(2m)
-  (is_in_pile, was_sent_back, switches) = (each(true, false), each(false, true), each(false, true))
+  screen = each(CardScreen.pile, :anns_page)
+  (was_sent_back, switches) = (each(false, true), each(false, true))
   play(() => {
     room = Classroom()
     (id, ann) = (room.board(), room.student("Ann"))
     choose(ann, id, :top_row)
-    tab = open_anns_papers(room, id, is_in_pile)
+    tab = room.open(id, screen)
     if was_sent_back { have_sent_back(tab, ann, id) }
     submit(ann, id, 0, "A careful answer")
     wait(2s)
@@ -89,12 +90,13 @@ test "Approve is stopped once if a response left the screen and came back rewrit
 // On a student's own page a card stays after it's sent back, so there the rewrite is a change to
 // it.
 test "Approve isn't stopped for a first response, or in the pile for a rewrite that was asked for" {
-  (is_in_pile, was_sent_back) = each((true, false), (false, false), (true, true))
+  (screen, was_sent_back) =
+    each<(CardScreen, Bool)>((:pile, false), (:anns_page, false), (:pile, true))
   play(() => {
     room = Classroom()
     (id, ann) = (room.board(), room.student("Ann"))
     choose(ann, id, :top_row)
-    tab = open_anns_papers(room, id, is_in_pile)
+    tab = room.open(id, screen)
     if was_sent_back { have_sent_back(tab, ann, id) }
     submit(ann, id, 0, "A careful answer")
     wait(2s)
@@ -109,7 +111,7 @@ test "a teacher can still read their comment on a response that's taken back und
     room = Classroom()
     (id, ann) = (room.board(), room.student("Ann"))
     choose(ann, id, :top_row)
-    tab = room.teacher.open_tab("/boards/{id}?show=review")
+    tab = room.open(id, :pile)
     have_sent_back(tab, ann, id)
     expect not tab.screen().contains("Say more.")
     submit(ann, id, 0)
@@ -128,11 +130,6 @@ test "a teacher can still read their comment on a response that's taken back und
   })
 }
 
-fn open_anns_papers(room: Classroom, board_id: Str, is_in_pile: Bool) -> BrowserTab {
-  screen: Text = if is_in_pile { "?show=review" } else { "/students/{room.id_of("Ann")}" }
-  room.teacher.open_tab("/boards/{board_id}{screen}")
-}
-
 fn have_sent_back(tab: BrowserTab, ann: TestClient, board_id: Str) {
   submit(ann, board_id, 0, "Frogs")
   wait(2s)
@@ -144,7 +141,7 @@ test "a teacher looks over one student's work, and takes back an approval on the
   play(() => {
     room = Classroom()
     (id, ann) = (room.board(), room.student("Ann"))
-    tab = room.teacher.open_tab("/boards/{id}/students/{room.id_of("Ann")}")
+    tab = room.open(id, :anns_page)
     expect tab.is_visible("No line yet") and tab.is_visible("Nothing has been handed in yet.")
     choose(ann, id, :top_row)
     room.finish(id, ann, [0])
@@ -166,12 +163,10 @@ test "a teacher is asked before taking an approval back off the line, and the st
     (id, ann) = (room.board(), room.student("Ann"))
     room.leave_top_left_approved(id, ann)
     if is_closed { room.teacher.send(Server.boards.close(id)) }
-    tab = open_anns_papers(room, id, false)
+    tab = room.open(id, :anns_page)
     tab.click("Take back approval of Food web poster by Ann")
-    expect tab.has_text(
-      css("dialog"),
-      "“Food web poster” isn't on Ann's line, so their place on it will be freed",
-    )
+    expect question(tab)
+      .contains("“Food web poster” isn't on Ann's line, so their place on it will be freed")
     tab.click("Cancel")
     expect drawing(tab, ".mini i") == "A.. ... ooo"
 
@@ -191,7 +186,7 @@ test "an approval stays if its student switches back while the teacher is being 
     room = Classroom()
     (id, ann) = (room.board(), room.student("Ann"))
     room.leave_top_left_approved(id, ann)
-    tab = open_anns_papers(room, id, false)
+    tab = room.open(id, :anns_page)
     tab.click("Take back approval of Food web poster by Ann")
     choose(ann, id, :top_row)
     wait(2s)
@@ -240,7 +235,7 @@ test "a student's page has each verdict on a square, but not the rewrite that th
     }
 
     _ = ann.send(Server.responses.save(id, 0, Edit.of("Frogs", "Newts")))
-    tab = room.teacher.open_tab("/boards/{id}/students/{room.id_of("Ann")}")
+    tab = room.open(id, :anns_page)
     expect tab.texts(css(".feedback strong"))
       == ["Sent back for another try", "Approval taken back", "Approved"]
     expect tab.texts(css(".paper .badge")) == ["Sent back"] and not tab.screen().contains("Newts")
@@ -252,7 +247,7 @@ test "a student's page says where a square stands, at each step that it can take
     room = Classroom()
     (id, ann) = (room.board(), room.student("Ann"))
     choose(ann, id, :top_row)
-    tab = open_anns_papers(room, id, false)
+    tab = room.open(id, :anns_page)
     submit(ann, id, 0)
     expect standing(tab) == ["Handed in"]
     ann.send(Server.responses.take_back(id, 0))

@@ -2,7 +2,7 @@
 import random
 import test_tabs { css }
 import server/scenarios { wait }
-import ./classroom { Classroom, choose, progress_of, submit }
+import ./classroom { CardScreen, Classroom, choose, progress_of, submit }
 import ./main { play }
 import ./responses
 
@@ -22,7 +22,7 @@ test "an old rewrite still stops a press, after the teacher has decided on somet
       submit(student, id, 0, "A careful answer")
     }
 
-    tab = room.teacher.open_tab("/boards/{id}?show=review")
+    tab = room.open(id, :pile)
     ann.send(Server.responses.take_back(id, 0))
     submit(ann, id, 0, "Rubbish")
     wait(gap)
@@ -41,7 +41,7 @@ type Step = rewrite | pause | look_elsewhere | press
 
 test "a press is stopped once for a rewrite, whatever comes between, and at no other time" {
   set_time_limit(8m)
-  is_in_pile = each(true, false)
+  screen = each(CardScreen.pile, :anns_page)
   play(() => {
     room = Classroom()
     (ann, tab) = (room.student("Ann"), room.teacher.open_tab("/"))
@@ -52,8 +52,7 @@ test "a press is stopped once for a rewrite, whatever comes between, and at no o
       choose(ann, id, :top_row)
       var undecided: List<Int> = [0, 1, 2], unwarned = Set<Int>()
       for square in undecided { submit(ann, id, square, "Frogs") }
-      screen: Text = if is_in_pile { "?show=review" } else { "/students/{room.id_of("Ann")}" }
-      tab.visit("/boards/{id}{screen}")
+      tab.visit(room.address_of(id, screen))
       while not undecided.is_empty() {
         square = copy undecided[dice.below(undecided.size)]
         match Step.all[dice.below(Step.all.size)] {
@@ -66,8 +65,8 @@ test "a press is stopped once for a rewrite, whatever comes between, and at no o
           }
           :pause => wait(11m)
           :look_elsewhere => {
-            tab.click(if is_in_pile { "Board" } else { "Classes" })
-            if is_in_pile { tab.click("To review ({undecided.size})") } else { tab.back() }
+            tab.click(if screen == :pile { "Board" } else { "Classes" })
+            if screen == :pile { tab.click("To review ({undecided.size})") } else { tab.back() }
           }
           :press => {
             about: Text = "{titles[square]} by Ann"
@@ -100,7 +99,7 @@ test "a rewrite stops just one press, even if that comes at once" {
     (id, ann) = (room.board(), room.student("Ann"))
     choose(ann, id, :top_row)
     submit(ann, id, 0, "A careful answer")
-    tab = room.teacher.open_tab("/boards/{id}?show=review")
+    tab = room.open(id, :pile)
     ann.send(Server.responses.take_back(id, 0))
     expect test_tabs.becomes_true(2s, () => tab.count(css(".paper")) == 0)
     submit(ann, id, 0, "Rubbish")
@@ -115,11 +114,10 @@ test "a rewrite stops just one press, even if that comes at once" {
 test "a rewrite that the server stops, since the screen is behind, isn't stopped a second time" {
   play(() => {
     room = Classroom()
-    (id, ann, tab) = (room.board(), room.student("Ann"), room.teacher.open_tab("/"))
+    (id, ann) = (room.board(), room.student("Ann"))
     choose(ann, id, :top_row)
     submit(ann, id, 0, "A careful answer")
-    tab.set_network(:lost_request(1_000), only: "/_calls/live")
-    tab.visit("/boards/{id}?show=review")
+    tab = room.open(id, :pile, is_behind: true)
     ann.send(Server.responses.take_back(id, 0))
     submit(ann, id, 0, "Rubbish")
     tab.set_network(:ok)

@@ -15,13 +15,6 @@ import ./work
 
 with scenarios
 
-// Returns a board where these squares have one place, and Ann, who has its middle row.
-pub fn blocked_board(room: Classroom, scarce: [Square] = [4]) -> (Text, TestClient) {
-  (id, ann) = (room.board_with_one_place(scarce), room.student("Ann"))
-  choose(ann, id, :middle_row)
-  (id, ann)
-}
-
 fn position(student: TestClient, board_id: Str) -> Position? {
   student.send(Server.homework.get(board_id)).wait
 }
@@ -29,7 +22,7 @@ fn position(student: TestClient, board_id: Str) -> Position? {
 test "waiting holds no place, and only asking for another line costs a student their turn" {
   play(() => {
     room = Classroom()
-    ((id, _), ben, cy) = (blocked_board(room), room.student("Ben"), room.student("Cy"))
+    ((id, _), ben, cy) = (room.blocked_board(), room.student("Ben"), room.student("Cy"))
     for student in [copy cy, copy ben] { wait_for(student, id, :middle_row) }
     expect room.overview(id).taken == [0, 0, 0, 1, 1, 1, 0, 0, 0]
 
@@ -45,7 +38,7 @@ test "waiting holds no place, and only asking for another line costs a student t
 test "a student is only behind those who lack a place on one of the same full tasks" {
   play(() => {
     room = Classroom()
-    (id, ann) = blocked_board(room, [1, 4])
+    (id, ann) = room.blocked_board([1, 4])
     (ben, cy, dee) = (room.student("Ben"), room.student("Cy"), room.student("Dee"))
     choose(ben, id, :top_row)
     for student in [copy ben, copy ann] { wait_for(student, id, :middle_column) }
@@ -60,7 +53,7 @@ test "a student is only behind those who lack a place on one of the same full ta
 test "a wait is refused for an open line, from an old screen, or with other work in the pile" {
   play(() => {
     room = Classroom()
-    ((id, ann), ben) = (blocked_board(room), room.student("Ben"))
+    ((id, ann), ben) = (room.blocked_board(), room.student("Ben"))
     is_open = "That line is open to you, so there's no need to wait for it."
     expect refusal(ben, waiting_for(ben, id, :top_row)) == is_open
     expect refusal(ann, waiting_for(ann, id, :middle_column)) == is_open
@@ -80,7 +73,7 @@ test "a wait is refused for an open line, from an old screen, or with other work
 test "only the class waits and only its teacher sees who, and a closed board can still be left" {
   play(() => {
     room = Classroom()
-    ((id, _), ben) = (blocked_board(room), room.student("Ben"))
+    ((id, _), ben) = (room.blocked_board(), room.student("Ben"))
     (call, leaving) = (waiting_for(ben, id, :middle_row), Server.waiting_list.leave(id))
     for other in [joined("Mal"), copy room.teacher] {
       expect refusal(other, call) == "That board isn't in any of your classes."
@@ -106,7 +99,7 @@ fn notice(student: TestClient, board_id: Str) -> Notice? {
 test "work in the pile that's off the wanted line ends a wait, whoever puts it there" {
   play(() => {
     room = Classroom()
-    ((id, _), ben) = (blocked_board(room), room.student("Ben"))
+    ((id, _), ben) = (room.blocked_board(), room.student("Ben"))
     choose(ben, id, :bottom_row)
     wait_for(ben, id, :middle_row)
     for agreed in [none, some(Line.middle_column)] {
@@ -134,7 +127,7 @@ test "work in the pile that's off the wanted line ends a wait, whoever puts it t
 test "completing the board ends a wait, with nothing to dismiss" {
   play(() => {
     room = Classroom()
-    ((id, _), ben) = (blocked_board(room), room.student("Ben"))
+    ((id, _), ben) = (room.blocked_board(), room.student("Ben"))
     choose(ben, id, :top_row)
     room.finish(id, ben, [1, 2])
     wait_for(ben, id, :falling_diagonal)
@@ -146,7 +139,7 @@ test "completing the board ends a wait, with nothing to dismiss" {
 test "students leave the list as they're disabled, removed or taken off, and a copy has nobody" {
   play(() => {
     room = Classroom()
-    ((id, _), admin) = (blocked_board(room), signed_in("admin"))
+    ((id, _), admin) = (room.blocked_board(), signed_in("admin"))
     students = ["Ben", "Cy", "Dee", "Eve"].map(name => room.student(name))
     for student in students { wait_for(student, id, :middle_row) }
     [ben, _, dee, eve] = students else panic("there are four")
@@ -181,7 +174,7 @@ test "students leave the list as they're disabled, removed or taken off, and a c
 test "being removed ends a student's waits in that class, and being disabled in every class" {
   play(() => {
     (science, art) = (Classroom(), Classroom("Okafor"))
-    ((id, ann), ben) = (blocked_board(science), science.student("Ben"))
+    ((id, ann), ben) = (science.blocked_board(), science.student("Ben"))
     for student in [copy ann, copy ben] { student.send(Server.classes.join(art.code)) }
     art_boards = [art.board_with_one_place([4]), art.board_with_one_place([4])]
     for board_id in art_boards { choose(ann, board_id, :middle_row) }
@@ -201,7 +194,7 @@ test "a student who joins just as they're disabled isn't left on the list" {
   set_time_limit(2m)
   play(() => {
     room = Classroom()
-    ((id, _), ben, admin) = (blocked_board(room), room.student("Ben"), signed_in("admin"))
+    ((id, _), ben, admin) = (room.blocked_board(), room.student("Ben"), signed_in("admin"))
     joining = waiting_for(ben, id, :middle_row)
     disabling = Server.people.set_disabled(room.id_of("Ben"), true)
     simulate(only: [], () => {
@@ -219,7 +212,7 @@ test "a student who joins just as they're disabled isn't left on the list" {
 test "a screen that's out of date doesn't dismiss a newer notice" {
   play(() => {
     room = Classroom()
-    ((id, _), ben) = (blocked_board(room), room.student("Ben"))
+    ((id, _), ben) = (room.blocked_board(), room.student("Ben"))
     for line in [Line.middle_row, :middle_column] {
       wait_for(ben, id, line)
       room.teacher.send(Server.waiting_list.take_off(id, room.id_of("Ben")))
@@ -247,7 +240,7 @@ test "a freed place goes to the front of the list, and not to a claim that races
   set_time_limit(2m)
   play(() => {
     room = Classroom()
-    (id, ann) = blocked_board(room)
+    (id, ann) = room.blocked_board()
     (ben, cy, dee) = (room.student("Ben"), room.student("Cy"), room.student("Dee"))
     choose(ben, id, :top_row)
     wait_for(ben, id, :falling_diagonal)
@@ -276,7 +269,7 @@ test "of students who join as the place is freed, one gets it or none waits for 
   set_time_limit(2m)
   play(() => {
     room = Classroom()
-    (id, ann) = blocked_board(room)
+    (id, ann) = room.blocked_board()
     people = [ann, room.student("Ben"), room.student("Cy"), room.student("Dee")]
     (switching, joining) = (claiming(ann, id, :top_row), waiting_for(people[1], id, :middle_row))
     simulate(only: [], () => {
@@ -296,7 +289,7 @@ test "a switch and its moves are saved together, even if the server crashes or i
   set_time_limit(3m)
   play(() => {
     room = Classroom()
-    ((id, ann), ben) = (blocked_board(room), room.student("Ben"))
+    ((id, ann), ben) = (room.blocked_board(), room.student("Ben"))
     wait_for(ben, id, :middle_column)
     call = claiming(ann, id, :top_row)
     _ = simulate(() => ann.post_call(call))
@@ -311,7 +304,7 @@ test "a switch and its moves are saved together, even if the server crashes or i
 test "a move frees places for someone who was passed over, ahead of those behind them" {
   play(() => {
     room = Classroom()
-    (id, _) = blocked_board(room, [1, 4])
+    (id, _) = room.blocked_board([1, 4])
     (ben, cy, dee) = (room.student("Ben"), room.student("Cy"), room.student("Dee"))
     choose(ben, id, :top_row)
     wait_for(cy, id, :top_row)
@@ -327,7 +320,7 @@ test "a move frees places for someone who was passed over, ahead of those behind
 test "nothing is set aside for a student who is passed over, and students are never swapped" {
   play(() => {
     room = Classroom()
-    (id, ann) = blocked_board(room, [1, 4])
+    (id, ann) = room.blocked_board([1, 4])
     (ben, cy) = (room.student("Ben"), room.student("Cy"))
     (dee, eve) = (room.student("Dee"), room.student("Eve"))
     choose(ben, id, :top_row)
@@ -349,7 +342,7 @@ test "a higher limit moves a student with their approvals and their pile, even p
   is_lifted = each(false, true)
   play(() => {
     room = Classroom()
-    ((id, _), ben, due) = (blocked_board(room), room.student("Ben"), Clock.now() + 1m)
+    ((id, _), ben, due) = (room.blocked_board(), room.student("Ben"), Clock.now() + 1m)
     room.change(id, plan => plan.due = due)
     choose(ben, id, :top_row)
     room.finish(id, ben, [1])
@@ -366,7 +359,7 @@ test "a higher limit moves a student with their approvals and their pile, even p
 test "nobody joins or is moved on a closed board, and reopening it serves the list" {
   play(() => {
     room = Classroom()
-    ((id, ann), ben, cy) = (blocked_board(room), room.student("Ben"), room.student("Cy"))
+    ((id, ann), ben, cy) = (room.blocked_board(), room.student("Ben"), room.student("Cy"))
     room.finish(id, ann, [4])
     choose(ann, id, :top_row)
     wait_for(ben, id, :middle_row)
@@ -402,7 +395,7 @@ test "a student's own switch, or the loss of their approval, can lead to their o
   is_taken_back = each(false, true)
   play(() => {
     room = Classroom()
-    ((id, ann), ben) = (blocked_board(room, [1, 4]), room.student("Ben"))
+    ((id, ann), ben) = (room.blocked_board([1, 4]), room.student("Ben"))
     if is_taken_back {
       room.finish(id, ann, [4])
       choose(ann, id, :bottom_row)

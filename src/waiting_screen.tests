@@ -2,20 +2,18 @@
 import test_tabs { BrowserTab, css }
 import server/scenarios { kill, start, wait }
 import ./boards
-import ./classroom { Classroom, choose, drawing, progress_of, submit, wait_for }
+import ./classroom { Classroom, choose, drawing, progress_of, question, submit, wait_for }
 import ./main { play }
 import ./reviews
-import ./waiting_list { blocked_board }
+import ./waiting_list
 
 with scenarios, test_tabs
-
-fn question(tab: BrowserTab) -> Text { tab.texts(css("dialog p")).join("") }
 
 test "a student is told what a move would give up before they wait, and can leave the list" {
   screen = each("", "/4")  // The board offers these lines, and so does its center square.
   play(() => {
     room = Classroom()
-    ((id, _), ben) = (blocked_board(room), room.student("Ben"))
+    ((id, _), ben) = (room.blocked_board(), room.student("Ben"))
     tab = ben.open_tab("/homework/{id}{screen}")
     tab.click("Wait for the middle row")
     expect question(tab).contains("moved to it automatically. You have no place to give up.")
@@ -43,7 +41,7 @@ test "a student is told what a move would give up before they wait, and can leav
 test "a student with other work in the pile is told why they can't wait, and isn't asked" {
   play(() => {
     room = Classroom()
-    ((id, _), ben) = (blocked_board(room), room.student("Ben"))
+    ((id, _), ben) = (room.blocked_board(), room.student("Ben"))
     choose(ben, id, :bottom_row)
     submit(ben, id, 6)
     tab = ben.open_tab("/homework/{id}")
@@ -57,7 +55,7 @@ test "both screens show a wait, and then a move until it's dismissed, even after
   dismissed_on = each("board", "first screen")
   play(() => {
     room = Classroom()
-    ((id, ann), ben, cy) = (blocked_board(room), room.student("Ben"), room.student("Cy"))
+    ((id, ann), ben, cy) = (room.blocked_board(), room.student("Ben"), room.student("Cy"))
     choose(ben, id, :top_row)
     wait_for(ben, id, :falling_diagonal)
     wait_for(cy, id, :middle_column)
@@ -91,7 +89,7 @@ test "both screens say that the teacher ended a wait, until the student waits ag
   is_taken_off = each(false, true)
   play(() => {
     room = Classroom()
-    ((id, _), ben) = (blocked_board(room), room.student("Ben"))
+    ((id, _), ben) = (room.blocked_board(), room.student("Ben"))
     choose(ben, id, :bottom_row)
     room.finish(id, ben, [6])
     wait_for(ben, id, :middle_row)
@@ -115,7 +113,7 @@ test "both screens say that the teacher ended a wait, until the student waits ag
 test "a student still sees their wait on a closed board, and can leave it" {
   play(() => {
     room = Classroom()
-    ((id, _), ben) = (blocked_board(room), room.student("Ben"))
+    ((id, _), ben) = (room.blocked_board(), room.student("Ben"))
     wait_for(ben, id, :middle_row)
     room.teacher.send(Server.boards.close(id))
     tab = ben.open_tab("/")
@@ -133,7 +131,7 @@ test "a student is asked before a hand-in ends their wait, and a move keeps all 
   way_back = each("same screen", "board", "reload")
   play(() => {
     room = Classroom()
-    ((id, _), ben) = (blocked_board(room), room.student("Ben"))
+    ((id, _), ben) = (room.blocked_board(), room.student("Ben"))
     choose(ben, id, :top_row)
     wait_for(ben, id, :falling_diagonal)
     tab = ben.open_tab("/homework/{id}/0")
@@ -168,7 +166,7 @@ test "a student is asked before a hand-in ends their wait, and a move keeps all 
 test "a student who accepts the question hands the square in, and is off the list" {
   play(() => {
     room = Classroom()
-    ((id, _), ben) = (blocked_board(room), room.student("Ben"))
+    ((id, _), ben) = (room.blocked_board(), room.student("Ben"))
     choose(ben, id, :bottom_row)
     wait_for(ben, id, :middle_row)
     tab = ben.open_tab("/homework/{id}/6")
@@ -183,7 +181,7 @@ test "a student who accepts the question hands the square in, and is off the lis
 test "a move withdraws that question if it's open, and the student keeps their typing" {
   play(() => {
     room = Classroom()
-    ((id, ann), ben) = (blocked_board(room), room.student("Ben"))
+    ((id, ann), ben) = (room.blocked_board(), room.student("Ben"))
     choose(ben, id, :bottom_row)
     wait_for(ben, id, :middle_row)
     tab = ben.open_tab("/homework/{id}/6")
@@ -204,7 +202,7 @@ test "a move withdraws that question if it's open, and the student keeps their t
 test "the teacher sees who is waiting in order, and how many need each full task" {
   play(() => {
     room = Classroom()
-    (id, _) = blocked_board(room, [1, 3, 4, 8])
+    (id, _) = room.blocked_board([1, 3, 4, 8])
     tab = room.teacher.open_tab("/boards/{id}")
     expect tab.is_visible("Nobody is waiting for a line.")
 

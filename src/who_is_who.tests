@@ -3,7 +3,7 @@ import test_tabs { css }
 import server/scenarios { TestClient, wait }
 import ./account { joined_with_mailbox, signed_in }
 import ./classes
-import ./classroom { Classroom, choose, submit }
+import ./classroom { Classroom, choose, question, submit }
 import ./main { play }
 import ./people
 
@@ -27,7 +27,7 @@ test "the class list, and the question before a removal, tell two Anns apart" {
     wait(3s)
     expect tab.texts(css(".roster .email")) == ["ann@example.com", "ann2@example.com"]
     tab.click(css(".roster li:nth-child({row}) button"))
-    expect tab.has_text(css("dialog"), "Ann signs in as {removed}@example.com. Their unfinished")
+    expect question(tab).contains("Ann signs in as {removed}@example.com. Their unfinished")
     tab.click(css("dialog button", text: "Remove"))
     expect tab.texts(css(".roster .email")) == ["{kept}@example.com"]
   })
@@ -45,7 +45,7 @@ test "the Students table, the review cards and each one's own page tell two Anns
     choose(anns[0], id, :top_row)
     submit(anns[0], id, 0, "Frogs")
 
-    tab = room.teacher.open_tab("/boards/{id}?show=review")
+    tab = room.open(id, :pile)
     expect tab.texts(css(".paper .email, .paper .response"))
       == ["ann2@example.com", "Newts", "ann@example.com", "Frogs"]
 
