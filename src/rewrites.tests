@@ -1,7 +1,7 @@
 // The first press on a response that was rewritten on the teacher's screen is stopped.
 import random
-import test_tabs { css }
-import server/scenarios { wait }
+import test_tabs { BrowserTab, css }
+import server/scenarios { TestClient, wait }
 import ./classroom { CardScreen, Classroom, choose, progress_of, submit }
 import ./main { play }
 import ./responses
@@ -10,6 +10,105 @@ with scenarios, test_tabs
 
 const has_changed =
   "That wasn't saved, because this has changed since you opened it. Please check it and try again."
+
+fn have_sent_back(tab: BrowserTab, ann: TestClient, board_id: Str) {
+  submit(ann, board_id, 0, "Frogs")
+  wait(2s)
+  tab.type("Comment on Food web poster by Ann", "Say more.")
+  tab.click("Send back Food web poster by Ann")
+}
+
+test "Approve is stopped once if the response has changed under the teacher's eyes" {
+  play(() => {
+    room = Classroom()
+    (id, ann) = (room.board(), room.student("Ann"))
+    choose(ann, id, :top_row)
+    submit(ann, id, 0, "A careful answer")
+    tab = room.open(id, :pile)
+    tab.hide()
+    ann.send(Server.responses.take_back(id, 0))
+    submit(ann, id, 0, "Rubbish")
+    tab.show()
+    tab.click("Approve Food web poster by Ann")
+    expect tab.has_text(css("body"), "has changed since")
+      and not progress_of(ann, id).is_approved(0)
+    tab.click("Approve Food web poster by Ann")
+    expect progress_of(ann, id).is_approved(0)
+  })
+}
+
+test "Approve is stopped once if a response left the screen and came back rewritten" {
+  set_time_limit(2m)
+  screen = each(CardScreen.pile, :anns_page)
+  (was_sent_back, switches) = (each(false, true), each(false, true))
+  play(() => {
+    room = Classroom()
+    (id, ann) = (room.board(), room.student("Ann"))
+    choose(ann, id, :top_row)
+    tab = room.open(id, screen)
+    if was_sent_back { have_sent_back(tab, ann, id) }
+    submit(ann, id, 0, "A careful answer")
+    wait(2s)
+    if switches {
+      choose(ann, id, :bottom_row)
+    } else {
+      ann.send(Server.responses.take_back(id, 0))
+    }
+
+    wait(2s)
+    choose(ann, id, :top_row)
+    submit(ann, id, 0, "Rubbish")
+    wait(2s)
+    tab.click("Approve Food web poster by Ann")
+    expect not progress_of(ann, id).is_approved(0)
+      and tab.has_text(css("body"), "has changed since")
+    tab.click("Approve Food web poster by Ann")
+    expect progress_of(ann, id).is_approved(0)
+  })
+}
+
+// On a student's own page a card stays after it's sent back, so there the rewrite is a change to
+// it.
+test "Approve isn't stopped for a first response, or in the pile for a rewrite that was asked for" {
+  (screen, was_sent_back) =
+    each<(CardScreen, Bool)>((:pile, false), (:anns_page, false), (:pile, true))
+  play(() => {
+    room = Classroom()
+    (id, ann) = (room.board(), room.student("Ann"))
+    choose(ann, id, :top_row)
+    tab = room.open(id, screen)
+    if was_sent_back { have_sent_back(tab, ann, id) }
+    submit(ann, id, 0, "A careful answer")
+    wait(2s)
+    tab.click("Approve Food web poster by Ann")
+    expect progress_of(ann, id).is_approved(0)
+  })
+}
+
+test "a teacher can still read their comment on a response that's taken back under them" {
+  has_decided = each(false, true)
+  play(() => {
+    room = Classroom()
+    (id, ann) = (room.board(), room.student("Ann"))
+    choose(ann, id, :top_row)
+    tab = room.open(id, :pile)
+    have_sent_back(tab, ann, id)
+    expect not tab.screen().contains("Say more.")
+    submit(ann, id, 0)
+    wait(2s)
+    expect tab.value("Comment on Food web poster by Ann") == ""
+    tab.type("Comment on Food web poster by Ann", "Much better.")
+    if has_decided {
+      tab.set_network(:late_request(2s))
+      tab.click("Approve Food web poster by Ann")
+    }
+
+    ann.send(Server.responses.take_back(id, 0))
+    wait(5s)
+    expect tab.count(css(".paper")) == 0 and tab.screen().contains("Much better.")
+    expect tab.screen().contains("so nothing was decided") == has_decided
+  })
+}
 
 test "an old rewrite still stops a press, after the teacher has decided on something else" {
   set_time_limit(2m)
