@@ -124,3 +124,13 @@ test "a student's closed boards move down, with the last one due first" {
     expect tab.texts(css(".badges")) == ["Closed", "Closed"]
   })
 }
+
+test "a student's complete board has no other badge once it's closed" {
+  play(() => {
+    room = Classroom()
+    (id, ann) = room.blocked_board()
+    room.finish(id, ann, [3, 4, 5])
+    room.teacher.send(Server.boards.close(id))
+    expect ann.open_tab("/").texts(css(".board-card .badge")) == ["Complete"]
+  })
+}

@@ -73,6 +73,30 @@ test "a student isn't asked if the due date has been put off or removed" {
   })
 }
 
+test "a take-back just before the due date asks nothing, even if it arrives after that" {
+  play(() => {
+    room = Classroom()
+    ((id, ann), due) = (room.blocked_board(), Clock.now() + 1m)
+    room.change(id, plan => plan.due = due)
+    submit(ann, id, 4)
+    tab = ann.open_tab("/homework/{id}/4")
+
+    // The page resends a request that's merely late, so each try is lost for ten seconds instead.
+    tab.set_network(:lost_request(1_000), only: "responses/take_back")
+    wait(due - 5s - Clock.now())
+    tab.click("Take it back to edit")
+    wait(due + 5s - Clock.now())
+    expect question(tab) == "" and progress_of(ann, id).marks[4] == :waiting
+    expect not ann.send(Server.responses.get(id, 4)).is_late
+
+    tab.set_network(:ok)
+    wait(10s)
+    expect question(tab) == "" and progress_of(ann, id).marks[4] == :to_do
+    tab.click("Hand in")
+    expect ann.send(Server.responses.get(id, 4)).is_late
+  })
+}
+
 const switch_warning =
   "The due date has passed, so “Food web poster” will be late if handed in again."
 

@@ -136,6 +136,24 @@ test "an approved square isn't in the question, and keeps its place for the stud
   })
 }
 
+test "a release also frees a place whose approval is taken back while the question is open" {
+  play(() => {
+    room = Classroom()
+    ((id, ann), ben) = (room.blocked_board(), room.student("Ben"))
+    room.finish(id, ann, [4])
+    wait_for(ben, id, :middle_column)
+    tab = room.open(id, :anns_page)
+    tab.click("Release line")
+    expect question(tab)
+      == "Release Ann's line, the middle row? Ann signs in as Ann@example.com. Their place on “Wolves of Yellowstone” and “Two-minute talk” will be freed, and someone else may take it. They keep their approvals and their writing, and will see that you released their line."
+    room.review(id, "Ann", 4, :reopened)
+    room.review(id, "Ann", 4, :sent_back, "Say more.")
+    wait(2s)
+    tab.click("Release it")
+    expect progress_of(ann, id).line is none and progress_of(ben, id).line == :middle_column
+  })
+}
+
 test "a release is refused if the student switches while it's asked about or on its way" {
   is_on_its_way = each(false, true)
   play(() => {

@@ -136,6 +136,22 @@ test "an old rewrite still stops a press, after the teacher has decided on somet
   })
 }
 
+test "a reload forgets a rewrite, so the first press after it works" {
+  play(() => {
+    room = Classroom()
+    (id, ann) = room.blocked_board()
+    submit(ann, id, 4, "A careful answer")
+    tab = room.open(id, :pile)
+    ann.send(Server.responses.take_back(id, 4))
+    submit(ann, id, 4, "Rubbish")
+    wait(2s)
+    tab.reload()
+    expect tab.texts(css(".response")) == ["Rubbish"]
+    tab.click("Approve Pond water lab by Ann")
+    expect progress_of(ann, id).is_approved(4)
+  })
+}
+
 type Step = rewrite | pause | look_elsewhere | press
 
 test "a press is stopped once for a rewrite, whatever comes between, and at no other time" {

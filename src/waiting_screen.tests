@@ -125,6 +125,42 @@ test "a student still sees their wait on a closed board, and can leave it" {
   })
 }
 
+test "on a closed board, a student who is told that nobody is ahead may still not get the place" {
+  play(() => {
+    room = Classroom()
+    ((id, _), ben, cy) = (room.blocked_board(), room.student("Ben"), room.student("Cy"))
+    for student in [copy ben, copy cy] { wait_for(student, id, :middle_column) }
+    room.teacher.send(Server.boards.close(id))
+    tab = cy.open_tab("/homework/{id}")
+    expect tab.is_visible("Waiting for the middle column · 1 student ahead of you")
+
+    room.change(id, plan => plan.tasks[4].places = 2)
+    wait(1s)
+    expect room.waiters(id) == "Ben Cy"
+    expect tab.is_visible("Waiting for the middle column · nobody ahead of you")
+
+    room.teacher.send(Server.boards.open(id))
+    expect progress_of(ben, id).line == :middle_column and room.waiters(id) == "Cy"
+  })
+}
+
+test "a move gives up a line that was claimed while waiting, with no second question" {
+  play(() => {
+    room = Classroom()
+    ((id, ann), ben) = (room.blocked_board([0, 4]), room.student("Ben"))
+    tab = ben.open_tab("/homework/{id}")
+    tab.click("Wait for the middle column")
+    expect question(tab).contains("You have no place to give up.")
+    tab.click("Wait for it")
+    tab.click("Claim the top row")
+    expect question(tab) == "" and progress_of(ben, id).line == :top_row
+    expect room.waiters(id) == "Ben" and room.overview(id).taken[0] == 1
+
+    choose(ann, id, :bottom_row)
+    expect progress_of(ben, id).line == :middle_column and room.overview(id).taken[0] == 0
+  })
+}
+
 // ## Handing in while waiting
 
 test "a student is asked before a hand-in ends their wait, and a move keeps all that they typed" {
@@ -230,5 +266,21 @@ test "the teacher sees who is waiting in order, and how many need each full task
     expect tab.texts(css(".waiters strong")) == ["Dee", "Cy"]
     expect tab.texts(css(".turn")) == ["1", "2"]
     expect tab.texts(css(".demand")) == ["1 waiting", "0 waiting", "2 waiting"]
+  })
+}
+
+test "taking a student off ends their new wait, if they ask for another line during the question" {
+  play(() => {
+    room = Classroom()
+    ((id, _), ben) = (room.blocked_board(), room.student("Ben"))
+    wait_for(ben, id, :middle_row)
+    tab = room.teacher.open_tab("/boards/{id}")
+    tab.click("Take Ben off the list")
+    wait_for(ben, id, :middle_column)
+    wait(2s)
+    tab.click("Take them off")
+    expect room.waiters(id) == "" and tab.is_visible("Nobody is waiting for a line.")
+    expect ben.open_tab("/").texts(css(".wait span"))
+      == ["Your teacher took you off the waiting list for the middle column."]
   })
 }
