@@ -92,7 +92,7 @@ src/model.tests compares the server with a plain model over thousands of random 
 ## Finding your way
 - share/ has the board's logic, which the server and the page both use. Start with progress.stet.
 - src/ is the server. state.stet and rules.stet have the data and its rules, access.stet says who may see what, waiting_list.stet moves the students who wait, releases.stet frees an idle student's line, and privacy.stet proves that for written work. The tests of the screens are here too, since they run against the real server.
-- site/src/ is the page, with a folder for students and one for teachers. There, noticing.stet knows which cards have just moved or changed.
+- site/src/ is the page, with a folder for students and one for teachers. There, moved_cards.stet and rewrites.stet stop a press on a card that has just moved or changed.
 - src/older_data/ is a small store that an earlier version saved, which src/blank_text.tests opens.
 - test/ has the scripts that run the built server. play.sh starts Chromium through scripts/chromium_with_own_profile.sh, which says why.
 

@@ -33,7 +33,12 @@ view PortfolioScreen(id: Text, student_id: Text) at "/boards/{id}/students/{stud
     }
     <div class="papers">
       if @student.papers.is_empty() { <p class="empty">"Nothing has been handed in yet."</p> }
-      <PaperCards list={student_id} board={@board} papers={@student.papers} accounts={@accounts}/>
+      <PaperCards
+        list={:portfolio(id, student_id)}
+        board={@board}
+        papers={@student.papers}
+        accounts={@accounts}
+      />
     </div>
   </main>
 }
