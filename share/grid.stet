@@ -22,6 +22,12 @@ pub table Line     | title: Str         | first: Square | middle: Square | last:
   rising_diagonal  | "Rising diagonal"  | 6             | 4              | 2
 }
 
+// As in "top row", for the middle of a sentence.
+pub fn Line.noun(self) -> Text { @title.lower_ascii() }
+
+// As in "the top row".
+pub fn Line.named(self) -> Text { "the {@noun()}" }
+
 pub fn Line.squares(self) -> [Square; 3] { [@first, @middle, @last] }
 
 pub fn Line.has(self, square: Int) -> Bool {

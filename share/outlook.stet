@@ -2,7 +2,7 @@
 // same function that the page warns by.
 import ./grid { Line, Square, square_count }
 import ./progress { Progress }
-import ./task { Tasks }
+import ./task { Tasks, titles_of }
 
 // How many students hold a place on each square.
 pub type Taken = [Int; square_count]
@@ -118,6 +118,4 @@ pub fn Outlook.is_quickest(self, line: Line) -> Bool {
     and @open_lines().any(other => @minutes_left(line) < @minutes_left(other))
 }
 
-pub fn Outlook.titles(self, squares: [Square]) -> List<Text> {
-  squares.map(square => Text(@tasks[square].title))
-}
+pub fn Outlook.titles(self, squares: [Square]) -> List<Text> { titles_of(@tasks, squares) }

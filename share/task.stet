@@ -1,5 +1,5 @@
 // What a teacher puts on a board. A form shows the message that follows each `where`.
-import ./grid { square_count }
+import ./grid { Square, square_count }
 
 pub type BoardTitle = Text
   where not it.is_blank() and it.char_count() <= 80, "Enter a title of up to 80 characters."
@@ -32,6 +32,10 @@ pub data Task {
 }
 
 pub type Tasks = List<Task> where it.size == square_count, "A board has nine tasks."
+
+pub fn titles_of(tasks: Tasks, squares: [Square]) -> List<Text> {
+  squares.map(square => Text(tasks[square].title))
+}
 
 // All of a board that its teacher writes.
 pub data Plan {

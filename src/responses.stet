@@ -151,7 +151,7 @@ export mutation hand_in(
   if db.wanted_line(id, user.id) is some(wanted) and not wanted.has(square) {
     if giving_up != wanted {
       fail calls.invalid(
-        "You're waiting for the {wanted.title.lower_ascii()}, and handing this in would end that. Nothing has changed."
+        "You're waiting for {wanted.named()}, and handing this in would end that. Nothing has changed."
       )
     }
 

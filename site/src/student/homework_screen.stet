@@ -66,7 +66,7 @@ view Notice(board: Homework) {
       <Icon name={icons.party_popper}/>
       <p>
         <strong>"Three in a row!"</strong>
-        "Your {line.title.lower_ascii()} is approved, so this board is complete."
+        "Your {line.noun()} is approved, so this board is complete."
       </p>
     </div>
   } else if board.is_closed {

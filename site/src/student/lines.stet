@@ -59,7 +59,7 @@ pub view LineRow(board_id: Text, mine: Outlook, wanted: Line?, line: Line, ...li
     // With work in the pile that's off this line there's nothing to ask. The server says why not.
     if not mine.progress.withdrawn_by(line).is_empty()
         or await dialog.confirm(
-          "Wait for {named(line)}?",
+          "Wait for {line.named()}?",
           cost_of_waiting(mine, wanted, line),
           accept: "Wait for it",
         ) {
@@ -86,13 +86,13 @@ pub view LineRow(board_id: Text, mine: Outlook, wanted: Line?, line: Line, ...li
     } else if wanted == line {
       <span class="badge warning">"Waiting"</span>
     } else if not mine.is_open(line) {
-      <button class="small" aria-label="Wait for {named(line)}" on.click={await wait()}>
+      <button class="small" aria-label="Wait for {line.named()}" on.click={await wait()}>
         "Wait"
       </button>
     } else {
       <button
         class="small"
-        aria-label="{if @is_first { "Claim" } else { "Switch to" }} {named(line)}"
+        aria-label="{if @is_first { "Claim" } else { "Switch to" }} {line.named()}"
         on.click={await choose()}
       >
         if @is_first { "Claim" } else { "Switch" }
@@ -100,8 +100,6 @@ pub view LineRow(board_id: Text, mine: Outlook, wanted: Line?, line: Line, ...li
     }
   </li>
 }
-
-pub fn named(line: Line) -> Text { "the {line.title.lower_ascii()}" }
 
 pub fn prospect(mine: Outlook, line: Line) -> Text {
   if not mine.is_open(line) { return are_full(mine.titles(mine.blockers(line))) }
@@ -115,7 +113,7 @@ fn agrees_to_switch(board_id: Text, mine: Outlook, line: Line) -> Bool {
   var warned_of = await at_risk_in_switch(board_id, mine, line)
   loop {
     detail = cost_of_switch(mine, line, warned_of)
-    if not await dialog.confirm("Switch to {named(line)}?", detail, accept: "Switch") {
+    if not await dialog.confirm("Switch to {line.named()}?", detail, accept: "Switch") {
       return false
     }
 
@@ -176,7 +174,7 @@ fn cost_of_waiting(mine: Outlook, wanted: Line?, line: Line) -> Text {
   }
 
   if wanted is some(other) {
-    text.add("You'll stop waiting for {named(other)}, and go to the back of the list. ")
+    text.add("You'll stop waiting for {other.named()}, and go to the back of the list. ")
   }
 
   text + "You keep your approvals and your writing, and can claim or switch while you wait."
@@ -194,7 +192,11 @@ pub view BlockedWarning(mine: Outlook) {
     lost = @blocked.filter(line => not @known.has(line))
     @known = @blocked
     if not lost.is_empty() {
-      toasts.show("Just blocked: {locale.list(lost.map(named))}.", kind: :warning, duration: 10s)
+      toasts.show(
+        "Just blocked: {locale.list(lost.map(line => line.named()))}.",
+        kind: :warning,
+        duration: 10s,
+      )
     }
   }
 

@@ -3,7 +3,6 @@ import calls
 import icons { Icon }
 import ../../../share/grid { Line }
 import ../../../src/releases
-import ./lines { named }
 
 // A screen that has several boards gives each message its board's title.
 pub view ReleaseMessage(board_id: Text, line: Line, title: Text? = none) {
@@ -14,7 +13,7 @@ pub view ReleaseMessage(board_id: Text, line: Line, title: Text? = none) {
     <p>
       if title is some(board_title) { <strong>{board_title}</strong> }
       <span>
-        "Your teacher released your line, {named(line)}. You keep your approvals and your writing."
+        "Your teacher released your line, {line.named()}. You keep your approvals and your writing."
       </span>
     </p>
     // A notice about a wait may be beside this, with a Dismiss of its own.

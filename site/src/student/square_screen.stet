@@ -14,7 +14,7 @@ import ../feedback { Feedback, HandedIn }
 import ../layout { BackLink, Shell }
 import ../tiles { TaskKind }
 import ./homework_screen { SquareBadge, outlook_on }
-import ./lines { LineRow, named }
+import ./lines { LineRow }
 import ./released { ReleaseMessage }
 import ./waiting { WaitStatus }
 
@@ -119,7 +119,7 @@ view ResponseForm(board_id: Text, square: Square, saved: Response, wanted: Line?
 fn agrees_to_stop_waiting(line: Line) -> Bool {
   await dialog.confirm(
     "Hand this in and stop waiting?",
-    "This task isn't on {named(line)}, so handing it in ends your wait for that line, and you lose your turn.",
+    "This task isn't on {line.named()}, so handing it in ends your wait for that line, and you lose your turn.",
     accept: "Hand it in",
     is_destructive: true,
   )

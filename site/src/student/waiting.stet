@@ -3,12 +3,11 @@ import calls
 import icons { Icon }
 import ../../../src/homework { Homework }
 import ../../../src/waiting_list { Notice, Position }
-import ./lines { named }
 
 // As in "Waiting for the top row · 2 students ahead of you".
 pub fn wait_summary(wait: Position) -> Text {
   ahead = if wait.ahead == 0 { "nobody" } else { wait.ahead.with_noun("student", "students") }
-  "Waiting for {named(wait.line)} · {ahead} ahead of you"
+  "Waiting for {wait.line.named()} · {ahead} ahead of you"
 }
 
 pub view WaitStatus(board: Homework) {
@@ -59,7 +58,7 @@ pub view WaitNotice(board_id: Text, notice: Notice, title: Text? = none) {
 
 // These are in the past tense, since the student may have switched again before they dismiss one.
 fn news(notice: Notice) -> Text {
-  line = named(notice.line)
+  line = notice.line.named()
   match notice.ending {
     :moved => "You got the line that you were waiting for, and were moved to {line}."
     :taken_off => "Your teacher took you off the waiting list for {line}."

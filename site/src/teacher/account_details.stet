@@ -9,6 +9,12 @@ pub view Email(account: Account?) {
   <small class="muted email">{email}</small>
 }
 
+// Begins a question about the student, and ends with a space. It's empty until the account has
+// come.
+pub fn signs_in_as(name: Str, account: Account?) -> Text {
+  if account is some(theirs) { "{name} signs in as {theirs.email}. " } else { "" }
+}
+
 pub view DisabledBadge(account: Account?) {
   if account?.is_disabled == true { <span class="badge danger">"Disabled"</span> }
 }

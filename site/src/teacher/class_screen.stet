@@ -7,7 +7,7 @@ import widgets/dialog
 import widgets/toasts
 import ../../../src/classes { Account, ClassName, Student }
 import ../layout { BackLink, Field, Shell }
-import ./account_details { DisabledBadge, Email }
+import ./account_details { DisabledBadge, Email, signs_in_as }
 
 view ClassScreen(id: Text) at "/classes/{id}" in Shell {
   live details = await Server.classes.details(id)
@@ -44,7 +44,7 @@ fn by_name(take students: List<Student>) -> List<Student> {
 
 view StudentRow(class_id: Text, student: Student, account: Account?) {
   fn remove() {
-    who = if account is some(theirs) { "{student.name} signs in as {theirs.email}. " } else { "" }
+    who = signs_in_as(student.name, account)
     in_piles = await Server.classes.squares_in_piles(class_id, student.id)
     warning = if in_piles > 0 {
       "{in_piles.with_noun("square that's", "squares that are")} waiting for your review will no longer be handed in, and may be late if handed in again. "

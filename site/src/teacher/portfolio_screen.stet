@@ -24,12 +24,7 @@ view PortfolioScreen(id: Text, student_id: Text) at "/boards/{id}/students/{stud
       </hgroup>
     </div>
     if @accounts.get(student_id) is some(account) {
-      <ReleaseButton
-        board={@board}
-        student_id={student_id}
-        student={@student}
-        email={account.email}
-      />
+      <ReleaseButton board={@board} student_id={student_id} student={@student} account={account}/>
     }
     <div class="papers">
       if @student.papers.is_empty() { <p class="empty">"Nothing has been handed in yet."</p> }

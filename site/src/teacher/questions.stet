@@ -1,7 +1,7 @@
 // The questions that a teacher is asked before a decision that would cost the student something.
 import widgets/dialog
 import ../../../share/blank { looks_blank }
-import ../../../share/task { Tasks }
+import ../../../share/task { Tasks, titles_of }
 import ../../../src/boards
 import ../../../src/reviews { Paper }
 import ../../../src/work { Comment, Verdict }
@@ -29,16 +29,16 @@ pub helper decision_questions(board_id: Text, tasks: Tasks, paper: Paper) {
       standings.first_where(it => it.id == @submission.student_id)?.progress else return true
     if progress.marks[@submission.square] != :waiting { return true }
     (line, lost) = progress.move_on_approving(@submission.square) else return true
-    (name, finished) = (paper.student_name, line.title.lower_ascii())
+    (name, finished) = (paper.student_name, line.named())
     leaving = if lost.is_empty() {
       ""
     } else {
-      "{quoted(lost.map(square => Text(tasks[square].title)))} would leave your pile. "
+      "{quoted(titles_of(tasks, lost))} would leave your pile. "
     }
 
     await dialog.confirm(
-      "Approve this and move {name} to the {finished}?",
-      "This completes the {finished}, so {name} would leave the line that they claimed. {leaving}Taking the approval back won't restore their line.",
+      "Approve this and move {name} to {finished}?",
+      "This completes {finished}, so {name} would leave the line that they claimed. {leaving}Taking the approval back won't restore their line.",
       accept: "Approve it",
       is_destructive: true,
     )

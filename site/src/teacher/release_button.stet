@@ -3,21 +3,24 @@ import calls
 import widgets/dialog
 import ../../../share/grid { Line }
 import ../../../share/releasing
+import ../../../share/task { titles_of }
 import ../../../src/boards { Overview }
+import ../../../src/classes { Account }
 import ../../../src/releases
 import ../../../src/reviews { Portfolio }
 import ../tiles { quoted }
+import ./account_details { signs_in_as }
 
-pub view ReleaseButton(board: Overview, student_id: Text, student: Portfolio, email: Text) {
+pub view ReleaseButton(board: Overview, student_id: Text, student: Portfolio, account: Account) {
   live obstacle = releasing.obstacle(student.progress, board.stage == :open)
 
   fn release(line: Line) {
     // allow(unchecked-edit): The question that follows names this same line.
     seen = calls.Seen.of(line)
-    freed = releasing.freed(student.progress).map(square => Text(board.plan.tasks[square].title))
+    freed = titles_of(board.plan.tasks, releasing.freed(student.progress))
     if await dialog.confirm(
-      "Release {student.name}'s line, the {line.title.lower_ascii()}?",
-      "{student.name} signs in as {email}. Their place on {quoted(freed)} will be freed, and someone else may take it. They keep their approvals and their writing, and will see that you released their line.",
+      "Release {student.name}'s line, {line.named()}?",
+      "{signs_in_as(student.name, account)}Their place on {quoted(freed)} will be freed, and someone else may take it. They keep their approvals and their writing, and will see that you released their line.",
       accept: "Release it",
       is_destructive: true,
     ) {

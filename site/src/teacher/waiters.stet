@@ -2,7 +2,7 @@
 import widgets/dialog
 import ../../../src/classes { Account, Accounts }
 import ../../../src/waiting_list { Waiter }
-import ./account_details { Email }
+import ./account_details { Email, signs_in_as }
 
 pub view WaitingList(board_id: Text, waiters: [Waiter], accounts: Accounts) {
   <section class="waiters" tabindex="-1">
@@ -23,7 +23,7 @@ pub view WaitingList(board_id: Text, waiters: [Waiter], accounts: Accounts) {
 
 view WaiterRow(board_id: Text, number: Int, waiter: Waiter, account: Account?) {
   fn take_off() {
-    who = if account is some(theirs) { "{waiter.name} signs in as {theirs.email}. " } else { "" }
+    who = signs_in_as(waiter.name, account)
     if await dialog.confirm(
       "Take {waiter.name} off the waiting list?",
       "{who}They lose their turn, and will see that you took them off.",
