@@ -110,6 +110,27 @@ test "both screens say that the teacher ended a wait, until the student waits ag
   })
 }
 
+test "Dismiss is stopped once if a newer notice has taken the place of the one that was read" {
+  play(() => {
+    room = Classroom()
+    ((id, _), ben) = (room.blocked_board(), room.student("Ben"))
+    taking_off = Server.waiting_list.take_off(id, room.id_of("Ben"))
+    wait_for(ben, id, :middle_row)
+    room.teacher.send(taking_off)
+    tab = ben.open_tab("/")
+    tab.hide()
+    wait_for(ben, id, :middle_column)
+    room.teacher.send(taking_off)
+    tab.show()
+    wait(2s)
+    tab.click("Dismiss the notice about Ecosystems")
+    expect tab.has_text(css(".wait"), "for the middle column.")
+      and tab.has_text(css("body"), "has changed since")
+    tab.click("Dismiss the notice about Ecosystems")
+    expect tab.count(css(".wait")) == 0
+  })
+}
+
 test "a student still sees their wait on a closed board, and can leave it" {
   play(() => {
     room = Classroom()

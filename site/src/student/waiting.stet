@@ -1,8 +1,8 @@
 // What a student is told about their wait for a blocked line.
-import calls
 import icons { Icon }
 import ../../../src/homework { Homework }
 import ../../../src/waiting_list { Notice, Position }
+import ./message { Message }
 
 // As in "Waiting for the top row · 2 students ahead of you".
 pub fn wait_summary(wait: Position) -> Text {
@@ -31,29 +31,18 @@ pub view WaitStatus(board: Homework) {
   }
 }
 
-// A screen that has several boards gives each notice its board's title.
 pub view WaitNotice(board_id: Text, notice: Notice, title: Text? = none) {
-  live decision = calls.deciding_on(notice)
-
-  <div
+  <Message
     class="alert wait"
     class.success={notice.ending == :moved}
     class.warning={notice.ending != :moved}
-    role="status"
+    about={notice}
+    title={title}
+    dismiss_label={title.map(board_title => "Dismiss the notice about {board_title}")}
+    on.dismiss={await Server.waiting_list.dismiss(board_id, value)}
   >
-    <Icon name={icons.bell}/>
-    <p>
-      if title is some(board_title) { <strong>{board_title}</strong> }
-      <span>{news(notice)}</span>
-    </p>
-    <button
-      class="small"
-      aria-label={title.map(board_title => "Dismiss the notice about {board_title}")}
-      on.click={await Server.waiting_list.dismiss(board_id, @decision.seen)}
-    >
-      "Dismiss"
-    </button>
-  </div>
+    {news(notice)}
+  </Message>
 }
 
 // These are in the past tense, since the student may have switched again before they dismiss one.
