@@ -1,22 +1,16 @@
 // Joining, signing in, and a user's own account.
 import calls { Edit }
 import server/backend { Password, Session, User }
-import ../share/blank { looks_blank }
 import ../share/joining { anyone_may_join }
 import ./access
 import ./account_mail
+import ./names
 import ./roles { Role }
 import ./state { database, State }
 
 pub type UserName = state.UserName
 
 pub fn name_of(db: State, user_id: Str) -> Text { db.names.get(user_id) else "" }
-
-pub fn check_name(name: UserName, field: Str? = none) {
-  if looks_blank(name) {
-    fail calls.invalid("Enter a name of up to 100 characters.", field: field)
-  }
-}
 
 export query my_name(user: User, db: State) -> Text { name_of(db, user.id) }
 
@@ -37,7 +31,7 @@ export mutation join(
   safe to repeat
 
   if not anyone_may_join { fail calls.forbidden("You need an invitation to join.") }
-  check_name(name, field: "name")
+  names.check<UserName>(name, field: "name")
   account_mail.check_can_send()
   backend.sign_up_with_code(edit session, email, password, code, database, (draft, user) => {
     draft.state.names.insert(user.id, name)
@@ -54,7 +48,7 @@ export mutation sign_in(edit session: Session, email: Text, password: Password) 
 export mutation rename(user: User, edit db: State, change: Edit<UserName>) -> UserName {
   access.check_may_teach(user)
   name = change.over(db.names.get(user.id) else panic("every account has a name"))
-  check_name(name)
+  names.check<UserName>(name)
   db.names.put(user.id, name)
   name
 }

@@ -7,6 +7,7 @@ import ../share/outlook { Taken }
 import ../share/task { BoardTitle, Plan }
 import ./access
 import ./example_board
+import ./names
 import ./state { Board, State }
 import ./waiting_list
 
@@ -44,12 +45,6 @@ export query overview(user: User, db: State, id: Text) -> Overview {
   }
 }
 
-fn check_title(title: BoardTitle) {
-  if looks_blank(title) {
-    fail calls.invalid("Enter a title of up to 80 characters.", field: "title")
-  }
-}
-
 pub type Template = blank | example
 
 export mutation create(
@@ -61,7 +56,7 @@ export mutation create(
   template: Template,
 ) -> Text {
   _ = access.taught_class(db, user, class_id)
-  check_title(title)
+  names.check<BoardTitle>(title, field: "title")
   plan = match template {
     :blank => Plan.blank(title)
     :example => example_board.plan(title)
@@ -126,7 +121,7 @@ export mutation update(user: User, edit db: State, id: Text, change: Edit<Plan>)
 fn check_new_names(board: Board, plan: Plan) {
   claim if succeeds { board.stage == :draft or plan.is_filled() }
 
-  if plan.title != board.plan.title { check_title(plan.title) }
+  if plan.title != board.plan.title { names.check<BoardTitle>(plan.title, field: "title") }
   if board.stage == :draft { return }
   for square in 0..square_count {
     name = plan.tasks[square].title

@@ -1,11 +1,11 @@
 // Classes, and who is in them.
 import calls { Edit }
 import server/backend { After, Request, Tx, User }
-import ../share/blank { looks_blank }
 import ../share/grid { Square }
 import ./access
 import ./account
 import ./join_code
+import ./names
 import ./state { Class, Enrollment, State, database }
 import ./waiting_list
 
@@ -53,15 +53,9 @@ export query taught(user: User, db: State) -> List<ClassSummary> {
   access.taught_classes(db, user).map(((id, class)) => ClassSummary { id, name: class.name })
 }
 
-fn check_name(name: ClassName, field: Str? = none) {
-  if looks_blank(name) {
-    fail calls.invalid("Enter a name of up to 60 characters.", field: field)
-  }
-}
-
 // A transaction can't draw a random code, so that's done before it.
 export mutation start(_user: User, name: ClassName) -> After<NewClass, Text> {
-  check_name(name, field: "name")
+  names.check<ClassName>(name, field: "name")
   After(NewClass { name, code: join_code.random() })
 }
 
@@ -92,7 +86,7 @@ NewCode is backend.Change {
 export mutation rename(user: User, edit db: State, id: Text, change: Edit<ClassName>) -> ClassName {
   class = access.taught_class(db, user, id)
   name = change.over(class.name)
-  check_name(name)
+  names.check<ClassName>(name)
   db.classes.put(id, Class { ..class, name })
   name
 }
