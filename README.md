@@ -103,7 +103,7 @@ Any admin can demote or disable any other. Invitations and forgotten passwords g
 ## Putting it online
 Stet's pages are experimental, and `stet doc KNOWN.pages` lists their known bugs.
 
-Data from before the waiting list or the "Release line" button opens as it is, but an earlier release won't open data that this one has saved.
+Data from before the waiting list or the "Release line" button opens as it is, but an earlier version won't open data that this one has saved.
 
 For a hosting service, run `stet release --verify --target x86_64-linux-gnu` and then `stet deploy docker`, which adds a Dockerfile and out/backup. Ship everything in out/, and give it these settings. `stet doc DEPLOY BACKUPS` has the rest.
 - HOST=0.0.0.0 serves other machines, and PORT is 8080 by default. HOSTS lists the names that people call it by, separated by commas, such as notes.example.com or a router's nas.lan or nas.fritz.box. The server refuses any other, apart from an address or a local name such as localhost.

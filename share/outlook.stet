@@ -72,7 +72,7 @@ pub fn Outlook.blockers(self, line: Line) -> List<Square> {
   line.squares().filter(square => @is_out_of_reach(square))
 }
 
-// A square that's waiting is the teacher's job.
+// A square that's in the pile is the teacher's job.
 spec fn Outlook.takes_work(self, line: Line, square: Square) -> Bool {
   line.has(square) and @progress.marks[square] != :approved and @progress.marks[square] != :waiting
 }

@@ -3,7 +3,9 @@
 import json { Json }
 import ./grid { Line, Square, square_count }
 
-// A square is `waiting` from when it's handed in until the teacher has decided.
+// A square is `waiting` from when it's handed in until the teacher has decided. That's being in the
+// teacher's *pile*, and has nothing to do with the waiting list. Saved data and the calls still use
+// the word this way, in this mark, the query `reviews.waiting` and the field `TaughtBoard.waiting`.
 pub type Mark = to_do | waiting | sent_back | approved
 
 pub fn Mark.is_handed_in(self) -> Bool {
@@ -13,13 +15,13 @@ pub fn Mark.is_handed_in(self) -> Bool {
 }
 
 pub data Progress { line: Line? = none, marks: [Mark; square_count] = [Mark.to_do; square_count] }
-  where waits_only_on_line(line, marks)
+  where pile_is_on_line(line, marks)
 
 // A student and their teacher are sent the whole row.
 pub Progress is Json
 
-// Work only waits where its student holds a place, so an approval never needs a new one.
-fn waits_only_on_line(line: Line?, marks: [Mark; square_count]) -> Bool {
+// Work is only in the pile where its student holds a place, so an approval never needs a new one.
+fn pile_is_on_line(line: Line?, marks: [Mark; square_count]) -> Bool {
   grid.squares.all(square => marks[square] != :waiting or line?.has(square) == true)
 }
 
@@ -78,7 +80,7 @@ pub fn Progress.count_on_line(self, mark: Mark) -> Int {
   grid.squares.count(square => @is_on_line(square) and @marks[square] == mark)
 }
 
-// Moves to another line, or to none. Work that's waiting on a square which is left behind is no
+// Moves to another line, or to none. Work in the pile for a square that's left behind is no
 // longer handed in, since approving it would take a place that the student has given up.
 pub fn Progress.switched_to(self, line: Line?) -> Progress {
   claim result.line == line
@@ -144,7 +146,7 @@ pub fn Progress.decided(self, square: Square, mark: Mark) -> Progress {
   // Nobody is moved off a line that they have just finished.
   claim if @line is some(own) and result.has_finished(own) { result.line == own }
 
-  // Only this square's mark changes, unless work would wait on a line that they no longer need.
+  // Only this square's mark changes, unless the pile has work for a line that they no longer need.
   claim every other: Square {
     given = if other == square { mark } else { @marks[other] }
     if result.marks[other] != given {
@@ -186,8 +188,8 @@ pub fn Progress.move_on_approving(self, square: Square) -> (Line, List<Square>)?
   (line, approved.withdrawn_by(line))
 }
 
-// Takes back the approval of a square that's off the student's line. It can't wait for another
-// review, since that approval was all that held its place.
+// Takes back the approval of a square that's off the student's line. It can't go back in the
+// pile, since that approval was all that held its place.
 pub fn Progress.without_approval(self, square: Square) -> Progress {
   require @is_approved(square) and not @is_on_line(square)
   claim result.line == @line

@@ -15,7 +15,7 @@ pub fn obstacle(student: Progress, is_board_open: Bool) -> Obstacle? {
   if student.is_complete() { return :complete }
   if not is_board_open { return :closed }
 
-  // Work can't wait without a place, so a release would undo their hand-in.
+  // Work can't be in the pile without a place, so a release would undo their hand-in.
   if grid.squares.any(square => student.marks[square] == :waiting) { return :in_pile }
   none
 }

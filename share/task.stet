@@ -1,4 +1,5 @@
 // What a teacher puts on a board. A form shows the message that follows each `where`.
+import ./blank { looks_blank }
 import ./grid { Square, square_count }
 
 pub type BoardTitle = Text
@@ -49,7 +50,12 @@ pub fn Plan.blank(title: BoardTitle) -> Plan {
   Plan { title, tasks: List.filled_by(square_count, id => Task { id }) }
 }
 
-pub fn Plan.is_filled(self) -> Bool { @tasks.all(task => not task.title.is_blank()) }
+// Publishing a draft takes a name with something to see on every square.
+pub fn Plan.is_ready_to_publish(self) -> Bool { not @tasks.any(task => looks_blank(task.title)) }
+
+// What's true of every published board that's saved. It asks less, since an earlier version
+// published names with nothing to see.
+pub fn Plan.has_text_in_every_name(self) -> Bool { @tasks.all(task => not task.title.is_blank()) }
 
 pub fn Plan.has_same_order(self, other: Plan) -> Bool {
   grid.squares.all(square => @tasks[square].id == other.tasks[square].id)

@@ -119,7 +119,7 @@ export mutation update(user: User, edit db: State, id: Text, change: Edit<Plan>)
 
 // Only what's changed is tested, so that an older title or name doesn't hold up an edit.
 fn check_new_names(board: Board, plan: Plan) {
-  claim if succeeds { board.stage == :draft or plan.is_filled() }
+  claim if succeeds { board.stage == :draft or plan.has_text_in_every_name() }
 
   if plan.title != board.plan.title { names.check<BoardTitle>(plan.title, field: "title") }
   if board.stage == :draft { return }
@@ -158,7 +158,7 @@ export mutation move_task(user: User, edit db: State, id: Text, task_id: Int, be
 // Publishes a draft, or reopens a board that was closed.
 export mutation open(user: User, edit db: State, id: Text) {
   board = access.taught_board(db, user, id)
-  if board.stage == :draft and board.plan.tasks.any(it => looks_blank(it.title)) {
+  if board.stage == :draft and not board.plan.is_ready_to_publish() {
     fail calls.invalid("Name all nine tasks before you publish the board.")
   }
 

@@ -17,7 +17,7 @@ pub data TaughtBoard {
   stage: Stage,
   due: Moment?,
   complete: Int,  // students
-  waiting: Int,   // squares
+  waiting: Int,   // squares in the pile
   kinds: List<Kind>,
   full: List<Square>,
   blocked_lines: Int,

@@ -53,11 +53,11 @@ export query accounts(user: User, request: Request, id: Text) -> classes.Account
 // The one that has waited longest comes first.
 export query waiting(user: User, db: State, id: Text) -> List<Paper> {
   _ = access.taught_board(db, user, id)
-  papers(db, user, id, waiting_squares(db.progress.all().under(id).to_list()))
+  papers(db, user, id, squares_in_pile(db.progress.all().under(id).to_list()))
     .sorted_by(it => it.handed_in else Moment.epoch())
 }
 
-fn waiting_squares(rows: [((Text, Text), Progress)]) -> List<(Text, Square)> {
+fn squares_in_pile(rows: [((Text, Text), Progress)]) -> List<(Text, Square)> {
   var found = List<(Text, Square)>()
   for ((_, student_id), progress) in rows {
     for square in squares {
@@ -293,7 +293,7 @@ export mutation decide(
 fn take_back_off_line(progress: Progress, square: Square) -> Progress {
   left = progress.without_approval(square)
 
-  // Only an earlier release could leave a student complete by a line that isn't their own.
+  // Only an earlier version could leave a student complete by a line that isn't their own.
   if progress.is_complete() and not left.is_complete() {
     fail calls.invalid(
       "This square completes their board, so decide on a square of their own line first."

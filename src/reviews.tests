@@ -175,7 +175,7 @@ test "when taking an approval back races with two claims of its place, only one 
   })
 }
 
-test "a student whom an earlier release left complete off their own line stays complete" {
+test "a student whom an earlier version of the app left complete off their own line stays complete" {
   stuck = with_approved(:right_column, [0, 1, 2, 3])
   expect take_back_off_line(stuck, 3) == with_approved(:right_column, [0, 1, 2])
   expect take_back_off_line(stuck, 0) fails e and e.message.starts_with("This square completes")

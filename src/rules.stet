@@ -125,7 +125,7 @@ fn is_approved_off_line(student: Progress, square: grid.Square) -> Bool {
 }
 
 // They can't switch any more, so a place on an unfinished square would be lost to the class. An
-// earlier release may have saved such a row, which can still be worked on.
+// earlier version may have saved such a row, which can still be worked on.
 pub fn finishers_hold_nothing_unfinished(before: State, after: State) -> Bool {
   after.progress.all_changes(before.progress, (_, old_row, new_row) => {
     is_stuck(old_row else Progress {}) or not is_stuck(new_row else Progress {})

@@ -42,7 +42,7 @@ pub RosterIndexes is store.Indexes<(Text, Text), Enrollment> {
 pub type Stage = draft | open | closed
 
 pub data Board { class_id: Text, plan: Plan, stage: Stage = :draft }
-  where stage == :draft or plan.is_filled()
+  where stage == :draft or plan.has_text_in_every_name()
 
 pub data BoardIndexes { class: store.Index<Text> }
 
@@ -391,7 +391,7 @@ pub State is saved_state.Stored {
     }
   }
 
-  // This is true of all the rows, and a new release tests it on the rows that it starts with.
+  // This is true of all the rows, and a new version tests it on the rows that it starts with.
   fn invariants(before: State, after: State, edit checks: saved_state.Checks) {
     kept_places = checks.keeps_rule(
       "no task has more students than places",

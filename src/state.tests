@@ -197,7 +197,7 @@ test "taking an approval back off a student's line frees that place, and changes
   expect saved.who_may_give_ann(with_approved(:bottom_row, [2, 5, 6, 7, 8])) == "rivera"
   expect saved.who_may_give_ann(with_approved(:right_column, [2, 5, 6, 7, 8])) == ""
 
-  // An earlier release left her complete by the top row, but on the right column.
+  // An earlier version left her complete by the top row, but on the right column.
   saved.progress.put(("pond", "ann"), with_approved(:right_column, [0, 1, 2, 3]))
   expect saved.who_may_give_ann(with_approved(:right_column, [0, 1, 2])) == "rivera"
   expect saved.who_may_give_ann(with_approved(:right_column, [1, 2, 3])) == ""

@@ -10,7 +10,7 @@ pub type Verdict = approved | sent_back | reopened
 pub data Review { verdict: Verdict, comment: Comment, response: Response, at: Moment }
 
 pub data Work {
-  text: Response = "",        // The teacher only sees this while the square is waiting or approved.
+  text: Response = "",        // The teacher only sees this while the square is handed in.
   handed_in: Moment? = none,  // the latest time
   first_try: Moment? = none,  // when the first response that the teacher got to was handed in
   reviews: List<Review> = [],

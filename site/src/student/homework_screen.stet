@@ -35,7 +35,7 @@ view HomeworkScreen(id: Text) at "/homework/{id}" in Shell {
       <div class="stack">
         <WaitStatus board={@board}/>
         if @board.released is some(line) { <ReleaseMessage board_id={id} line={line}/> }
-        <Notice board={@board}/>
+        <BoardBanner board={@board}/>
         <div class="board" class.is-approved={@board.progress.is_complete()}>
           if @board.progress.line is some(line) { <Stroke line={line}/> }
           for square in squares {
@@ -60,7 +60,7 @@ view HomeworkScreen(id: Text) at "/homework/{id}" in Shell {
   </main>
 }
 
-view Notice(board: Homework) {
+view BoardBanner(board: Homework) {
   if board.progress.finished_line() is some(line) {
     <div class="celebration" role="status">
       <Icon name={icons.party_popper}/>

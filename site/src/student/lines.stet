@@ -184,7 +184,7 @@ pub view BlockedWarning(mine: Outlook) {
   live blocked = mine.blocked_lines()
   var known = mine.blocked_lines()
 
-  // The notice below may be scrolled out of sight, so a line that goes while they watch gets a
+  // The warning below may be scrolled out of sight, so a line that goes while they watch gets a
   // toast.
   task announce {
     restart on @blocked

@@ -14,7 +14,7 @@ data StudentRow {
   status: Text,
   line: Text,
   approved: Int,
-  waiting: Int,
+  in_pile: Int,
 }
 
 StudentRow is fields.Fields
@@ -27,7 +27,7 @@ fn StudentRow.new(student: Standing, account: Account?) -> StudentRow {
     status: status_of(student.progress).label,
     line: student.progress.line?.title else "",
     approved: student.progress.count_on_line(:approved),
-    waiting: student.progress.count_on_line(:waiting),
+    in_pile: student.progress.count_on_line(:waiting),
   }
 }
 
@@ -53,7 +53,7 @@ pub view Standings(board_id: Text, students: [Standing], accounts: Accounts) {
     data_table.column("status", "Status", filter: true),
     data_table.column("line", "Line"),
     data_table.column("approved", "Approved on it", numeric: true),
-    data_table.column("waiting", "To review", numeric: true),
+    data_table.column("in_pile", "To review", numeric: true),
   ]
   live table = data_table.table(
     students.map(student => StudentRow(student, accounts.get(student.id))),
@@ -85,7 +85,7 @@ pub view Standings(board_id: Text, students: [Standing], accounts: Accounts) {
           "status" => <span class="status {status_of(progress).tone}">{row.status}</span>
           "line" => <span class="row"><MiniBoard progress={progress}/>{row.line}</span>
           "approved" => "{row.approved} of 3"
-          else => "{row.waiting}"
+          else => "{row.in_pile}"
         }
       }
     </data_table.Table>
