@@ -8,6 +8,7 @@ import ../share/task { BoardTitle, Plan }
 import ./access
 import ./example_board
 import ./names
+import ./places
 import ./state { Board, State }
 import ./waiting_list
 
@@ -92,8 +93,8 @@ export mutation update(user: User, edit db: State, id: Text, change: Edit<Plan>)
   // Any places that it adds go to the waiting list.
   claim if succeeds {
     waiting_list.is_served(db, id)
-      and waiting_list.new_places_fit(old db, db)
-      and every square: Square { waiting_list.is_within_limit(db, id, square) }
+      and places.new_places_fit(old db, db)
+      and every square: Square { places.is_within_limit(db, id, square) }
   }
 
   claim every key: (Text, Text) {

@@ -6,6 +6,7 @@ import ../share/outlook { Taken }
 import ../share/progress { Progress }
 import ../share/task { Plan }
 import ./access
+import ./places
 import ./state { Board, State }
 import ./waiting_list { Notice, Position }
 
@@ -92,7 +93,7 @@ export mutation claim_line(user: User, edit db: State, id: Text, line: Line, see
   }
 
   claim if succeeds {
-    waiting_list.is_served(db, id) and waiting_list.new_places_fit(old db, db)
+    waiting_list.is_served(db, id) and places.new_places_fit(old db, db)
   }
 
   // Once they have a line, they're no longer told of a release.
@@ -129,6 +130,6 @@ export mutation claim_line(user: User, edit db: State, id: Text, line: Line, see
 
   db.progress.put((id, user.id), now.progress.switched_to(line))
   db.releases.remove((id, user.id))
-  proof waiting_list.a_switch_fits(old db, db, (id, user.id), line)
+  proof places.a_switch_fits(old db, db, (id, user.id), line)
   waiting_list.serve(edit db, id)
 }

@@ -4,6 +4,7 @@ import server/backend { User }
 import ../share/grid { Line, Square }
 import ../share/releasing
 import ./access
+import ./places
 import ./state { State }
 import ./waiting_list
 
@@ -38,7 +39,7 @@ export mutation release(user: User, edit db: State, id: Text, student_id: Text, 
   claim db.progress_of(id, student_id).marks == had.marks and identical(db.work, (old db).work)
 
   claim if succeeds {
-    waiting_list.is_served(db, id) and waiting_list.new_places_fit(old db, db)
+    waiting_list.is_served(db, id) and places.new_places_fit(old db, db)
   }
 
   claim waiting_list.only_moves_others(old db, db, id, student_id)

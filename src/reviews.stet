@@ -8,6 +8,7 @@ import ../share/progress { Mark, Progress }
 import ./access
 import ./account
 import ./classes
+import ./places
 import ./state { State, database }
 import ./waiting_list
 import ./work { Comment, Response, Review, Verdict, Work }
@@ -203,7 +204,7 @@ export mutation decide(
   }
 
   claim if succeeds {
-    waiting_list.is_served(db, id) and waiting_list.new_places_fit(old db, db)
+    waiting_list.is_served(db, id) and places.new_places_fit(old db, db)
   }
 
   // Short of completing the board, it changes no other square, and only a move changes their line.

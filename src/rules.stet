@@ -3,6 +3,7 @@
 import server/private_rows { Private }
 import ../share/grid { squares }
 import ../share/progress { Progress }
+import ./places
 import ./state { Notice, State }
 import ./waiting_list
 import ./work { Work }
@@ -406,7 +407,7 @@ fn is_served(saved: State, board_id: Str) -> Bool {
 fn could_be_moved(saved: State, board_id: Str, student_id: Str, line: grid.Line) -> Bool {
   claim result
     == (saved.boards.row(board_id)?.stage == :open
-      and waiting_list.has_room(saved, board_id, student_id, line))
+      and places.has_room(saved, board_id, student_id, line))
 
   board = saved.boards.get(board_id) else return false
   student = saved.progress_of(board_id, student_id)

@@ -10,6 +10,7 @@ import ../share/outlook { Outlook, Taken }
 import ../share/progress { Progress }
 import ../share/task { Plan }
 import ./access
+import ./places
 import ./roles { Role }
 import ./rules
 import ./work { Work }
@@ -144,39 +145,8 @@ pub fn State.progress_of(self, board_id: Str, student_id: Str) -> Progress {
   @progress.get((board_id, student_id)) else Progress {}
 }
 
-// The same as `places_taken`, but counted from the rows and not their index, which suits a proof.
-pub spec fn State.holders(self, board_id: Str, square: Square) -> Int {
-  rows = @progress.contents().filter((key, row) => key.0 == board_id and row.holds(square))
-  min(rows.size(), 1 << 50)
-}
-
-// Saving one student's progress only adds to the count of a square that they didn't hold.
-pub proof fn holders_after_put(
-  was: State,
-  db: State,
-  key: (Text, Text),
-  now: Progress,
-  board_id: Str,
-  square: Square,
-) {
-  require db.progress.row(key) == now and db.progress.differs_only_at(was.progress, key)
-
-  spec held = key.0 == board_id and was.progress.row(key)?.holds(square) == true
-  spec holds = key.0 == board_id and now.holds(square)
-  claim if held == holds {
-    db.holders(board_id, square) == was.holders(board_id, square)
-  } else {
-    db.holders(board_id, square) <= was.holders(board_id, square) + if holds { 1 } else { 0 }
-  }
-
-  spec before = was.progress.contents().filter((k, row) => k.0 == board_id and row.holds(square))
-  spec after = db.progress.contents().filter((k, row) => k.0 == board_id and row.holds(square))
-  prove after == if holds { before.with_entry(key, now) } else { before.without(key) }
-  prove after.size() == before.size() + (if holds { 1 } else { 0 }) - (if held { 1 } else { 0 })
-}
-
 pub fn State.places_taken(self, board_id: Str, square: Square) -> Int {
-  claim result == @holders(board_id, square)
+  claim result == places.holders(self, board_id, square)
   claim result == min(@progress.rows_with(it => it.place, (board_id, square)).size(), 1 << 50)
 
   @progress.count_by(it => it.place, (board_id, square))
@@ -184,7 +154,7 @@ pub fn State.places_taken(self, board_id: Str, square: Square) -> Int {
 
 pub fn State.taken(self, board_id: Str) -> Taken {
   claim every square: Square { result[square] == @places_taken(board_id, square) }
-  claim every square: Square { result[square] == @holders(board_id, square) }
+  claim every square: Square { result[square] == places.holders(self, board_id, square) }
 
   var taken = [0; square_count]
   for square in 0..square_count { taken[square] = @places_taken(board_id, square) }

@@ -6,6 +6,7 @@ import ../share/outlook { Outlook }
 import ../share/progress { Progress }
 import ./access
 import ./account
+import ./places { a_switch_fits, has_room, holders, is_within_limit, new_places_fit }
 import ./state { Board, Ending, State, Wait }
 
 pub type Notice = state.Notice
@@ -256,16 +257,6 @@ pub spec fn is_movable(db: State, board_id: Str, student_id: Str) -> Bool {
     and has_room(db, board_id, student_id, wait.line)
 }
 
-pub spec fn has_room(db: State, board_id: Str, student_id: Str, line: Line) -> Bool {
-  db.boards.row(board_id) is some(board) and every square: Square {
-    if line.has(square)
-        and not db.progress_of(board_id, student_id).holds(square)
-        and board.plan.tasks[square].places is some(places) {
-      db.holders(board_id, square) < places
-    }
-  }
-}
-
 // They can be moved, and nobody who is ahead of them can.
 spec fn is_next(db: State, board_id: Str, student_id: Str) -> Bool {
   is_movable(db, board_id, student_id)
@@ -302,25 +293,6 @@ pub spec fn is_untouched(was: State, db: State, key: (Text, Text)) -> Bool {
     and db.releases.row(key) == was.releases.row(key)
 }
 
-pub spec fn is_within_limit(db: State, board_id: Str, square: Square) -> Bool {
-  db.boards.row(board_id) is some(board)
-    and if board.plan.tasks[square].places is some(places) {
-      db.holders(board_id, square) <= places
-    }
-}
-
-// Nobody has been given a place that isn't there.
-pub spec fn new_places_fit(was: State, db: State) -> Bool {
-  every key: (Text, Text) {
-    every square: Square {
-      if db.progress.row(key)?.holds(square) == true
-          and was.progress.row(key)?.holds(square) != true {
-        is_within_limit(db, key.0, square)
-      }
-    }
-  }
-}
-
 pub spec fn is_served(db: State, board_id: Str) -> Bool {
   every student_id: Text { not is_movable(db, board_id, student_id) }
 }
@@ -347,7 +319,7 @@ spec fn keeps_other_boards(was: State, db: State, board_id: Str) -> Bool {
   (every key: (Text, Text) { key.0 == board_id or is_untouched(was, db, key) })
     and every other: Text {
       every square: Square {
-        other == board_id or db.holders(other, square) == was.holders(other, square)
+        other == board_id or holders(db, other, square) == holders(was, other, square)
       }
     }
 }
@@ -367,33 +339,4 @@ pub spec fn only_moves_others(was: State, db: State, board_id: Str, student_id: 
       is_untouched(was, db, key)
         or (key.0 == board_id and (key.1 == student_id or is_untouched_or_moved(was, db, key)))
     }
-}
-
-// A switch to a line that has room overfills nothing, whether it's a claim or a move.
-pub proof fn a_switch_fits(was: State, db: State, key: (Text, Text), line: Line) {
-  spec had = was.progress_of(key.0, key.1)
-
-  require has_room(was, key.0, key.1, line) and identical(db.boards, was.boards)
-  require db.progress.row(key) == had.switched_to(line)
-  require db.progress.differs_only_at(was.progress, key)
-
-  claim new_places_fit(was, db)
-  claim every board_id: Text {
-    every square: Square {
-      (board_id == key.0 or db.holders(board_id, square) == was.holders(board_id, square))
-        and if is_within_limit(was, board_id, square) { is_within_limit(db, board_id, square) }
-    }
-  }
-
-  prove every board_id: Text {
-    every square: Square {
-      is_new = board_id == key.0 and line.has(square) and not had.holds(square)
-      db.holders(board_id, square) == was.holders(board_id, square)
-        or (board_id == key.0
-          and db.holders(board_id, square)
-            <= was.holders(board_id, square) + if is_new { 1 } else { 0 })
-    }
-  } by {
-    state.holders_after_put(was, db, key, had.switched_to(line), board_id, square)
-  }
 }
