@@ -152,13 +152,12 @@ pub fn approvals_are_the_teachers(before: State, after: State, user_id: Str) -> 
   })
 }
 
-// Only `State.rules` may look inside everyone's work, so it passes `work_in`.
-pub fn responses_are_the_students(
-  before: State,
-  after: State,
-  user_id: Str,
-  work_in: fn(Private<Work>) -> Work,
-) -> Bool {
+// This looks inside anyone's work. main.stet claims that it's only reached through `State.rules`.
+fn work_in(stored: Private<Work>) -> Work {
+  stored.read(private_rows.read_as(stored.owner)) else Work {}
+}
+
+pub fn responses_are_the_students(before: State, after: State, user_id: Str) -> Bool {
   has_responses = after.progress.all_changes(
     before.progress,
     ((board_id, student_id), _, new_row) => {
@@ -186,7 +185,6 @@ pub fn only_handing_in_sets_the_time(
   after: State,
   user_id: Str,
   changed_at: Moment,
-  work_in: fn(Private<Work>) -> Work,
 ) -> Bool {
   after.work.all_changes(before.work, ((board_id, student_id, square), old_row, new_row) => {
     now = work_in(new_row else return not after.boards.has(board_id))
@@ -201,12 +199,7 @@ pub fn only_handing_in_sets_the_time(
   })
 }
 
-pub fn reviews_are_the_teachers(
-  before: State,
-  after: State,
-  user_id: Str,
-  work_in: fn(Private<Work>) -> Work,
-) -> Bool {
+pub fn reviews_are_the_teachers(before: State, after: State, user_id: Str) -> Bool {
   after.work.all_changes(before.work, ((board_id, student_id, square), old_row, new_row) => {
     now = work_in(new_row else return true)
     was = if old_row is some(stored) { work_in(stored) } else { Work {} }

@@ -333,24 +333,18 @@ pub State is saved_state.Stored {
 
     kept_reviews = tx.keeps_rule(
       "only the teacher adds a review, of a response that's handed in, and none is ever changed",
-      rules.reviews_are_the_teachers(before, after, tx.user_id, stored => {
-        stored.read(private_rows.read_as(stored.owner)) else Work {}
-      }),
+      rules.reviews_are_the_teachers(before, after, tx.user_id),
     )
     proved require kept_reviews
 
     kept_times = tx.keeps_rule(
       "only a student's handing a square in sets when it was handed in",
-      rules.only_handing_in_sets_the_time(before, after, tx.user_id, tx.now, stored => {
-        stored.read(private_rows.read_as(stored.owner)) else Work {}
-      }),
+      rules.only_handing_in_sets_the_time(before, after, tx.user_id, tx.now),
     )
     proved require kept_times
 
     // This one's proof rests on what earlier changes have saved, so it has a line of its own.
-    has_responses = rules.responses_are_the_students(before, after, tx.user_id, stored => {
-      stored.read(private_rows.read_as(stored.owner)) else Work {}
-    })
+    has_responses = rules.responses_are_the_students(before, after, tx.user_id)
 
     tx.guard_rule(
       "a handed-in square has its student's response, which stays as it was handed in",
