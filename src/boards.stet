@@ -97,14 +97,16 @@ export mutation update(user: User, edit db: State, id: Text, change: Edit<Plan>)
       and every square: Square { places.is_within_limit(db, id, square) }
   }
 
+  // It touches no other board, no writing, and no student whom the list doesn't move.
   claim every key: (Text, Text) {
     waiting_list.is_untouched(old db, db, key)
       or (key.0 == id and waiting_list.is_untouched_or_moved(old db, db, key))
   }
 
   claim identical(db.work, (old db).work) and db.boards.differs_only_at((old db).boards, id)
-  claim db.hands_in_nothing_since(old db)
-  claim if (old db).has_every_response() { db.has_every_response() }
+
+  // For the rules' proofs.
+  claim db.keeps_responses_since(old db)
 
   board = access.taught_board(db, user, id)
   plan = change.over(board.plan)

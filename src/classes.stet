@@ -139,54 +139,27 @@ export mutation remove_student(user: User, edit db: State, id: Text, student_id:
     if succeeds and db.boards.row(board_id)?.class_id == id { waiting_list.is_served(db, board_id) }
   }
 
+  // It touches no other class, no board's tasks and no writing.
   claim every key: (Text, Text) {
     waiting_list.is_untouched(old db, db, key)
       or (succeeds and db.boards.row(key.0)?.class_id == id)
   }
 
-  // The rules' proofs need to know that nothing is added.
+  claim identical(db.boards, (old db).boards) and identical(db.work, (old db).work)
+
+  // For the rules' proofs, which need to know that no wait or hand-in is added.
+  claim db.keeps_responses_since(old db)
   claim every key: (Text, Text) {
     db.waits.row(key) is none or db.waits.row(key) == (old db).waits.row(key)
   }
-
-  claim identical(db.boards, (old db).boards)
-  claim identical(db.work, (old db).work) and db.hands_in_nothing_since(old db)
-  claim if (old db).has_every_response() { db.has_every_response() }
 
   _ = access.taught_class(db, user, id)
   db.roster.remove((id, student_id))
   board_ids = db.boards.all_with_key(it => it.class, id).keys()
   for done, board_id in board_ids {
-    invariant every i in 0..done { holds_only_approved(db, board_ids[i], student_id) }
-
-    // Nobody gains a place here, which is why no task can overfill.
-    invariant every key: (Text, Text) {
-      every square: Square {
-        if db.progress.row(key)?.holds(square) == true {
-          (old db).progress.row(key)?.holds(square) == true
-        }
-      }
-    }
-
-    invariant db.hands_in_nothing_since(old db)
-
-    // Nor is an approval lost.
-    invariant every key: (Text, Text) {
-      every square: Square {
-        db.progress.row(key)?.is_approved(square) == (old db).progress.row(key)?.is_approved(square)
-      }
-    }
-
-    // Nor does anyone who is still choosing get a line.
-    invariant every key: (Text, Text) {
-      had = (old db).progress_of(key.0, key.1)
-      if had.line is none and not had.is_complete() { db.progress_of(key.0, key.1) == had }
-    }
-
-    // Only this student's rows change, and their waits end.
     invariant every key: (Text, Text) {
       if key.1 == student_id and board_ids[..done].has(key.0) {
-        db.waits.row(key) is none and db.notices.row(key) is none
+        has_left(old db, db, key)
       } else {
         waiting_list.is_untouched(old db, db, key)
       }
@@ -199,4 +172,12 @@ export mutation remove_student(user: User, edit db: State, id: Text, student_id:
   }
 
   waiting_list.serve_each(edit db, board_ids)
+}
+
+// What a removal does to its student's rows for one board.
+spec fn has_left(was: State, db: State, key: (Text, Text)) -> Bool {
+  db.progress.row(key) == was.progress.row(key)?.leaving()
+    and db.waits.row(key) is none
+    and db.notices.row(key) is none
+    and db.releases.row(key) == was.releases.row(key)
 }

@@ -92,6 +92,7 @@ export mutation claim_line(user: User, edit db: State, id: Text, line: Line, see
         and db.notices.row(key) == (old db).notices.row(key))
   }
 
+  // The places that they free go to the waiting list.
   claim if succeeds {
     waiting_list.is_served(db, id) and places.new_places_fit(old db, db)
   }
@@ -110,8 +111,9 @@ export mutation claim_line(user: User, edit db: State, id: Text, line: Line, see
   // A switch costs nobody their writing, and touches no classmate whom the list doesn't move.
   claim identical(db.work, (old db).work)
     and waiting_list.only_moves_others(old db, db, id, user.id)
-  claim db.hands_in_nothing_since(old db)
-  claim if (old db).has_every_response() { db.has_every_response() }
+
+  // For the rules' proofs.
+  claim db.keeps_responses_since(old db)
 
   board = access.board_to_work_on(db, user, id)
   now = db.outlook_of(id, board, user.id)

@@ -38,13 +38,15 @@ export mutation release(user: User, edit db: State, id: Text, student_id: Text, 
   // It never costs them an approval, a hand-in, their writing or their feedback.
   claim db.progress_of(id, student_id).marks == had.marks and identical(db.work, (old db).work)
 
+  // The freed places go to the waiting list, and no other classmate is touched.
   claim if succeeds {
     waiting_list.is_served(db, id) and places.new_places_fit(old db, db)
   }
 
   claim waiting_list.only_moves_others(old db, db, id, student_id)
-  claim db.hands_in_nothing_since(old db)
-  claim if (old db).has_every_response() { db.has_every_response() }
+
+  // For the rules' proofs.
+  claim db.keeps_responses_since(old db)
 
   board = access.taught_board(db, user, id)
   progress = access.taught_progress(db, user, id, student_id)

@@ -130,10 +130,6 @@ export mutation hand_in(
       and access.saved_work(db, id, user.id, square) == had.handing_in(result, tx.now)
   }
 
-  // The rule about responses asks only this much, since older ones may have nothing to see.
-  claim if succeeds { not result.is_blank() }
-  claim if (old db).has_every_response() { db.has_every_response() }
-
   claim if succeeds {
     db.wanted_line(id, user.id) == if ends_wait { none } else { wanted }
   }
@@ -141,6 +137,10 @@ export mutation hand_in(
   claim db.differs_only_for(State { ..old db, waits: db.waits }, id, user.id)
   claim db.waits.differs_only_at((old db).waits, (id, user.id))
   claim db.work.differs_only_at((old db).work, (id, user.id, square))
+
+  // For the rules' proofs. They ask only this much, since older responses may have nothing to see.
+  claim if succeeds { not result.is_blank() }
+  claim if (old db).has_every_response() { db.has_every_response() }
 
   saved = work_to_edit(db, user, id, square)
   text = change.over(saved.text)

@@ -150,16 +150,6 @@ table mark_after(mark: Mark, verdict: Verdict) -> Mark? {
   _         | _          => none
 }
 
-// Whether the teacher's screen shows the square as it is now.
-spec fn is_up_to_date(db: State, board_id: Str, shown: Submission) -> Bool {
-  saved = access.saved_work(db, board_id, shown.student_id, shown.square)
-  progress = db.progress_of(board_id, shown.student_id)
-  shown.mark == progress.marks[shown.square]
-    and shown.is_on_line == (progress.line?.has(shown.square) == true)
-    and shown.text == saved.text
-    and shown.review_count == saved.reviews.size
-}
-
 // This works on a closed board too, so that a teacher can close it first and then finish reviewing.
 export mutation decide(
   user: User,
@@ -171,98 +161,42 @@ export mutation decide(
   comment: Comment,
 ) {
   spec shown = seen.value
+  spec key = (id, shown.student_id)
   spec had = (old db).progress_of(id, shown.student_id)
-  spec applies = match verdict {
-    :approved => shown.mark == :waiting
-    :sent_back => shown.mark == :waiting and not looks_blank(comment)
-    :reopened => shown.mark == :approved
-      and (shown.is_on_line
-        or had.is_on_finished_line()
-        or not had.is_complete()
-        or had.without_approval(shown.square).is_complete())
-  }
 
   // So a teacher never approves a response other than the one that they were shown.
   claim succeeds
     == (access.is_teacher_of(old db, user, id)
       and access.is_student_of(old db, shown.student_id, id)
       and is_up_to_date(old db, id, shown)
-      and applies)
-  claim if fails {
-    identical(db, old db)
-  } else {
-    acted = match verdict {
-      :approved => had.decided(shown.square, :approved)
-      :sent_back => had.decided(shown.square, :sent_back)
-      :reopened if shown.is_on_line => had.decided(shown.square, :waiting)
-      :reopened => had.without_approval(shown.square)
-    }
+      and applies(had, shown, verdict, comment))
+  claim if fails { identical(db, old db) }
 
-    // A place that the decision frees can lead to the student's own move.
-    db.progress.row((id, shown.student_id)) == acted
-      or waiting_list.was_moved(old db, db, (id, shown.student_id), acted)
+  // The student gets the verdict's progress. A place that this frees can lead to their own move.
+  claim if succeeds {
+    decided = after_verdict(had, shown, verdict)
+    waiting_list.was_moved(old db, db, key, decided)
+      or (db.progress.row(key) == decided and db.releases.row(key) == (old db).releases.row(key))
   }
 
+  // It adds one review, and only costs the student their turn for a reason.
+  claim if succeeds {
+    review = Review { verdict, comment, response: shown.text, at: tx.now }
+    adds_review(old db, db, id, shown, review)
+  }
+
+  claim if succeeds { only_ends_wait_for_a_reason(old db, db, key) }
+
+  // The freed places go to the waiting list, and no other classmate or writing is touched.
   claim if succeeds {
     waiting_list.is_served(db, id) and places.new_places_fit(old db, db)
   }
 
-  // Short of completing the board, it changes no other square, and only a move changes their line.
-  spec key = (id, shown.student_id)
-  claim if succeeds {
-    now = db.progress_of(id, shown.student_id)
-    now.is_on_finished_line()
-      or ((now.line == had.line or waiting_list.was_moved(old db, db, key, now))
-        and squares.all(square => square == shown.square or now.marks[square] == had.marks[square])
-        and squares.all(square => now.marks[square] != :waiting or had.is_on_line(square))
-        and (now.marks[shown.square] != :to_do
-          or (had.is_approved(shown.square) and not had.is_on_line(shown.square))))
-  }
-
-  // It only costs them their turn by completing the board, or putting other work in the pile.
-  claim if succeeds and (old db).waits.row(key) is some(wait) {
-    now = db.progress_of(id, shown.student_id)
-    if now.is_complete() {
-      db.waits.row(key) is none
-    } else if squares.any(square => now.marks[square] == :waiting and not wait.line.has(square)) {
-      db.waits.row(key) is none and db.notices.row(key)?.ending == :approval_taken_back
-    } else {
-      db.waits.row(key) == wait or now.line == wait.line
-    }
-  }
-
-  claim if succeeds {
-    was = access.saved_work(old db, id, shown.student_id, shown.square)
-    now = access.saved_work(db, id, shown.student_id, shown.square)
-    now == Work { ..was, reviews: now.reviews }
-      and now.reviews
-        == was.reviews + [Review { verdict, comment, response: shown.text, at: tx.now }]
-  }
-
-  // A released student is still told so afterwards, unless they've been moved to a line.
-  claim if succeeds {
-    now = db.progress_of(id, shown.student_id)
-    waiting_list.was_moved(old db, db, key, now)
-      or (db.releases.row(key) == (old db).releases.row(key)
-        and if had.line is none and not had.is_complete() {
-          now.line is none and not now.is_complete()
-        })
-  }
-
   claim waiting_list.only_moves_others(old db, db, id, shown.student_id)
   claim db.work.differs_only_at((old db).work, (id, shown.student_id, shown.square))
-  claim db.hands_in_nothing_since(old db)
-  claim if (old db).has_every_response() { db.has_every_response() }
 
-  // The rule about responses looks at the rows themselves, so its proof needs this spelled out.
-  claim every other: (Text, Text) {
-    every square: Square {
-      if (old db).has_every_response()
-          and db.progress.row(other)?.marks[square].is_handed_in() == true {
-        db.work.row((other.0, other.1, square)) is not none
-      }
-    }
-  }
+  // For the rules' proofs.
+  claim db.keeps_responses_since(old db)
 
   Submission { student_id, square, .. } = seen.value
   progress = access.taught_progress(db, user, id, student_id)
@@ -302,4 +236,81 @@ fn take_back_off_line(progress: Progress, square: Square) -> Progress {
   }
 
   left
+}
+
+// ## What `decide`'s claims mean
+
+// Whether the teacher's screen shows the square as it is now.
+spec fn is_up_to_date(db: State, board_id: Str, shown: Submission) -> Bool {
+  saved = access.saved_work(db, board_id, shown.student_id, shown.square)
+  progress = db.progress_of(board_id, shown.student_id)
+  shown.mark == progress.marks[shown.square]
+    and shown.is_on_line == (progress.line?.has(shown.square) == true)
+    and shown.text == saved.text
+    and shown.review_count == saved.reviews.size
+}
+
+// Whether this verdict can be given to the square as it's shown.
+spec fn applies(had: Progress, shown: Submission, verdict: Verdict, comment: Comment) -> Bool {
+  match verdict {
+    :approved => shown.mark == :waiting
+    :sent_back => shown.mark == :waiting and not looks_blank(comment)
+    :reopened => shown.mark == :approved
+      and (shown.is_on_line
+        or had.is_on_finished_line()
+        or not had.is_complete()
+        or had.without_approval(shown.square).is_complete())
+  }
+}
+
+spec fn after_verdict(had: Progress, shown: Submission, verdict: Verdict) -> Progress {
+  match verdict {
+    :approved => had.decided(shown.square, :approved)
+    :sent_back => had.decided(shown.square, :sent_back)
+    :reopened if shown.is_on_line => had.decided(shown.square, :waiting)
+    :reopened => had.without_approval(shown.square)
+  }
+}
+
+// Short of completing the board, a verdict changes neither the student's line nor another square.
+pub proof fn a_verdict_goes_no_further(had: Progress, shown: Submission, verdict: Verdict) {
+  require shown.is_on_line == had.is_on_line(shown.square)
+  require had.marks[shown.square] == if verdict == :reopened { Mark.approved } else { :waiting }
+
+  spec now = after_verdict(had, shown, verdict)
+  claim now.is_on_finished_line()
+    or (now.line == had.line
+      and squares.all(square => square == shown.square or now.marks[square] == had.marks[square])
+      and squares.all(square => now.marks[square] != :waiting or had.is_on_line(square))
+      and (now.marks[shown.square] != :to_do
+        or (had.is_approved(shown.square) and not had.is_on_line(shown.square))))
+
+  // So a released student is still without a line, and is rightly told so.
+  claim if had.line is none and not had.is_complete() { now.line is none and not now.is_complete() }
+}
+
+// The square's work has this review after its others, and is otherwise as it was.
+spec fn adds_review(
+  was: State,
+  db: State,
+  board_id: Str,
+  shown: Submission,
+  added: Review,
+) -> Bool {
+  had = access.saved_work(was, board_id, shown.student_id, shown.square)
+  now = access.saved_work(db, board_id, shown.student_id, shown.square)
+  now == Work { ..had, reviews: now.reviews } and now.reviews == had.reviews + [added]
+}
+
+// A student only loses their turn by completing the board, or by having other work put in the pile.
+spec fn only_ends_wait_for_a_reason(was: State, db: State, key: (Text, Text)) -> Bool {
+  wait = was.waits.row(key) else return true
+  now = db.progress_of(key.0, key.1)
+  if now.is_complete() {
+    db.waits.row(key) is none
+  } else if squares.any(square => now.marks[square] == :waiting and not wait.line.has(square)) {
+    db.waits.row(key) is none and db.notices.row(key)?.ending == :approval_taken_back
+  } else {
+    db.waits.row(key) == wait or now.line == wait.line
+  }
 }

@@ -181,7 +181,34 @@ pub spec fn State.differs_only_for(self, was: State, board_id: Str, student_id: 
     and @progress.differs_only_at(was.progress, (board_id, student_id))
 }
 
-pub spec fn State.hands_in_nothing_since(self, was: State) -> Bool {
+pub fn State.class_name(self, class_id: Str) -> Text {
+  @classes.get(class_id)?.name else panic("a class isn't deleted while it has boards")
+}
+
+// ## The store and its rules
+
+// Every square that's handed in has a response. The rule about responses looks at the rows
+// themselves, so its proof needs it spelled out that there is one.
+pub spec fn State.has_every_response(self) -> Bool {
+  every key: (Text, Text) {
+    every square: Square {
+      if @progress.row(key) is some(saved) and saved.marks[square].is_handed_in() {
+        @work.row((key.0, key.1, square)) is not none
+          and not access.saved_work(self, key.0, key.1, square).text.is_blank()
+      }
+    }
+  }
+}
+
+pub proof fn a_new_store_has_every_response() { claim State {}.has_every_response() }
+
+// The rule about responses is proved from `has_every_response`, so each change has to keep that.
+// If a mutation has claims and ends with the waiting list's moves, the proof needs this among them.
+pub spec fn State.keeps_responses_since(self, was: State) -> Bool {
+  @hands_in_nothing_since(was) and if was.has_every_response() { @has_every_response() }
+}
+
+spec fn State.hands_in_nothing_since(self, was: State) -> Bool {
   every key: (Text, Text) {
     every square: Square {
       if @progress.row(key) is some(now) and now.marks[square].is_handed_in() {
@@ -190,24 +217,6 @@ pub spec fn State.hands_in_nothing_since(self, was: State) -> Bool {
     }
   }
 }
-
-pub fn State.class_name(self, class_id: Str) -> Text {
-  @classes.get(class_id)?.name else panic("a class isn't deleted while it has boards")
-}
-
-// ## The store and its rules
-
-pub spec fn State.has_every_response(self) -> Bool {
-  every key: (Text, Text) {
-    every square: Square {
-      if @progress.row(key) is some(saved) and saved.marks[square].is_handed_in() {
-        not access.saved_work(self, key.0, key.1, square).text.is_blank()
-      }
-    }
-  }
-}
-
-pub proof fn a_new_store_has_every_response() { claim State {}.has_every_response() }
 
 pub const database = saved_state.Database<State>.new()
 
