@@ -52,13 +52,13 @@ All four of the rules in SPEC.md are proved.
 These are in src/rules.stet, and are checked again at each save. A move counts as the student's own switch.
 - **Students act for themselves.** Only they join a class, take a place, hand work in or join a waiting list, and the last three only on an open board. Only a class's teacher changes it or its boards, removes a student, adds a review or releases a line.
 - **Nobody else takes a student's line or undoes their hand-in,** except by a release, by taking an approval back off their line, by completing their board, by removing them or by deleting the board. A release undoes no approval or hand-in, and the student is told of it.
-- **The record of the work can't be altered.** No review is ever changed, and nobody chooses the time of a hand-in. A handed-in square has its student's response, which stays as it is. That last proof assumes that the data which the server started with had every response, as a new site's does.
+- **Reviews and hand-ins aren't tampered with.** No review is ever changed, and nobody chooses the time of a hand-in. A handed-in square has its student's response, which stays as it is. That last proof assumes that the data which the server started with had every response, as a new site's does.
 - **The waiting list keeps its turns.** Students join at the back, and on an open board nobody is left waiting for a line that's open to them. If someone else ends a wait, the student is told, unless they're complete or out of the class. This rule lets an admin end a wait without telling them.
 - **Nothing is left behind.** A deleted board or class takes its rows with it. A student who is complete holds no unfinished square, unless an earlier version of the app left them so.
 
 ### Also proved of the calls that the page makes today
 A call that's added later would need proofs of its own.
-- **The main calls work exactly when they should.** Those are saving, handing in and taking back a response, deciding on one, releasing a line, and joining, leaving or being taken off a waiting list. Each saves what was asked for, and touches no classmate except to move one who is waiting. Taking back doesn't check for a screen that's out of date.
+- **The main calls work exactly when they should.** Those are saving, handing in and taking back a response, deciding on one, releasing a line, and joining, leaving or being taken off a waiting list. Each saves what was asked for. The three for the waiting list touch no classmate's wait, and the others touch no classmate except to move one who is waiting. Taking back doesn't check for a screen that's out of date.
 - **A decision only works on the response as it's now saved.** That doesn't show that the teacher noticed a rewrite. The stop that warns them of one is only tested.
 - **The waiting list moves the earliest student who can be moved,** to all of the line that they asked for, with their approvals, hand-ins and writing. That's proved of the one function that moves students. No proof stops other code from moving someone out of turn, though none does today.
 - **Written work is private.** src/privacy.stet proves that the four queries which read it give it only to its student and, once it's handed in, to their teacher, and that their refusals give nothing away. That doesn't cover how long a reply takes, or what's said when a change is refused. A review keeps a copy of the response that it was about, which the teacher can still read.
